@@ -16,6 +16,26 @@ pub data Description is Json {
   transitions: List<Line>,
 }
 
+// Lists every transition, including those that staff left out.
+pub fn describe(flow: Flow) -> Description {
+  Description {
+    name: flow.name,
+    states: flow.states,
+    events: flow.events,
+    initial: flow.state_name(flow.initial),
+    transitions: flow.transitions().map(transition => line_for(flow, transition)),
+  }
+}
+
+pub fn line_for(flow: Flow, transition: Transition) -> Line {
+  Line {
+    from: flow.state_name(transition.from),
+    event: flow.event_name(transition.event),
+    to: flow.state_name(flow.target(transition)),
+    required: flow.required.has(transition),
+  }
+}
+
 // Fails with a 400 that names the field at fault.
 pub fn Description.to_flow(self) -> Flow {
   check_distinct("states", @states)

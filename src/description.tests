@@ -15,6 +15,11 @@ test "every transition is required, unless it's optional or lies behind one that
   expect flow.required.size == 19
 }
 
+test "a flow's full description gives the same flow" {
+  expect describe(payment()).transitions.size == 25
+  expect describe(payment()).to_flow() == payment()
+}
+
 // Returns the field that's refused once the sample has been edited.
 fn refused_field(change: fn(edit Description)) -> Text? {
   var description = json.decode<Description>(payment_json)

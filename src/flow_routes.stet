@@ -1,11 +1,16 @@
-// The routes by which staff publish flows.
+// The routes by which staff publish flows, and everyone who is signed in reads them.
+import error
 import json { Json }
-import server/http { Created, Reply, Request, Response, Staff }
+import server/http { Created, Reply, Request, Response, SignedIn, Staff }
 import server/verbs { Verbs }
-import ./description { Description }
+import ./description { Description, describe }
+import ./paging { Page, Wanted }
 import ./state { database }
 
 pub fn add_routes(edit router: http.Router<Text>) {
+  router.read("GET /flows", list)
+  router.read("GET /flows/:id", show)
+
   // The largest flow takes about 600 KB if it lists every transition.
   router.with(http.Options { max_body: 2 << 20 }, group => group.write("POST /flows", publish))
 }
@@ -19,4 +24,17 @@ fn publish(caller: Staff<Text>, request: Request, description: Description) -> R
     state.flows.insert(id, flow)
     Created(FlowSummary { id, name: flow.name }).respond()
   })
+}
+
+fn list(_: SignedIn<Text>, request: Request, wanted: Wanted) -> Page<FlowSummary> {
+  database.read(request, state => {
+    page = state.flows.all()
+      .reversed()
+      .page(wanted.from, wanted.limit, (id, flow) => FlowSummary { id, name: flow.name })
+    Page { items: page.items, next: page.next }
+  })
+}
+
+fn show(_: SignedIn<Text>, request: Request, id: Str) -> Description {
+  database.read(request, state => describe(error.found(state.flows.get(id))))
 }
