@@ -29,6 +29,34 @@ pub fn Flow.target(self, transition: Transition) -> StateId {
   @moves.get(transition) else transition.from
 }
 
+// The state that a new order should be in once it has had these events.
+pub fn Flow.state_after(self, events: [EventId]) -> StateId {
+  claim result == @walk(events)
+
+  var state = @initial
+  for done, event in events {
+    invariant state == @walk(events[..done])
+
+    state = @target(Transition { from: state, event })
+  }
+
+  state
+}
+
+spec fn Flow.walk(self, events: [EventId]) -> StateId {
+  event = events.last() else return @initial
+  from = @walk(events[..events.size - 1])
+  @moves.get(Transition { from, event }) else from
+}
+
+// The transition that the last of these events puts a new order through.
+pub fn Flow.last_transition(self, events: [EventId]) -> Transition {
+  require events.size > 0
+
+  last = events.size - 1
+  Transition { from: @state_after(events[..last]), event: events[last] }
+}
+
 pub fn Flow.transitions_from(self, from: StateId) -> List<Transition> {
   List.filled_by(@events.size, event => Transition { from, event: EventId(u8(event)) })
 }

@@ -23,8 +23,13 @@ pub const payment_json = `
 
 pub fn payment() -> Flow { json.decode<Description>(payment_json).to_flow() }
 
-pub fn event_named(flow: Flow, name: Str) -> EventId {
+fn event_named(flow: Flow, name: Str) -> EventId {
   EventId(u8(flow.events.find_where(it => it == name) else panic("no such event")))
+}
+
+// Reads names such as "authorize settle".
+pub fn events_named(flow: Flow, names: Str) -> List<EventId> {
+  names.words().map(name => event_named(flow, name))
 }
 
 pub fn transition_named(flow: Flow, state: Str, event: Str) -> Transition {

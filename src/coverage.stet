@@ -1,0 +1,38 @@
+// How a shop has answered each transition in one attempt.
+import ./flow { Flow, Transition }
+
+pub type Mark =
+  | untested
+  | correct  // answered at least once, and never wrongly
+  | wrong
+  | impassable  // wrong, and it has since stopped an order that was on its way to somewhere else
+
+pub type Coverage { marks: Map<Transition, Mark> = Map() }
+
+pub fn Coverage.new() -> Coverage {
+  claim every transition: Transition { result.mark(transition) is :untested }
+
+  Coverage {}
+}
+
+pub fn Coverage.mark(self, transition: Transition) -> Mark { @marks.get(transition) else :untested }
+
+pub fn Coverage.has_failed(self, transition: Transition) -> Bool {
+  @mark(transition) is :wrong | :impassable
+}
+
+pub fn Coverage.note_correct(edit self, transition: Transition) {
+  if @mark(transition) is :untested { @marks[transition] = :correct }
+}
+
+pub fn Coverage.note_wrong(edit self, transition: Transition) {
+  if not @has_failed(transition) { @marks[transition] = :wrong }
+}
+
+pub fn Coverage.note_impassable(edit self, transition: Transition) {
+  @marks[transition] = :impassable
+}
+
+pub fn Coverage.meets_requirements(self, flow: Flow) -> Bool {
+  flow.required.all(transition => @mark(transition) is :correct)
+}

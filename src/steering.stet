@@ -1,0 +1,57 @@
+// Chooses the events for a new order, so that each one tests a new transition or is on a shortest
+// way to one.
+import random { Rng }
+import ./coverage { Coverage }
+import ./flow { EventId, Flow, StateId, Transition }
+
+// How far an order goes on after its first untested transition. Longer orders are more awkward,
+// but take more replays to shorten.
+const max_further_events = 12
+
+// Returns none if no untested transition can be reached.
+pub fn plan_order(flow: Flow, coverage: Coverage, edit rng: Rng) -> List<EventId>? {
+  var events = try first_leg(flow, coverage, edit rng)
+  max_size = events.size + max_further_events
+  while safe_leg(flow, coverage, events, edit rng) is some(leg)
+      and events.size + leg.size <= max_size {
+    events.extend(leg)
+  }
+
+  events
+}
+
+// A shop may have failed a transition only because of the notices before it. So once nothing else
+// is left, an order goes straight through it, to what lies beyond.
+fn first_leg(flow: Flow, coverage: Coverage, edit rng: Rng) -> List<EventId>? {
+  safe_leg(flow, coverage, [], edit rng)
+    else leg_to_untested(flow, coverage, [], edit rng, it => coverage.mark(it) is not :impassable)
+}
+
+fn safe_leg(flow: Flow, coverage: Coverage, planned: [EventId], edit rng: Rng) -> List<EventId>? {
+  leg_to_untested(flow, coverage, planned, edit rng, it => not coverage.has_failed(it))
+}
+
+// Returns the events that go on from `planned`, up to and including the nearest transition that's
+// neither tested nor planned.
+fn leg_to_untested(
+  flow: Flow,
+  coverage: Coverage,
+  planned: [EventId],
+  edit rng: Rng,
+  may_take: fn(Transition) -> Bool,
+) -> List<EventId>? {
+  taken = Set.of(List.filled_by(planned.size, last => flow.last_transition(planned[..last + 1])))
+  for state, route in flow.routes_from(flow.state_after(planned), may_take) {
+    untested = flow.transitions_from(state)
+      .filter(it => coverage.mark(it) is :untested and not taken.has(it))
+    if most_awkward(flow, untested, edit rng) is some(chosen) { return route + [chosen.event] }
+  }
+
+  none
+}
+
+// The notices that a shop should ignore come first. If one does hidden harm, as a repeat that's
+// booked twice does, the move that follows can then show it.
+fn most_awkward(flow: Flow, choices: [Transition], edit rng: Rng) -> Transition? {
+  rng.choice(choices.filter(it => not flow.moves.has(it))) else rng.choice(choices)
+}

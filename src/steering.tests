@@ -1,0 +1,50 @@
+import ./samples { events_named, payment, transition_named }
+
+fn all_correct_except(flow: Flow, untested: [Transition]) -> Coverage {
+  var coverage = Coverage()
+  for transition in flow.transitions() {
+    if not untested.has(transition) { coverage.note_correct(transition) }
+  }
+
+  coverage
+}
+
+fn plan(flow: Flow, coverage: Coverage, seed: u64 = 0) -> List<EventId>? {
+  var rng = random.new(seed)
+  plan_order(flow, coverage, edit rng)
+}
+
+test "a first order sends every early notice before the one that moves it" (seed: u64) {
+  flow = payment()
+  events = plan(flow, Coverage(), seed) else panic("everything is untested")
+  expect Set.of(events[..4]) == Set.of(events_named(flow, "settle decline refund dispute"))
+  expect flow.event_name(events[4]) == "authorize"
+  expect 10 <= events.size <= 13
+}
+
+test "another seed sends the notices in another order" {
+  expect plan(payment(), Coverage(), 1) != plan(payment(), Coverage(), 2)
+}
+
+test "an order takes the shortest way to the last untested transition" {
+  flow = payment()
+  coverage = all_correct_except(flow, [transition_named(flow, "refunded", "settle")])
+  expect plan(flow, coverage) == events_named(flow, "authorize settle refund settle")
+  expect plan(flow, all_correct_except(flow, [])) is none
+}
+
+test "an order goes round a failed transition, and through one only as a last resort" {
+  flow = payment()
+  (refund, dispute) =
+    (transition_named(flow, "paid", "refund"), transition_named(flow, "paid", "dispute"))
+  var coverage = all_correct_except(flow, [transition_named(flow, "refunded", "settle")])
+
+  coverage.note_wrong(refund)
+  expect plan(flow, coverage) == events_named(flow, "authorize settle dispute refund settle")
+
+  coverage.note_impassable(dispute)
+  expect plan(flow, coverage) == events_named(flow, "authorize settle refund settle")
+
+  coverage.note_impassable(refund)
+  expect plan(flow, coverage) is none
+}
