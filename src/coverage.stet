@@ -1,4 +1,5 @@
 // How a shop has answered each transition in one attempt.
+import server/store
 import ./flow { Flow, Transition }
 
 pub type Mark =
@@ -8,6 +9,7 @@ pub type Mark =
   | impassable  // wrong, and it has since stopped an order that was on its way to somewhere else
 
 pub type Coverage { marks: Map<Transition, Mark> = Map() }
+pub Coverage is store.Row
 
 pub fn Coverage.new() -> Coverage {
   claim every transition: Transition { result.mark(transition) is :untested }

@@ -49,6 +49,9 @@ spec fn Flow.walk(self, events: [EventId]) -> StateId {
   @moves.get(Transition { from, event }) else from
 }
 
+// The answer that a shop should give to the last of these events.
+pub fn Flow.expected_after(self, events: [EventId]) -> Name { @state_name(@state_after(events)) }
+
 // The transition that the last of these events puts a new order through.
 pub fn Flow.last_transition(self, events: [EventId]) -> Transition {
   require events.size > 0

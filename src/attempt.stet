@@ -1,0 +1,78 @@
+// One attempt by a shop at one flow. It's a series of pretend orders, each of which starts in the
+// flow's initial state and ends after its last notice or its first wrong answer.
+//
+// The next notice is chosen as the attempt starts and as each answer is taken, so fetching one
+// only reads.
+import random
+import server/store
+import ./coverage { Coverage }
+import ./flow { EventId, Flow, Name }
+import ./steering
+
+// The last notice that has been sent is the one that waits for an answer.
+pub data Order { number: Int, events: List<EventId>, sent_count: Int = 1 }
+  where 1 <= sent_count <= events.size
+
+pub fn Order.sent(self) -> [EventId] { @events[..@sent_count] }
+
+// An order whose events were all answered correctly except the last.
+pub data Failure { order_number: Int, events: List<EventId>, reported: Name } where events.size > 0
+
+pub type Attempt {
+  seed: u64,
+  pub readonly coverage: Coverage = Coverage(),
+  pub readonly order_count: Int = 0,
+  pub readonly order: Order? = none,  // none once the attempt has ended
+}
+
+pub Attempt is store.Row
+
+pub fn Attempt.start(flow: Flow, seed: u64) -> Attempt {
+  var attempt = Attempt { seed }
+  attempt.open_next_order(flow)
+  attempt
+}
+
+// Takes the state that the shop reports after the waiting notice. Returns none if that's correct.
+pub fn Attempt.answer(edit self, flow: Flow, reported: Name) -> Failure? {
+  require @order is not none
+
+  order = @order else panic("an order is open")
+  transition = flow.last_transition(order.sent())
+  if reported == flow.expected_after(order.sent()) {
+    @coverage.note_correct(transition)
+    if order.sent_count < order.events.size {
+      @order = Order { ..order, sent_count: order.sent_count + 1 }
+    } else {
+      @open_next_order(flow)
+    }
+
+    return none
+  }
+
+  if @coverage.has_failed(transition) {
+    @coverage.note_impassable(transition)
+  } else {
+    @coverage.note_wrong(transition)
+  }
+
+  @open_next_order(flow)
+  Failure { order_number: order.number, events: order.sent(), reported }
+}
+
+fn Attempt.open_next_order(edit self, flow: Flow) {
+  @order = none
+  var rng = random.stream(@seed, @order_count)
+  events = steering.plan_order(flow, @coverage, edit rng) else return
+  @order_count += 1
+  @order = Order { number: @order_count, events }
+}
+
+pub type Verdict = running | passed | failed | superseded
+
+// The verdict waits for the last notice, since any answer until then could still spoil it.
+pub fn Attempt.verdict(self, flow: Flow, is_current: Bool) -> Verdict {
+  if not is_current { return :superseded }
+  if @order is not none { return :running }
+  if @coverage.meets_requirements(flow) { :passed } else { :failed }
+}

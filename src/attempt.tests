@@ -1,0 +1,136 @@
+import ./description { Description, Line }
+import ./flow { Transition }
+import ./samples { payment, transition_named }
+import ./shops { Bug, state_reported }
+
+// What a whole attempt came to. `exchanges` has each notice's order so far, and the shop's answer.
+type Outcome {
+  attempt: Attempt,
+  failures: Map<Transition, Failure> = Map(),
+  exchanges: List<(List<Text>, Text)> = [],
+}
+
+fn names(flow: Flow, events: [EventId]) -> List<Text> { events.map(it => "{flow.event_name(it)}") }
+
+fn play(flow: Flow, seed: u64, shop: fn([Text]) -> Text) -> Outcome {
+  var outcome = Outcome { attempt: Attempt.start(flow, seed) }
+  while outcome.attempt.order is some(order) {
+    expect outcome.attempt.verdict(flow, true) == :running
+    expect outcome.exchanges.size < 20_000
+    (sent, transition) = (names(flow, order.sent()), flow.last_transition(order.sent()))
+    reported = shop(sent)
+    outcome.exchanges.push((sent, reported))
+    if outcome.attempt.answer(flow, reported) is some(failure) {
+      outcome.failures[transition] = failure
+    }
+  }
+
+  outcome
+}
+
+fn play_payment(bug: Bug, seed: u64) -> Outcome {
+  play(payment(), seed, sent => state_reported(bug, sent))
+}
+
+test "a correct shop covers every transition and passes, while its attempt is current" (seed: u64) {
+  (flow, outcome) = (payment(), play_payment(:no_bug, seed))
+  expect flow.transitions().all(it => outcome.attempt.coverage.mark(it) is :correct)
+  expect outcome.exchanges.size <= 40
+  expect outcome.attempt.verdict(flow, true) == :passed
+  expect outcome.attempt.verdict(flow, false) == :superseded
+}
+
+test "one wrong transition fails a shop only if it's required" (seed: u64) {
+  expect play_payment(:refunds_early, seed).attempt.verdict(payment(), true) == :failed
+  expect play_payment(:ignores_disputes, seed).attempt.verdict(payment(), true) == :passed
+}
+
+test "an attempt ends even if the shop never leaves the first state" (seed: u64) {
+  outcome = play_payment(:always_crashes, seed)
+  expect outcome.attempt.verdict(payment(), true) == :failed
+  expect outcome.failures.size == 5
+}
+
+test "a transition that only fails after other notices doesn't hide what lies beyond it" (
+  seed: u64,
+) {
+  (flow, outcome) = (payment(), play_payment(:declines_stick, seed))
+  expect outcome.attempt.coverage.has_failed(transition_named(flow, "created", "authorize"))
+  expect flow.transitions().all(it => outcome.attempt.coverage.mark(it) is not :untested)
+  expect outcome.attempt.verdict(flow, true) == :failed
+}
+
+// ## Any flow, and a shop that slips at random
+
+type Few = Int where 0 <= it < 4
+data Arrow { from: Few, event: Few, to: Few, is_required: Bool }
+
+// Leaves out each arrow that would make the description invalid.
+fn description_of(arrows: [Arrow]) -> Description {
+  var description = Description {
+    name: "any",
+    states: ["s0"],
+    events: ["e0", "e1", "e2", "e3"],
+    initial: "s0",
+    transitions: [],
+  }
+
+  for arrow in arrows {
+    var larger = copy description
+    (from, to) = (description.states[arrow.from % description.states.size], "s{arrow.to}")
+    if not larger.states.has(to) { larger.states = larger.states + [to] }
+    larger.transitions.push(Line { from, event: "e{arrow.event}", to, required: arrow.is_required })
+    _ = larger.to_flow() catch _ { continue }
+    description = larger
+  }
+
+  description
+}
+
+// A plain model of what a shop should say, which reads only what staff wrote.
+fn described_state(description: Description, events: [Text]) -> Text {
+  var state: Text = description.initial
+  for event in events {
+    if description.transitions.first_where(it => it.from == state and it.event == event)
+        is some(line) {
+      state = line.to
+    }
+  }
+
+  state
+}
+
+test "the verdict and the failures follow from what the shop really said" (
+  arrows: List<Arrow>,
+  slips: List<u8>,
+  seed: u64,
+) {
+  description = description_of(arrows)
+  flow = description.to_flow()
+  var count = 0
+  outcome = play(flow, seed, sent => {
+    count += 1
+    if slips.any(slip => slip == count) { "lost" } else { described_state(description, sent) }
+  })
+
+  var right = Set<(Text, Text)>(), wrong = Set<(Text, Text)>()
+  for (sent, reported) in outcome.exchanges {
+    pair = (described_state(description, sent[..sent.size - 1]), sent[sent.size - 1])
+    if reported == "lost" { wrong.add(pair) } else { right.add(pair) }
+  }
+
+  deserves_pass = flow.required.all(transition => {
+    pair: (Text, Text) = (flow.state_name(transition.from), flow.event_name(transition.event))
+    right.has(pair) and not wrong.has(pair)
+  })
+
+  slipped_on_required =
+    wrong.any(((state, event)) => flow.required.has(transition_named(flow, state, event)))
+  expect (outcome.attempt.verdict(flow, true) == :passed) == deserves_pass
+  expect deserves_pass or slipped_on_required
+  expect outcome.failures.size == wrong.size
+  for _, failure in outcome.failures {
+    expect failure.reported == "lost"
+      and outcome.exchanges.has((names(flow, failure.events), "lost"))
+  }
+}
