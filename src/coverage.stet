@@ -17,6 +17,8 @@ pub fn Coverage.new() -> Coverage {
   Coverage {}
 }
 
+pub fn Coverage.is_empty(self) -> Bool { @marks.is_empty() }
+
 pub fn Coverage.mark(self, transition: Transition) -> Mark { @marks.get(transition) else :untested }
 
 pub fn Coverage.has_failed(self, transition: Transition) -> Bool {

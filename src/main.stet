@@ -8,15 +8,21 @@ import server/auth
 import server/config
 import server/http
 import server/members
+import server/private_rows
 import server/saved_state
 import ./access { Role }
 import ./accounts
+import ./attempt_routes
 import ./flow_routes
 import ./state { database }
+
+// The only way into a shop's rows is the function that checks who is asking.
+claim never uses private_rows.read_as except [access.Viewer.open]
 
 fn add_routes(edit router: http.Router<Text>) {
   accounts.add_routes(edit router)
   flow_routes.add_routes(edit router)
+  attempt_routes.add_routes(edit router)
   router.health("/healthz", () => true)
 }
 

@@ -1,9 +1,11 @@
 // These tests run the real server on a simulated network, disk and clock.
 import json
+import tasks
 import server/access_test { Customer }
 import server/request_search
-import server/scenarios { TestClient, anonymous, as_user }
+import server/scenarios { Reply, TestClient, anonymous, as_user, day, power_loss, start, wait }
 import ./samples { payment_json }
+import ./shops { Bug, state_reported }
 
 with scenarios
 
@@ -34,6 +36,36 @@ fn set_role(client: TestClient, member_id: Str, role: Str) -> Int {
 // Publishes the sample flow, and returns its path.
 fn publish() -> Text {
   "/flows/{log_in("root").post("/flows", payment_json).text_at("id")}"
+}
+
+// Starts an attempt, and returns its path.
+fn begin(shop: TestClient, flow: Str) -> Text {
+  "/attempts/{shop.post("{flow}/attempts", "").text_at("id")}"
+}
+
+fn waiting_id(shop: TestClient, attempt: Str) -> Text {
+  shop.get("{attempt}/notice").text_at("notice.id")
+}
+
+fn send_answer(shop: TestClient, attempt: Str, notice_id: Str, reported: Str) -> Reply {
+  body = json.object().put("notice", notice_id).put("state", reported).finish()
+  shop.post("{attempt}/answers", body)
+}
+
+// Answers every notice as a shop with this bug would, and returns the verdict.
+fn play(shop: TestClient, attempt: Str, bug: Bug) -> Text {
+  var orders = Map<Text, List<Text>>()
+  loop {
+    fetched = shop.get("{attempt}/notice")
+    if fetched.json_at("notice") == "null" { return fetched.text_at("verdict") }
+    edit events = orders.get_or_insert(fetched.text_at("notice.order"), [])
+    events.push(fetched.text_at("notice.event"))
+
+    (reported, expected) = (state_reported(bug, events), state_reported(:no_bug, events))
+    judgment = send_answer(shop, attempt, fetched.text_at("notice.id"), reported)
+    expect judgment.text_at("expected") == expected
+    expect judgment.json_at("correct") == "{reported == expected}"
+  }
 }
 
 // ## Flows and roles
@@ -75,11 +107,67 @@ test "a faulty description is refused, and the reply says where" {
   })
 }
 
+// ## Attempts
+
+test "a faulty shop fails, and passes in a new attempt once it's mended" {
+  with_server(() => {
+    (flow, ann) = (publish(), sign_up("ann"))
+    expect play(ann, begin(ann, flow), :refunds_early) == "failed"
+    expect play(ann, begin(ann, flow), :no_bug) == "passed"
+  })
+}
+
+test "a new attempt ends the shop's last one at that flow, and no other" {
+  with_server(() => {
+    (flow, ann) = (publish(), sign_up("ann"))
+    passed = begin(ann, flow)
+    _ = (begin(sign_up("bo"), flow), begin(ann, publish()))
+    expect play(ann, passed, :no_bug) == "passed"
+
+    unfinished = begin(ann, flow)
+    notice_id = waiting_id(ann, unfinished)
+    _ = begin(ann, flow)
+    expect send_answer(ann, unfinished, notice_id, "created").status() == 409
+    for attempt in [passed, unfinished] {
+      expect ann.get("{attempt}/notice").body == `{"notice":null,"verdict":"superseded"}`
+    }
+  })
+}
+
+test "fetching again returns the same notice, even after a refused answer or a power loss" {
+  with_server(() => {
+    ann = sign_up("ann")
+    attempt = begin(ann, publish())
+    first = ann.get("{attempt}/notice")
+    expect ann.get("{attempt}/notice").body == first.body
+
+    expect send_answer(ann, attempt, "another", "created").text_at("error") == "not_waiting"
+    expect send_answer(ann, attempt, first.text_at("notice.id"), "").status() == 400
+    wait(day)
+    power_loss()
+    start([])
+    expect ann.get("{attempt}/notice").body == first.body
+  })
+}
+
+test "a reviewer can watch an attempt but not answer it, and another shop can do neither" {
+  with_server(() => {
+    (ann, bo, rae) = (sign_up("ann"), sign_up("bo"), appoint("rae", "reviewer"))
+    attempt = begin(ann, publish())
+    notice_id = waiting_id(rae, attempt)
+    expect bo.get("{attempt}/notice").status() == 404
+    for other in [bo, rae, log_in("root")] {
+      expect send_answer(other, attempt, notice_id, "created").status() == 404
+    }
+  })
+}
+
 // ## Every route
 
 fn set_up_customer(name: Str) -> Customer {
   (owner, spare) = (sign_up(name), log_in(name))
-  _ = publish()
+  attempt = begin(owner, publish())
+  _ = send_answer(owner, attempt, waiting_id(owner, attempt), "{name} is lost")
   Customer {
     people: [owner],
     staff: [log_in("root")],
@@ -91,7 +179,11 @@ fn set_up_customer(name: Str) -> Customer {
 // Flows are the provider's, so every shop sees the same ones.
 test "each route keeps shops apart" {
   set_time_limit(5m)
-  access_test.run(with_server, set_up_customer, [:shared("GET /flows"), :shared("GET /flows/:id")])
+  access_test.run(with_server, set_up_customer, [
+    :shared("GET /flows"),
+    :shared("GET /flows/:id"),
+    :shared_input("POST /flows/:id/attempts", "id"),
+  ])
 }
 
 // This fails if a generated request breaks a rule in state.stet, panics or gets a 500.

@@ -1,10 +1,32 @@
 // The stored data, and the rules that every change to it has to follow.
+import server/private_rows { Private }
 import server/saved_state { Tx }
 import server/store
 import ./access { Role }
+import ./attempt { Attempt }
 import ./flow { Flow }
 
-pub type State { pub flows: store.Table<Text, Flow> = store.Table() }
+// `number` counts the shop's attempts at this flow, from 1.
+pub data SavedAttempt { flow_id: Text, number: Int, started_at: Moment, attempt: Attempt }
+
+pub data AttemptIndexes { flow_and_shop: store.Index<(Text, Text)> }
+
+pub AttemptIndexes is store.Indexes<Text, Private<SavedAttempt>> {
+  fn add_keys(edit self, _id: Text, stored: Private<SavedAttempt>) {
+    @flow_and_shop.add((stored.read_for_index(@flow_and_shop).flow_id, stored.owner))
+  }
+}
+
+// A private row's owner is the shop's member id.
+pub type State {
+  pub flows: store.Table<Text, Flow> = store.Table(),
+  pub attempts: store.Table<Text, Private<SavedAttempt>, store.InMemory, AttemptIndexes> =
+    store.Table(),
+
+  // The id of each current attempt, by flow and shop.
+  pub current: store.Table<(Text, Text), Text> = store.Table(),
+}
+
 pub State is store.Tables
 
 pub const database = saved_state.Database<State>.new()
@@ -14,12 +36,29 @@ pub State is saved_state.Stored {
 
   // If a change breaks one of these, nothing is saved.
   fn rules(before: State, after: State, edit tx: Tx) {
-    State { flows } = after  // A new table won't compile until it's listed here.
+    State { flows, attempts, current } = after  // A new table won't compile until it's listed here.
 
     by_staff = flows.all_changes(before.flows, (_, _, _) => tx.role >= Role.staff.rank)
     tx.guard_rule("only staff publish a flow", by_staff)
 
     flows_are_fixed = flows.all_old_rows(before.flows, _ => false)
     tx.guard_rule("a published flow never changes", flows_are_fixed)
+
+    shop = access.writer_for(tx)
+    only_own_current = attempts.all_changes(before.attempts, (id, old_row, new_row) => {
+      saved = shop.open(new_row else return false) else return false
+      (old_row?.owner else tx.user_id) == tx.user_id
+        and current.get((saved.flow_id, tx.user_id)) == id
+    })
+
+    tx.guard_rule("a shop changes only its own current attempts", only_own_current)
+
+    starts_afresh = current.all_changes(before.current, ((_, shop_id), _, new_id) => {
+      id = new_id else return false
+      saved = shop.open(attempts.get(id) else return false) else return false
+      shop_id == tx.user_id and not before.attempts.has(id) and saved.attempt.coverage.is_empty()
+    })
+
+    tx.guard_rule("only a new attempt, with nothing covered, becomes current", starts_afresh)
   }
 }

@@ -2,9 +2,31 @@
 // would notice if a rule were weakened or removed.
 import ./samples { payment }
 
+fn new_attempt() -> SavedAttempt {
+  SavedAttempt {
+    flow_id: "flow",
+    number: 1,
+    started_at: Moment.epoch(),
+    attempt: Attempt.start(payment(), 0),
+  }
+}
+
+fn answered_attempt() -> SavedAttempt {
+  var saved = new_attempt()
+  _ = saved.attempt.answer(payment(), "created")
+  saved
+}
+
+fn put_current(edit state: State, shop_id: Str, id: Str, saved: SavedAttempt) {
+  state.attempts.put(id, Private(shop_id, saved))
+  state.current.put(("flow", shop_id), id)
+}
+
+// Ann has made two attempts.
 fn sample_state() -> State {
   var state = State {}
   state.flows.insert("flow", payment())
+  for id in ["first", "second"] { put_current(edit state, "ann", id, new_attempt()) }
   state
 }
 
@@ -30,4 +52,23 @@ test "a published flow never changes" {
     ..payment(),
     moves: Map(),
   })) == rule
+}
+
+test "a shop changes only its own current attempts" {
+  rule = "a shop changes only its own current attempts"
+  answered = Private("ann", answered_attempt())
+  expect broken_rule("ann", :developer, state => state.attempts.put("second", answered)) is none
+  expect broken_rule("ann", :developer, state => state.attempts.put("first", answered)) == rule
+  expect broken_rule("ann", :developer, state => state.attempts.remove("first")) == rule
+  expect broken_rule("sam", :admin, state => state.attempts.put("second", answered)) == rule
+  expect broken_rule("bo", :developer, it => put_current(edit it, "bo", "second", new_attempt()))
+    == rule
+}
+
+test "only a new attempt, with nothing covered, becomes current" {
+  rule = "only a new attempt, with nothing covered, becomes current"
+  (fresh, answered) = (new_attempt(), answered_attempt())
+  expect broken_rule("ann", :developer, it => put_current(edit it, "ann", "new", fresh)) is none
+  expect broken_rule("ann", :developer, it => put_current(edit it, "ann", "new", answered)) == rule
+  expect broken_rule("ann", :developer, it => it.current.put(("flow", "ann"), "first")) == rule
 }
