@@ -7,10 +7,11 @@ import random
 import server/store
 import ./coverage { Coverage }
 import ./flow { EventId, Flow, Name }
+import ./shortening { Shortener }
 import ./steering
 
 // The last notice that has been sent is the one that waits for an answer.
-pub data Order { number: Int, events: List<EventId>, sent_count: Int = 1 }
+pub data Order { number: Int, events: List<EventId>, is_replay: Bool, sent_count: Int = 1 }
   where 1 <= sent_count <= events.size
 
 pub fn Order.sent(self) -> [EventId] { @events[..@sent_count] }
@@ -18,9 +19,14 @@ pub fn Order.sent(self) -> [EventId] { @events[..@sent_count] }
 // An order whose events were all answered correctly except the last.
 pub data Failure { order_number: Int, events: List<EventId>, reported: Name } where events.size > 0
 
+pub fn Failure.is_shorter_than(self, known: Failure?) -> Bool {
+  if known is some(other) { @events.size < other.events.size } else { true }
+}
+
 pub type Attempt {
   seed: u64,
   pub readonly coverage: Coverage = Coverage(),
+  pub readonly shortener: Shortener = Shortener(),
   pub readonly order_count: Int = 0,
   pub readonly order: Order? = none,  // none once the attempt has ended
 }
@@ -50,22 +56,25 @@ pub fn Attempt.answer(edit self, flow: Flow, reported: Name) -> Failure? {
     return none
   }
 
-  if @coverage.has_failed(transition) {
+  if @coverage.has_failed(transition) and not order.is_replay {
     @coverage.note_impassable(transition)
   } else {
     @coverage.note_wrong(transition)
   }
 
+  @shortener.add_failure(flow, order.sent())
   @open_next_order(flow)
   Failure { order_number: order.number, events: order.sent(), reported }
 }
 
+// Failures are shortened before any more ground is covered.
 fn Attempt.open_next_order(edit self, flow: Flow) {
   @order = none
   var rng = random.stream(@seed, @order_count)
-  events = steering.plan_order(flow, @coverage, edit rng) else return
+  replay = @shortener.next_replay(flow)
+  events = replay else steering.plan_order(flow, @coverage, edit rng) else return
   @order_count += 1
-  @order = Order { number: @order_count, events }
+  @order = Order { number: @order_count, events, is_replay: replay is not none }
 }
 
 pub type Verdict = running | passed | failed | superseded

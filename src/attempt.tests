@@ -20,7 +20,8 @@ fn play(flow: Flow, seed: u64, shop: fn([Text]) -> Text) -> Outcome {
     (sent, transition) = (names(flow, order.sent()), flow.last_transition(order.sent()))
     reported = shop(sent)
     outcome.exchanges.push((sent, reported))
-    if outcome.attempt.answer(flow, reported) is some(failure) {
+    if outcome.attempt.answer(flow, reported) is some(failure)
+        and failure.is_shorter_than(outcome.failures.get(transition)) {
       outcome.failures[transition] = failure
     }
   }
@@ -58,6 +59,21 @@ test "a transition that only fails after other notices doesn't hide what lies be
   expect outcome.attempt.coverage.has_failed(transition_named(flow, "created", "authorize"))
   expect flow.transitions().all(it => outcome.attempt.coverage.mark(it) is not :untested)
   expect outcome.attempt.verdict(flow, true) == :failed
+}
+
+// ## Shortening
+
+fn shortest_failures(bug: Bug, seed: u64) -> List<Text> {
+  play_payment(bug, seed).failures.map((_, failure) => names(payment(), failure.events).join(" "))
+}
+
+test "a failure is shortened to the events that it needs" (seed: u64) {
+  expect shortest_failures(:refunds_early, seed) == ["authorize refund"]
+  expect shortest_failures(:ignores_disputes, seed) == ["authorize settle dispute"]
+}
+
+test "a notice that should have done nothing is kept if the failure needs it" (seed: u64) {
+  expect shortest_failures(:declines_stick, seed) == ["decline authorize"]
 }
 
 // ## Any flow, and a shop that slips at random

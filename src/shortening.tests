@@ -1,0 +1,47 @@
+import ./samples { events_named, payment }
+
+// Every replay that's proposed, if the shop gets them all right.
+fn replays(edit shortener: Shortener) -> List<Text> {
+  flow = payment()
+  var proposed = List<Text>()
+  while shortener.next_replay(flow) is some(replay) {
+    proposed.push(replay.map(it => "{flow.event_name(it)}").join(" "))
+  }
+
+  proposed
+}
+
+fn fail_on(edit shortener: Shortener, names: Str) {
+  shortener.add_failure(payment(), events_named(payment(), names))
+}
+
+test "the shortest replays come first, and each ends on the transition that failed" {
+  var shortener = Shortener()
+  fail_on(edit shortener, "settle dispute authorize dispute refund")
+  expect replays(edit shortener) == [
+    "authorize dispute refund",
+    "dispute authorize dispute refund",
+    "settle authorize dispute refund",
+    "settle dispute authorize refund",
+  ]
+}
+
+test "two cuts that leave the same events are replayed once" {
+  var shortener = Shortener()
+  fail_on(edit shortener, "authorize settle settle refund")
+  expect replays(edit shortener) == ["authorize settle refund"]
+}
+
+test "a loop through other states is removed whole" {
+  var shortener = Shortener()
+  fail_on(edit shortener, "authorize decline refund")
+  expect replays(edit shortener) == ["refund", "decline refund"]
+}
+
+test "a failure of one event has no replays, and nor has a longer one on the same transition" {
+  var shortener = Shortener()
+  fail_on(edit shortener, "refund")
+  expect replays(edit shortener).is_empty()
+  fail_on(edit shortener, "settle refund")
+  expect replays(edit shortener).is_empty()
+}
