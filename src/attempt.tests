@@ -76,6 +76,14 @@ test "a notice that should have done nothing is kept if the failure needs it" (s
   expect shortest_failures(:declines_stick, seed) == ["decline authorize"]
 }
 
+test "a repeat that's booked twice is caught, though the shop answers the repeat correctly" (
+  seed: u64,
+) {
+  found = shortest_failures(:books_repeats, seed)
+  expect found == ["authorize settle settle refund"]
+    or found == ["authorize settle settle dispute refund"]
+}
+
 // ## Any flow, and a shop that slips at random
 
 type Few = Int where 0 <= it < 4

@@ -64,6 +64,10 @@ pub fn Flow.transitions_from(self, from: StateId) -> List<Transition> {
   List.filled_by(@events.size, event => Transition { from, event: EventId(u8(event)) })
 }
 
+pub fn Flow.is_final(self, state: StateId) -> Bool {
+  not @transitions_from(state).any(transition => @moves.has(transition))
+}
+
 pub fn Flow.transitions(self) -> List<Transition> {
   var all = List<Transition>()
   for state in 0..@states.size { all.append(@transitions_from(StateId(u8(state)))) }

@@ -1,11 +1,11 @@
-// Chooses the events for a new order, so that each one tests a new transition or is on a shortest
-// way to one.
+// Chooses the events for a new order, so that each one tests a new transition, is on a shortest
+// way to one, or takes the order on to its end.
 import random { Rng }
 import ./coverage { Coverage }
 import ./flow { EventId, Flow, StateId, Transition }
 
-// How far an order goes on after its first untested transition. Longer orders are more awkward,
-// but take more replays to shorten.
+// How far an order looks for more untested transitions after its first. Longer orders are more
+// awkward, but take more replays to shorten.
 const max_further_events = 12
 
 // Returns none if no untested transition can be reached.
@@ -17,7 +17,20 @@ pub fn plan_order(flow: Flow, coverage: Coverage, edit rng: Rng) -> List<EventId
     events.extend(leg)
   }
 
-  events
+  events + way_to_end(flow, coverage, events)
+}
+
+// A shop can give the right state for a notice and still be harmed by it, as when it books a repeat
+// twice. That only shows later, so each order goes on to the nearest final state, if there is one.
+fn way_to_end(flow: Flow, coverage: Coverage, planned: [EventId]) -> List<EventId> {
+  for state, route in flow.routes_from(
+    flow.state_after(planned),
+    it => not coverage.has_failed(it),
+  ) {
+    if flow.is_final(state) { return route }
+  }
+
+  []
 }
 
 // A shop may have failed a transition only because of the notices before it. So once nothing else
@@ -50,8 +63,7 @@ fn leg_to_untested(
   none
 }
 
-// The notices that a shop should ignore come first. If one does hidden harm, as a repeat that's
-// booked twice does, the move that follows can then show it.
+// The notices that a shop should ignore come first, so that the move is tested after them.
 fn most_awkward(flow: Flow, choices: [Transition], edit rng: Rng) -> Transition? {
   rng.choice(choices.filter(it => not flow.moves.has(it))) else rng.choice(choices)
 }

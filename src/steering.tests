@@ -19,7 +19,8 @@ test "a first order sends every early notice before the one that moves it" (seed
   events = plan(flow, Coverage(), seed) else panic("everything is untested")
   expect Set.of(events[..4]) == Set.of(events_named(flow, "settle decline refund dispute"))
   expect flow.event_name(events[4]) == "authorize"
-  expect 10 <= events.size <= 13
+  expect 10 <= events.size <= 16  // At most 3 of these lead on to the final state.
+  expect flow.expected_after(events) == "refunded"
 }
 
 test "another seed sends the notices in another order" {
