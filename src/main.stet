@@ -14,6 +14,7 @@ import ./access { Role }
 import ./accounts
 import ./attempt_routes
 import ./flow_routes
+import ./report_routes
 import ./state { database }
 
 // The only way into a shop's rows is the function that checks who is asking.
@@ -23,6 +24,7 @@ fn add_routes(edit router: http.Router<Text>) {
   accounts.add_routes(edit router)
   flow_routes.add_routes(edit router)
   attempt_routes.add_routes(edit router)
+  report_routes.add_routes(edit router)
   router.health("/healthz", () => true)
 }
 

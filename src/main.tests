@@ -162,6 +162,55 @@ test "a reviewer can watch an attempt but not answer it, and another shop can do
   })
 }
 
+// ## Reports
+
+test "a reviewer sees the coverage and the shortest failure, and another shop sees neither" {
+  with_server(() => {
+    (ann, bo, rae) = (sign_up("ann"), sign_up("bo"), appoint("rae", "reviewer"))
+    attempt = begin(ann, publish())
+    _ = play(ann, attempt, :refunds_early)
+
+    summary = rae.get(attempt)
+    expect summary.text_at("shop.name") == "ann" and summary.text_at("verdict") == "failed"
+    expect summary.json_at("required") == `{"correct":18,"wrong":1,"untested":0}`
+    expect summary.json_at("optional") == `{"correct":6,"wrong":0,"untested":0}`
+
+    transition = `{"from":"pending","event":"refund","to":"pending","required":true}`
+    coverage = rae.get("{attempt}/coverage")
+    expect coverage.json_at("items.8.transition") == transition
+    expect coverage.text_at("items.8.result") == "wrong"
+
+    failures = rae.get("{attempt}/failures")
+    expect failures.int_at("items.size") == 1
+    expect failures.json_at("items.0.transition") == transition
+    expect failures.json_at("items.0.events") == `["authorize","refund"]`
+    expect failures.text_at("items.0.reported") == "refunded"
+    expect failures.json_at("items.0.fully_shortened") == "true"
+
+    for path in ["", "/coverage", "/failures"] { expect bo.get(attempt + path).status() == 404 }
+  })
+}
+
+test "a failure that no replay brings back is reported just as it happened" {
+  with_server(() => {
+    ann = sign_up("ann")
+    attempt = begin(ann, publish())
+    order = ann.get("{attempt}/notice").text_at("notice.order")
+    var events = List<Text>()
+    for reported in ["created", "created", "lost"] {
+      events.push(ann.get("{attempt}/notice").text_at("notice.event"))
+      _ = send_answer(ann, attempt, waiting_id(ann, attempt), reported)
+    }
+
+    expect ann.get("{attempt}/failures").json_at("items.0.fully_shortened") == "false"
+    expect play(ann, attempt, :no_bug) == "failed"
+
+    failures = ann.get("{attempt}/failures")
+    expect failures.text_at("items.0.order") == order
+    expect failures.json_at("items.0.events") == json.encode(events)
+  })
+}
+
 // ## Every route
 
 fn set_up_customer(name: Str) -> Customer {

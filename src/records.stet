@@ -4,9 +4,9 @@ import json { Json }
 import server/private_rows { Private }
 import server/saved_state { Tx }
 import ./access { Viewer }
-import ./attempt { Attempt, Order, Verdict }
+import ./attempt { Attempt, Failure, Order, Verdict }
 import ./flow { Flow, Name }
-import ./state { SavedAttempt, State }
+import ./state { SavedAttempt, State, failure_key }
 
 const max_attempts_per_flow = 10_000
 
@@ -68,6 +68,8 @@ pub fn take_answer(edit state: State, tx: Tx, id: Str, answer: Answer) -> Judgme
   order = record.order_waiting_on(answer.notice)
   failure = record.saved.attempt.answer(record.flow, answer.state)
   state.attempts.put(id, Private(tx.user_id, record.saved))
+  if failure is some(found) { keep_if_shortest(edit state, tx, record, found) }
+
   Judgment {
     correct: failure is none,
     expected: record.flow.expected_after(order.sent()),
@@ -78,4 +80,13 @@ pub fn take_answer(edit state: State, tx: Tx, id: Str, answer: Answer) -> Judgme
 fn Record.order_waiting_on(self, notice_id: Str) -> Order {
   if @open_order() is some(order) and @notice_id(order) == notice_id { return order }
   fail error.conflict("That notice isn't waiting for an answer.", code: "not_waiting")
+}
+
+fn keep_if_shortest(edit state: State, tx: Tx, record: Record, failure: Failure) {
+  key = failure_key(record.id, record.flow.last_transition(failure.events))
+  known = state.failures.get(key).map(stored => {
+    access.writer_for(tx).open(stored) else panic("a failure has the same owner as its attempt")
+  })
+
+  if failure.is_shorter_than(known) { state.failures.put(key, Private(tx.user_id, failure)) }
 }

@@ -15,6 +15,8 @@ pub Shortener is store.Row
 
 pub fn Shortener.new() -> Shortener { Shortener {} }
 
+pub fn Shortener.is_shortening(self, transition: Transition) -> Bool { @searches.has(transition) }
+
 // Takes up a failure, unless one that's as short is known on the same transition. That rule is
 // what brings the replays to an end, however the shop answers them.
 pub fn Shortener.add_failure(edit self, flow: Flow, events: [EventId]) {

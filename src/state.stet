@@ -3,8 +3,8 @@ import server/private_rows { Private }
 import server/saved_state { Tx }
 import server/store
 import ./access { Role }
-import ./attempt { Attempt }
-import ./flow { Flow }
+import ./attempt { Attempt, Failure }
+import ./flow { Flow, Transition }
 
 // `number` counts the shop's attempts at this flow, from 1.
 pub data SavedAttempt { flow_id: Text, number: Int, started_at: Moment, attempt: Attempt }
@@ -17,6 +17,20 @@ pub AttemptIndexes is store.Indexes<Text, Private<SavedAttempt>> {
   }
 }
 
+pub type FailureKey = (Text, u8, u8)
+
+pub fn failure_key(attempt_id: Str, transition: Transition) -> FailureKey {
+  (attempt_id, u8(transition.from), u8(transition.event))
+}
+
+pub data FailureIndexes { attempt_and_size: store.Index<(Text, Int)> }
+
+pub FailureIndexes is store.Indexes<FailureKey, Private<Failure>> {
+  fn add_keys(edit self, key: FailureKey, stored: Private<Failure>) {
+    @attempt_and_size.add((key.0, stored.read_for_index(@attempt_and_size).events.size))
+  }
+}
+
 // A private row's owner is the shop's member id.
 pub type State {
   pub flows: store.Table<Text, Flow> = store.Table(),
@@ -25,6 +39,10 @@ pub type State {
 
   // The id of each current attempt, by flow and shop.
   pub current: store.Table<(Text, Text), Text> = store.Table(),
+
+  // The shortest failure on each transition, in each attempt.
+  pub failures: store.Table<FailureKey, Private<Failure>, store.InMemory, FailureIndexes> =
+    store.Table(),
 }
 
 pub State is store.Tables
@@ -36,7 +54,8 @@ pub State is saved_state.Stored {
 
   // If a change breaks one of these, nothing is saved.
   fn rules(before: State, after: State, edit tx: Tx) {
-    State { flows, attempts, current } = after  // A new table won't compile until it's listed here.
+    // A new table won't compile until it's listed here.
+    State { flows, attempts, current, failures } = after
 
     by_staff = flows.all_changes(before.flows, (_, _, _) => tx.role >= Role.staff.rank)
     tx.guard_rule("only staff publish a flow", by_staff)
@@ -60,5 +79,32 @@ pub State is saved_state.Stored {
     })
 
     tx.guard_rule("only a new attempt, with nothing covered, becomes current", starts_afresh)
+
+    really_failed = failures.all_changes(before.failures, (key, _, new_row) => {
+      failure = shop.open(new_row else return false) else return false
+      before.would_be_wrong(shop, key, failure)
+    })
+
+    tx.guard_rule("a failure is a wrong answer to the notices just sent", really_failed)
+
+    only_shorter = failures.all_changes(before.failures, (_, old_row, new_row) => {
+      known = shop.open(old_row else return true) else return false
+      failure = shop.open(new_row else return false) else return false
+      failure.events.size < known.events.size
+    })
+
+    tx.guard_rule("a failure gives way only to a shorter one", only_shorter)
   }
+}
+
+// Whether the failure has just the events that its attempt's open order has been sent, and a state
+// that they don't lead to.
+fn State.would_be_wrong(self, shop: access.Viewer, key: FailureKey, failure: Failure) -> Bool {
+  saved = shop.open(@attempts.get(key.0) else return false) else return false
+  flow = @flows.get(saved.flow_id) else return false
+  order = saved.attempt.order else return false
+  failure.order_number == order.number
+    and failure.events == order.sent()
+    and failure.reported != flow.expected_after(order.sent())
+    and key == failure_key(key.0, flow.last_transition(order.sent()))
 }

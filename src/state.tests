@@ -30,9 +30,15 @@ fn sample_state() -> State {
   state
 }
 
-// Returns the rule that's broken when this member makes this edit to the sample.
-fn broken_rule<E>(user_id: Str, role: Role, make_edit: fn(edit State) fails E) -> Text? {
-  before = sample_state()
+// Returns the rule that's broken when this member makes this edit to `start`, or else to the
+// sample.
+fn broken_rule<E>(
+  user_id: Str,
+  role: Role,
+  make_edit: fn(edit State) fails E,
+  start: State? = none,
+) -> Text? {
+  before = start else sample_state()
   var after = copy before, tx = saved_state.fake_tx(user_id, Moment.epoch(), role.rank)
   make_edit(edit after)
   saved_state.run_rules(before, after, edit tx)
@@ -71,4 +77,38 @@ test "only a new attempt, with nothing covered, becomes current" {
   expect broken_rule("ann", :developer, it => put_current(edit it, "ann", "new", fresh)) is none
   expect broken_rule("ann", :developer, it => put_current(edit it, "ann", "new", answered)) == rule
   expect broken_rule("ann", :developer, it => it.current.put(("flow", "ann"), "first")) == rule
+}
+
+// What Ann's second attempt would find if she got its waiting notice wrong.
+fn real_failure() -> Failure {
+  var saved = new_attempt()
+  saved.attempt.answer(payment(), "paid") else panic("the order is still new")
+}
+
+fn put_failure(edit state: State, failure: Failure) {
+  key = failure_key("second", payment().last_transition(real_failure().events))
+  state.failures.put(key, Private("ann", failure))
+}
+
+test "a failure is a wrong answer to the notices just sent" {
+  real = real_failure()
+  expect broken_rule("ann", :developer, it => put_failure(edit it, real)) is none
+
+  made_up = each(
+    Failure { ..real, reported: "created" },
+    Failure { ..real, order_number: 2 },
+    Failure { ..real, events: real.events + real.events },
+  )
+  expect broken_rule("ann", :developer, it => put_failure(edit it, made_up))
+    == "a failure is a wrong answer to the notices just sent"
+}
+
+test "a failure gives way only to a shorter one" {
+  real = real_failure()
+  var longer = sample_state(), as_short = sample_state()
+  put_failure(edit longer, Failure { ..real, events: real.events + real.events })
+  put_failure(edit as_short, Failure { ..real, reported: "refunded" })
+  expect broken_rule("ann", :developer, it => put_failure(edit it, real), longer) is none
+  expect broken_rule("ann", :developer, it => put_failure(edit it, real), as_short)
+    == "a failure gives way only to a shorter one"
 }

@@ -1,0 +1,48 @@
+// The routes that report on attempts. A reviewer sees every shop's, and a developer only their own.
+import server/http { Request, SignedIn }
+import server/verbs { Verbs }
+import ./access
+import ./paging { Page, Wanted }
+import ./records { Record }
+import ./reports { CoverageReport, FailureReport, Summary }
+import ./state { database }
+
+pub fn add_routes(edit router: http.Router<Text>) {
+  router.read("GET /attempts/:id", show)
+  router.read("GET /attempts/:id/coverage", show_coverage)
+  router.read("GET /attempts/:id/failures", list_failures)
+}
+
+fn show(caller: SignedIn<Text>, request: Request, id: Str) -> Summary {
+  summarize(database.read(request, state => records.find(state, access.viewer_for(caller), id)))
+}
+
+fn summarize(record: Record) -> Summary {
+  shop = database.members().get(record.shop_id) else panic("accounts are never removed")
+  reports.summary(record, shop.name)
+}
+
+fn show_coverage(caller: SignedIn<Text>, request: Request, id: Str) -> CoverageReport {
+  database.read(request, state => {
+    reports.coverage_report(records.find(state, access.viewer_for(caller), id))
+  })
+}
+
+// The shortest come first.
+fn list_failures(
+  caller: SignedIn<Text>,
+  request: Request,
+  id: Str,
+  wanted: Wanted,
+) -> Page<FailureReport> {
+  database.read(request, state => {
+    viewer = access.viewer_for(caller)
+    record = records.find(state, viewer, id)
+    rows = state.failures.all_by(it => it.attempt_and_size).under(id)
+    page = rows.page(wanted.from, wanted.limit, (_, stored) => {
+      reports.failure_report(record, try viewer.open(stored))
+    })
+
+    Page { items: page.items, next: page.next }
+  })
+}

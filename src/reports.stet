@@ -1,0 +1,89 @@
+// What a reviewer, or the shop itself, is shown about an attempt.
+import json { Json }
+import ./attempt { Failure, Verdict }
+import ./coverage { Mark }
+import ./description { Line, line_for }
+import ./flow { Name, Transition }
+import ./records { Record }
+
+pub type Result = untested | correct | wrong
+
+table result_of(mark: Mark) -> Result {
+  :untested             => :untested
+  :correct              => :correct
+  :wrong or :impassable => :wrong
+}
+
+fn result_for(record: Record, transition: Transition) -> Result {
+  result_of(record.saved.attempt.coverage.mark(transition))
+}
+
+pub data Tally { correct: Int, wrong: Int, untested: Int }
+pub data Shop { id: Text, name: Text }
+
+pub data Summary is Json {
+  id: Text,
+  flow: Text,
+  shop: Shop,
+  number: Int,
+  started_at: Moment,
+  verdict: Verdict,
+  required: Tally,
+  optional: Tally,
+}
+
+pub fn summary(record: Record, shop_name: Str) -> Summary {
+  flow = record.flow
+  Summary {
+    id: record.id,
+    flow: record.saved.flow_id,
+    shop: Shop { id: record.shop_id, name: shop_name },
+    number: record.saved.number,
+    started_at: record.saved.started_at,
+    verdict: record.verdict(),
+    required: tally(record, flow.required.keys()),
+    optional: tally(record, flow.transitions().filter(it => not flow.required.has(it))),
+  }
+}
+
+fn tally(record: Record, transitions: [Transition]) -> Tally {
+  results = transitions.map(transition => result_for(record, transition))
+  Tally {
+    correct: results.count(it => it is :correct),
+    wrong: results.count(it => it is :wrong),
+    untested: results.count(it => it is :untested),
+  }
+}
+
+pub data Covered { transition: Line, result: Result }
+pub data CoverageReport is Json { items: List<Covered> }
+
+pub fn coverage_report(record: Record) -> CoverageReport {
+  items = record.flow.transitions().map(transition => {
+    Covered {
+      transition: line_for(record.flow, transition),
+      result: result_for(record, transition),
+    }
+  })
+
+  CoverageReport { items }
+}
+
+pub data FailureReport is Json {
+  transition: Line,
+  order: Text,
+  events: List<Name>,
+  reported: Name,
+  fully_shortened: Bool,
+}
+
+pub fn failure_report(record: Record, failure: Failure) -> FailureReport {
+  transition = record.flow.last_transition(failure.events)
+  FailureReport {
+    transition: line_for(record.flow, transition),
+    order: record.order_id(failure.order_number),
+    events: failure.events.map(event => record.flow.event_name(event)),
+    reported: failure.reported,
+    fully_shortened: not record.saved.attempt.shortener.is_shortening(transition),
+  }
+}
