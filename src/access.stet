@@ -29,6 +29,11 @@ pub fn writer_for(tx: Tx) -> Viewer {
 
 pub fn Viewer.sees_shop(self, shop_id: Str) -> Bool { @sees_every_shop or shop_id == @id }
 
+// Returns none if the viewer sees every shop.
+pub fn Viewer.only_shop(self) -> Str? {
+  if @sees_every_shop { none } else { @id }
+}
+
 // Returns none if the viewer may not see this row.
 pub fn Viewer.open<T: Copy + Owned>(self, stored: Private<T>) -> T? {
   claim (result is not none) == (@sees_every_shop or stored.owner == @id)

@@ -4,6 +4,7 @@ import tasks
 import server/access_test { Customer }
 import server/request_search
 import server/scenarios { Reply, TestClient, anonymous, as_user, day, power_loss, start, wait }
+import server/two_worlds
 import ./samples { payment_json }
 import ./shops { Bug, state_reported }
 
@@ -211,6 +212,26 @@ test "a failure that no replay brings back is reported just as it happened" {
   })
 }
 
+test "a reviewer lists every shop and its earlier attempts, and a developer only their own" {
+  with_server(() => {
+    (flow, ann, bo, rae) = (publish(), sign_up("ann"), sign_up("bo"), appoint("rae", "reviewer"))
+    for shop in [ann, ann, bo] { _ = begin(shop, flow) }
+
+    first = rae.get("{flow}/shops?limit=1")
+    second = rae.get("{flow}/shops?limit=1&from={first.text_at("next")}")
+    expect [first, second].map(page => page.text_at("items.0.shop.name")).sorted() == ["ann", "bo"]
+    expect second.json_at("next") == "null"
+
+    own = ann.get("{flow}/shops")
+    expect own.int_at("items.size") == 1 and own.int_at("items.0.number") == 2
+
+    history = "{flow}/shops/{own.text_at("items.0.shop.id")}/attempts"
+    expect rae.get(history).text_at("items.0.verdict") == "running"
+    expect ann.get(history).text_at("items.1.verdict") == "superseded"
+    expect bo.get(history).status() == 404
+  })
+}
+
 // ## Every route
 
 fn set_up_customer(name: Str) -> Customer {
@@ -231,8 +252,20 @@ test "each route keeps shops apart" {
   access_test.run(with_server, set_up_customer, [
     :shared("GET /flows"),
     :shared("GET /flows/:id"),
-    :shared_input("POST /flows/:id/attempts", "id"),
+    :shared_input("/flows/:id/*", "id"),
   ])
+}
+
+test "no other shop can tell that Ann has made an attempt" {
+  two_worlds.run(with_server, worlds => {
+    (flow, ann, bo) = (publish(), sign_up("ann"), sign_up("bo"))
+    _ = begin(bo, flow)
+    _ = worlds.secretly(
+      owner: ann,
+      outsiders: [bo, anonymous()],
+      () => ann.post("{flow}/attempts", ""),
+    )
+  })
 }
 
 // This fails if a generated request breaks a rule in state.stet, panics or gets a 500.
