@@ -232,6 +232,61 @@ test "a reviewer lists every shop and its earlier attempts, and a developer only
   })
 }
 
+// ## Races and faults
+
+test "of two answers to one notice, only one counts" {
+  with_server(() => {
+    ann = sign_up("ann")
+    attempt = begin(ann, publish())
+    (notice_id, states) = (waiting_id(ann, attempt), ["created", "lost"])
+    statuses = simulate(only: [], () => {
+      tasks.map_index(2, i => send_answer(ann, attempt, notice_id, states[i]).status())
+    })
+
+    expect statuses.sorted() == [200, 409]
+    summary = ann.get(attempt)
+    counts = (summary.int_at("required.correct"), summary.int_at("required.wrong"))
+    expect counts == if statuses[0] == 200 { (1, 0) } else { (0, 1) }
+  })
+}
+
+test "an answer that races with two new attempts counts for neither, and one of them is current" {
+  with_server(() => {
+    (flow, ann) = (publish(), sign_up("ann"))
+    first = begin(ann, flow)
+    notice_id = waiting_id(ann, first)
+    (_, one, other) = simulate(only: [], () => {
+      tasks.all(
+        () => send_answer(ann, first, notice_id, "created"),
+        () => begin(ann, flow),
+        () => begin(ann, flow),
+      )
+    })
+
+    summaries = [ann.get(one), ann.get(other)].sorted_by(it => it.int_at("number"))
+    expect summaries.map(it => it.int_at("number")) == [2, 3]
+    expect summaries.map(it => it.text_at("verdict")) == ["superseded", "running"]
+    expect summaries.all(it => it.int_at("required.untested") == 19)
+  })
+}
+
+test "whatever fails, an answer is saved with its failure or not at all, and a retry is safe" {
+  with_server(() => {
+    ann = sign_up("ann")
+    attempt = begin(ann, publish())
+    (notice_id, keyed) = (waiting_id(ann, attempt), ann.with_header("idempotency-key", "key"))
+    reply = simulate(() => send_answer(keyed, attempt, notice_id, "lost"))
+
+    saved_count = if waiting_id(ann, attempt) == notice_id { 0 } else { 1 }
+    if reply.end is :status(200) { expect saved_count == 1 }
+    expect ann.get(attempt).int_at("required.wrong") == saved_count
+    expect ann.get("{attempt}/failures").int_at("items.size") == saved_count
+
+    expect send_answer(keyed, attempt, notice_id, "lost").json_at("correct") == "false"
+    expect ann.get(attempt).json_at("required") == `{"correct":0,"wrong":1,"untested":18}`
+  })
+}
+
 // ## Every route
 
 fn set_up_customer(name: Str) -> Customer {
