@@ -6,7 +6,7 @@
 import random
 import server/store
 import ./coverage { Coverage }
-import ./flow { EventId, Flow, Name }
+import ./flow { EventId, Flow, Name, Transition }
 import ./shortening { Shortener }
 import ./steering
 
@@ -30,10 +30,15 @@ pub type Attempt {
   pub readonly order_count: Int = 0,
   pub readonly order: Order? = none,  // none once the attempt has ended
 }
+  claim if @order is some(open) { open.number == @order_count }
 
 pub Attempt is store.Row
 
 pub fn Attempt.start(flow: Flow, seed: u64) -> Attempt {
+  // Nothing carries over from an earlier attempt.
+  claim every transition: Transition { result.coverage.mark(transition) is :untested }
+  claim if result.order is some(order) { order.sent_count == 1 }
+
   var attempt = Attempt { seed }
   attempt.open_next_order(flow)
   attempt
@@ -42,6 +47,16 @@ pub fn Attempt.start(flow: Flow, seed: u64) -> Attempt {
 // Takes the state that the shop reports after the waiting notice. Returns none if that's correct.
 pub fn Attempt.answer(edit self, flow: Flow, reported: Name) -> Failure? {
   require @order is not none
+  claim if old @order is some(asked) {
+    is_judged_fairly(flow, asked, reported, result)
+      and is_marked_fairly(
+        old @coverage,
+        @coverage,
+        flow.last_transition(asked.sent()),
+        result is none,
+      )
+      and goes_on_from(asked, @order, result is none)
+  }
 
   order = @order else panic("an order is open")
   transition = flow.last_transition(order.sent())
@@ -67,6 +82,36 @@ pub fn Attempt.answer(edit self, flow: Flow, reported: Name) -> Failure? {
   Failure { order_number: order.number, events: order.sent(), reported }
 }
 
+// There's a failure just when the answer is wrong, and it has what was really sent and reported.
+spec fn is_judged_fairly(flow: Flow, asked: Order, reported: Name, found: Failure?) -> Bool {
+  failure = found else return reported == flow.expected_after(asked.sent())
+  reported != flow.expected_after(asked.sent())
+    and failure.events == asked.events[..asked.sent_count]
+    and failure.reported == reported
+    and failure.order_number == asked.number
+}
+
+// An answer marks only the transition that was asked about. That's correct if this answer is
+// correct and no earlier one was wrong, and has failed otherwise.
+spec fn is_marked_fairly(
+  before: Coverage,
+  after: Coverage,
+  asked: Transition,
+  is_correct: Bool,
+) -> Bool {
+  is_clean = is_correct and before.mark(asked) is :untested | :correct
+  (if is_clean { after.mark(asked) is :correct } else { after.mark(asked) is :wrong | :impassable })
+    and every other: Transition { other == asked or after.mark(other) == before.mark(other) }
+}
+
+// An order gets its next notice only after a correct answer, and a new one starts at its first.
+// So `Order.sent` never has an event that the shop wasn't asked about.
+spec fn goes_on_from(asked: Order, following: Order?, is_correct: Bool) -> Bool {
+  next = following else return true
+  if next.number != asked.number { return next.number > asked.number and next.sent_count == 1 }
+  is_correct and next.events == asked.events and next.sent_count == asked.sent_count + 1
+}
+
 // Failures are shortened before any more ground is covered.
 fn Attempt.open_next_order(edit self, flow: Flow) {
   @order = none
@@ -81,6 +126,11 @@ pub type Verdict = running | passed | failed | superseded
 
 // The verdict waits for the last notice, since any answer until then could still spoil it.
 pub fn Attempt.verdict(self, flow: Flow, is_current: Bool) -> Verdict {
+  claim (result is :passed)
+    == (is_current
+      and @order is none
+      and every transition in flow.required { @coverage.mark(transition) is :correct })
+
   if not is_current { return :superseded }
   if @order is not none { return :running }
   if @coverage.meets_requirements(flow) { :passed } else { :failed }

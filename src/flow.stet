@@ -50,11 +50,16 @@ spec fn Flow.walk(self, events: [EventId]) -> StateId {
 }
 
 // The answer that a shop should give to the last of these events.
-pub fn Flow.expected_after(self, events: [EventId]) -> Name { @state_name(@state_after(events)) }
+pub fn Flow.expected_after(self, events: [EventId]) -> Name {
+  claim @states.get(u8(@walk(events))) == result
+
+  @state_name(@state_after(events))
+}
 
 // The transition that the last of these events puts a new order through.
 pub fn Flow.last_transition(self, events: [EventId]) -> Transition {
   require events.size > 0
+  claim result.from == @walk(events[..events.size - 1]) and events.last() == result.event
 
   last = events.size - 1
   Transition { from: @state_after(events[..last]), event: events[last] }

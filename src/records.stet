@@ -78,6 +78,10 @@ pub fn take_answer(edit state: State, tx: Tx, id: Str, answer: Answer) -> Judgme
 }
 
 fn Record.order_waiting_on(self, notice_id: Str) -> Order {
+  claim if succeeds {
+    @is_current and @saved.attempt.order == result and @notice_id(result) == notice_id
+  }
+
   if @open_order() is some(order) and @notice_id(order) == notice_id { return order }
   fail error.conflict("That notice isn't waiting for an answer.", code: "not_waiting")
 }

@@ -43,6 +43,8 @@ pub fn Shortener.next_replay(edit self, flow: Flow) -> List<EventId>? {
 
 // Removes as long a run of events as it can, while still ending on the transition that failed.
 fn Search.largest_untried_cut(self, flow: Flow) -> List<EventId>? {
+  claim if result is some(cut) { 0 < cut.size < @events.size }
+
   failed = flow.last_transition(@events)
   for cut_size in reverse 1..@events.size {
     for start in 0..@events.size - cut_size {

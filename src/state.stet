@@ -61,7 +61,8 @@ pub State is saved_state.Stored {
     tx.guard_rule("only staff publish a flow", by_staff)
 
     flows_are_fixed = flows.all_old_rows(before.flows, _ => false)
-    tx.guard_rule("a published flow never changes", flows_are_fixed)
+    kept_flows_are_fixed = tx.keeps_rule("a published flow never changes", flows_are_fixed)
+    proved require kept_flows_are_fixed
 
     shop = access.writer_for(tx)
     only_own_current = attempts.all_changes(before.attempts, (id, old_row, new_row) => {
@@ -70,7 +71,9 @@ pub State is saved_state.Stored {
         and current.get((saved.flow_id, tx.user_id)) == id
     })
 
-    tx.guard_rule("a shop changes only its own current attempts", only_own_current)
+    kept_only_own_current =
+      tx.keeps_rule("a shop changes only its own current attempts", only_own_current)
+    proved require kept_only_own_current
 
     starts_afresh = current.all_changes(before.current, ((_, shop_id), _, new_id) => {
       id = new_id else return false
@@ -78,14 +81,18 @@ pub State is saved_state.Stored {
       shop_id == tx.user_id and not before.attempts.has(id) and saved.attempt.coverage.is_empty()
     })
 
-    tx.guard_rule("only a new attempt, with nothing covered, becomes current", starts_afresh)
+    kept_starts_afresh =
+      tx.keeps_rule("only a new attempt, with nothing covered, becomes current", starts_afresh)
+    proved require kept_starts_afresh
 
     really_failed = failures.all_changes(before.failures, (key, _, new_row) => {
       failure = shop.open(new_row else return false) else return false
       before.would_be_wrong(shop, key, failure)
     })
 
-    tx.guard_rule("a failure is a wrong answer to the notices just sent", really_failed)
+    kept_really_failed =
+      tx.keeps_rule("a failure is a wrong answer to the notices just sent", really_failed)
+    proved require kept_really_failed
 
     only_shorter = failures.all_changes(before.failures, (_, old_row, new_row) => {
       known = shop.open(old_row else return true) else return false
@@ -93,7 +100,8 @@ pub State is saved_state.Stored {
       failure.events.size < known.events.size
     })
 
-    tx.guard_rule("a failure gives way only to a shorter one", only_shorter)
+    kept_only_shorter = tx.keeps_rule("a failure gives way only to a shorter one", only_shorter)
+    proved require kept_only_shorter
   }
 }
 
