@@ -314,12 +314,13 @@ test "each route keeps shops apart" {
 test "no other shop can tell that Ann has made an attempt" {
   two_worlds.run(with_server, worlds => {
     (flow, ann, bo) = (publish(), sign_up("ann"), sign_up("bo"))
-    _ = begin(bo, flow)
+    attempt = begin(bo, flow)
     _ = worlds.secretly(
       owner: ann,
       outsiders: [bo, anonymous()],
       () => ann.post("{flow}/attempts", ""),
     )
+    _ = send_answer(bo, attempt, waiting_id(bo, attempt), "lost")
   })
 }
 
