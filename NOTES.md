@@ -22,3 +22,16 @@
 5. Every attempt comes to an end, and a shop that gets every required transition right passes.
 6. No other shop sees my attempts, and nobody else answers for me.
 7. Only the provider's staff describe an order, and a description never changes under an attempt.
+
+## Other rules
+- A flow has at most 50 states and 50 events. A name has 1 to 64 bytes, and its case matters.
+- A flow is refused if a state can't be reached, if nothing is required, or if a line is required
+  but can only be reached through an optional one.
+- To change a flow, staff publish a new one. Passes at the old one don't count for it.
+- A reported state that the flow doesn't have is a wrong answer, and not a bad request.
+- An answer to a replay counts like any other.
+- A wrong answer on an optional transition is shortened and reported, but doesn't stop a pass.
+- Orders that cover new ground avoid a failed transition until there's no other way on. If it then
+  fails again, what lies beyond it stays untested.
+- A shop has at most 10,000 attempts at one flow. The next gets 409 `too_many_attempts`.
+- Nothing expires, apart from sessions and idempotency keys, and nothing can be deleted.

@@ -1,3 +1,112 @@
 # Payment Integration Proving Ground
 
-An HTTP service that feeds a shop's developer awkward sequences of pretend payment notices.
+An HTTP service that checks whether a shop copes with late, repeated and reordered payment notices.
+
+The provider's staff publish a **flow**: an order's states, and the events that move it. A shop's
+developer starts an **attempt**, fetches one pretend notice at a time, and reports the state that the
+shop's order ends up in. The service steers toward untested transitions. After a wrong answer it
+replays the sequence on new orders with events removed, and keeps the shortest that the shop really
+got wrong. A reviewer sees the verdict, the coverage and those failures.
+
+## Running it
+
+    stet build
+    ADMIN_NAME=root ADMIN_PASSWORD='a long password' tmp/main
+
+It listens on `HOST` and `PORT` (127.0.0.1 and 8080), and keeps its data in the folder `DATA` (data).
+In another shell, publish a flow as the admin:
+
+```sh
+api() { curl -s "127.0.0.1:8080$2" -H "Authorization: Bearer $1" ${3:+--json "$3"}; }
+field() { grep -o "\"$1\":\"[^\"]*" | head -1 | cut -d'"' -f4; }
+
+root=$(curl -s 127.0.0.1:8080/login --json '{"name":"root","password":"a long password"}' | field token)
+flow=$(api $root /flows '{
+  "name": "instant payment",
+  "states": ["created", "paid", "refunded"],
+  "events": ["settle", "refund"],
+  "initial": "created",
+  "transitions": [
+    {"from": "created", "event": "settle", "to": "paid"},
+    {"from": "paid", "event": "refund", "to": "refunded"}
+  ]
+}' | field id)
+```
+
+Then join as a shop, and get the first notice wrong. It's a refund that comes before the payment.
+
+```sh
+shop=$(curl -s 127.0.0.1:8080/join --json '{"name":"teashop","password":"a long password"}' | field token)
+attempt=$(api $shop /flows/$flow/attempts '{}' | field id)
+notice=$(api $shop /attempts/$attempt/notice | field id)
+api $shop /attempts/$attempt/answers '{"notice":"'$notice'","state":"refunded"}'
+# {"correct":false,"expected":"created","verdict":"running"}
+api $root /attempts/$attempt/failures
+```
+
+## How an attempt goes
+
+- **Every pair of a state and an event is a transition.** One that the flow doesn't list has to leave
+  the order as it is. All are required, except those listed with `"required": false` and those that
+  can only be reached through one.
+- **A notice has an `id`, an `order` and an `event`.** An order that the shop hasn't seen starts in the
+  flow's initial state. Keep fetching and answering until `notice` is null.
+- **An order gets the notices that it should ignore before the one that moves it,** and goes on to a
+  final state, where hidden harm such as a double booking shows. A wrong answer ends the order.
+- **Replays remove a run of events, the longest first,** and end on the transition that failed. A
+  failure is `fully_shortened` once every such replay has been tried.
+- **The verdict** is `running` until the last notice is answered. It's then `passed` if every required
+  transition was answered, and never wrongly, and otherwise `failed`. Starting another attempt at the
+  flow makes it `superseded`, even if it had passed.
+
+## The API
+
+Send the token from `/join` or `/login` as a bearer token. Anyone may join, as a `developer`, whose
+account stands for one shop. A `reviewer` also reads every shop's attempts, `staff` also publish flows
+and give roles, and an `admin` can also demote staff.
+
+| Route | What it does |
+|-|-|
+| `POST /join`, `POST /login` | Takes `name` and `password`, and returns the member's `id` and a `token` |
+| `POST /logout` | Ends the session |
+| `PUT /members/:id/role` | Staff give a lower-ranked member a `role`, up to their own |
+| `POST /flows` | Staff publish a flow |
+| `GET /flows`, `GET /flows/:id` | Lists the flows, or shows one with all of its transitions |
+| `POST /flows/:id/attempts` | Starts the caller's next attempt |
+| `GET /attempts/:id/notice` | The waiting `notice`, and the `verdict` |
+| `POST /attempts/:id/answers` | Takes the `notice`'s id and the order's `state`. Any notice but the waiting one gets 409 `not_waiting` |
+| `GET /attempts/:id` | The verdict, and how many transitions are correct, wrong and untested |
+| `GET /attempts/:id/coverage` | The result for each transition |
+| `GET /attempts/:id/failures` | The shortest failure on each transition, shortest first |
+| `GET /flows/:id/shops` | Each shop's current attempt |
+| `GET /flows/:id/shops/:shop_id/attempts` | All of one shop's attempts, newest first |
+| `GET /healthz` | Whether the server is ready |
+
+A list has `items`. All but the coverage come in pages of at most `?limit=` (50, up to 200): pass
+`next` as `?from=` until it's null. To retry a write and get its first reply again, send an
+`Idempotency-Key` header.
+
+## What's proved, and what's tested
+
+**Proved,** trusting the library's store and sign-in:
+- An attempt is judged `passed` exactly when it's current, it has ended, and every required transition
+  is marked correct. A new attempt has no marks. An answer marks only the transition that it was
+  about, as correct only if it's right and no earlier answer there was wrong.
+- Every failure that's saved has exactly the events that its order had been sent, and a state that
+  they don't lead to. Only a shorter failure replaces it. When an answer is judged wrong, the
+  failure has the state that was reported.
+- Only a shop changes its attempts, and only its current ones. An old attempt never becomes current
+  again, and a published flow never changes.
+- A shop's stored attempts and failures can be opened only for that shop, or for a reviewer or above.
+
+**Checked on every change, and tested:** only staff publish a flow.
+
+**Only tested:**
+- Fetching again returns the same notice, and an answer counts once, through races and crashes.
+- Steering reaches every transition, attempts end, a correct shop passes, and failures get shorter.
+  Pretend shops with known bugs test that, along with generated flows and random slips.
+- Reading and checking a description, looking up which attempt is current, passing answers in from
+  requests, and putting notices, verdicts and reports into replies.
+
+A pass covers each transition, and not each sequence, so a bug that needs a rare sequence can get
+through. Each attempt shuffles its notices afresh.
