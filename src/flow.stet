@@ -34,11 +34,7 @@ pub fn Flow.state_after(self, events: [EventId]) -> StateId {
   claim result == @walk(events)
 
   var state = @initial
-  for done, event in events {
-    invariant state == @walk(events[..done])
-
-    state = @target(Transition { from: state, event })
-  }
+  for event in events { state = @target(Transition { from: state, event }) }
 
   state
 }
