@@ -51,7 +51,7 @@ api $root /attempts/$attempt/failures
   can only be reached through one.
 - **A notice has an `id`, an `order` and an `event`.** An order that the shop hasn't seen starts in the
   flow's initial state. Keep fetching and answering until `notice` is null.
-- **An order gets the notices that it should ignore before the one that moves it,** and goes on to a
+- **Untested notices that an order should ignore come before one that moves it.** It goes on to a
   final state, where hidden harm such as a double booking shows. A wrong answer ends the order.
 - **Replays remove a run of events, the longest first,** and end on the transition that failed. A
   failure is `fully_shortened` once every such replay has been tried.
