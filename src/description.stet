@@ -36,14 +36,81 @@ pub fn line_for(flow: Flow, transition: Transition) -> Line {
   }
 }
 
+spec fn Description.is_about(self, line: Line, transition: Transition) -> Bool {
+  @states.get(u8(transition.from)) == line.from and @events.get(u8(transition.event)) == line.event
+}
+
+spec fn Description.calls_optional(self, transition: Transition) -> Bool {
+  any line in @transitions { @is_about(line, transition) and not line.required }
+}
+
 // Fails with a 400 that names the field at fault.
 pub fn Description.to_flow(self) -> Flow {
+  claim if succeeds { result.required.size > 0 and result.is_passable() }
+  claim if succeeds {
+    result.name == @name
+      and result.states == @states
+      and result.events == @events
+      and @states.get(u8(result.initial)) == @initial
+  }
+
+  // No line is dropped, and each has the target and the requirement that staff gave it.
+  claim if succeeds {
+    every line in @transitions {
+      any it: Transition { @is_about(line, it) }
+    }
+  }
+
+  claim if succeeds {
+    every line in @transitions {
+      every it: Transition {
+        if @is_about(line, it) {
+          @states.get(u8(result.target(it))) == line.to and result.required.has(it) == line.required
+        }
+      }
+    }
+  }
+
+  // Nothing but a line moves an order.
+  claim if succeeds {
+    every it: Transition {
+      result.target(it) == it.from or any line in @transitions { @is_about(line, it) }
+    }
+  }
+
+  // What's required is all that an order can be put through without an optional line.
+  claim if succeeds {
+    every it: Transition {
+      result.required.has(it)
+        == (result.has_event(it.event)
+          and not @calls_optional(it)
+          and result.can_reach(it.from, step => not @calls_optional(step)))
+    }
+  }
+
   check_distinct("states", @states)
   check_distinct("events", @events)
   initial = @find_state("initial", @initial)
 
   var listed = Map<Transition, Line>(), moves = Map<Transition, StateId>()
   for index, line in @transitions {
+    invariant every it, known in listed {
+      @transitions.has(known)
+        and @is_about(known, it)
+        and @states.get(u8(moves.get(it) else it.from)) == known.to
+    }
+
+    invariant every it, _ in moves { listed.has(it) }
+    invariant every known in @transitions[..index] {
+      any it: Transition { @is_about(known, it) }
+    }
+
+    invariant every known in @transitions[..index] {
+      every it: Transition {
+        if @is_about(known, it) { listed.get(it) == known }
+      }
+    }
+
     field = "transitions[{index}]"
     from = @find_state("{field}.from", line.from)
     transition = Transition { from, event: @find_event("{field}.event", line.event) }
@@ -55,7 +122,29 @@ pub fn Description.to_flow(self) -> Flow {
 
   var flow = Flow { name: @name, states: @states, events: @events, initial, moves, required: Set() }
   check_reachable(flow)
+  spec draft = flow
   flow.required = required_transitions(flow, listed)
+
+  prove every it: Transition { is_optional(listed, it) == @calls_optional(it) }
+  proof draft.allow_more(
+    step => not is_optional(listed, step),
+    flow,
+    step => not @calls_optional(step),
+  )
+  proof flow.allow_more(
+    step => not @calls_optional(step),
+    draft,
+    step => not is_optional(listed, step),
+  )
+  proof flow.stays_among_states(step => not @calls_optional(step))
+  prove every it: Transition {
+    flow.required.has(it)
+      == (flow.has_event(it.event)
+        and not @calls_optional(it)
+        and flow.can_reach(it.from, step => not @calls_optional(step)))
+  }
+
+  proof flow.allow_more(step => not @calls_optional(step), flow, step => flow.required.has(step))
   flow
 }
 
@@ -64,8 +153,26 @@ pub fn Description.to_flow(self) -> Flow {
 fn required_transitions(flow: Flow, listed: Map<Transition, Line>) -> Set<Transition> {
   // No shop can pass without answering anything.
   claim if succeeds { result.size > 0 }
+  claim if succeeds {
+    every it, line in listed {
+      if flow.has_event(it.event) and u8(it.from) < flow.states.size {
+        result.has(it) == line.required
+      }
+    }
+  }
+
+  claim if succeeds {
+    every it: Transition {
+      result.has(it)
+        == (flow.has_event(it.event)
+          and u8(it.from) < flow.states.size
+          and not is_optional(listed, it)
+          and flow.can_reach(it.from, step => not is_optional(listed, step)))
+    }
+  }
 
   routes = flow.routes_from(flow.initial, transition => not is_optional(listed, transition))
+  prove every state, _ in routes { flow.can_reach(state, step => not is_optional(listed, step)) }
   for index, transition in listed.keys() {
     check(
       routes.has(transition.from) or is_optional(listed, transition),
@@ -96,6 +203,12 @@ fn check_reachable(flow: Flow) {
 }
 
 fn check_distinct(field: Str, names: [Name]) {
+  claim if succeeds {
+    every j in 0..names.size {
+      every i in 0..j { names[i] != names[j] }
+    }
+  }
+
   for index, name in names {
     check(not names[..index].has(name), "{field}[{index}]", "is listed twice")
   }

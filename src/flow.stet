@@ -25,6 +25,8 @@ pub data Flow {
 pub fn Flow.state_name(self, state: StateId) -> Name { @states[u8(state)] }
 pub fn Flow.event_name(self, event: EventId) -> Name { @events[u8(event)] }
 
+pub spec fn Flow.has_event(self, event: EventId) -> Bool { u8(event) < @events.size }
+
 pub fn Flow.target(self, transition: Transition) -> StateId {
   @moves.get(transition) else transition.from
 }
@@ -62,6 +64,8 @@ pub fn Flow.last_transition(self, events: [EventId]) -> Transition {
 }
 
 pub fn Flow.transitions_from(self, from: StateId) -> List<Transition> {
+  claim every it: Transition { result.has(it) == (it.from == from and @has_event(it.event)) }
+
   List.filled_by(@events.size, event => Transition { from, event: EventId(u8(event)) })
 }
 
@@ -70,9 +74,44 @@ pub fn Flow.is_final(self, state: StateId) -> Bool {
 }
 
 pub fn Flow.transitions(self) -> List<Transition> {
+  claim every it: Transition {
+    result.has(it) == (u8(it.from) < @states.size and @has_event(it.event))
+  }
+
   var all = List<Transition>()
-  for state in 0..@states.size { all.append(@transitions_from(StateId(u8(state)))) }
+  for state in 0..@states.size {
+    invariant every it: Transition {
+      all.has(it) == (u8(it.from) < state and @has_event(it.event))
+    }
+
+    all.append(@transitions_from(StateId(u8(state))))
+  }
+
   all
+}
+
+// Where these events lead from `start`, or none if they need a transition that isn't allowed.
+pub spec fn Flow.follow(
+  self,
+  start: StateId,
+  events: [EventId],
+  may_take: fn(Transition) -> Bool,
+) -> StateId? {
+  event = events.last() else return start
+  from = try @follow(start, events[..events.size - 1], may_take)
+  transition = Transition { from, event }
+  if @has_event(event) and may_take(transition) { @target(transition) } else { none }
+}
+
+pub spec fn Flow.can_reach(self, state: StateId, may_take: fn(Transition) -> Bool) -> Bool {
+  any route: List<EventId> { @follow(@initial, route, may_take) == state }
+}
+
+// A shop can get to each required transition without taking an optional one.
+pub spec fn Flow.is_passable(self) -> Bool {
+  every it in @required {
+    @has_event(it.event) and @can_reach(it.from, step => @required.has(step))
+  }
 }
 
 // Returns a shortest list of events to each state that can be reached from `start` by transitions
@@ -82,11 +121,37 @@ pub fn Flow.routes_from(
   start: StateId,
   may_take: fn(Transition) -> Bool,
 ) -> Map<StateId, List<EventId>> {
+  claim every state, route in result { @follow(start, route, may_take) == state }
+  claim every route: List<EventId> {
+    if @follow(start, route, may_take) is some(state) { result.has(state) }
+  }
+
   var routes = Map<StateId, List<EventId>>(), waiting = Deque<(StateId, List<EventId>)>()
   routes[start] = []
   waiting.push_back((start, []))
   while waiting.pop_front() is some((state, route)) {
-    for transition in @transitions_from(state) {
+    invariant routes.has(start)
+    invariant every end, way in routes { @follow(start, way, may_take) == end }
+    invariant every next in waiting { @follow(start, next.1, may_take) == next.0 }
+    invariant every it: Transition {
+      if routes.has(it.from) and @has_event(it.event) and may_take(it) {
+        routes.has(@target(it)) or any next in waiting { next.0 == it.from }
+      }
+    }
+
+    leaving = @transitions_from(state)
+    for done, transition in leaving {
+      invariant routes.has(start)
+      invariant every end, way in routes { @follow(start, way, may_take) == end }
+      invariant every next in waiting { @follow(start, next.1, may_take) == next.0 }
+      invariant every it: Transition {
+        if routes.has(it.from) and @has_event(it.event) and may_take(it) {
+          routes.has(@target(it))
+            or leaving[done..].has(it)
+            or any next in waiting { next.0 == it.from }
+        }
+      }
+
       target = @target(transition)
       if routes.has(target) or not may_take(transition) { continue }
       longer = route + [transition.event]
@@ -96,4 +161,38 @@ pub fn Flow.routes_from(
   }
 
   routes
+}
+
+// A state stays within reach if more transitions are allowed, whatever else in the flow changes.
+pub proof fn Flow.allow_more(
+  self,
+  fewer: fn(Transition) -> Bool,
+  other: Flow,
+  more: fn(Transition) -> Bool,
+) {
+  require other.initial == @initial and other.events == @events and identical(other.moves, @moves)
+  require every it: Transition {
+    if @has_event(it.event) and fewer(it) and @can_reach(it.from, fewer) { more(it) }
+  }
+
+  claim every state: StateId {
+    if @can_reach(state, fewer) { other.can_reach(state, more) }
+  }
+
+  prove every route: List<EventId> {
+    if @follow(@initial, route, fewer) is some(end) {
+      other.follow(other.initial, route, more) == end
+    }
+  }
+}
+
+pub proof fn Flow.stays_among_states(self, may_take: fn(Transition) -> Bool) {
+  require u8(@initial) < @states.size and every _, to in @moves { u8(to) < @states.size }
+  claim every state: StateId {
+    if @can_reach(state, may_take) { u8(state) < @states.size }
+  }
+
+  prove every route: List<EventId> {
+    if @follow(@initial, route, may_take) is some(end) { u8(end) < @states.size }
+  }
 }
