@@ -38,6 +38,7 @@ pub fn Attempt.start(flow: Flow, seed: u64) -> Attempt {
   // Nothing carries over from an earlier attempt.
   claim every transition: Transition { result.coverage.mark(transition) is :untested }
   claim if result.order is some(order) { order.sent_count == 1 }
+  claim result.is_open_or_done(flow)
 
   var attempt = Attempt { seed }
   attempt.open_next_order(flow)
@@ -57,6 +58,8 @@ pub fn Attempt.answer(edit self, flow: Flow, reported: Name) -> Failure? {
       )
       and goes_on_from(asked, @order, result is none)
   }
+
+  claim @is_open_or_done(flow)
 
   order = @order else panic("an order is open")
   transition = flow.last_transition(order.sent())
@@ -112,6 +115,11 @@ spec fn goes_on_from(asked: Order, following: Order?, is_correct: Bool) -> Bool 
   is_correct and next.events == asked.events and next.sent_count == asked.sent_count + 1
 }
 
+// An attempt ends only once there's nothing left that it could test.
+pub spec fn Attempt.is_open_or_done(self, flow: Flow) -> Bool {
+  @order is not none or @coverage.is_exhausted(flow)
+}
+
 // Failures are shortened before any more ground is covered.
 fn Attempt.open_next_order(edit self, flow: Flow) {
   @order = none
@@ -134,4 +142,20 @@ pub fn Attempt.verdict(self, flow: Flow, is_current: Bool) -> Verdict {
   if not is_current { return :superseded }
   if @order is not none { return :running }
   if @coverage.meets_requirements(flow) { :passed } else { :failed }
+}
+
+// A shop never fails for want of being asked: it has to get a required transition wrong.
+pub proof fn fails_only_by_a_wrong_answer(flow: Flow, attempt: Attempt) {
+  require flow.is_passable() and attempt.is_open_or_done(flow)
+  claim if attempt.verdict(flow, true) is :failed {
+    any it in flow.required { attempt.coverage.mark(it) is :wrong | :impassable }
+  }
+
+  if every it in flow.required { attempt.coverage.mark(it) is not :impassable } {
+    flow.allow_more(
+      step => flow.required.has(step),
+      flow,
+      step => attempt.coverage.mark(step) is not :impassable,
+    )
+  }
 }

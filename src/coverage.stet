@@ -40,3 +40,13 @@ pub fn Coverage.note_impassable(edit self, transition: Transition) {
 pub fn Coverage.meets_requirements(self, flow: Flow) -> Bool {
   flow.required.all(transition => @mark(transition) is :correct)
 }
+
+// Every transition has been answered, apart from any that lie behind an impassable one.
+pub spec fn Coverage.is_exhausted(self, flow: Flow) -> Bool {
+  every it: Transition {
+    if flow.has_event(it.event)
+        and flow.can_reach(it.from, step => @mark(step) is not :impassable) {
+      @mark(it) is not :untested
+    }
+  }
+}

@@ -10,6 +10,8 @@ const max_further_events = 12
 
 // Returns none if no untested transition can be reached.
 pub fn plan_order(flow: Flow, coverage: Coverage, edit rng: Rng) -> List<EventId>? {
+  claim if result is none { coverage.is_exhausted(flow) }
+
   var events = try first_leg(flow, coverage, edit rng)
   max_size = events.size + max_further_events
   while safe_leg(flow, coverage, events, edit rng) is some(leg)
@@ -53,11 +55,36 @@ fn leg_to_untested(
   edit rng: Rng,
   may_take: fn(Transition) -> Bool,
 ) -> List<EventId>? {
+  claim if result is none and planned.is_empty() {
+    every it: Transition {
+      if flow.has_event(it.event) and flow.can_reach(it.from, may_take) {
+        coverage.mark(it) is not :untested
+      }
+    }
+  }
+
   taken = Set.of(List.filled_by(planned.size, last => flow.last_transition(planned[..last + 1])))
-  for state, route in flow.routes_from(flow.state_after(planned), may_take) {
+  routes = flow.routes_from(flow.state_after(planned), may_take)
+  for state, route in routes {
+    invariant every it: Transition {
+      if planned.is_empty()
+          and flow.has_event(it.event)
+          and routes.has(it.from)
+          and not _rest.has(it.from) {
+        coverage.mark(it) is not :untested
+      }
+    }
+
     untested = flow.transitions_from(state)
       .filter(it => coverage.mark(it) is :untested and not taken.has(it))
     if most_awkward(flow, untested, edit rng) is some(chosen) { return route + [chosen.event] }
+    prove every it in flow.transitions_from(state) {
+      coverage.mark(it) is not :untested or taken.has(it)
+    }
+  }
+
+  prove every state: StateId {
+    if planned.is_empty() and flow.can_reach(state, may_take) { routes.has(state) }
   }
 
   none
@@ -65,5 +92,7 @@ fn leg_to_untested(
 
 // The notices that a shop should ignore come first, so that the move is tested after them.
 fn most_awkward(flow: Flow, choices: [Transition], edit rng: Rng) -> Transition? {
+  claim (result is none) == choices.is_empty()
+
   rng.choice(choices.filter(it => not flow.moves.has(it))) else rng.choice(choices)
 }
