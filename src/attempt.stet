@@ -39,6 +39,9 @@ pub fn Attempt.start(flow: Flow, seed: u64) -> Attempt {
   claim every transition: Transition { result.coverage.mark(transition) is :untested }
   claim if result.order is some(order) { order.sent_count == 1 }
   claim result.is_open_or_done(flow)
+  claim every it: Transition {
+    result.shortener.shortest_size(it) is none and not result.shortener.is_shortening(it)
+  }
 
   var attempt = Attempt { seed }
   attempt.open_next_order(flow)
@@ -60,6 +63,30 @@ pub fn Attempt.answer(edit self, flow: Flow, reported: Name) -> Failure? {
   }
 
   claim @is_open_or_done(flow)
+  claim if old @order is some(asked) {
+    is_shortened_fairly(
+      old @shortener,
+      @shortener,
+      flow,
+      flow.last_transition(asked.sent()),
+      result,
+    )
+  }
+
+  // A replay counts as tried only once it has been opened as an order.
+  claim every it: Transition {
+    every replay: List<EventId> {
+      if @shortener.has_tried(it, replay) and not (old @shortener).has_tried(it, replay) {
+        @order is some(opened) and opened.events == replay and opened.sent_count == 1
+      }
+    }
+  }
+
+  // An order isn't cut short while it's answered correctly, and no search ends in the middle of
+  // one.
+  claim if old @order is some(asked) and result is none and asked.sent_count < asked.events.size {
+    @order?.number == asked.number and identical(@shortener, old @shortener)
+  }
 
   order = @order else panic("an order is open")
   transition = flow.last_transition(order.sent())
@@ -115,9 +142,34 @@ spec fn goes_on_from(asked: Order, following: Order?, is_correct: Bool) -> Bool 
   is_correct and next.events == asked.events and next.sent_count == asked.sent_count + 1
 }
 
-// An attempt ends only once there's nothing left that it could test.
+// A failure that's the shortest yet on its transition is taken up, and none is put down while it
+// has a cut that hasn't been tried.
+spec fn is_shortened_fairly(
+  before: Shortener,
+  after: Shortener,
+  flow: Flow,
+  asked: Transition,
+  found: Failure?,
+) -> Bool {
+  every it: Transition {
+    if it == asked and found is some(failure) and before.would_take_up(it, failure.events) {
+      after.shortest_size(it) == failure.events.size
+        and after.sees_through(before, flow, it, failure.events)
+    } else {
+      after.shortest_size(it) == before.shortest_size(it)
+        and if before.subject(it) is some(events) {
+          after.sees_through(before, flow, it, events)
+        } else {
+          not after.is_shortening(it)
+        }
+    }
+  }
+}
+
+// An attempt ends only once there's nothing left that it could test or shorten.
 pub spec fn Attempt.is_open_or_done(self, flow: Flow) -> Bool {
-  @order is not none or @coverage.is_exhausted(flow)
+  @order is not none
+    or (@coverage.is_exhausted(flow) and every it: Transition { not @shortener.is_shortening(it) })
 }
 
 // Failures are shortened before any more ground is covered.

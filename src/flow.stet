@@ -41,7 +41,7 @@ pub fn Flow.state_after(self, events: [EventId]) -> StateId {
   state
 }
 
-spec fn Flow.walk(self, events: [EventId]) -> StateId {
+pub spec fn Flow.walk(self, events: [EventId]) -> StateId {
   event = events.last() else return @initial
   from = @walk(events[..events.size - 1])
   @moves.get(Transition { from, event }) else from

@@ -17,6 +17,47 @@ pub fn Shortener.new() -> Shortener { Shortener {} }
 
 pub fn Shortener.is_shortening(self, transition: Transition) -> Bool { @searches.has(transition) }
 
+// The failure that's being shortened on this transition.
+pub spec fn Shortener.subject(self, transition: Transition) -> List<EventId>? {
+  @searches.get(transition)?.events
+}
+
+pub spec fn Shortener.shortest_size(self, transition: Transition) -> Size? {
+  @shortest_sizes.get(transition)
+}
+
+pub spec fn Shortener.would_take_up(self, transition: Transition, events: [EventId]) -> Bool {
+  if @shortest_size(transition) is some(size) { events.size < size } else { true }
+}
+
+pub spec fn Shortener.has_tried(self, transition: Transition, replay: [EventId]) -> Bool {
+  @searches.get(transition) is some(search) and search.tried.has(replay)
+}
+
+// A cut removes one run of a failure's events, and still has the last arrive in the same state.
+pub spec fn is_cut(flow: Flow, events: [EventId], replay: [EventId]) -> Bool {
+  any size in 1..events.size {
+    any start in 0..events.size - size {
+      replay == events[..start] + events[start + size..]
+        and flow.walk(replay[..replay.size - 1]) == flow.walk(events[..events.size - 1])
+    }
+  }
+}
+
+// Either these events are still being shortened, or every cut of them had been tried `before`.
+pub spec fn Shortener.sees_through(
+  self,
+  before: Shortener,
+  flow: Flow,
+  transition: Transition,
+  events: [EventId],
+) -> Bool {
+  if @subject(transition) is some(subject) { return subject == events }
+  every replay: List<EventId> {
+    if is_cut(flow, events, replay) { before.has_tried(transition, replay) }
+  }
+}
+
 // Takes up a failure, unless one that's as short is known on the same transition. That rule is
 // what brings the replays to an end, however the shop answers them.
 pub fn Shortener.add_failure(edit self, flow: Flow, events: [EventId]) {
@@ -28,7 +69,20 @@ pub fn Shortener.add_failure(edit self, flow: Flow, events: [EventId]) {
 
 // Returns none once no failure can be shortened any further.
 pub fn Shortener.next_replay(edit self, flow: Flow) -> List<EventId>? {
-  for transition in @searches.keys() {
+  claim @follows_from(old self, flow, result)
+  claim if result is none {
+    every it: Transition { not @is_shortening(it) }
+  }
+
+  spec keys = @searches.keys()
+  for done, transition in @searches.keys() {
+    invariant every it in keys[..done] { not @searches.has(it) }
+    invariant every it, search in @searches {
+      (old @searches).get(it) is some(was) and identical(search, was)
+    }
+
+    invariant every it, search in old @searches { @searches.has(it) or search.is_finished(flow) }
+
     edit search = @searches.get(transition) else panic("it's one of the keys")
     if search.largest_untried_cut(flow) is some(replay) {
       search.tried.add(replay)
@@ -41,13 +95,52 @@ pub fn Shortener.next_replay(edit self, flow: Flow) -> List<EventId>? {
   none
 }
 
+spec fn Shortener.follows_from(
+  self,
+  before: Shortener,
+  flow: Flow,
+  proposed: List<EventId>?,
+) -> Bool {
+  every it: Transition {
+    @shortest_size(it) == before.shortest_size(it)
+      and (if before.subject(it) is some(events) {
+        @sees_through(before, flow, it, events)
+      } else {
+        not @is_shortening(it)
+      })
+      and every replay: List<EventId> {
+        if @has_tried(it, replay) { before.has_tried(it, replay) or proposed == replay }
+      }
+  }
+}
+
+spec fn Search.is_finished(self, flow: Flow) -> Bool {
+  every replay: List<EventId> {
+    if is_cut(flow, @events, replay) { @tried.has(replay) }
+  }
+}
+
+spec fn Search.is_done_with(self, flow: Flow, start: Int, size: Int) -> Bool {
+  if not (0 <= start and 0 < size < @events.size - start) { return true }
+  replay = @events[..start] + @events[start + size..]
+  @tried.has(replay)
+    or flow.walk(replay[..replay.size - 1]) != flow.walk(@events[..@events.size - 1])
+}
+
 // Removes as long a run of events as it can, while still ending on the transition that failed.
 fn Search.largest_untried_cut(self, flow: Flow) -> List<EventId>? {
   claim if result is some(cut) { 0 < cut.size < @events.size }
+  claim if result is none { @is_finished(flow) }
 
   failed = flow.last_transition(@events)
   for cut_size in reverse 1..@events.size {
+    invariant every size in cut_size..@events.size {
+      every from in 0..@events.size - size { @is_done_with(flow, from, size) }
+    }
+
     for start in 0..@events.size - cut_size {
+      invariant every from in 0..start { @is_done_with(flow, from, cut_size) }
+
       replay = @events[..start] + @events[start + cut_size..]
       if flow.last_transition(replay) == failed and not @tried.has(replay) { return replay }
     }
