@@ -25,6 +25,27 @@ pub fn Coverage.has_failed(self, transition: Transition) -> Bool {
   @mark(transition) is :wrong | :impassable
 }
 
+pub fn Coverage.differs_only_at(self, other: Coverage, transition: Transition) -> Bool {
+  claim result == every it: Transition { it == transition or @mark(it) == other.mark(it) }
+
+  @has_marks_of(other, transition) and other.has_marks_of(self, transition)
+}
+
+fn Coverage.has_marks_of(self, other: Coverage, ignored: Transition) -> Bool {
+  for at in 0..other.marks.size {
+    (transition, mark) = (other.marks.key_at(at), other.marks.value_at(at))
+
+    // This runs at every answer. Marks keep their positions, so few of them need a lookup.
+    if at < @marks.size and @marks.key_at(at) == transition and @marks.value_at(at) == mark {
+      continue
+    }
+
+    if transition != ignored and @mark(transition) != mark { return false }
+  }
+
+  true
+}
+
 pub fn Coverage.note_correct(edit self, transition: Transition) {
   if @mark(transition) is :untested { @marks[transition] = :correct }
 }

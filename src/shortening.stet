@@ -22,7 +22,7 @@ pub spec fn Shortener.subject(self, transition: Transition) -> List<EventId>? {
   @searches.get(transition)?.events
 }
 
-pub spec fn Shortener.shortest_size(self, transition: Transition) -> Size? {
+pub fn Shortener.shortest_size(self, transition: Transition) -> Size? {
   @shortest_sizes.get(transition)
 }
 

@@ -3,8 +3,8 @@ import server/private_rows { Private }
 import server/saved_state { Tx }
 import server/store
 import ./access { Role }
-import ./attempt { Attempt, Failure }
-import ./flow { Flow, Transition }
+import ./attempt { Attempt, Failure, Order }
+import ./flow { EventId, Flow, StateId, Transition }
 
 // `number` counts the shop's attempts at this flow, from 1.
 pub data SavedAttempt { flow_id: Text, number: Int, started_at: Moment, attempt: Attempt }
@@ -75,15 +75,27 @@ pub State is saved_state.Stored {
       tx.keeps_rule("a shop changes only its own current attempts", only_own_current)
     proved require kept_only_own_current
 
-    starts_afresh = current.all_changes(before.current, ((_, shop_id), _, new_id) => {
+    starts_afresh = current.all_changes(before.current, ((flow_id, shop_id), _, new_id) => {
       id = new_id else return false
       saved = shop.open(attempts.get(id) else return false) else return false
-      shop_id == tx.user_id and not before.attempts.has(id) and saved.attempt.coverage.is_empty()
+      shop_id == tx.user_id
+        and flow_id == saved.flow_id
+        and not before.attempts.has(id)
+        and saved.attempt.coverage.is_empty()
     })
 
     kept_starts_afresh =
       tx.keeps_rule("only a new attempt, with nothing covered, becomes current", starts_afresh)
     proved require kept_starts_afresh
+
+    by_one_answer = attempts.all_changes(before.attempts, (_, old_row, new_row) => {
+      step = before.step(shop, old_row else return true, new_row) else return false
+      step.is_one_answer()
+    })
+
+    kept_by_one_answer =
+      tx.keeps_rule("an attempt changes only by one answer to its waiting notice", by_one_answer)
+    proved require kept_by_one_answer
 
     really_failed = failures.all_changes(before.failures, (key, _, new_row) => {
       failure = shop.open(new_row else return false) else return false
@@ -102,6 +114,25 @@ pub State is saved_state.Stored {
 
     kept_only_shorter = tx.keeps_rule("a failure gives way only to a shorter one", only_shorter)
     proved require kept_only_shorter
+
+    failure_is_kept = attempts.all_changes(before.attempts, (id, old_row, new_row) => {
+      step = before.step(shop, old_row else return true, new_row) else return false
+      if not step.shows_wrong_answer() { return true }
+      stored = failures.get(failure_key(id, step.transition)) else return false
+      shop.open(stored) is some(failure) and failure.events.size <= step.asked.sent_count
+    })
+
+    kept_failure_is_kept =
+      tx.keeps_rule("a wrong answer's failure, or one as short, is kept", failure_is_kept)
+    proved require kept_failure_is_kept
+
+    failure_counts = failures.all_changes(before.failures, ((id, from, event), _, _) => {
+      saved = shop.open(attempts.get(id) else return false) else return false
+      saved.attempt.coverage.has_failed(Transition { from: StateId(from), event: EventId(event) })
+    })
+
+    kept_failure_counts = tx.keeps_rule("a failure's transition is marked wrong", failure_counts)
+    proved require kept_failure_counts
   }
 }
 
@@ -115,4 +146,48 @@ fn State.would_be_wrong(self, shop: access.Viewer, key: FailureKey, failure: Fai
     and failure.events == order.sent()
     and failure.reported != flow.expected_after(order.sent())
     and key == failure_key(key.0, flow.last_transition(order.sent()))
+}
+
+// An attempt before and after a change, with the order and the transition that were waiting.
+type Step { before: Attempt, after: Attempt, asked: Order, transition: Transition }
+
+// Returns none if no notice was waiting, or if the row is no longer the same attempt.
+fn State.step(
+  self,
+  shop: access.Viewer,
+  old_row: Private<SavedAttempt>,
+  new_row: Private<SavedAttempt>?,
+) -> Step? {
+  (was, now) = (try shop.open(old_row), try shop.open(try new_row))
+  if now.flow_id != was.flow_id or now.number != was.number or now.started_at != was.started_at {
+    return none
+  }
+
+  asked = try was.attempt.order
+  transition = (try @flows.get(was.flow_id)).last_transition(asked.sent())
+  Step { before: was.attempt, after: now.attempt, asked, transition }
+}
+
+fn Step.is_one_answer(self) -> Bool {
+  (was, now) = (@before.coverage, @after.coverage)
+  now.differs_only_at(was, @transition)
+    and now.mark(@transition) is not :untested
+    and (now.has_failed(@transition) or not was.has_failed(@transition))
+    and @moves_to_next_notice()
+}
+
+fn Step.moves_to_next_notice(self) -> Bool {
+  next = @after.order else return true
+  if next.number != @asked.number { return next.number > @asked.number and next.sent_count == 1 }
+  next.events == @asked.events and next.sent_count == @asked.sent_count + 1
+}
+
+// A rule can't see the answer, so it looks for what only a wrong one does.
+fn Step.shows_wrong_answer(self) -> Bool {
+  is_newly_marked = @after.coverage.has_failed(@transition)
+    and @after.coverage.mark(@transition) != @before.coverage.mark(@transition)
+  is_cut_short = @asked.sent_count < @asked.events.size and @after.order?.number != @asked.number
+  is_taken_up =
+    @after.shortener.shortest_size(@transition) != @before.shortener.shortest_size(@transition)
+  is_newly_marked or is_cut_short or is_taken_up
 }

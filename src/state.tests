@@ -1,5 +1,6 @@
 // These tests break each rule in `State.rules` on purpose. The routes never do, so nothing else
 // would notice if a rule were weakened or removed.
+import ./flow { Name }
 import ./samples { payment }
 
 fn new_attempt() -> SavedAttempt {
@@ -11,11 +12,14 @@ fn new_attempt() -> SavedAttempt {
   }
 }
 
-fn answered_attempt() -> SavedAttempt {
+// The right answer to each of the first four notices is "created".
+fn answered_with(answers: [Name]) -> SavedAttempt {
   var saved = new_attempt()
-  _ = saved.attempt.answer(payment(), "created")
+  for reported in answers { _ = saved.attempt.answer(payment(), reported) }
   saved
 }
+
+fn answered_attempt() -> SavedAttempt { answered_with(["created"]) }
 
 fn put_current(edit state: State, shop_id: Str, id: Str, saved: SavedAttempt) {
   state.attempts.put(id, Private(shop_id, saved))
@@ -77,6 +81,43 @@ test "only a new attempt, with nothing covered, becomes current" {
   expect broken_rule("ann", :developer, it => put_current(edit it, "ann", "new", fresh)) is none
   expect broken_rule("ann", :developer, it => put_current(edit it, "ann", "new", answered)) == rule
   expect broken_rule("ann", :developer, it => it.current.put(("flow", "ann"), "first")) == rule
+  expect broken_rule("ann", :developer, state => {
+    put_current(edit state, "ann", "new", fresh)
+    state.current.put(("another flow", "ann"), "new")
+  }) == rule
+}
+
+// Returns the rule that's broken when Ann's current attempt goes from `was` to `now`, and no
+// failure is saved.
+fn broken_by_step(was: SavedAttempt, now: SavedAttempt) -> Text? {
+  var start = sample_state()
+  put_current(edit start, "ann", "second", was)
+  broken_rule("ann", :developer, it => put_current(edit it, "ann", "second", now), start)
+}
+
+test "an attempt changes only by one answer to its waiting notice" {
+  (once, twice) = (answered_attempt(), answered_with(["created", "created"]))
+  expect broken_by_step(once, twice) is none
+
+  // Its order is just like `twice`'s, but it has a mark on a transition that was never asked about.
+  var padded = new_attempt()
+  _ = padded.attempt.answer(Flow { ..payment(), initial: StateId(3) }, "refunded")
+  _ = padded.attempt.answer(payment(), "created")
+
+  forged = each(
+    padded,
+    new_attempt(),
+    answered_with(["created", "created", "created"]),
+    SavedAttempt { ..twice, number: 2 },
+    SavedAttempt { ..twice, started_at: twice.started_at + 1s },
+  )
+  expect broken_by_step(once, forged)
+    == "an attempt changes only by one answer to its waiting notice"
+}
+
+test "a wrong answer can't be taken back" {
+  expect broken_by_step(answered_with(["created", "lost"]), answered_with(["created", "created"]))
+    == "an attempt changes only by one answer to its waiting notice"
 }
 
 // What Ann's second attempt would find if she got its waiting notice wrong.
@@ -90,16 +131,44 @@ fn put_failure(edit state: State, failure: Failure) {
   state.failures.put(key, Private("ann", failure))
 }
 
+fn put_wrong_answer(edit state: State, failure: Failure) {
+  put_current(edit state, "ann", "second", answered_with(["paid"]))
+  put_failure(edit state, failure)
+}
+
+test "a wrong answer's failure, or one as short, is kept" {
+  rule = "a wrong answer's failure, or one as short, is kept"
+  expect broken_by_step(new_attempt(), answered_with(["paid"])) == rule
+
+  // A replay's last notice, on a transition that's already marked wrong.
+  slipped = answered_with(["created", "lost"])
+  expect broken_by_step(slipped, answered_with(["created", "lost", "lost"])) == rule
+  expect broken_by_step(slipped, answered_with(["created", "lost", "created"])) is none
+
+  real = real_failure()
+  longer = Failure { ..real, events: real.events + real.events }
+  var start = sample_state()
+  put_failure(edit start, longer)
+  expect broken_rule("ann", :developer, it => put_wrong_answer(edit it, longer), start) == rule
+}
+
+test "a failure's transition is marked wrong" {
+  expect broken_rule("ann", :developer, state => {
+    put_current(edit state, "ann", "second", each(new_attempt(), answered_attempt()))
+    put_failure(edit state, real_failure())
+  }) == "a failure's transition is marked wrong"
+}
+
 test "a failure is a wrong answer to the notices just sent" {
   real = real_failure()
-  expect broken_rule("ann", :developer, it => put_failure(edit it, real)) is none
+  expect broken_rule("ann", :developer, it => put_wrong_answer(edit it, real)) is none
 
   made_up = each(
     Failure { ..real, reported: "created" },
     Failure { ..real, order_number: 2 },
     Failure { ..real, events: real.events + real.events },
   )
-  expect broken_rule("ann", :developer, it => put_failure(edit it, made_up))
+  expect broken_rule("ann", :developer, it => put_wrong_answer(edit it, made_up))
     == "a failure is a wrong answer to the notices just sent"
 }
 
@@ -108,7 +177,7 @@ test "a failure gives way only to a shorter one" {
   var longer = sample_state(), as_short = sample_state()
   put_failure(edit longer, Failure { ..real, events: real.events + real.events })
   put_failure(edit as_short, Failure { ..real, reported: "refunded" })
-  expect broken_rule("ann", :developer, it => put_failure(edit it, real), longer) is none
-  expect broken_rule("ann", :developer, it => put_failure(edit it, real), as_short)
+  expect broken_rule("ann", :developer, it => put_wrong_answer(edit it, real), longer) is none
+  expect broken_rule("ann", :developer, it => put_wrong_answer(edit it, real), as_short)
     == "a failure gives way only to a shorter one"
 }
