@@ -37,7 +37,14 @@ pub fn Viewer.only_shop(self) -> Str? {
 // Returns none if the viewer may not see this row.
 pub fn Viewer.open<T: Copy + Owned>(self, stored: Private<T>) -> T? {
   claim (result is not none) == (@sees_every_shop or stored.owner == @id)
+  claim result is none or identical(result, inside(some(stored)))
 
   if not @sees_shop(stored.owner) { return none }
   stored.read(private_rows.read_as(stored.owner))
+}
+
+// What a row holds, whoever owns it. Only claims can ask.
+pub spec fn inside<T: Copy + Owned>(stored: Private<T>?) -> T? {
+  row = try stored
+  row.read(private_rows.read_as(row.owner))
 }

@@ -82,10 +82,9 @@ pub fn Attempt.answer(edit self, flow: Flow, reported: Name) -> Failure? {
     }
   }
 
-  // An order isn't cut short while it's answered correctly, and no search ends in the middle of
-  // one.
+  // No search ends while a replay is still being answered.
   claim if old @order is some(asked) and result is none and asked.sent_count < asked.events.size {
-    @order?.number == asked.number and identical(@shortener, old @shortener)
+    identical(@shortener, old @shortener)
   }
 
   order = @order else panic("an order is open")
@@ -123,28 +122,36 @@ spec fn is_judged_fairly(flow: Flow, asked: Order, reported: Name, found: Failur
 
 // An answer marks only the transition that was asked about. That's correct if this answer is
 // correct and no earlier one was wrong, and has failed otherwise.
-spec fn is_marked_fairly(
+pub spec fn is_marked_fairly(
   before: Coverage,
   after: Coverage,
   asked: Transition,
   is_correct: Bool,
 ) -> Bool {
-  is_clean = is_correct and before.mark(asked) is :untested | :correct
-  (if is_clean { after.mark(asked) is :correct } else { after.mark(asked) is :wrong | :impassable })
-    and every other: Transition { other == asked or after.mark(other) == before.mark(other) }
+  is_fair = match (before.mark(asked), is_correct) {
+    (:untested, true) => after.mark(asked) is :correct
+    (_, true) => after.mark(asked) == before.mark(asked)
+    (:untested | :correct, false) => after.mark(asked) is :wrong
+    (:wrong | :impassable, false) => after.mark(asked) is :wrong | :impassable
+  }
+
+  is_fair and every other: Transition { other == asked or after.mark(other) == before.mark(other) }
 }
 
-// An order gets its next notice only after a correct answer, and a new one starts at its first.
+// An order gets its next notice just when an answer is correct, and a new one starts at its first.
 // So `Order.sent` never has an event that the shop wasn't asked about.
-spec fn goes_on_from(asked: Order, following: Order?, is_correct: Bool) -> Bool {
+pub spec fn goes_on_from(asked: Order, following: Order?, is_correct: Bool) -> Bool {
+  if is_correct and asked.sent_count < asked.events.size {
+    return following == Order { ..asked, sent_count: asked.sent_count + 1 }
+  }
+
   next = following else return true
-  if next.number != asked.number { return next.number > asked.number and next.sent_count == 1 }
-  is_correct and next.events == asked.events and next.sent_count == asked.sent_count + 1
+  next.number > asked.number and next.sent_count == 1
 }
 
 // A failure that's the shortest yet on its transition is taken up, and none is put down while it
 // has a cut that hasn't been tried.
-spec fn is_shortened_fairly(
+pub spec fn is_shortened_fairly(
   before: Shortener,
   after: Shortener,
   flow: Flow,

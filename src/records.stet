@@ -4,7 +4,9 @@ import json { Json }
 import server/private_rows { Private }
 import server/saved_state { Tx }
 import ./access { Viewer }
-import ./attempt { Attempt, Failure, Order, Verdict }
+import ./attempt {
+  Attempt, Failure, Order, Verdict, goes_on_from, is_marked_fairly, is_shortened_fairly,
+}
 import ./flow { Flow, Name }
 import ./state { SavedAttempt, State, failure_key }
 
@@ -13,8 +15,31 @@ const max_attempts_per_flow = 10_000
 // A saved attempt, with all that it takes to judge it.
 pub data Record { id: Text, shop_id: Text, saved: SavedAttempt, flow: Flow, is_current: Bool }
 
+// Whether this is the stored attempt, with its own flow, and is current only if the store says so.
+spec fn Record.is_from(self, state: State) -> Bool {
+  state.attempts.row(@id)?.owner == @shop_id
+    and state.attempt(@id) is some(saved)
+    and identical(saved, @saved)
+    and state.flows.row(saved.flow_id) is some(flow)
+    and identical(flow, @flow)
+    and @is_current == (state.current.row((saved.flow_id, @shop_id)) == @id)
+}
+
+// The spec's rule for a pass, in terms of the stored rows alone.
+spec fn has_passed(state: State, id: Str) -> Bool {
+  shop_id = state.attempts.row(id)?.owner else return false
+  saved = state.attempt(id) else return false
+  flow = state.flows.row(saved.flow_id) else return false
+  state.current.row((saved.flow_id, shop_id)) == id
+    and saved.attempt.order is none
+    and every it in flow.required { saved.attempt.coverage.mark(it) is :correct }
+}
+
 // An attempt that the viewer may not see gets 404, as if it didn't exist.
 pub fn find(state: State, viewer: Viewer, id: Str) -> Record {
+  claim succeeds == (state.attempts.row(id) is some(row) and viewer.sees_shop(row.owner))
+  claim if succeeds { result.id == id and result.is_from(state) }
+
   stored = error.found(state.attempts.get(id))
   saved = error.found(viewer.open(stored))
   flow = state.flows.get(saved.flow_id) else panic("flows are never removed")
@@ -24,6 +49,11 @@ pub fn find(state: State, viewer: Viewer, id: Str) -> Record {
 
 pub fn Record.verdict(self) -> Verdict { @saved.attempt.verdict(@flow, @is_current) }
 
+pub proof fn passes_by_the_stored_rows(state: State, record: Record) {
+  require record.is_from(state)
+  claim (record.verdict() is :passed) == has_passed(state, record.id)
+}
+
 // Ids are unique across attempts, so a shop needn't clear its own data between them.
 pub fn Record.order_id(self, order_number: Int) -> Text { "{@id}-{order_number}" }
 fn Record.notice_id(self, order: Order) -> Text { "{@order_id(order.number)}-{order.sent_count}" }
@@ -32,6 +62,15 @@ pub data Notice is Json { id: Text, order: Text, event: Name }
 
 // Returns none once the attempt has ended.
 pub fn Record.waiting_notice(self) -> Notice? {
+  claim (result is not none) == (@is_current and @saved.attempt.order is not none)
+
+  // The shop is shown the order and the event that its answer will be judged on.
+  claim if result is some(notice) and @saved.attempt.order is some(asked) {
+    notice.id == @notice_id(asked)
+      and notice.order == @order_id(asked.number)
+      and @flow.events.get(u8(@flow.last_transition(asked.sent()).event)) == notice.event
+  }
+
   order = try @open_order()
   event = @flow.event_name(order.events[order.sent_count - 1])
   Notice { id: @notice_id(order), order: @order_id(order.number), event }
@@ -43,6 +82,13 @@ fn Record.open_order(self) -> Order? {
 
 // Starts an attempt, which replaces the caller's current one at that flow. Returns its id.
 pub fn start(edit state: State, edit tx: Tx, flow_id: Str, seed: u64) -> Text {
+  claim if succeeds {
+    (old state).attempt(result) is none
+      and state.attempt(result)?.flow_id == flow_id
+      and state.current.row((flow_id, tx.user_id)) == result
+      and state.current.differs_only_at((old state).current, (flow_id, tx.user_id))
+  }
+
   flow = error.found(state.flows.get(flow_id))
   earlier = state.attempts.count_by(it => it.flow_and_shop, (flow_id, tx.user_id))
   if earlier >= max_attempts_per_flow {
@@ -64,17 +110,83 @@ pub data Answer is Json { notice: Text, state: Name }
 pub data Judgment is Json { correct: Bool, expected: Name, verdict: Verdict }
 
 pub fn take_answer(edit state: State, tx: Tx, id: Str, answer: Answer) -> Judgment {
+  // An answer is taken just when it's the shop's own, and names the notice that a fetch shows.
+  claim succeeds
+    == (find(old state, access.writer_for(tx), id) returns found
+      and found.open_order() is some(asked)
+      and found.notice_id(asked) == answer.notice)
+  claim if succeeds { is_taken_fairly(old state, state, id, answer, result) }
+  claim if succeeds { moves_one_attempt(old state, state, tx.user_id, id) }
+  claim if fails { identical(state, old state) }
+
   var record = find(state, access.writer_for(tx), id)
   order = record.order_waiting_on(answer.notice)
   failure = record.saved.attempt.answer(record.flow, answer.state)
   state.attempts.put(id, Private(tx.user_id, record.saved))
   if failure is some(found) { keep_if_shortest(edit state, tx, record, found) }
+  prove state.attempt(id) is some(now) and identical(now, record.saved)
+  prove record.is_from(state)
+  proof passes_by_the_stored_rows(state, record)
 
   Judgment {
     correct: failure is none,
     expected: record.flow.expected_after(order.sent()),
     verdict: record.verdict(),
   }
+}
+
+// Only the shop's current attempt changes, along with its failure on the transition that was asked.
+spec fn moves_one_attempt(before: State, after: State, shop_id: Str, id: Str) -> Bool {
+  was = before.attempt(id) else return false
+  now = after.attempt(id) else return false
+  flow = before.flows.row(was.flow_id) else return false
+  asked = was.attempt.order else return false
+  identical(after.flows, before.flows)
+    and identical(after.current, before.current)
+    and after.attempts.differs_only_at(before.attempts, id)
+    and after.failures.differs_only_at(
+      before.failures,
+      failure_key(id, flow.last_transition(asked.sent())),
+    )
+    and before.attempts.row(id)?.owner == shop_id
+    and after.attempts.row(id)?.owner == shop_id
+    and before.current.row((was.flow_id, shop_id)) == id
+    and identical(now, SavedAttempt { ..was, attempt: now.attempt })
+}
+
+// The state that the shop sent is the one that's judged, marked and kept.
+spec fn is_taken_fairly(
+  before: State,
+  after: State,
+  id: Str,
+  answer: Answer,
+  judgment: Judgment,
+) -> Bool {
+  was = before.attempt(id) else return false
+  now = after.attempt(id) else return false
+  flow = before.flows.row(was.flow_id) else return false
+  asked = was.attempt.order else return false
+  transition = flow.last_transition(asked.sent())
+  found: Failure? = if judgment.correct {
+    none
+  } else {
+    Failure { order_number: asked.number, events: asked.sent(), reported: answer.state }
+  }
+
+  judgment.expected == flow.expected_after(asked.sent())
+    and judgment.correct == (answer.state == judgment.expected)
+    and (judgment.verdict is :passed) == has_passed(after, id)
+    and is_marked_fairly(was.attempt.coverage, now.attempt.coverage, transition, judgment.correct)
+    and goes_on_from(asked, now.attempt.order, judgment.correct)
+    and now.attempt.is_open_or_done(flow)
+    and is_shortened_fairly(was.attempt.shortener, now.attempt.shortener, flow, transition, found)
+    and (judgment.correct
+      or after.failures.row(failure_key(id, transition))?.owner == after.attempts.row(id)?.owner)
+    and if found is some(failure) and failure.is_shorter_than(before.failure(id, transition)) {
+      after.failure(id, transition) == failure
+    } else {
+      identical(after.failures, before.failures)
+    }
 }
 
 fn Record.order_waiting_on(self, notice_id: Str) -> Order {
@@ -87,6 +199,15 @@ fn Record.order_waiting_on(self, notice_id: Str) -> Order {
 }
 
 fn keep_if_shortest(edit state: State, tx: Tx, record: Record, failure: Failure) {
+  spec transition = record.flow.last_transition(failure.events)
+  claim state.failures.differs_only_at((old state).failures, failure_key(record.id, transition))
+  claim state.failures.row(failure_key(record.id, transition))?.owner == tx.user_id
+  claim if failure.is_shorter_than((old state).failure(record.id, transition)) {
+    state.failure(record.id, transition) == failure
+  } else {
+    identical(state.failures, (old state).failures)
+  }
+
   key = failure_key(record.id, record.flow.last_transition(failure.events))
   known = state.failures.get(key).map(stored => {
     access.writer_for(tx).open(stored) else panic("a failure has the same owner as its attempt")

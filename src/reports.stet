@@ -33,6 +33,10 @@ pub data Summary is Json {
 }
 
 pub fn summary(record: Record, shop_name: Str) -> Summary {
+  claim result.id == record.id
+    and result.shop.id == record.shop_id
+    and result.verdict == record.verdict()
+
   flow = record.flow
   Summary {
     id: record.id,

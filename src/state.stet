@@ -47,6 +47,12 @@ pub type State {
 
 pub State is store.Tables
 
+pub spec fn State.attempt(self, id: Str) -> SavedAttempt? { access.inside(@attempts.row(id)) }
+
+pub spec fn State.failure(self, id: Str, transition: Transition) -> Failure? {
+  access.inside(@failures.row((id, u8(transition.from), u8(transition.event))))
+}
+
 pub const database = saved_state.Database<State>.new()
 
 pub State is saved_state.Stored {
