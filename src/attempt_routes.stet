@@ -26,6 +26,14 @@ data Fetched { notice: Notice?, verdict: Verdict }
 Fetched is Json { writes_null = true }
 
 fn fetch(caller: SignedIn<Text>, request: Request, id: Str) -> Fetched {
+  claim if succeeds {
+    any records.find(_, _, asked) returned record {
+      asked == id
+        and result.notice == record.waiting_notice()
+        and result.verdict == record.verdict()
+    }
+  }
+
   database.read(request, state => {
     record = records.find(state, access.viewer_for(caller), id)
     Fetched { notice: record.waiting_notice(), verdict: record.verdict() }

@@ -14,6 +14,7 @@ import ./access { Role }
 import ./accounts
 import ./attempt_routes
 import ./flow_routes
+import ./interference
 import ./report_routes
 import ./state { database }
 

@@ -58,6 +58,7 @@ fn play(shop: TestClient, attempt: Str, bug: Bug) -> Text {
   var orders = Map<Text, List<Text>>()
   loop {
     fetched = shop.get("{attempt}/notice")
+    expect shop.get("{attempt}/notice").body == fetched.body
     if fetched.json_at("notice") == "null" { return fetched.text_at("verdict") }
     edit events = orders.get_or_insert(fetched.text_at("notice.order"), [])
     events.push(fetched.text_at("notice.event"))
@@ -136,11 +137,27 @@ test "a new attempt ends the shop's last one at that flow, and no other" {
 }
 
 test "fetching again returns the same notice, even after a refused answer or a power loss" {
+  // The start and the middle of an order, and then of a replay.
+  (answers, position) = each(
+    ("", "-1-1"),
+    ("created created", "-1-3"),
+    ("created created lost", "-2-1"),
+    ("created created lost created created", "-3-2"),
+  )
+
   with_server(() => {
-    ann = sign_up("ann")
-    attempt = begin(ann, publish())
+    (flow, ann, bo) = (publish(), sign_up("ann"), sign_up("bo"))
+    attempt = begin(ann, flow)
+    for reported in answers.words() {
+      _ = send_answer(ann, attempt, waiting_id(ann, attempt), reported)
+    }
+
     first = ann.get("{attempt}/notice")
+    expect first.text_at("notice.id").ends_with(position)
     expect ann.get("{attempt}/notice").body == first.body
+
+    others = begin(bo, flow)
+    _ = (send_answer(bo, others, waiting_id(bo, others), "lost"), begin(ann, publish()))
 
     expect send_answer(ann, attempt, "another", "created").text_at("error") == "not_waiting"
     expect send_answer(ann, attempt, first.text_at("notice.id"), "").status() == 400

@@ -83,11 +83,16 @@ fn Record.open_order(self) -> Order? {
 // Starts an attempt, which replaces the caller's current one at that flow. Returns its id.
 pub fn start(edit state: State, edit tx: Tx, flow_id: Str, seed: u64) -> Text {
   claim if succeeds {
-    (old state).attempt(result) is none
+    (old state).attempts.row(result) is none
+      and state.attempts.row(result)?.owner == tx.user_id
       and state.attempt(result)?.flow_id == flow_id
       and state.current.row((flow_id, tx.user_id)) == result
       and state.current.differs_only_at((old state).current, (flow_id, tx.user_id))
+      and state.attempts.differs_only_at((old state).attempts, result)
+      and identical(state.flows, (old state).flows)
   }
+
+  claim if fails { identical(state, old state) }
 
   flow = error.found(state.flows.get(flow_id))
   earlier = state.attempts.count_by(it => it.flow_and_shop, (flow_id, tx.user_id))

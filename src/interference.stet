@@ -1,0 +1,72 @@
+// Proves that a write leaves alone what it should. Nothing calls this code.
+import error
+import server/saved_state { Tx }
+import ./access { Viewer }
+import ./flow { Flow }
+import ./records { Answer, Record }
+import ./state { State }
+
+// Every route that edits the State, with its inputs. Add a case for each new one.
+pub type Write =
+  | publish(id: Text, flow: Flow)
+  | start(flow_id: Text, seed: u64)
+  | answer(attempt_id: Text, answer: Answer)
+
+// Returns false if it's refused.
+inline fn apply(edit state: State, edit tx: Tx, write: Write) -> Bool {
+  match write {
+    :publish(id, flow) => state.flows.insert(id, flow)
+    :start(flow_id, seed) => _ = records.start(edit state, edit tx, flow_id, seed) catch _ {
+      return false
+    }
+    :answer(id, answer) => _ = records.take_answer(edit state, tx, id, answer) catch _ {
+      return false
+    }
+  }
+
+  true
+}
+
+// Fetching again gives the same notice, whoever writes in between, unless the shop itself answers
+// that notice or starts another attempt at that flow.
+pub fn notice_waits(edit state: State, edit tx: Tx, write: Write, viewer: Viewer, id: Str) -> Bool
+    fails nothing {
+  claim result
+
+  record = records.find(state, viewer, id) catch _ { return true }
+  notice = record.waiting_notice()
+  moves_on = tx.user_id == record.shop_id and match write {
+    :publish(_, _) => false
+    :start(flow_id, _) => flow_id == record.saved.flow_id
+    :answer(attempt_id, answer) => attempt_id == id and notice?.id == answer.notice
+  }
+
+  if apply(edit state, edit tx, write) and moves_on { return true }
+  again = records.find(state, viewer, id) catch _ { return false }
+  prove identical(again, record)
+  again.waiting_notice() == notice
+}
+
+type Lookup = found(Record) | refused(error.Error)
+
+inline fn look_up(state: State, viewer: Viewer, id: Str) -> Lookup {
+  :found(records.find(state, viewer, id) catch refusal { return :refused(refusal) })
+}
+
+// What one shop starts or answers makes no difference to what another gets for any attempt's id,
+// even to the wording of a refusal.
+pub fn shops_stay_apart(
+  edit state: State,
+  edit tx: Tx,
+  write: Write,
+  viewer: Viewer,
+  id: Str,
+) -> ProofOnly<Bool> fails nothing {
+  claim result
+
+  if viewer.only_shop() is none or viewer.only_shop() == tx.user_id { return proof_only(true) }
+  before = look_up(state, viewer, id)
+  _ = apply(edit state, edit tx, write)
+  after = look_up(state, viewer, id)
+  proof_only(identical(before, after))
+}
