@@ -42,6 +42,17 @@ fn fetch(caller: SignedIn<Text>, request: Request, id: Str) -> Fetched {
 
 fn take_answer(caller: SignedIn<Text>, request: Request, id: Str, answer: Answer) -> Response {
   database.write(request, caller, (state, tx) => {
+    // The request's answer is taken once, and the reply is its judgment.
+    claim before records.take_answer(_, _, attempt_id, given) {
+      attempt_id == id and given == answer and not records.take_answer called
+    }
+
+    claim if succeeds {
+      any records.take_answer(_, _, _, _) returned judgment {
+        identical(result, http.json_of(200, judgment))
+      }
+    }
+
     http.json_of(200, records.take_answer(edit state, tx, id, answer))
   })
 }

@@ -5,7 +5,7 @@ import server/http { Created, Reply, Request, Response, SignedIn, Staff }
 import server/verbs { Verbs }
 import ./description { Description, describe }
 import ./paging { Page, Wanted }
-import ./state { database }
+import ./state { State, database }
 
 pub fn add_routes(edit router: http.Router<Text>) {
   router.read("GET /flows", list)
@@ -18,10 +18,15 @@ pub fn add_routes(edit router: http.Router<Text>) {
 data FlowSummary is Json { id: Text, name: Text }
 
 fn publish(caller: Staff<Text>, request: Request, description: Description) -> Response {
+  claim before State.add_flow(_, _, saved) {
+    any Description.to_flow(written) returned made {
+      written == description and identical(saved, made)
+    }
+  }
+
   flow = description.to_flow()
   database.write(request, caller, (state, tx) => {
-    id = tx.new_id()
-    state.flows.insert(id, flow)
+    id = state.add_flow(edit tx, flow)
     Created(FlowSummary { id, name: flow.name }).respond()
   })
 }

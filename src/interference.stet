@@ -8,14 +8,14 @@ import ./state { State }
 
 // Every route that edits the State, with its inputs. Add a case for each new one.
 pub type Write =
-  | publish(id: Text, flow: Flow)
+  | publish(Flow)
   | start(flow_id: Text, seed: u64)
   | answer(attempt_id: Text, answer: Answer)
 
 // Returns false if it's refused.
 inline fn apply(edit state: State, edit tx: Tx, write: Write) -> Bool {
   match write {
-    :publish(id, flow) => state.flows.insert(id, flow)
+    :publish(flow) => _ = state.add_flow(edit tx, flow)
     :start(flow_id, seed) => _ = records.start(edit state, edit tx, flow_id, seed) catch _ {
       return false
     }
@@ -36,7 +36,7 @@ pub fn notice_waits(edit state: State, edit tx: Tx, write: Write, viewer: Viewer
   record = records.find(state, viewer, id) catch _ { return true }
   notice = record.waiting_notice()
   moves_on = tx.user_id == record.shop_id and match write {
-    :publish(_, _) => false
+    :publish(_) => false
     :start(flow_id, _) => flow_id == record.saved.flow_id
     :answer(attempt_id, answer) => attempt_id == id and notice?.id == answer.notice
   }
@@ -45,6 +45,17 @@ pub fn notice_waits(edit state: State, edit tx: Tx, write: Write, viewer: Viewer
   again = records.find(state, viewer, id) catch _ { return false }
   prove identical(again, record)
   again.waiting_notice() == notice
+}
+
+// Once an answer is taken, another to the same notice is refused.
+pub fn answer_counts_once(edit state: State, tx: Tx, id: Str, first: Answer, second: Answer) -> Bool
+    fails nothing {
+  claim result
+
+  if second.notice != first.notice { return true }
+  _ = records.take_answer(edit state, tx, id, first) catch _ { return true }
+  _ = records.take_answer(edit state, tx, id, second) catch _ { return true }
+  false
 }
 
 type Lookup = found(Record) | refused(error.Error)

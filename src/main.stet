@@ -12,14 +12,20 @@ import server/private_rows
 import server/saved_state
 import ./access { Role }
 import ./accounts
+import ./attempt
 import ./attempt_routes
 import ./flow_routes
 import ./interference
+import ./records
 import ./report_routes
 import ./state { database }
 
 // The only way into a shop's rows is the function that checks who is asking.
 claim never uses private_rows.read_as except [access.Viewer.open]
+
+// Nothing marks a transition but an answer that came in on its route.
+claim never uses attempt.Attempt.answer except [records.take_answer]
+claim never uses records.take_answer except [attempt_routes.take_answer]
 
 fn add_routes(edit router: http.Router<Text>) {
   accounts.add_routes(edit router)

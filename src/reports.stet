@@ -82,6 +82,14 @@ pub data FailureReport is Json {
 }
 
 pub fn failure_report(record: Record, failure: Failure) -> FailureReport {
+  claim result.order == record.order_id(failure.order_number)
+    and result.reported == failure.reported
+  claim result.events.size == failure.events.size
+    and every at, event in failure.events { record.flow.events.get(u8(event)) == result.events[at] }
+  claim result.transition.to == record.flow.expected_after(failure.events)
+  claim result.fully_shortened
+    == (record.saved.attempt.shortener.subject(record.flow.last_transition(failure.events)) is none)
+
   transition = record.flow.last_transition(failure.events)
   FailureReport {
     transition: line_for(record.flow, transition),

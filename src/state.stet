@@ -47,6 +47,13 @@ pub type State {
 
 pub State is store.Tables
 
+// Returns the flow's id.
+pub fn State.add_flow(edit self, edit tx: Tx, flow: Flow) -> Text {
+  id = tx.new_id()
+  @flows.insert(id, flow)
+  id
+}
+
 pub spec fn State.attempt(self, id: Str) -> SavedAttempt? { access.inside(@attempts.row(id)) }
 
 pub spec fn State.failure(self, id: Str, transition: Transition) -> Failure? {
