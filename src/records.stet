@@ -90,8 +90,10 @@ pub fn start(edit state: State, edit tx: Tx, flow_id: Str, seed: u64) -> Text {
       and state.current.differs_only_at((old state).current, (flow_id, tx.user_id))
       and state.attempts.differs_only_at((old state).attempts, result)
       and identical(state.flows, (old state).flows)
+      and identical(state.failures, (old state).failures)
   }
 
+  claim if succeeds and (old state).is_valid_at(result) { state.is_valid_at(result) }
   claim if fails { identical(state, old state) }
 
   flow = error.found(state.flows.get(flow_id))
@@ -121,6 +123,7 @@ pub fn take_answer(edit state: State, tx: Tx, id: Str, answer: Answer) -> Judgme
       and found.open_order() is some(asked)
       and found.notice_id(asked) == answer.notice)
   claim if succeeds { is_taken_fairly(old state, state, id, answer, result) }
+  claim if succeeds and (old state).is_valid_at(id) { state.is_valid_at(id) }
   claim if succeeds { moves_one_attempt(old state, state, tx.user_id, id) }
   claim if fails { identical(state, old state) }
 

@@ -60,6 +60,27 @@ pub spec fn State.failure(self, id: Str, transition: Transition) -> Failure? {
   access.inside(@failures.row((id, u8(transition.from), u8(transition.event))))
 }
 
+// What's true of a new store, and stays true through every change. It isn't checked at run time.
+spec fn State.is_valid(self) -> Bool {
+  every id: Text { @is_valid_at(id) }
+}
+
+pub spec fn State.is_valid_at(self, id: Str) -> Bool {
+  saved = @attempt(id) else return every it: Transition { @failure(id, it) is none }
+  flow = @flows.row(saved.flow_id) else return false
+  saved.attempt.is_open_or_done(flow)
+    and every it: Transition { agree(saved.attempt, it, @failure(id, it)) }
+}
+
+// A transition has a saved failure just when it's marked wrong, and that's the one being shortened.
+spec fn agree(attempt: Attempt, transition: Transition, failure: Failure?) -> Bool {
+  attempt.coverage.has_failed(transition) == (failure is not none)
+    and attempt.shortener.shortest_size(transition) == failure?.events.size
+    and if attempt.shortener.subject(transition) is some(events) { failure?.events == events }
+}
+
+pub proof fn new_state_is_valid() { claim State {}.is_valid() }
+
 pub const database = saved_state.Database<State>.new()
 
 pub State is saved_state.Stored {
@@ -146,6 +167,10 @@ pub State is saved_state.Stored {
 
     kept_failure_counts = tx.keeps_rule("a failure's transition is marked wrong", failure_counts)
     proved require kept_failure_counts
+
+    if not tx.skips_proof {
+      proved require if before.is_valid() { after.is_valid() }
+    }
   }
 }
 
