@@ -249,6 +249,108 @@ test "a reviewer lists every shop and its earlier attempts, and a developer only
   })
 }
 
+// ## The reports, against what the shop itself saw
+
+// An order's events so far, and the shop's answer to the last of them.
+data Exchange is json.Json { order: Text, events: List<Text>, reported: Text }
+
+fn Exchange.is_wrong(self) -> Bool { @reported != state_reported(:no_bug, @events) }
+
+fn pair_of(events: [Text]) -> (Text, Text) {
+  (state_reported(:no_bug, events[..events.size - 1]), events[events.size - 1])
+}
+
+// A replay can't be sent in full if the shop gets an earlier notice of it wrong.
+fn expect_every_cut_replayed(seen: [Exchange], events: [Text]) {
+  for end in 1..events.size {
+    for from in 0..end {
+      cut = events[..from] + events[end..]
+      expect pair_of(cut) != pair_of(events)
+        or seen.any(
+          it => it.events == cut or (it.is_wrong() and it.events == cut.first_items(it.events.size))
+        )
+    }
+  }
+}
+
+fn expect_failures(seen: [Exchange], report: Reply) {
+  wrong = seen.filter(it => it.is_wrong())
+  count = report.int_at("items.size")
+  expect count == Set.of(wrong.map(it => pair_of(it.events))).size
+  for at in 0..count {
+    failure = json.decode<Exchange>(report.json_at("items.{at}"))
+    alike = wrong.filter(it => pair_of(it.events) == pair_of(failure.events))
+    expect alike.has(failure) and alike.all(it => it.events.size >= failure.events.size)
+    if at > 0 {
+      expect report.int_at("items.{at - 1}.events.size") <= failure.events.size
+    }
+
+    if report.json_at("items.{at}.fully_shortened") == "true" {
+      expect_every_cut_replayed(seen, failure.events)
+    }
+  }
+}
+
+// Returns the verdict that the shop has earned.
+fn expect_coverage(seen: [Exchange], report: Reply) -> Text {
+  var verdict = "passed"
+  expect report.int_at("items.size") == 25
+  for at in 0..25 {
+    (from, event) =
+      (report.text_at("items.{at}.transition.from"), report.text_at("items.{at}.transition.event"))
+    answers = seen.filter(it => pair_of(it.events) == (from, event))
+    earned = if answers.is_empty() {
+      "untested"
+    } else if answers.any(it => it.is_wrong()) {
+      "wrong"
+    } else {
+      "correct"
+    }
+
+    is_required = from != "disputed" and (from != "paid" or event != "dispute")
+    expect report.text_at("items.{at}.result") == earned
+    expect report.json_at("items.{at}.transition.required") == "{is_required}"
+    if is_required and earned != "correct" { verdict = "failed" }
+  }
+
+  verdict
+}
+
+// The positions of the answers that a shop gets wrong by chance.
+type Position = Int where 0 <= it < 60
+type Slips = List<Position> where it.size <= 6
+
+fn expect_true_reports(bug: Bug, slips: Slips) {
+  ann = sign_up("ann")
+  attempt = begin(ann, publish())
+  var seen = List<Exchange>()
+  loop {
+    fetched = ann.get("{attempt}/notice")
+    expect_failures(seen, ann.get("{attempt}/failures"))
+    expect ann.get("{attempt}/notice").body == fetched.body
+    if fetched.json_at("notice") == "null" { break }
+
+    order = fetched.text_at("notice.order")
+    events =
+      (seen.last_where(it => it.order == order)?.events else []) + [fetched.text_at("notice.event")]
+    reported = if slips.any(it => it == seen.size) { "lost" } else { state_reported(bug, events) }
+    expect send_answer(ann, attempt, fetched.text_at("notice.id"), reported).status() == 200
+    seen.push(Exchange { order, events, reported })
+  }
+
+  expect ann.get(attempt).text_at("verdict") == expect_coverage(seen, ann.get("{attempt}/coverage"))
+  expect not ann.get("{attempt}/failures").body.contains(`"fully_shortened":false`)
+}
+
+test "the reports agree with what the shop was sent and said" (bug: Bug, slips: Slips) {
+  set_time_limit(120s)
+  with_server(() => expect_true_reports(bug, slips))
+}
+
+test "the reports stay true when a shop slips in the middle of its replays" {
+  with_server(() => expect_true_reports(:books_repeats, [8, 9, 12, 20]))
+}
+
 // ## Races and faults
 
 test "of two answers to one notice, only one counts" {
