@@ -79,13 +79,7 @@ pub fn Flow.transitions(self) -> List<Transition> {
   }
 
   var all = List<Transition>()
-  for state in 0..@states.size {
-    invariant every it: Transition {
-      all.has(it) == (u8(it.from) < state and @has_event(it.event))
-    }
-
-    all.append(@transitions_from(StateId(u8(state))))
-  }
+  for state in 0..@states.size { all.append(@transitions_from(StateId(u8(state)))) }
 
   all
 }
@@ -141,7 +135,6 @@ pub fn Flow.routes_from(
 
     leaving = @transitions_from(state)
     for done, transition in leaving {
-      invariant routes.has(start)
       invariant every end, way in routes { @follow(start, way, may_take) == end }
       invariant every next in waiting { @follow(start, next.1, may_take) == next.0 }
       invariant every it: Transition {

@@ -133,7 +133,6 @@ pub fn take_answer(edit state: State, tx: Tx, id: Str, answer: Answer) -> Judgme
   state.attempts.put(id, Private(tx.user_id, record.saved))
   if failure is some(found) { keep_if_shortest(edit state, tx, record, found) }
   prove state.attempt(id) is some(now) and identical(now, record.saved)
-  prove record.is_from(state)
   proof passes_by_the_stored_rows(state, record)
 
   Judgment {

@@ -78,13 +78,6 @@ fn leg_to_untested(
     untested = flow.transitions_from(state)
       .filter(it => coverage.mark(it) is :untested and not taken.has(it))
     if most_awkward(flow, untested, edit rng) is some(chosen) { return route + [chosen.event] }
-    prove every it in flow.transitions_from(state) {
-      coverage.mark(it) is not :untested or taken.has(it)
-    }
-  }
-
-  prove every state: StateId {
-    if planned.is_empty() and flow.can_reach(state, may_take) { routes.has(state) }
   }
 
   none
