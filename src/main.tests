@@ -443,6 +443,20 @@ test "no other shop can tell that Ann has made an attempt" {
   })
 }
 
+test "no other shop can tell whether Ann's answer was right" {
+  two_worlds.run(with_server, worlds => {
+    (flow, ann, bo) = (publish(), sign_up("ann"), sign_up("bo"))
+    (attempt, _) = (begin(ann, flow), begin(bo, flow))
+    notice_id = waiting_id(ann, attempt)
+    _ = worlds.secretly_either(
+      owner: ann,
+      outsiders: [bo, anonymous()],
+      () => send_answer(ann, attempt, notice_id, "created"),
+      () => send_answer(ann, attempt, notice_id, "lost"),
+    )
+  })
+}
+
 // This fails if a generated request breaks a rule in state.stet, panics or gets a 500.
 test "no sequence of requests breaks a rule" (seed: request_search.Seed) {
   request_search.run(with_server, seed, set_up_customer)
