@@ -51,6 +51,12 @@ fn list_attempts(
 }
 
 fn show(caller: SignedIn<Text>, request: Request, id: Str) -> Summary {
+  claim if succeeds {
+    any records.find(_, _, asked) returned record {
+      asked == id and result.verdict == record.verdict()
+    }
+  }
+
   summarize(database.read(request, state => records.find(state, access.viewer_for(caller), id)))
 }
 
