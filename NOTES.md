@@ -22,6 +22,9 @@
 5. Every attempt comes to an end, and a shop that gets every required transition right passes.
 6. No other shop sees my attempts, and nobody else answers for me.
 7. Only the provider's staff describe an order, and a description never changes under an attempt.
+8. My shop is judged by what staff wrote, on the event that it was shown and the state that it sent.
+9. No wrong answer is lost: its transition keeps that failure, or one as short.
+10. A failure isn't called fully shortened while one of its replays is still to be tried.
 
 ## Other rules
 - A flow has at most 50 states and 50 events. A name has 1 to 64 bytes, and its case matters.

@@ -54,7 +54,9 @@ api $root /attempts/$attempt/failures
 - **Untested notices that an order should ignore come before one that moves it.** It goes on to a
   final state, where hidden harm such as a double booking shows. A wrong answer ends the order.
 - **Replays remove a run of events, the longest first,** and end on the transition that failed. A
-  failure is `fully_shortened` once every such replay has been tried.
+  failure is `fully_shortened` once every such replay has been sent, up to its end or its first wrong
+  answer, and none gave a shorter failure on that transition. Removing two separate runs at once might
+  still give one.
 - **The verdict** is `running` until the last notice is answered. It's then `passed` if every required
   transition was answered, and never wrongly, and otherwise `failed`. Starting another attempt at the
   flow makes it `superseded`, even if it had passed.
@@ -88,25 +90,55 @@ A list has `items`. All but the coverage come in pages of at most `?limit=` (50,
 
 ## What's proved, and what's tested
 
-**Proved,** trusting the library's store and sign-in:
-- An attempt is judged `passed` exactly when it's current, it has ended, and every required transition
-  is marked correct. A new attempt has no marks. An answer marks only the transition that it was
-  about, as correct only if it's right and no earlier answer there was wrong.
-- Every failure that's saved has exactly the events that its order had been sent, and a state that
-  they don't lead to. Only a shorter failure replaces it. When an answer is judged wrong, the
-  failure has the state that was reported.
-- Only a shop changes its attempts, and only its current ones. An old attempt never becomes current
-  again, and a published flow never changes.
-- A shop's stored attempts and failures can be opened only for that shop, or for a reviewer or above.
+The proofs trust the library's store, sign-in, routing and JSON. They're about calls that return, so
+they don't rule out a panic, which fails one request and saves nothing.
+
+**Proved**
+- **A flow is what staff wrote** (description.stet). An accepted description's lines are its only
+  moves. What's required is exactly what an order can be put through without an optional line, and is
+  never nothing. That's the flow that's saved, and it never changes.
+- **A pass is earned** (records.stet, attempt.stet). A fetch, an answer's reply or `GET /attempts/:id`
+  says `passed` exactly when the attempt is the shop's latest at that flow, it has ended, and every
+  required transition is marked correct. A new attempt has no marks. An answer marks only the
+  transition that it was about, as correct only if it's right and no earlier answer there was wrong.
+- **So is a fail** (attempt.stet). An attempt ends only when every failure is fully shortened and every
+  transition has been answered, apart from those behind one that the shop got wrong more than once.
+  It fails only if the shop got a required transition wrong.
+- **What's shown and sent is what's judged** (records.stet, attempt_routes.stet). A notice has the
+  event that its answer is judged on. An answer is taken exactly when it's the shop's own and names the
+  waiting notice, and a second answer straight after it is refused. The state that's judged is the
+  request's.
+- **A failure really happened** (state.stet, reports.stet). It has exactly the events that its order
+  had been sent, and the wrong state that the shop reported, and so does a report made from it. Every
+  wrong answer's failure is kept, unless there's one as short on that transition. Only a shorter one
+  replaces it.
+- **`fully_shortened` means what it says above** (shortening.stet, attempt.stet). This is proved an
+  answer at a time, since no history is stored: the failure being shortened is the saved one, its search
+  ends only when each replay has been tried, and a replay counts as tried only by becoming an order,
+  which nothing but a wrong answer cuts short.
+- **Fetching again returns the same notice** (interference.stet), at any point of an order or a replay.
+  No publishing, starting or answering changes it, apart from the shop's own answer to that notice or
+  its new attempt at that flow.
+- **Shops are kept apart** (access.stet, interference.stet). Only a shop changes its attempts, and only
+  its current ones. Its attempts and failures can be opened only for it, or for a reviewer or above.
+  What it does makes no difference to another shop's lookup of any attempt, even to a refusal.
+
+**Proved for every route, and also checked on every change** (state.stet): an attempt changes only by
+one answer to its waiting notice, a wrong mark comes with its failure and is never undone, and only a
+new attempt becomes current. These rules can't see a request, so it's the claims above that tie a mark
+to what was sent. That attempts end only when they're done, and that searches match the saved failures,
+is proved of a store that starts empty, and isn't checked on rows that are loaded.
 
 **Checked on every change, and tested:** only staff publish a flow.
 
-**Only tested:**
-- Fetching again returns the same notice, and an answer counts once, through races and crashes.
-- Steering reaches every transition, attempts end, a correct shop passes, and failures get shorter.
-  Pretend shops with known bugs test that, along with generated flows and random slips.
-- Reading and checking a description, looking up which attempt is current, passing answers in from
-  requests, and putting notices, verdicts and reports into replies.
+**Only tested**
+- That a good description is accepted, and that a shop can start an attempt.
+- That every attempt comes to an end, that orders are awkward and take short ways, and that the longest
+  runs are removed first. Pretend shops with known bugs test that, with generated flows and random slips.
+- That notices and answers hold up through races, crashes and a failing disk.
+- The coverage report, the tallies, and which rows each list has. One test plays shops that slip at
+  random, and compares the failures, the coverage and the verdict with what the shop itself saw.
+- That handlers look rows up for the real caller, and that no list gives away another shop's attempts.
 
 A pass covers each transition, and not each sequence, so a bug that needs a rare sequence can get
 through. Each attempt shuffles its notices afresh.

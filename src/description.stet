@@ -125,6 +125,7 @@ pub fn Description.to_flow(self) -> Flow {
   spec draft = flow
   flow.required = required_transitions(flow, listed)
 
+  // `listed` and the lines agree on what's optional, so the same states are within reach by both.
   prove every it: Transition { is_optional(listed, it) == @calls_optional(it) }
   proof draft.allow_more(
     step => not is_optional(listed, step),

@@ -80,7 +80,6 @@ pub fn Flow.transitions(self) -> List<Transition> {
 
   var all = List<Transition>()
   for state in 0..@states.size { all.append(@transitions_from(StateId(u8(state)))) }
-
   all
 }
 

@@ -95,6 +95,7 @@ pub fn Shortener.next_replay(edit self, flow: Flow) -> List<EventId>? {
   none
 }
 
+// No search is added or ended early, and only the proposed replay is newly counted as tried.
 spec fn Shortener.follows_from(
   self,
   before: Shortener,
@@ -120,6 +121,7 @@ spec fn Search.is_finished(self, flow: Flow) -> Bool {
   }
 }
 
+// Removing this run has been tried, or wouldn't give a cut.
 spec fn Search.is_done_with(self, flow: Flow, start: Int, size: Int) -> Bool {
   if not (0 <= start and 0 < size < @events.size - start) { return true }
   replay = @events[..start] + @events[start + size..]
