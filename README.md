@@ -106,8 +106,8 @@ they don't rule out a panic, which fails one request and saves nothing.
   It fails only if the shop got a required transition wrong.
 - **What's shown and sent is what's judged** (records.stet, attempt_routes.stet). A notice has the
   event that its answer is judged on. An answer is taken exactly when it's the shop's own and names the
-  waiting notice, and a second answer straight after it is refused. The state that's judged is the
-  request's.
+  waiting notice, and a second answer to that notice, straight after it, is refused. The state that's
+  judged is the request's.
 - **A failure really happened** (state.stet, reports.stet). It has exactly the events that its order
   had been sent, and the wrong state that the shop reported, and so does a report made from it. Every
   wrong answer's failure is kept, unless there's one as short on that transition. Only a shorter one
