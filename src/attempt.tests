@@ -46,6 +46,14 @@ test "one wrong transition fails a shop only if it's required" (seed: u64) {
   expect play_payment(:ignores_disputes, seed).attempt.verdict(payment(), true) == :passed
 }
 
+test "a shop that books a repeat twice fails, whether or not it takes disputes" {
+  (flow, seed) = (payment(), u64(each(0..8)))
+  without_disputes =
+    play(flow, seed, sent => state_reported(:books_repeats, sent.filter(it => it != "dispute")))
+  expect without_disputes.attempt.verdict(flow, true) == :failed
+  expect play_payment(:books_repeats, seed).attempt.verdict(flow, true) == :failed
+}
+
 test "an attempt ends even if the shop never leaves the first state" (seed: u64) {
   outcome = play_payment(:always_crashes, seed)
   expect outcome.attempt.verdict(payment(), true) == :failed
