@@ -166,3 +166,43 @@ test "the verdict and the failures follow from what the shop really said" (
       and outcome.exchanges.has((names(flow, failure.events), "lost"))
   }
 }
+
+// ## Harm that shows later
+
+// The required moves form a chain from s0. Each arrow adds an optional line, if it can.
+fn chain_with_options(length: Few, arrows: [Arrow]) -> Description {
+  chain = List.filled_by(length, at => Arrow { from: at, event: at, to: at + 1, is_required: true })
+  description_of(chain + arrows.map(arrow => Arrow { ..arrow, is_required: false }))
+}
+
+// Where there's only one required way to the end, no choice of a way can excuse missing the harm.
+test "no optional line lets a shop pass if a notice that it should ignore spoils a later move" (
+  length: Few,
+  arrows: List<Arrow>,
+  takes_options: Bool,
+  seed: u64,
+) {
+  description = chain_with_options(length, arrows)
+  flow = description.to_flow()
+  for ignored in flow.required.keys().filter(it => not flow.moves.has(it)) {
+    for state in Int(u8(ignored.from))..length {
+      spoiled = transition_named(flow, "s{state}", "e{state}")
+      outcome = play(flow, seed, sent => {
+        taken = List.filled_by(sent.size, at => {
+          transition_named(flow, described_state(description, sent[..at]), sent[at])
+        })
+
+        last = taken[taken.size - 1]
+        is_wrong = if flow.required.has(last) {
+          last == spoiled and taken.has(ignored)
+        } else {
+          not takes_options
+        }
+
+        if is_wrong { "lost" } else { described_state(description, sent) }
+      })
+
+      expect outcome.attempt.verdict(flow, true) == :failed
+    }
+  }
+}
