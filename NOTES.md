@@ -25,6 +25,7 @@
 8. My shop is judged by what staff wrote, on the event that it was shown and the state that it sent.
 9. No wrong answer is lost: its transition keeps that failure, or one as short.
 10. A failure isn't called fully shortened while one of its replays is still to be tried.
+11. An optional transition never lets a shop pass by hiding harm that the required ones would show.
 
 ## Other rules
 - A flow has at most 50 states and 50 events. A name has 1 to 64 bytes, and its case matters.

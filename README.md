@@ -51,8 +51,10 @@ api $root /attempts/$attempt/failures
   can only be reached through one.
 - **A notice has an `id`, an `order` and an `event`.** An order that the shop hasn't seen starts in the
   flow's initial state. Keep fetching and answering until `notice` is null.
-- **Untested notices that an order should ignore come before one that moves it.** It goes on to a
-  final state, where hidden harm such as a double booking shows. A wrong answer ends the order.
+- **Untested notices that an order should ignore come before one that moves it.** It goes on to the
+  nearest final state, if there is one, so that hidden harm such as a double booking can show. A wrong
+  answer ends the order.
+- **Required transitions are tested first,** in orders that take no optional one.
 - **Replays remove a run of events, the longest first,** and end on the transition that failed. A
   failure is `fully_shortened` once every such replay has been sent, up to its end or its first wrong
   answer, and none gave a shorter failure on that transition. Removing two separate runs at once might
@@ -135,6 +137,7 @@ is proved of a store that starts empty, and isn't checked on rows that are loade
 - That a good description is accepted, and that a shop can start an attempt.
 - That every attempt comes to an end, that orders are awkward and take short ways, and that the longest
   runs are removed first. Pretend shops with known bugs test that, with generated flows and random slips.
+- That an optional transition can't hide harm to a required one.
 - That notices and answers hold up through races, crashes and a failing disk.
 - The coverage report, the tallies, and which rows each list has. One test plays shops that slip at
   random, and compares the failures, the coverage and the verdict with what the shop itself saw.

@@ -87,9 +87,7 @@ test "a notice that should have done nothing is kept if the failure needs it" (s
 test "a repeat that's booked twice is caught, though the shop answers the repeat correctly" (
   seed: u64,
 ) {
-  found = shortest_failures(:books_repeats, seed)
-  expect found == ["authorize settle settle refund"]
-    or found == ["authorize settle settle dispute refund"]
+  expect shortest_failures(:books_repeats, seed) == ["authorize settle settle refund"]
 }
 
 // ## Any flow, and a shop that slips at random

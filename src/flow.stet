@@ -69,10 +69,6 @@ pub fn Flow.transitions_from(self, from: StateId) -> List<Transition> {
   List.filled_by(@events.size, event => Transition { from, event: EventId(u8(event)) })
 }
 
-pub fn Flow.is_final(self, state: StateId) -> Bool {
-  not @transitions_from(state).any(transition => @moves.has(transition))
-}
-
 pub fn Flow.transitions(self) -> List<Transition> {
   claim every it: Transition {
     result.has(it) == (u8(it.from) < @states.size and @has_event(it.event))
