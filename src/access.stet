@@ -31,6 +31,8 @@ pub fn Viewer.sees_shop(self, shop_id: Str) -> Bool { @sees_every_shop or shop_i
 
 // Returns none if the viewer sees every shop.
 pub fn Viewer.only_shop(self) -> Str? {
+  claim (result is none) == @sees_every_shop and (result is none or result == @id)
+
   if @sees_every_shop { none } else { @id }
 }
 

@@ -197,6 +197,8 @@ pub fn Attempt.verdict(self, flow: Flow, is_current: Bool) -> Verdict {
     == (is_current
       and @order is none
       and every transition in flow.required { @coverage.mark(transition) is :correct })
+  claim (result is :superseded) == not is_current
+  claim (result is :running) == (is_current and @order is not none)
 
   if not is_current { return :superseded }
   if @order is not none { return :running }

@@ -28,12 +28,21 @@ pub fn describe(flow: Flow) -> Description {
 }
 
 pub fn line_for(flow: Flow, transition: Transition) -> Line {
+  claim result.shows(flow, transition)
+
   Line {
     from: flow.state_name(transition.from),
     event: flow.event_name(transition.event),
     to: flow.state_name(flow.target(transition)),
     required: flow.required.has(transition),
   }
+}
+
+pub spec fn Line.shows(self, flow: Flow, transition: Transition) -> Bool {
+  flow.states.get(u8(transition.from)) == @from
+    and flow.events.get(u8(transition.event)) == @event
+    and flow.states.get(u8(flow.target(transition))) == @to
+    and flow.required.has(transition) == @required
 }
 
 spec fn Description.is_about(self, line: Line, transition: Transition) -> Bool {

@@ -87,6 +87,7 @@ pub fn failure_report(record: Record, failure: Failure) -> FailureReport {
   claim result.events.size == failure.events.size
     and every at, event in failure.events { record.flow.events.get(u8(event)) == result.events[at] }
   claim result.transition.to == record.flow.expected_after(failure.events)
+  claim result.transition.shows(record.flow, record.flow.last_transition(failure.events))
   claim result.fully_shortened
     == (record.saved.attempt.shortener.subject(record.flow.last_transition(failure.events)) is none)
 

@@ -49,6 +49,8 @@ pub State is store.Tables
 
 // Returns the flow's id.
 pub fn State.add_flow(edit self, edit tx: Tx, flow: Flow) -> Text {
+  claim @flows.row(result) is some(saved) and identical(saved, flow)
+
   id = tx.new_id()
   @flows.insert(id, flow)
   id
