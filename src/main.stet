@@ -27,6 +27,16 @@ claim never uses private_rows.read_as except [access.Viewer.open]
 claim never uses attempt.Attempt.answer except [records.take_answer]
 claim never uses records.take_answer except [attempt_routes.take_answer]
 
+// Before adding a writer here, give its edits to the State a case in `interference.Write`.
+claim never uses saved_state.Database.write except [
+  accounts.set_role,
+  attempt_routes.start,
+  attempt_routes.take_answer,
+  flow_routes.publish,
+]
+
+claim never uses saved_state.Database.change except [members.add_admin_from_env]
+
 fn add_routes(edit router: http.Router<Text>) {
   accounts.add_routes(edit router)
   flow_routes.add_routes(edit router)
