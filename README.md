@@ -114,6 +114,8 @@ they don't rule out a panic, which fails one request and saves nothing.
   had been sent, and the wrong state that the shop reported, and so does a report made from it. Every
   wrong answer's failure is kept, unless there's one as short on that transition. Only a shorter one
   replaces it.
+- **The coverage shows the marks** (reports.stet). A coverage report has every transition of the flow,
+  under its own names, with the result that the attempt has marked for it.
 - **`fully_shortened` means what it says above** (shortening.stet, attempt.stet). This is proved an
   answer at a time, since no history is stored: the failure being shortened is the saved one, its search
   ends only when each replay has been tried, and a replay counts as tried only by becoming an order,
@@ -139,7 +141,7 @@ is proved of a store that starts empty, and isn't checked on rows that are loade
   runs are removed first. Pretend shops with known bugs test that, with generated flows and random slips.
 - That an optional transition can't hide harm to a required one.
 - That notices and answers hold up through races, crashes and a failing disk.
-- The coverage report, the tallies, and which rows each list has. One test plays shops that slip at
+- The tallies, and which rows each list or report is made from. One test plays shops that slip at
   random, and compares the failures, the coverage and the verdict with what the shop itself saw.
 - That handlers look rows up for the real caller, and that no list gives away another shop's attempts.
 

@@ -15,6 +15,9 @@ table result_of(mark: Mark) -> Result {
 }
 
 fn result_for(record: Record, transition: Transition) -> Result {
+  spec mark = record.saved.attempt.coverage.mark(transition)
+  claim (result is :correct) == (mark is :correct) and (result is :untested) == (mark is :untested)
+
   result_of(record.saved.attempt.coverage.mark(transition))
 }
 
@@ -63,6 +66,13 @@ pub data Covered { transition: Line, result: Result }
 pub data CoverageReport is Json { items: List<Covered> }
 
 pub fn coverage_report(record: Record) -> CoverageReport {
+  spec transitions = record.flow.transitions()
+  claim result.items.size == transitions.size
+  claim every at, it in transitions {
+    result.items[at].transition.shows(record.flow, it)
+      and result.items[at].result == result_for(record, it)
+  }
+
   items = record.flow.transitions().map(transition => {
     Covered {
       transition: line_for(record.flow, transition),
