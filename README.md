@@ -140,6 +140,7 @@ is proved of a store that starts empty, and isn't checked on rows that are loade
 - That every attempt comes to an end, that orders are awkward and take short ways, and that the longest
   runs are removed first. Pretend shops with known bugs test that, with generated flows and random slips.
 - That an optional transition can't hide harm to a required one.
+- That no order's or notice's id comes back later, and that attempts are shuffled afresh.
 - That notices and answers hold up through races, crashes and a failing disk.
 - The tallies, and which rows each list or report is made from. One test plays shops that slip at
   random, and compares the failures, the coverage and the verdict with what the shop itself saw.

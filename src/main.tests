@@ -168,6 +168,32 @@ test "fetching again returns the same notice, even after a refused answer or a p
   })
 }
 
+// A shop keeps its orders between attempts, so one whose id came back wouldn't start afresh.
+test "no id comes back in a later order or attempt, and attempts are shuffled afresh" {
+  with_server(() => {
+    (flow, ann) = (publish(), sign_up("ann"))
+    var orders = Set<Text>(), notices = Set<Text>(), sequences = Set<List<Text>>()
+    for _ in 0..4 {
+      attempt = begin(ann, flow)
+      var events = List<Text>()
+
+      // Each wrong answer ends its order.
+      for _ in 0..5 {
+        fetched = ann.get("{attempt}/notice")
+        orders.add(fetched.text_at("notice.order"))
+        notices.add(fetched.text_at("notice.id"))
+        events.push(fetched.text_at("notice.event"))
+        expect send_answer(ann, attempt, fetched.text_at("notice.id"), "lost").status() == 200
+      }
+
+      sequences.add(events)
+    }
+
+    expect orders.size == 20 and notices.size == 20
+    expect sequences.size > 1
+  })
+}
+
 test "a reviewer can watch an attempt but not answer it, and another shop can do neither" {
   with_server(() => {
     (ann, bo, rae) = (sign_up("ann"), sign_up("bo"), appoint("rae", "reviewer"))
