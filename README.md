@@ -139,7 +139,8 @@ is proved of a store that starts empty, and isn't checked on rows that are loade
 - That a good description is accepted, and that a shop can start an attempt.
 - That every attempt comes to an end, that orders are awkward and take short ways, and that the longest
   runs are removed first. Pretend shops with known bugs test that, with generated flows and random slips.
-- That an optional transition can't hide harm to a required one.
+- That each order is aimed at untested ground, or replays a real failure with events removed.
+- That an optional transition can't hide harm to a required one, in flows with one required way through.
 - That no order's or notice's id comes back later, and that attempts are shuffled afresh.
 - That notices and answers hold up through races, crashes and a failing disk.
 - The tallies, and which rows each list or report is made from. One test plays shops that slip at

@@ -165,6 +165,43 @@ test "the verdict and the failures follow from what the shop really said" (
   }
 }
 
+fn lacks_one_run(replay: [EventId], events: [EventId]) -> Bool {
+  removed = events.size - replay.size
+  removed > 0
+    and List
+      .filled_by(replay.size, at => events[..at] + events[at + removed..])
+      .any(it => it == replay)
+}
+
+// The pattern of slips repeats for as long as the shop is asked, so they never just run out.
+test "every order covers new ground or replays a failure with events removed, until none is left" (
+  arrows: List<Arrow>,
+  pattern: List<Few>,
+  seed: u64,
+) {
+  flow = description_of(arrows).to_flow()
+  var attempt = Attempt.start(flow, seed), count = 0, failures = List<Failure>()
+  loop {
+    opened = copy attempt.order else break
+    covered = copy attempt.coverage
+    if opened.is_replay {
+      expect failures.any(it => lacks_one_run(opened.events, it.events))
+    }
+
+    while attempt.order is some(order) and order.number == opened.number {
+      count += 1
+      expect count < 20_000
+      slips = pattern.is_empty() or pattern[count % pattern.size] == 0
+      reported: Text = if slips { "lost" } else { flow.expected_after(order.sent()) }
+      if attempt.answer(flow, reported) is some(failure) { failures.push(failure) }
+    }
+
+    // An order that's stopped short of its new ground marks what stopped it.
+    expect opened.is_replay
+      or flow.transitions().any(it => attempt.coverage.mark(it) != covered.mark(it))
+  }
+}
+
 // ## Harm that shows later
 
 // The required moves form a chain from s0. Each arrow adds an optional line, if it can.
