@@ -32,7 +32,9 @@
 - A flow is refused if a state can't be reached, if nothing is required, or if a line is required
   but can only be reached through an optional one.
 - To change a flow, staff publish a new one. Passes at the old one don't count for it.
-- A reported state that the flow doesn't have is a wrong answer, and not a bad request.
+- A reported state that the flow doesn't have is a wrong answer. One that's empty or over 64 bytes
+  gets 400, and the notice goes on waiting.
+- Paging through a running attempt's failures can miss one that's shortened meanwhile.
 - An answer to a replay counts like any other.
 - A wrong answer on an optional transition is shortened and reported, but doesn't stop a pass.
 - Orders that cover new ground avoid a failed transition until there's no other way on. If it then

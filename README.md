@@ -56,9 +56,9 @@ api $root /attempts/$attempt/failures
   answer ends the order.
 - **Required transitions are tested first,** in orders that take no optional one.
 - **Replays remove a run of events, the longest first,** and end on the transition that failed. A
-  failure is `fully_shortened` once every such replay has been sent, up to its end or its first wrong
-  answer, and none gave a shorter failure on that transition. Removing two separate runs at once might
-  still give one.
+  failure is `fully_shortened` only once every such replay has been sent, up to its end or its first
+  wrong answer, and none gave a shorter failure on that transition. Removing two separate runs at once,
+  or sending a replay again that was cut short, might still give one.
 - **The verdict** is `running` until the last notice is answered. It's then `passed` if every required
   transition was answered, and never wrongly, and otherwise `failed`. Starting another attempt at the
   flow makes it `superseded`, even if it had passed.
@@ -102,7 +102,8 @@ they don't rule out a panic, which fails one request and saves nothing.
 - **A pass is earned** (records.stet, attempt.stet). A fetch, an answer's reply or `GET /attempts/:id`
   says `passed` exactly when the attempt is the shop's latest at that flow, it has ended, and every
   required transition is marked correct. A new attempt has no marks. An answer marks only the
-  transition that it was about, as correct only if it's right and no earlier answer there was wrong.
+  transition that it was about, as correct only if it's right and no earlier answer there was wrong. A
+  reply that's repeated for an `Idempotency-Key` has the verdict as it was the first time.
 - **So is a fail** (attempt.stet). An attempt ends only when every failure is fully shortened and every
   transition has been answered, apart from those behind one that the shop got wrong more than once.
   It fails only if the shop got a required transition wrong.
@@ -147,5 +148,6 @@ is proved of a store that starts empty, and isn't checked on rows that are loade
   random, and compares the failures, the coverage and the verdict with what the shop itself saw.
 - That handlers look rows up for the real caller, and that no list gives away another shop's attempts.
 
-A pass covers each transition, and not each sequence, so a bug that needs a rare sequence can get
-through. Each attempt shuffles its notices afresh.
+A pass covers each transition, and not each sequence, so a bug that needs two particular notices in one
+order often gets through (NOTES.md). Each attempt shuffles its notices afresh, so a shop with such a bug
+can pass by trying again.

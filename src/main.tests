@@ -168,6 +168,16 @@ test "fetching again returns the same notice, even after a refused answer or a p
   })
 }
 
+test "an unknown state is a wrong answer, unless it's too long to be a name" {
+  with_server(() => {
+    ann = sign_up("ann")
+    attempt = begin(ann, publish())
+    notice_id = waiting_id(ann, attempt)
+    expect send_answer(ann, attempt, notice_id, "x".repeat(65)).status() == 400
+    expect send_answer(ann, attempt, notice_id, "x".repeat(64)).json_at("correct") == "false"
+  })
+}
+
 // A shop keeps its orders between attempts, so one whose id came back wouldn't start afresh.
 test "no id comes back in a later order or attempt, and attempts are shuffled afresh" {
   with_server(() => {
