@@ -1,6 +1,15 @@
 # Notes
 
 ## Open questions about the spec
+- **Should a pass cover pairs of notices, as well as transitions?** Here a notice that should be
+  ignored is followed by just one way onward. If a paid order can be refunded or disputed, and both
+  are required, a shop that books a repeated settlement twice passes about 4 attempts in 10. One that
+  breaks on any event sent twice in a row passes about 3 in 10 at the sample flow. Sending the ignored
+  notices again before every move, and repeating each move at once, would catch both, with more notices.
+- **Should strangers be able to join, and must old attempts be kept?** Here anyone may join, and
+  every attempt stays in memory for good. With a limit of 256 MB, 33 accounts fill it in under a
+  minute, and every shop's new attempt then gets 507. Staff can't disable an account or remove its
+  attempts. The alternatives are for staff to admit shops, or to keep only a shop's latest attempts.
 - **Which transitions are required?** The spec doesn't say who decides. Here every pair of a state
   and an event is a transition, and a pair that staff don't list must leave the order as it is.
   Those pairs are the late, repeated and early notices, so they're required too, unless staff list
@@ -10,7 +19,11 @@
 - **Is a repeated notice the same event, or the same message?** Here it's the same event under a new
   id, so the staff's description alone says what's right. Spotting a repeat by its id isn't tested.
 - **Who vouches for an answer?** Nobody. Developers can read the description, and the service can't
-  tell whether an answer came from the shop's real software.
+  tell whether an answer came from the shop's real software. Nobody vouches for a shop's name either,
+  and one can look just like another's, as with a Cyrillic letter. Only its id tells them apart.
+- **Should a replay be sent again if the shop slips before its end?** Here it counts as tried, so one
+  chance slip can leave a needless event in a failure that's `fully_shortened`. Sending it again would
+  help with a shop that slips by chance, and cost every other faulty shop more notices.
 
 ## Rules that must always hold
 1. My shop passes only when it has answered every required transition correctly in its current
