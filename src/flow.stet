@@ -119,6 +119,8 @@ pub fn Flow.routes_from(
   routes[start] = []
   waiting.push_back((start, []))
   while waiting.pop_front() is some((state, route)) {
+    // Each route leads where it says, and only a waiting state can lead to one that isn't found
+    // yet.
     invariant routes.has(start)
     invariant every end, way in routes { @follow(start, way, may_take) == end }
     invariant every next in waiting { @follow(start, next.1, may_take) == next.0 }
