@@ -241,3 +241,83 @@ test "no optional line lets a shop pass if a notice that it should ignore spoils
     }
   }
 }
+
+// ## Pairs of notices
+
+// Reads lines such as "created settle paid", each of which may end in "optional". The first starts
+// in the initial state.
+fn description_with(lines: [Str]) -> Description {
+  var states = List<Name>(), events = List<Name>(), transitions = List<Line>()
+  for line in lines {
+    [from, event, to, ..] = line.words().list() else panic("a line has three names")
+    states.push_unique(from)
+    states.push_unique(to)
+    events.push_unique(event)
+    transitions.push(Line { from, event, to, required: not line.ends_with(" optional") })
+  }
+
+  Description { name: "any", initial: states[0], states, events, transitions }
+}
+
+fn refundable_with(lines: [Str]) -> Description {
+  description_with(["created settle paid", "paid refund refunded"] + lines)
+}
+
+// Once an order has had a settlement while paid, this shop doesn't let `spoiled` move it.
+fn books_twice(description: Description, spoiled: Str, sent: [Text]) -> Text {
+  is_spoiled = sent.last() == spoiled
+    and described_state(description, sent[..sent.size - 1]) == "paid"
+    and sent.count(it => it == "settle") > 1
+  if is_spoiled { "paid" } else { described_state(description, sent) }
+}
+
+// This shop breaks on a refund that comes straight after the one that moved the order.
+fn breaks_on_second_refund(description: Description, sent: [Text]) -> Text {
+  breaks = sent.last_items(2) == ["refund", "refund"]
+    and described_state(description, sent[..sent.size - 2]) == "paid"
+  if breaks { "error" } else { described_state(description, sent) }
+}
+
+fn expect_always_one_failure(flow: Flow, events: Str, reported: Str, shop: fn([Text]) -> Text) {
+  for seed in 0..100 {
+    outcome = play(flow, u64(seed), shop)
+    expect outcome.attempt.verdict(flow, true) == :failed
+    expect outcome.failures.size == 1
+    for transition, failure in outcome.failures {
+      expect names(flow, failure.events).join(" ") == events and failure.reported == reported
+      expect not outcome.attempt.shortener.is_shortening(transition)
+    }
+  }
+}
+
+test "a shop that books a repeat twice always fails, whichever way onward that spoils" {
+  (description, spoiled) = (refundable_with(["paid dispute disputed"]), each("refund", "dispute"))
+  expect_always_one_failure(description.to_flow(), "settle settle {spoiled}", "paid", sent => {
+    books_twice(description, spoiled, sent)
+  })
+}
+
+test "a shop that breaks on a second refund in a row always fails" {
+  description = refundable_with(["paid dispute disputed"])
+  expect_always_one_failure(description.to_flow(), "settle refund refund", "error", sent => {
+    breaks_on_second_refund(description, sent)
+  })
+}
+
+test "a shop may break on a repeat that's optional" (seed: u64) {
+  description = refundable_with(["paid dispute disputed", "refunded refund refunded optional"])
+  flow = description.to_flow()
+  outcome = play(flow, seed, sent => breaks_on_second_refund(description, sent))
+  expect outcome.attempt.verdict(flow, true) == :passed
+}
+
+test "a shop may leave out an optional move, which doesn't excuse booking a repeat twice" (
+  seed: u64,
+) {
+  description = refundable_with(["paid dispute disputed optional"])
+  (flow, without_disputes) = (description.to_flow(), refundable_with([]))
+  sound = play(flow, seed, sent => described_state(without_disputes, sent))
+  faulty = play(flow, seed, sent => books_twice(without_disputes, "refund", sent))
+  expect sound.attempt.verdict(flow, true) == :passed
+  expect faulty.attempt.verdict(flow, true) == :failed
+}
