@@ -1,4 +1,4 @@
-import ./description { Description, Line }
+import ./description { Description, Line, describe }
 import ./flow { Transition }
 import ./samples { payment, transition_named }
 import ./shops { Bug, state_reported }
@@ -320,4 +320,114 @@ test "a shop may leave out an optional move, which doesn't excuse booking a repe
   faulty = play(flow, seed, sent => books_twice(without_disputes, "refund", sent))
   expect sound.attempt.verdict(flow, true) == :passed
   expect faulty.attempt.verdict(flow, true) == :failed
+}
+
+// A plain model of the pairs that a pass has to cover, each as its two lines.
+fn pairs_to_cover(flow: Flow) -> List<(Line, Line)> {
+  lines = describe(flow).transitions.filter(it => it.required)
+  var pairs = List<(Line, Line)>()
+  for move in lines.filter(it => it.from != it.to) {
+    for other in lines {
+      if other.from == move.from and other.to == move.from { pairs.push((other, move)) }
+      if other.from == move.to and other.event == move.event { pairs.push((move, other)) }
+    }
+  }
+
+  pairs
+}
+
+// The lines that an order goes through, in a description that lists them all.
+fn lines_taken(whole: Description, sent: [Text]) -> List<Line> {
+  var taken = List<Line>()
+  for event in sent {
+    state = taken.last()?.to else whole.initial
+    line = whole.transitions.first_where(it => it.from == state and it.event == event)
+    taken.push(line else panic("every transition is listed"))
+  }
+
+  taken
+}
+
+// Whether the last line is the pair's second, and its first came in time to spoil it.
+fn ends_with_pair(taken: [Line], pair: (Line, Line)) -> Bool {
+  ((first, second), earlier) = (pair, taken[..taken.size - 1])
+  if taken.last() != second { return false }
+  if first.from != first.to { return earlier.last() == first }
+  earlier.last_where(it => it == first or it.from != it.to) == first
+}
+
+fn expect_pass_with_every_pair(flow: Flow, outcome: Outcome) {
+  expect outcome.attempt.verdict(flow, true) == :passed
+  whole = describe(flow)
+  counted = outcome.exchanges
+    .map(((sent, _)) => lines_taken(whole, sent))
+    .filter(taken => taken.all(it => it.required))
+  for pair in pairs_to_cover(flow) { expect counted.any(taken => ends_with_pair(taken, pair)) }
+}
+
+test "a pass covers every pair, however the shop answers the optional transitions" (
+  arrows: List<Arrow>,
+  pattern: List<Bool>,
+  seed: u64,
+) {
+  flow = description_of(arrows).to_flow()
+  whole = describe(flow)
+  var count = 0
+  outcome = play(flow, seed, sent => {
+    count += 1
+    line = lines_taken(whole, sent)[sent.size - 1]
+    slips = pattern.is_empty() or pattern[count % pattern.size]
+    if slips and not line.required { "lost" } else { line.to }
+  })
+
+  expect_pass_with_every_pair(flow, outcome)
+}
+
+test "a shop that always gets one pair wrong fails, on the pair's second transition" (
+  arrows: List<Arrow>,
+  takes_options: Bool,
+  seed: u64,
+) {
+  set_time_limit(120s)
+  flow = description_of(arrows).to_flow()
+  whole = describe(flow)
+  for pair in pairs_to_cover(flow) {
+    outcome = play(flow, seed, sent => {
+      taken = lines_taken(whole, sent)
+      line = taken[taken.size - 1]
+      is_wrong = if line.required { ends_with_pair(taken, pair) } else { not takes_options }
+      if is_wrong { "lost" } else { line.to }
+    })
+
+    expect outcome.attempt.verdict(flow, true) == :failed
+    expect outcome.failures.keys().filter(it => flow.required.has(it))
+      == [transition_named(flow, pair.1.from, pair.1.event)]
+  }
+}
+
+test "every pair of a realistic flow is covered within 400 notices" (seed: u64) {
+  description = description_with([
+    "created pending pending",
+    "created settled paid",
+    "pending settled paid",
+    "created rejected rejected",
+    "pending rejected rejected",
+    "created expired expired",
+    "pending expired expired",
+    "expired settled paid_late",
+    "paid refund_started refunding",
+    "paid_late refund_started refunding",
+    "refunding refund_failed paid",
+    "refunding refunded refunded",
+    "paid refunded refunded",
+    "paid recall disputed",
+    "disputed recall_denied paid",
+    "disputed recall_upheld returned",
+  ])
+
+  flow = description.to_flow()
+  expect flow.required.size == 100 and pairs_to_cover(flow).size == 116 + 16
+  outcome = play(flow, seed, sent => described_state(description, sent))
+  expect outcome.exchanges.size <= 400
+  expect_pass_with_every_pair(flow, outcome)
 }
