@@ -1,11 +1,6 @@
 # Notes
 
 ## Open questions about the spec
-- **Should a pass cover pairs of notices, as well as transitions?** Here a notice that should be
-  ignored is followed by just one way onward. If a paid order can be refunded or disputed, and both
-  are required, a shop that books a repeated settlement twice passes about 4 attempts in 10. One that
-  breaks on any event sent twice in a row passes about 3 in 10 at the sample flow. Sending the ignored
-  notices again before every move, and repeating each move at once, would catch both, with more notices.
 - **Should strangers be able to join, and must old attempts be kept?** Here anyone may join, and
   every attempt stays in memory for good. With a limit of 256 MB, 33 accounts fill it in under a
   minute, and every shop's new attempt then gets 507. Staff can't disable an account or remove its
@@ -39,6 +34,8 @@
 9. No wrong answer is lost: its transition keeps that failure, or one as short.
 10. A failure isn't called fully shortened while one of its replays is still to be tried.
 11. An optional transition never lets a shop pass by hiding harm that the required ones would show.
+12. A shop never passes if a required notice that it should ignore always spoils the required move that
+    follows, or if it always gets a required immediate repeat of a required move wrong.
 
 ## Other rules
 - A flow has at most 50 states and 50 events. A name has 1 to 64 bytes, and its case matters.
@@ -51,6 +48,9 @@
 - An answer to a replay counts like any other.
 - A wrong answer on an optional transition is shortened and reported, but doesn't stop a pass.
 - Orders that cover new ground avoid a failed transition until there's no other way on. If it then
-  fails again, what lies beyond it stays untested.
+  fails again, what lies beyond it stays untested. A pair isn't tested once its second transition has
+  failed.
+- An attempt that was started before a pass had to cover pairs is judged by its transitions alone,
+  whether it had ended or was still running. Rule 12 doesn't apply to it.
 - A shop has at most 10,000 attempts at one flow. The next gets 409 `too_many_attempts`.
 - Nothing expires, apart from sessions and idempotency keys, and nothing can be deleted.

@@ -60,8 +60,32 @@ api $root /attempts/$attempt/failures
   wrong answer, and none gave a shorter failure on that transition. Removing two separate runs at once,
   or sending a replay again that was cut short, might still give one.
 - **The verdict** is `running` until the last notice is answered. It's then `passed` if every required
-  transition was answered, and never wrongly, and otherwise `failed`. Starting another attempt at the
-  flow makes it `superseded`, even if it had passed.
+  transition and pair was answered, and never wrongly, and otherwise `failed`. Starting another attempt
+  at the flow makes it `superseded`, even if it had passed.
+
+## What a pass covers
+
+A **move** is a transition that changes the order's state, and any other is **ignored**. A shop that
+passes has correctly answered every required transition, and these **pairs** of them, each in an order
+that had taken only required transitions:
+- Each move out of a state after each ignored transition of that state. The order stays in the state
+  between the two, but may get other notices to ignore.
+- Each move followed at once by the same event again, whether that's ignored or another move.
+
+A wrong answer in a pair counts against its own transition. A flow with ten states, ten events and 16
+moves takes about 200 notices, and the largest can take about 100,000.
+
+A pass leaves these out. Each attempt shuffles its notices afresh, so a shop with such a bug may be
+caught in one attempt and pass the next.
+- A bug that needs three or more particular notices, or a particular way into a state.
+- Two ignored notices together, even the same one twice, and two moves by different events.
+- Harm from an ignored notice that shows only if the move comes straight after it, or that another
+  ignored notice undoes.
+- Harm that shows only after the next move. An order goes on to a final state by just one way.
+- A pair with an optional transition in it or before it.
+- The same notice id sent twice, and bugs that need several orders at once or a delay.
+
+An attempt that was started before pairs were required is judged by its transitions alone.
 
 ## The API
 
@@ -147,7 +171,3 @@ is proved of a store that starts empty, and isn't checked on rows that are loade
 - The tallies, and which rows each list or report is made from. One test plays shops that slip at
   random, and compares the failures, the coverage and the verdict with what the shop itself saw.
 - That handlers look rows up for the real caller, and that no list gives away another shop's attempts.
-
-A pass covers each transition, and not each sequence, so a bug that needs two particular notices in one
-order often gets through (NOTES.md). Each attempt shuffles its notices afresh, so a shop with such a bug
-can pass by trying again.

@@ -7,6 +7,7 @@ import random
 import server/store
 import ./coverage { Coverage }
 import ./flow { EventId, Flow, Name, Transition }
+import ./pairs
 import ./shortening { Shortener }
 import ./steering
 
@@ -91,6 +92,7 @@ pub fn Attempt.answer(edit self, flow: Flow, reported: Name) -> Failure? {
   transition = flow.last_transition(order.sent())
   if reported == flow.expected_after(order.sent()) {
     @coverage.note_correct(transition)
+    @coverage.note_pairs(pairs.completed_by(flow, order.sent()))
     if order.sent_count < order.events.size {
       @order = Order { ..order, sent_count: order.sent_count + 1 }
     } else {

@@ -197,8 +197,10 @@ test "every order covers new ground or replays a failure with events removed, un
     }
 
     // An order that's stopped short of its new ground marks what stopped it.
-    expect opened.is_replay
-      or flow.transitions().any(it => attempt.coverage.mark(it) != covered.mark(it))
+    expect opened.is_replay or flow.transitions().any(it => {
+      attempt.coverage.mark(it) != covered.mark(it)
+        or attempt.coverage.missing_pairs(flow, it).size < covered.missing_pairs(flow, it).size
+    })
   }
 }
 
@@ -302,6 +304,18 @@ test "a shop that breaks on a second refund in a row always fails" {
   expect_always_one_failure(description.to_flow(), "settle refund refund", "error", sent => {
     breaks_on_second_refund(description, sent)
   })
+}
+
+test "a move that has failed doesn't hide a bug in its repeat" (seed: u64) {
+  description = refundable_with(["paid dispute disputed"])
+  flow = description.to_flow()
+  outcome = play(flow, seed, sent => {
+    reported = books_twice(description, "refund", sent)
+    if reported == "refunded" { breaks_on_second_refund(description, sent) } else { reported }
+  })
+
+  expect outcome.failures.map((_, failure) => names(flow, failure.events).join(" ")).sorted()
+    == ["settle refund refund", "settle settle refund"]
 }
 
 test "a shop may break on a repeat that's optional" (seed: u64) {

@@ -1,6 +1,7 @@
-// How a shop has answered each transition in one attempt.
+// How a shop has answered each transition, and each pair of notices, in one attempt.
 import server/store
-import ./flow { Flow, Transition }
+import ./flow { EventId, Flow, Transition }
+import ./pairs { Pair }
 
 pub type Mark =
   | untested
@@ -8,13 +9,22 @@ pub type Mark =
   | wrong
   | impassable  // wrong, and it has since stopped an order that was on its way to somewhere else
 
-pub type Coverage { marks: Map<Transition, Mark> = Map() }
+pub type Coverage {
+  marks: Map<Transition, Mark> = Map(),
+
+  // The pairs that have been answered correctly, by their move.
+  partners: Map<Transition, List<EventId>> = Map(),
+
+  // This is false only in an attempt that was saved before a pass had to cover pairs.
+  pub readonly needs_pairs: Bool = false,
+}
+
 pub Coverage is store.Row
 
 pub fn Coverage.new() -> Coverage {
   claim every transition: Transition { result.mark(transition) is :untested }
 
-  Coverage {}
+  Coverage { needs_pairs: true }
 }
 
 pub fn Coverage.is_empty(self) -> Bool { @marks.is_empty() }
@@ -58,8 +68,23 @@ pub fn Coverage.note_impassable(edit self, transition: Transition) {
   @marks[transition] = :impassable
 }
 
+pub fn Coverage.has_pair(self, pair: Pair) -> Bool {
+  @partners.get(pair.move) is some(events) and events.has(pair.partner)
+}
+
+pub fn Coverage.note_pairs(edit self, answered: [Pair]) {
+  for pair in answered {
+    @partners.get_or_insert(pair.move, []).push_unique(pair.partner)
+  }
+}
+
+pub fn Coverage.missing_pairs(self, flow: Flow, move: Transition) -> List<Pair> {
+  if not @needs_pairs { return [] }
+  pairs.required_with(flow, move).filter(pair => not @has_pair(pair))
+}
+
 pub fn Coverage.meets_requirements(self, flow: Flow) -> Bool {
-  flow.required.all(transition => @mark(transition) is :correct)
+  flow.required.all(it => @mark(it) is :correct and @missing_pairs(flow, it).is_empty())
 }
 
 // Every transition has been answered, apart from any that lie behind an impassable one.

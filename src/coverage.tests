@@ -1,5 +1,9 @@
 import ./samples { payment, transition_named }
 
+fn required_pairs(flow: Flow) -> List<Pair> {
+  flow.transitions().flat_map(it => pairs.required_with(flow, it))
+}
+
 test "a correct answer doesn't make up for a wrong one, before it or after it" {
   settle = transition_named(payment(), "pending", "settle")
   var coverage = Coverage()
@@ -14,9 +18,22 @@ test "the requirements are met by the last required transition, whatever the opt
   flow = payment()
   var coverage = Coverage()
   coverage.note_wrong(transition_named(flow, "paid", "dispute"))
+  coverage.note_pairs(required_pairs(flow))
   for transition in flow.required {
     expect not coverage.meets_requirements(flow)
     coverage.note_correct(transition)
+  }
+
+  expect coverage.meets_requirements(flow)
+}
+
+test "the requirements aren't met until the last pair is covered" {
+  flow = payment()
+  var coverage = Coverage()
+  for transition in flow.required { coverage.note_correct(transition) }
+  for pair in required_pairs(flow) {
+    expect not coverage.meets_requirements(flow)
+    coverage.note_pairs([pair])
   }
 
   expect coverage.meets_requirements(flow)

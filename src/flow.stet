@@ -31,6 +31,9 @@ pub fn Flow.target(self, transition: Transition) -> StateId {
   @moves.get(transition) else transition.from
 }
 
+// A transition that isn't a move is ignored.
+pub fn Flow.is_move(self, transition: Transition) -> Bool { @target(transition) != transition.from }
+
 // The state that a new order should be in once it has had these events.
 pub fn Flow.state_after(self, events: [EventId]) -> StateId {
   claim result == @walk(events)
@@ -61,6 +64,17 @@ pub fn Flow.last_transition(self, events: [EventId]) -> Transition {
 
   last = events.size - 1
   Transition { from: @state_after(events[..last]), event: events[last] }
+}
+
+pub fn Flow.transitions_taken(self, events: [EventId]) -> List<Transition> {
+  var taken = List<Transition>(), state = @initial
+  for event in events {
+    transition = Transition { from: state, event }
+    taken.push(transition)
+    state = @target(transition)
+  }
+
+  taken
 }
 
 pub fn Flow.transitions_from(self, from: StateId) -> List<Transition> {

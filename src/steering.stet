@@ -1,12 +1,18 @@
-// Chooses the events for a new order, so that each one tests a new transition, is on a shortest
-// way to one, or takes the order on to its end.
+// Chooses the events for a new order, so that each one tests a new transition or pair, is on a
+// shortest way to one, or takes the order on to its end.
 import random { Rng }
 import ./coverage { Coverage }
 import ./flow { EventId, Flow, StateId, Transition }
+import ./pairs { Pair }
 
-// How far an order looks for more untested transitions after its first. Longer orders are more
+// How far an order looks for more to test after it has begun to. Longer orders are more
 // awkward, but take more replays to shorten.
 const max_further_events = 12
+
+// A shortest way to a state, and the events that test something new from there.
+type Leg { route: List<EventId>, tests: List<EventId> }
+
+fn Leg.events(self) -> List<EventId> { @route + @tests }
 
 // The transitions that an order keeps to.
 type Scope = required | all
@@ -20,10 +26,10 @@ fn Scope.is_safe(self, flow: Flow, coverage: Coverage, transition: Transition) -
 }
 
 fn Scope.is_final(self, flow: Flow, state: StateId) -> Bool {
-  not flow.transitions_from(state).any(it => flow.moves.has(it) and @has(flow, it))
+  not flow.transitions_from(state).any(it => flow.is_move(it) and @has(flow, it))
 }
 
-// Returns none if no untested transition can be reached.
+// Returns none if no untested transition or pair can be reached.
 //
 // Required transitions are tested first, in orders of their own. A wrong answer on an optional one
 // would end the order without failing the shop, and so hide the harm of the notices before it.
@@ -34,21 +40,31 @@ pub fn plan_order(flow: Flow, coverage: Coverage, edit rng: Rng) -> List<EventId
     return complete_order(flow, coverage, :required, leg, edit rng)
   }
 
-  complete_order(flow, coverage, :all, try first_leg(flow, coverage, edit rng), edit rng)
+  if first_leg(flow, coverage, edit rng) is some(leg) {
+    return complete_order(flow, coverage, :all, leg, edit rng)
+  }
+
+  // The pairs that are left lie behind a failed transition, and may show another bug. They come
+  // last, since going through it can make it impassable.
+  leg = try leg_to_pairs(flow, coverage, [], edit rng, it => {
+    flow.required.has(it) and coverage.mark(it) is not :impassable
+  })
+
+  complete_order(flow, coverage, :required, leg, edit rng)
 }
 
 fn complete_order(
   flow: Flow,
   coverage: Coverage,
   scope: Scope,
-  take first: List<EventId>,
+  first: Leg,
   edit rng: Rng,
 ) -> List<EventId> {
-  max_size = first.size + max_further_events
-  var events = first
+  max_size = first.route.size + 1 + max_further_events
+  var events = first.events()
   while safe_leg(flow, coverage, scope, events, edit rng) is some(leg)
-      and events.size + leg.size <= max_size {
-    events.extend(leg)
+      and events.size + leg.events().size <= max_size {
+    events.extend(leg.events())
   }
 
   events + way_to_end(flow, coverage, scope, events)
@@ -67,7 +83,7 @@ fn way_to_end(flow: Flow, coverage: Coverage, scope: Scope, planned: [EventId]) 
 
 // A shop may have failed a transition only because of the notices before it. So once nothing else
 // is left, an order goes straight through it, to what lies beyond.
-fn first_leg(flow: Flow, coverage: Coverage, edit rng: Rng) -> List<EventId>? {
+fn first_leg(flow: Flow, coverage: Coverage, edit rng: Rng) -> Leg? {
   safe_leg(flow, coverage, :all, [], edit rng) else leg_to_untested(
     flow,
     coverage,
@@ -78,17 +94,66 @@ fn first_leg(flow: Flow, coverage: Coverage, edit rng: Rng) -> List<EventId>? {
   )
 }
 
+// Pairs come first, since they test most of the required transitions along the way.
 fn safe_leg(
   flow: Flow,
   coverage: Coverage,
   scope: Scope,
   planned: [EventId],
   edit rng: Rng,
-) -> List<EventId>? {
+) -> Leg? {
+  if scope is :required {
+    leg = leg_to_pairs(flow, coverage, planned, edit rng, it => scope.is_safe(flow, coverage, it))
+    if leg is not none { return leg }
+  }
+
   leg_to_untested(flow, coverage, scope, planned, edit rng, it => scope.is_safe(flow, coverage, it))
 }
 
-// Returns the events that go on from `planned`, up to and including the nearest transition in
+// Returns a leg that goes on from `planned` to the nearest move with pairs that are neither covered
+// nor planned, and tests them all. A pair has nothing more to show once its second has failed.
+fn leg_to_pairs(
+  flow: Flow,
+  coverage: Coverage,
+  planned: [EventId],
+  edit rng: Rng,
+  may_take: fn(Transition) -> Bool,
+) -> Leg? {
+  var taken = Set<Pair>()
+  for size in 1..=planned.size { taken.extend(pairs.completed_by(flow, planned[..size])) }
+
+  for state, route in flow.routes_from(flow.state_after(planned), may_take) {
+    wanted = flow.transitions_from(state)
+      .flat_map(it => coverage.missing_pairs(flow, it))
+      .filter(it => may_take(it.first()) and not coverage.has_failed(it.second(flow)))
+      .filter(it => not taken.has(it))
+    if rng.choice(wanted) is some(chosen) {
+      return Leg { route, tests: around_move(flow, planned + route, chosen.move, wanted, edit rng) }
+    }
+  }
+
+  none
+}
+
+// The events that cover the move's wanted pairs: those to ignore that `planned` doesn't already end
+// with, then the move, and then its repeat.
+fn around_move(
+  flow: Flow,
+  planned: [EventId],
+  move: Transition,
+  wanted: [Pair],
+  edit rng: Rng,
+) -> List<EventId> {
+  begun = pairs.completed_by(flow, planned + [move.event])
+  own = wanted.filter(it => it.move == move and not begun.has(it))
+  var events = own.filter(it => not it.is_repeat()).map(it => it.partner)
+  rng.shuffle(edit events)
+  events.push(move.event)
+  if own.any(it => it.is_repeat()) { events.push(move.event) }
+  events
+}
+
+// Returns a leg that goes on from `planned`, up to and including the nearest transition in
 // `scope` that's neither tested nor planned.
 fn leg_to_untested(
   flow: Flow,
@@ -97,7 +162,7 @@ fn leg_to_untested(
   planned: [EventId],
   edit rng: Rng,
   may_take: fn(Transition) -> Bool,
-) -> List<EventId>? {
+) -> Leg? {
   claim if result is none and planned.is_empty() {
     every it: Transition {
       if flow.has_event(it.event) and scope.has(flow, it) and flow.can_reach(it.from, may_take) {
@@ -106,7 +171,7 @@ fn leg_to_untested(
     }
   }
 
-  taken = Set.of(List.filled_by(planned.size, last => flow.last_transition(planned[..last + 1])))
+  taken = Set.of(flow.transitions_taken(planned))
   routes = flow.routes_from(flow.state_after(planned), may_take)
   for state, route in routes {
     invariant every it: Transition {
@@ -121,7 +186,9 @@ fn leg_to_untested(
 
     untested = flow.transitions_from(state)
       .filter(it => scope.has(flow, it) and coverage.mark(it) is :untested and not taken.has(it))
-    if most_awkward(flow, untested, edit rng) is some(chosen) { return route + [chosen.event] }
+    if most_awkward(flow, untested, edit rng) is some(chosen) {
+      return Leg { route, tests: [chosen.event] }
+    }
   }
 
   none
@@ -131,5 +198,5 @@ fn leg_to_untested(
 fn most_awkward(flow: Flow, choices: [Transition], edit rng: Rng) -> Transition? {
   claim (result is none) == choices.is_empty()
 
-  rng.choice(choices.filter(it => not flow.moves.has(it))) else rng.choice(choices)
+  rng.choice(choices.filter(it => not flow.is_move(it))) else rng.choice(choices)
 }

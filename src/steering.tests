@@ -4,6 +4,7 @@ fn all_correct_except(flow: Flow, untested: [Transition]) -> Coverage {
   var coverage = Coverage()
   for transition in flow.transitions() {
     if not untested.has(transition) { coverage.note_correct(transition) }
+    coverage.note_pairs(pairs.required_with(flow, transition))
   }
 
   coverage
