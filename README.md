@@ -124,13 +124,16 @@ they don't rule out a panic, which fails one request and saves nothing.
   moves. What's required is exactly what an order can be put through without an optional line, and is
   never nothing. That's the flow that's saved, and it never changes.
 - **A pass is earned** (records.stet, attempt.stet). A fetch, an answer's reply or `GET /attempts/:id`
-  says `passed` exactly when the attempt is the shop's latest at that flow, it has ended, and every
-  required transition is marked correct. A new attempt has no marks. An answer marks only the
-  transition that it was about, as correct only if it's right and no earlier answer there was wrong. A
-  reply that's repeated for an `Idempotency-Key` has the verdict as it was the first time.
+  says `passed` exactly when the attempt is the shop's latest at that flow, it has ended, every
+  required transition is marked correct, and it lacks no pair. A new attempt has no marks. An answer
+  marks only the transition that it was about, as correct only if it's right and no earlier answer there
+  was wrong. A reply that's repeated for an `Idempotency-Key` has the verdict as it was the first time.
 - **So is a fail** (attempt.stet). An attempt ends only when every failure is fully shortened and every
   transition has been answered, apart from those behind one that the shop got wrong more than once.
   It fails only if the shop got a required transition wrong.
+- **No pair is left to luck** (pairs.stet, attempt.stet). A new attempt lacks every pair, and covers one
+  only by a right answer to its second notice, in an order that has taken only required transitions. So
+  a shop that always gets some pair wrong never passes a new attempt, whatever else it answers.
 - **What's shown and sent is what's judged** (records.stet, attempt_routes.stet). A notice has the
   event that its answer is judged on. An answer is taken exactly when it's the shop's own and names the
   waiting notice, and a second answer to that notice, straight after it, is refused. The state that's
@@ -164,6 +167,7 @@ is proved of a store that starts empty, and isn't checked on rows that are loade
 - That a good description is accepted, and that a shop can start an attempt.
 - That every attempt comes to an end, that orders are awkward and take short ways, and that the longest
   runs are removed first. Pretend shops with known bugs test that, with generated flows and random slips.
+- That attempts are short: at most 400 notices at one flow of ten states, ten events and 16 moves.
 - That each order is aimed at untested ground, or replays a real failure with events removed.
 - That an optional transition can't hide harm to a required one, in flows with one required way through.
 - That no order's or notice's id comes back later, and that attempts are shuffled afresh.

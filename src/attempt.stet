@@ -7,7 +7,7 @@ import random
 import server/store
 import ./coverage { Coverage }
 import ./flow { EventId, Flow, Name, Transition }
-import ./pairs
+import ./pairs { Pair }
 import ./shortening { Shortener }
 import ./steering
 
@@ -38,6 +38,7 @@ pub Attempt is store.Row
 pub fn Attempt.start(flow: Flow, seed: u64) -> Attempt {
   // Nothing carries over from an earlier attempt.
   claim every transition: Transition { result.coverage.mark(transition) is :untested }
+  claim result.coverage.needs_pairs and every pair: Pair { not result.coverage.has_pair(pair) }
   claim if result.order is some(order) { order.sent_count == 1 }
   claim result.is_open_or_done(flow)
   claim every it: Transition {
@@ -60,6 +61,7 @@ pub fn Attempt.answer(edit self, flow: Flow, reported: Name) -> Failure? {
         flow.last_transition(asked.sent()),
         result is none,
       )
+      and is_paired_fairly(old @coverage, @coverage, flow, asked, result is none)
       and goes_on_from(asked, @order, result is none)
   }
 
@@ -140,6 +142,20 @@ pub spec fn is_marked_fairly(
   is_fair and every other: Transition { other == asked or after.mark(other) == before.mark(other) }
 }
 
+// A pair is covered only by a correct answer to the notice that ends it, and then stays covered.
+pub spec fn is_paired_fairly(
+  before: Coverage,
+  after: Coverage,
+  flow: Flow,
+  asked: Order,
+  is_correct: Bool,
+) -> Bool {
+  after.needs_pairs == before.needs_pairs and every it: Pair {
+    after.has_pair(it) == before.has_pair(it)
+      or (after.has_pair(it) and is_correct and it.ends(flow, asked.sent()))
+  }
+}
+
 // An order gets its next notice just when an answer is correct, and a new one starts at its first.
 // So `Order.sent` never has an event that the shop wasn't asked about.
 pub spec fn goes_on_from(asked: Order, following: Order?, is_correct: Bool) -> Bool {
@@ -198,7 +214,8 @@ pub fn Attempt.verdict(self, flow: Flow, is_current: Bool) -> Verdict {
   claim (result is :passed)
     == (is_current
       and @order is none
-      and every transition in flow.required { @coverage.mark(transition) is :correct })
+      and every transition in flow.required { @coverage.mark(transition) is :correct }
+      and every pair: Pair { not @coverage.lacks(flow, pair) })
   claim (result is :superseded) == not is_current
   claim (result is :running) == (is_current and @order is not none)
 
@@ -220,5 +237,42 @@ pub proof fn fails_only_by_a_wrong_answer(flow: Flow, attempt: Attempt) {
       flow,
       step => attempt.coverage.mark(step) is not :impassable,
     )
+    flow.allow_more(
+      step => flow.required.has(step),
+      flow,
+      step => attempt.coverage.leads_to_pairs(flow, step),
+    )
   }
+}
+
+// A shop that never gets some required pair right can't pass, whatever the seed and whatever else
+// it answers. Nothing calls this.
+pub fn never_passes_by_luck(
+  flow: Flow,
+  seed: u64,
+  pair: Pair,
+  example: [EventId],
+  answers: [Name],
+) -> ProofOnly<Bool> {
+  claim if flow.is_passable() and pair.ends(flow, example) { result }
+
+  prove if pair.ends(flow, example) { pair.is_required(flow) } by {
+    pair.is_required_if_it_can_end(flow, example)
+  }
+
+  var attempt = Attempt.start(flow, seed)
+  spec var was_ever_right = false
+  for reported in answers {
+    invariant attempt.coverage.needs_pairs
+    invariant was_ever_right or not attempt.coverage.has_pair(pair)
+
+    asked = copy attempt.order else break
+    spec was_ever_right = was_ever_right
+      or (pair.ends(flow, asked.sent())
+        and flow.states.get(u8(flow.walk(asked.sent()))) == reported)
+    _ = attempt.answer(flow, reported)
+  }
+
+  verdict = attempt.verdict(flow, true)
+  proof_only(was_ever_right or verdict is not :passed)
 }

@@ -1,6 +1,6 @@
 // How a shop has answered each transition, and each pair of notices, in one attempt.
 import server/store
-import ./flow { EventId, Flow, Transition }
+import ./flow { EventId, Flow, StateId, Transition }
 import ./pairs { Pair }
 
 pub type Mark =
@@ -23,6 +23,7 @@ pub Coverage is store.Row
 
 pub fn Coverage.new() -> Coverage {
   claim every transition: Transition { result.mark(transition) is :untested }
+  claim result.needs_pairs and every pair: Pair { not result.has_pair(pair) }
 
   Coverage { needs_pairs: true }
 }
@@ -73,22 +74,76 @@ pub fn Coverage.has_pair(self, pair: Pair) -> Bool {
 }
 
 pub fn Coverage.note_pairs(edit self, answered: [Pair]) {
+  claim every it: Pair {
+    @has_pair(it) == ((old self).has_pair(it) or answered.has(it))
+  }
+
   for pair in answered {
     @partners.get_or_insert(pair.move, []).push_unique(pair.partner)
   }
 }
 
+// The attempt can't pass until it has covered this pair.
+pub spec fn Coverage.lacks(self, flow: Flow, pair: Pair) -> Bool {
+  @needs_pairs and flow.has_event(pair.partner) and pair.is_required(flow) and not @has_pair(pair)
+}
+
 pub fn Coverage.missing_pairs(self, flow: Flow, move: Transition) -> List<Pair> {
+  claim every it: Pair { result.has(it) == (it.move == move and @lacks(flow, it)) }
+
   if not @needs_pairs { return [] }
   pairs.required_with(flow, move).filter(pair => not @has_pair(pair))
 }
 
+pub fn Coverage.missing_pairs_from(self, flow: Flow, state: StateId) -> List<Pair> {
+  claim every it: Pair {
+    result.has(it) == (it.move.from == state and flow.has_event(it.move.event) and @lacks(flow, it))
+  }
+
+  var missing = List<Pair>()
+  leaving = flow.transitions_from(state)
+  for done, move in leaving {
+    invariant every it: Pair {
+      missing.has(it) == (leaving[..done].has(it.move) and @lacks(flow, it))
+    }
+
+    missing.append(@missing_pairs(flow, move))
+  }
+
+  missing
+}
+
 pub fn Coverage.meets_requirements(self, flow: Flow) -> Bool {
+  claim result
+    == ((every it in flow.required { @mark(it) is :correct })
+      and every pair: Pair { not @lacks(flow, pair) })
+
   flow.required.all(it => @mark(it) is :correct and @missing_pairs(flow, it).is_empty())
 }
 
-// Every transition has been answered, apart from any that lie behind an impassable one.
+// An order may go through this transition and still cover pairs.
+pub fn Coverage.leads_to_pairs(self, flow: Flow, transition: Transition) -> Bool {
+  flow.required.has(transition) and @mark(transition) is not :impassable
+}
+
 pub spec fn Coverage.is_exhausted(self, flow: Flow) -> Bool {
+  @has_no_transition_left(flow) and @has_no_pair_left(flow, step => @leads_to_pairs(flow, step))
+}
+
+// Every pair within reach has been covered, unless its second transition has failed.
+pub spec fn Coverage.has_no_pair_left(self, flow: Flow, may_take: fn(Transition) -> Bool) -> Bool {
+  every it: Pair {
+    if flow.has_event(it.move.event)
+        and @lacks(flow, it)
+        and may_take(it.first())
+        and flow.can_reach(it.move.from, may_take) {
+      @has_failed(it.second(flow))
+    }
+  }
+}
+
+// Every transition has been answered, apart from any that lie behind an impassable one.
+spec fn Coverage.has_no_transition_left(self, flow: Flow) -> Bool {
   every it: Transition {
     if flow.has_event(it.event)
         and flow.can_reach(it.from, step => @mark(step) is not :impassable) {

@@ -67,8 +67,14 @@ pub fn Flow.last_transition(self, events: [EventId]) -> Transition {
 }
 
 pub fn Flow.transitions_taken(self, events: [EventId]) -> List<Transition> {
+  claim result.size == events.size
+  claim every at, it in result { it.from == @walk(events[..at]) and it.event == events[at] }
+
   var taken = List<Transition>(), state = @initial
-  for event in events {
+  for done, event in events {
+    invariant taken.size == done and state == @walk(events[..done])
+    invariant every at, it in taken { it.from == @walk(events[..at]) and it.event == events[at] }
+
     transition = Transition { from: state, event }
     taken.push(transition)
     state = @target(transition)

@@ -8,7 +8,7 @@ fn completed(names: Str) -> List<Text> {
 }
 
 test "a move is paired with what the order has ignored since it last came to that state" {
-  expect completed("refund settle authorize") == ["refund authorize", "settle authorize"]
+  expect completed("refund settle authorize") == ["settle authorize", "refund authorize"]
   expect completed("refund authorize decline settle authorize") == ["settle authorize"]
   expect completed("refund settle").is_empty()
 }

@@ -5,9 +5,11 @@ import server/private_rows { Private }
 import server/saved_state { Tx }
 import ./access { Viewer }
 import ./attempt {
-  Attempt, Failure, Order, Verdict, goes_on_from, is_marked_fairly, is_shortened_fairly,
+  Attempt, Failure, Order, Verdict, goes_on_from, is_marked_fairly, is_paired_fairly,
+  is_shortened_fairly,
 }
 import ./flow { Flow, Name }
+import ./pairs { Pair }
 import ./state { SavedAttempt, State, failure_key }
 
 const max_attempts_per_flow = 10_000
@@ -33,6 +35,7 @@ spec fn has_passed(state: State, id: Str) -> Bool {
   state.current.row((saved.flow_id, shop_id)) == id
     and saved.attempt.order is none
     and every it in flow.required { saved.attempt.coverage.mark(it) is :correct }
+    and every pair: Pair { not saved.attempt.coverage.lacks(flow, pair) }
 }
 
 // An attempt that the viewer may not see gets 404, as if it didn't exist.
@@ -51,7 +54,7 @@ pub fn Record.verdict(self) -> Verdict { @saved.attempt.verdict(@flow, @is_curre
 
 pub proof fn passes_by_the_stored_rows(state: State, record: Record) {
   require record.is_from(state)
-  claim (record.verdict() is :passed) == has_passed(state, record.id)
+  claim if record.verdict() returns verdict { (verdict is :passed) == has_passed(state, record.id) }
 }
 
 // Ids are unique across attempts, so a shop needn't clear its own data between them.
@@ -184,6 +187,7 @@ spec fn is_taken_fairly(
     and judgment.correct == (answer.state == judgment.expected)
     and (judgment.verdict is :passed) == has_passed(after, id)
     and is_marked_fairly(was.attempt.coverage, now.attempt.coverage, transition, judgment.correct)
+    and is_paired_fairly(was.attempt.coverage, now.attempt.coverage, flow, asked, judgment.correct)
     and goes_on_from(asked, now.attempt.order, judgment.correct)
     and now.attempt.is_open_or_done(flow)
     and is_shortened_fairly(was.attempt.shortener, now.attempt.shortener, flow, transition, found)

@@ -46,9 +46,7 @@ pub fn plan_order(flow: Flow, coverage: Coverage, edit rng: Rng) -> List<EventId
 
   // The pairs that are left lie behind a failed transition, and may show another bug. They come
   // last, since going through it can make it impassable.
-  leg = try leg_to_pairs(flow, coverage, [], edit rng, it => {
-    flow.required.has(it) and coverage.mark(it) is not :impassable
-  })
+  leg = try leg_to_pairs(flow, coverage, [], edit rng, it => coverage.leads_to_pairs(flow, it))
 
   complete_order(flow, coverage, :required, leg, edit rng)
 }
@@ -119,14 +117,43 @@ fn leg_to_pairs(
   edit rng: Rng,
   may_take: fn(Transition) -> Bool,
 ) -> Leg? {
-  var taken = Set<Pair>()
-  for size in 1..=planned.size { taken.extend(pairs.completed_by(flow, planned[..size])) }
+  claim if result is none and planned.is_empty() { coverage.has_no_pair_left(flow, may_take) }
 
-  for state, route in flow.routes_from(flow.state_after(planned), may_take) {
-    wanted = flow.transitions_from(state)
-      .flat_map(it => coverage.missing_pairs(flow, it))
-      .filter(it => may_take(it.first()) and not coverage.has_failed(it.second(flow)))
-      .filter(it => not taken.has(it))
+  var taken = Set<Pair>()
+  for last in 0..planned.size {
+    invariant last > 0 or taken.size == 0
+
+    taken.extend(pairs.completed_by(flow, planned[..last + 1]))
+  }
+
+  routes = flow.routes_from(flow.state_after(planned), may_take)
+  for state, route in routes {
+    invariant every it: Pair {
+      if planned.is_empty()
+          and flow.has_event(it.move.event)
+          and coverage.lacks(flow, it)
+          and may_take(it.first())
+          and routes.has(it.move.from)
+          and not _rest.has(it.move.from) {
+        coverage.has_failed(it.second(flow))
+      }
+    }
+
+    wanted = coverage.missing_pairs_from(flow, state).filter(it => {
+      may_take(it.first()) and not coverage.has_failed(it.second(flow)) and not taken.has(it)
+    })
+
+    prove every it: Pair {
+      if planned.is_empty()
+          and it.move.from == state
+          and flow.has_event(it.move.event)
+          and coverage.lacks(flow, it)
+          and may_take(it.first())
+          and not coverage.has_failed(it.second(flow)) {
+        wanted.has(it)
+      }
+    }
+
     if rng.choice(wanted) is some(chosen) {
       return Leg { route, tests: around_move(flow, planned + route, chosen.move, wanted, edit rng) }
     }
