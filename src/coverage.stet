@@ -28,7 +28,10 @@ pub fn Coverage.new() -> Coverage {
   Coverage { needs_pairs: true }
 }
 
-pub fn Coverage.is_empty(self) -> Bool { @marks.is_empty() }
+// Nothing is covered, and nothing is excused.
+pub fn Coverage.is_empty(self) -> Bool {
+  @marks.is_empty() and @partners.is_empty() and @needs_pairs
+}
 
 pub fn Coverage.mark(self, transition: Transition) -> Mark { @marks.get(transition) else :untested }
 
@@ -71,6 +74,36 @@ pub fn Coverage.note_impassable(edit self, transition: Transition) {
 
 pub fn Coverage.has_pair(self, pair: Pair) -> Bool {
   @partners.get(pair.move) is some(events) and events.has(pair.partner)
+}
+
+// Whether this needs pairs just as `before` did, and has no new ones but those that are allowed.
+pub fn Coverage.gains_only(self, before: Coverage, allowed: [Pair]) -> Bool {
+  claim result
+    == (@needs_pairs == before.needs_pairs and every it: Pair {
+      if @has_pair(it) { before.has_pair(it) or allowed.has(it) }
+    })
+
+  if @needs_pairs != before.needs_pairs { return false }
+  for move, events in @partners {
+    invariant every it: Pair {
+      if @has_pair(it) and not _rest.has(it.move) { before.has_pair(it) or allowed.has(it) }
+    }
+
+    if before.partners.get(move) == events { continue }
+    for done, partner in events {
+      invariant every it: Pair {
+        if it.move == move and events[..done].has(it.partner) {
+          before.has_pair(it) or allowed.has(it)
+        }
+      }
+
+      pair = Pair { move, partner }
+      prove @has_pair(pair)
+      if not before.has_pair(pair) and not allowed.has(pair) { return false }
+    }
+  }
+
+  true
 }
 
 pub fn Coverage.note_pairs(edit self, answered: [Pair]) {

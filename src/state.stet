@@ -5,6 +5,7 @@ import server/store
 import ./access { Role }
 import ./attempt { Attempt, Failure, Order }
 import ./flow { EventId, Flow, StateId, Transition }
+import ./pairs { Pair }
 
 // `number` counts the shop's attempts at this flow, from 1.
 pub data SavedAttempt { flow_id: Text, number: Int, started_at: Moment, attempt: Attempt }
@@ -188,8 +189,15 @@ fn State.would_be_wrong(self, shop: access.Viewer, key: FailureKey, failure: Fai
     and key == failure_key(key.0, flow.last_transition(order.sent()))
 }
 
-// An attempt before and after a change, with the order and the transition that were waiting.
-type Step { before: Attempt, after: Attempt, asked: Order, transition: Transition }
+// An attempt before and after a change, with the order, the transition and the pairs that were
+// waiting.
+type Step {
+  before: Attempt,
+  after: Attempt,
+  asked: Order,
+  transition: Transition,
+  pairs: List<Pair>,
+}
 
 // Returns none if no notice was waiting, or if the row is no longer the same attempt.
 fn State.step(
@@ -204,13 +212,20 @@ fn State.step(
   }
 
   asked = try was.attempt.order
-  transition = (try @flows.get(was.flow_id)).last_transition(asked.sent())
-  Step { before: was.attempt, after: now.attempt, asked, transition }
+  flow = try @flows.get(was.flow_id)
+  Step {
+    before: was.attempt,
+    after: now.attempt,
+    asked,
+    transition: flow.last_transition(asked.sent()),
+    pairs: pairs.completed_by(flow, asked.sent()),
+  }
 }
 
 fn Step.is_one_answer(self) -> Bool {
   (was, now) = (@before.coverage, @after.coverage)
   now.differs_only_at(was, @transition)
+    and now.gains_only(was, @pairs)
     and now.mark(@transition) is not :untested
     and (now.has_failed(@transition) or not was.has_failed(@transition))
     and @moves_to_next_notice()

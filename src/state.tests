@@ -115,6 +115,19 @@ test "an attempt changes only by one answer to its waiting notice" {
     == "an attempt changes only by one answer to its waiting notice"
 }
 
+test "an answer covers no pair that its notice doesn't end" {
+  early: List<Name> = ["created", "created", "created", "created"]
+  expect broken_by_step(answered_with(early), answered_with(early + ["pending"])) is none
+
+  // It's marked as it should be, but was judged as if the second notice were a move.
+  var forged = answered_attempt(), flow = payment()
+  asked = forged.attempt.order else panic("a notice is waiting")
+  flow.moves[payment().last_transition(asked.sent())] = StateId(1)
+  expect forged.attempt.answer(flow, "pending") is none
+  expect broken_by_step(answered_attempt(), forged)
+    == "an attempt changes only by one answer to its waiting notice"
+}
+
 test "a wrong answer can't be taken back" {
   expect broken_by_step(answered_with(["created", "lost"]), answered_with(["created", "created"]))
     == "an attempt changes only by one answer to its waiting notice"
