@@ -1,14 +1,12 @@
 // Takes the built server through a whole attempt at the largest flow that it allows, and kills it
-// on the way. It needs the program's path in PROGRAM, a free port in PORT and its address in URL.
+// on the way.
 import exec
 import json { Json }
-import settings
 import web
+import ./built_server { Answer, Created, Fetched, Judgment, log_in, start }
 
 const size = 50
 
-data Login is Json { name: Text, password: Text }
-data Session is Json { token: Text }
 data Line { from: Text, event: Text, to: Text }
 
 data Description is Json {
@@ -19,11 +17,6 @@ data Description is Json {
   transitions: List<Line>,
 }
 
-data Created is Json { id: Text }
-data Notice { id: Text, order: Text, event: Text }
-data Fetched is Json { notice: Notice?, verdict: Text }
-data Answer is Json { notice: Text, state: Text }
-data Judgment is Json { correct: Bool }
 data Tally { correct: Int, wrong: Int, untested: Int }
 data Summary is Json { verdict: Text, required: Tally }
 data Failure { events: List<Text> }
@@ -47,23 +40,6 @@ fn chain() -> Description {
   }
 
   Description { name: name(0), states: names, events: names, initial: name(0), transitions }
-}
-
-// Starts the server, and waits until it says that it's ready.
-fn start() -> exec.Child {
-  program = settings.program("PROGRAM") else panic("PROGRAM isn't set")
-  options = exec.Start {
-    output: :pipe,
-    settings: [
-      exec.EnvVar { name: "ADMIN_NAME", value: "root" },
-      exec.EnvVar { name: "ADMIN_PASSWORD", value: "a long password" },
-    ],
-    overrides: exec.any_environment(),
-  }
-
-  :started(server) = exec.start(program, options) else panic("the server didn't start")
-  if Exec.stream(server, :output)?.next() is none { panic("the server didn't start") }
-  server
 }
 
 // Answers as a shop that's right except when the first event is repeated in the last state.
@@ -92,11 +68,8 @@ fn check_reports(api: web.Client, attempt: Str) {
 }
 
 fn main() {
-  url = settings.url("URL") else panic("URL isn't set")
-  admin = Login { name: "root", password: "a long password" }
-  var api = web.Client { site: web.site(url) }, server = start()
-  token = api.post_json<Session>("/login", json.encode(admin)).token
-  api.auth = web.bearer_from_secret(copy token, url)
+  var server = start()
+  api = log_in("root")
   flow = api.post_json<Created>("/flows", json.encode(chain())).id
   attempt = api.post_json<Created>("/flows/{flow}/attempts", `{}`).id
 

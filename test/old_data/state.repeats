@@ -1,0 +1,1 @@
+îDu]Ÿ–Á‹KŸÜ,d’Yý¼I‹¶«ÙÝW>Q0¾
