@@ -3,7 +3,9 @@ import json
 import tasks
 import server/access_test { Customer }
 import server/request_search
-import server/scenarios { Reply, TestClient, anonymous, as_user, day, power_loss, start, wait }
+import server/scenarios {
+  Reply, TestClient, anonymous, as_user, day, power_loss, start, stored_rows, wait,
+}
 import server/two_worlds
 import ./samples { payment_json }
 import ./shops { Bug, state_reported }
@@ -106,6 +108,23 @@ test "a faulty description is refused, and the reply says where" {
   with_server(() => {
     reply = log_in("root").post("/flows", payment_json.replace(`"to": "paid"`, `"to": "payed"`))
     expect reply.status() == 400 and reply.text_at("field") == "transitions[1].to"
+  })
+}
+
+// ## Admission
+
+fn expect_not_admitted(shop: TestClient, flow: Str) {
+  reply = shop.post("{flow}/attempts", "")
+  expect reply.status() == 403 and reply.text_at("error") == "not_admitted"
+}
+
+test "a stranger can't start an attempt, whatever the flow" {
+  with_server(() => {
+    (flow, stranger) = (publish(), sign_up("teashop"))
+    rows = stored_rows()
+    for path in [flow, "/flows/unknown"] { expect_not_admitted(stranger, path) }
+    expect stored_rows() == rows
+    expect log_in("root").get("{flow}/shops").int_at("items.size") == 0
   })
 }
 
