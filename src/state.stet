@@ -44,6 +44,9 @@ pub type State {
   // The shortest failure on each transition, in each attempt.
   pub failures: store.Table<FailureKey, Private<Failure>, store.InMemory, FailureIndexes> =
     store.Table(),
+
+  // The ids of the members whom staff have admitted, whatever their roles are now.
+  pub admitted: store.Table<Text, ()> = store.Table(),
 }
 
 pub State is store.Tables
@@ -92,7 +95,7 @@ pub State is saved_state.Stored {
   // If a change breaks one of these, nothing is saved.
   fn rules(before: State, after: State, edit tx: Tx) {
     // A new table won't compile until it's listed here.
-    State { flows, attempts, current, failures } = after
+    State { flows, attempts, current, failures, admitted } = after
 
     by_staff = flows.all_changes(before.flows, (_, _, _) => tx.role >= Role.staff.rank)
     tx.guard_rule("only staff publish a flow", by_staff)
@@ -100,6 +103,18 @@ pub State is saved_state.Stored {
     flows_are_fixed = flows.all_old_rows(before.flows, _ => false)
     kept_flows_are_fixed = tx.keeps_rule("a published flow never changes", flows_are_fixed)
     proved require kept_flows_are_fixed
+
+    staff_admit = admitted.all_changes(before.admitted, (_, _, _) => tx.role >= Role.staff.rank)
+    kept_staff_admit = tx.keeps_rule("only staff change who is admitted", staff_admit)
+    proved require kept_staff_admit
+
+    admitted_start = attempts.all_changes(before.attempts, (_, old_row, _) => {
+      old_row is not none or tx.role > Role.developer.rank or before.admitted.has(tx.user_id)
+    })
+
+    kept_admitted_start =
+      tx.keeps_rule("a developer starts an attempt only while admitted", admitted_start)
+    proved require kept_admitted_start
 
     shop = access.writer_for(tx)
     only_own_current = attempts.all_changes(before.attempts, (id, old_row, new_row) => {

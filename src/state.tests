@@ -26,10 +26,11 @@ fn put_current(edit state: State, shop_id: Str, id: Str, saved: SavedAttempt) {
   state.current.put(("flow", shop_id), id)
 }
 
-// Ann has made two attempts.
+// Ann is admitted, and has made two attempts.
 fn sample_state() -> State {
   var state = State {}
   state.flows.insert("flow", payment())
+  state.admitted.insert("ann", ())
   for id in ["first", "second"] { put_current(edit state, "ann", id, new_attempt()) }
   state
 }
@@ -62,6 +63,21 @@ test "a published flow never changes" {
     ..payment(),
     moves: Map(),
   })) == rule
+}
+
+test "only staff change who is admitted" {
+  role = each(Role.all)
+  rule: Text? = if role is :staff | :admin { none } else { "only staff change who is admitted" }
+  expect broken_rule("bo", role, state => state.admitted.insert("bo", ())) == rule
+  expect broken_rule("bo", role, state => state.admitted.remove("ann")) == rule
+}
+
+test "a developer starts an attempt only while admitted" {
+  fresh = new_attempt()
+  expect broken_rule("ann", :developer, it => put_current(edit it, "ann", "new", fresh)) is none
+  expect broken_rule("bo", :reviewer, it => put_current(edit it, "bo", "new", fresh)) is none
+  expect broken_rule("bo", :developer, it => put_current(edit it, "bo", "new", fresh))
+    == "a developer starts an attempt only while admitted"
 }
 
 test "a shop changes only its own current attempts" {
