@@ -1,10 +1,6 @@
 # Notes
 
 ## Open questions about the spec
-- **Should strangers be able to join, and must old attempts be kept?** Here anyone may join, and
-  every attempt stays in memory for good. With a limit of 256 MB, 33 accounts fill it in under a
-  minute, and every shop's new attempt then gets 507. Staff can't disable an account or remove its
-  attempts. The alternatives are for staff to admit shops, or to keep only a shop's latest attempts.
 - **Which transitions are required?** The spec doesn't say who decides. Here every pair of a state
   and an event is a transition, and a pair that staff don't list must leave the order as it is.
   Those pairs are the late, repeated and early notices, so they're required too, unless staff list
@@ -36,6 +32,8 @@
 11. An optional transition never lets a shop pass by hiding harm that the required ones would show.
 12. A shop never passes if a required notice that it should ignore always spoils the required move that
     follows, or if it always gets a required immediate repeat of a required move wrong.
+13. No developer starts an attempt unless staff have admitted them, and only staff or an admin can
+    change that.
 
 ## Other rules
 - A flow has at most 50 states and 50 events. A name has 1 to 64 bytes, and its case matters.
@@ -52,5 +50,8 @@
   failed.
 - An attempt that was started before a pass had to cover pairs is judged by its transitions alone,
   whether it had ended or was still running. Rule 12 doesn't apply to it.
+- Staff may set any member's admission, even one of their own rank or above.
+- A start that's repeated with its `Idempotency-Key` gets its first reply even after admission is
+  withdrawn, and starts nothing.
 - A shop has at most 10,000 attempts at one flow. The next gets 409 `too_many_attempts`.
 - Nothing expires, apart from sessions and idempotency keys, and nothing can be deleted.

@@ -17,7 +17,7 @@ It listens on `HOST` and `PORT` (127.0.0.1 and 8080), and keeps its data in the 
 In another shell, publish a flow as the admin:
 
 ```sh
-api() { curl -s "127.0.0.1:8080$2" -H "Authorization: Bearer $1" ${3:+--json "$3"}; }
+api() { curl -s "127.0.0.1:8080$2" -H "Authorization: Bearer $1" ${3:+--json "$3"} ${4:+-X "$4"}; }
 field() { grep -o "\"$1\":\"[^\"]*" | head -1 | cut -d'"' -f4; }
 
 root=$(curl -s 127.0.0.1:8080/login --json '{"name":"root","password":"a long password"}' | field token)
@@ -33,10 +33,13 @@ flow=$(api $root /flows '{
 }' | field id)
 ```
 
-Then join as a shop, and get the first notice wrong. It's a refund that comes before the payment.
+Then join as a shop, have the admin admit it, and get the first notice wrong. It's a refund that comes
+before the payment.
 
 ```sh
-shop=$(curl -s 127.0.0.1:8080/join --json '{"name":"teashop","password":"a long password"}' | field token)
+joined=$(curl -s 127.0.0.1:8080/join --json '{"name":"teashop","password":"a long password"}')
+shop=$(echo "$joined" | field token)
+api $root /members/$(echo "$joined" | field id)/admission '{"admitted":true}' PUT
 attempt=$(api $shop /flows/$flow/attempts '{}' | field id)
 notice=$(api $shop /attempts/$attempt/notice | field id)
 api $shop /attempts/$attempt/answers '{"notice":"'$notice'","state":"refunded"}'
@@ -90,17 +93,22 @@ An attempt that was started before pairs were required is judged by its transiti
 ## The API
 
 Send the token from `/join` or `/login` as a bearer token. Anyone may join, as a `developer`, whose
-account stands for one shop. A `reviewer` also reads every shop's attempts, `staff` also publish flows
-and give roles, and an `admin` can also demote staff.
+account stands for one shop. A `reviewer` also reads every shop's attempts, `staff` also publish flows,
+admit shops and give roles, and an `admin` can also demote staff.
+
+A developer can read flows at once, but starts attempts only while staff have admitted the account.
+Withdrawing that stops new attempts and nothing else. Reviewers and above need no admission, and a change
+of role leaves the setting as it is. Data from before admission existed opens with nobody admitted.
 
 | Route | What it does |
 |-|-|
 | `POST /join`, `POST /login` | Takes `name` and `password`, and returns the member's `id` and a `token` |
 | `POST /logout` | Ends the session |
 | `PUT /members/:id/role` | Staff give a lower-ranked member a `role`, up to their own |
+| `PUT /members/:id/admission` | Staff set whether a member is `admitted`, and get that back with its `id` and `name` |
 | `POST /flows` | Staff publish a flow |
 | `GET /flows`, `GET /flows/:id` | Lists the flows, or shows one with all of its transitions |
-| `POST /flows/:id/attempts` | Starts the caller's next attempt |
+| `POST /flows/:id/attempts` | Starts the caller's next attempt. A developer who isn't admitted gets 403 `not_admitted` |
 | `GET /attempts/:id/notice` | The waiting `notice`, and the `verdict` |
 | `POST /attempts/:id/answers` | Takes the `notice`'s id and the order's `state`. Any notice but the waiting one gets 409 `not_waiting` |
 | `GET /attempts/:id` | The verdict, and how many transitions are correct, wrong and untested |
@@ -149,13 +157,14 @@ they don't rule out a panic, which fails one request and saves nothing.
   ends only when each replay has been tried, and a replay counts as tried only by becoming an order,
   which nothing but a wrong answer cuts short.
 - **Fetching again returns the same notice** (interference.stet), at any point of an order or a replay.
-  No publishing, starting or answering changes it, apart from the shop's own answer to that notice or
-  its new attempt at that flow.
+  No publishing, admitting, withdrawing, starting or answering changes it, apart from the shop's own
+  answer to that notice or its new attempt at that flow.
 - **Shops are kept apart** (access.stet, interference.stet). Only a shop changes its attempts, and only
   its current ones. Its attempts and failures can be opened only for it, or for a reviewer or above.
   What it does makes no difference to another shop's lookup of any attempt, even to a refusal.
 
-**Proved for every route, and also checked on every change** (state.stet): an attempt changes only by
+**Proved for every route, and also checked on every change** (state.stet): a developer starts an attempt
+only while admitted, and only staff or an admin change who is admitted. An attempt changes only by
 one answer to its waiting notice, a wrong mark comes with its failure and is never undone, and only a
 new attempt becomes current. These rules can't see a request, so it's the claims above that tie a mark
 to what was sent. That attempts end only when they're done, and that searches match the saved failures,
@@ -164,7 +173,9 @@ is proved of a store that starts empty, and isn't checked on rows that are loade
 **Checked on every change, and tested:** only staff publish a flow.
 
 **Only tested**
-- That a good description is accepted, and that a shop can start an attempt.
+- That a good description is accepted, and that an admitted shop can start an attempt.
+- That the admission route sets what it was asked to, and that a change of role leaves that alone.
+- That data from before pairs and admission opens, with its verdicts and waiting notices.
 - That every attempt comes to an end, that orders are awkward and take short ways, and that the longest
   runs are removed first. Pretend shops with known bugs test that, with generated flows and random slips.
 - That attempts are short: at most 400 notices at one flow of ten states, ten events and 16 moves.

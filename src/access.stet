@@ -11,6 +11,9 @@ pub table Role | rank: Int {
   admin        | 3
 }
 
+pub fn may_admit(tx: Tx) -> Bool { tx.role >= Role.staff.rank }
+pub fn needs_admission(tx: Tx) -> Bool { tx.role < Role.reviewer.rank }
+
 // Who is asking. The fields are private, so that handlers can't test a role themselves.
 pub check Viewer { id: Text, sees_every_shop: Bool }
 

@@ -1,14 +1,17 @@
-// Signing up, logging in and roles. A developer's account stands for one shop.
+// Signing up, logging in, roles and admission. A developer's account stands for one shop.
+import error
 import json { Json }
 import server/http { Anyone, NoLimit, Request, Response, SignedIn, Staff }
 import server/members
 import server/verbs { Verbs }
 import ./access { Role }
+import ./admission
 import ./state { database }
 
 pub fn add_routes(edit router: http.Router<Text>) {
   router.write("POST /logout", log_out)
   router.write("PUT /members/:id/role", set_role)
+  router.write("PUT /members/:id/admission", set_admission)
 
   // These hash a password, so they get a longer time limit.
   router.with(members.slow, group => {
@@ -37,5 +40,16 @@ fn set_role(caller: Staff<Text>, request: Request, id: Str, new: NewRole) -> Res
   database.write(request, caller, (_, tx) => {
     members.set_role(edit tx, id, new.role.rank, members.as_staff(caller), database)
     http.empty(204)
+  })
+}
+
+data NewAdmission is Json { admitted: Bool }
+data Admission is Json { id: Text, name: Text, admitted: Bool }
+
+fn set_admission(caller: Staff<Text>, request: Request, id: Str, new: NewAdmission) -> Response {
+  database.write(request, caller, (state, tx) => {
+    member = error.found(tx.members.get(id))
+    admission.set(edit state, tx, member.id, new.admitted)
+    http.json_of(200, Admission { id: member.id, name: member.name, admitted: new.admitted })
   })
 }

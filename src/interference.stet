@@ -2,6 +2,7 @@
 import error
 import server/saved_state { Tx }
 import ./access { Viewer }
+import ./admission
 import ./flow { Flow }
 import ./records { Answer, Record }
 import ./state { State }
@@ -9,6 +10,7 @@ import ./state { State }
 // Every route that edits the State, with its inputs. Add a case for each new one.
 pub type Write =
   | publish(Flow)
+  | set_admission(member_id: Text, is_admitted: Bool)
   | start(flow_id: Text, seed: u64)
   | answer(attempt_id: Text, answer: Answer)
 
@@ -16,6 +18,9 @@ pub type Write =
 inline fn apply(edit state: State, edit tx: Tx, write: Write) -> Bool {
   match write {
     :publish(flow) => _ = state.add_flow(edit tx, flow)
+    :set_admission(id, is_admitted) => admission.set(edit state, tx, id, is_admitted) catch _ {
+      return false
+    }
     :start(flow_id, seed) => _ = records.start(edit state, edit tx, flow_id, seed) catch _ {
       return false
     }
@@ -36,7 +41,7 @@ pub fn notice_waits(edit state: State, edit tx: Tx, write: Write, viewer: Viewer
   record = records.find(state, viewer, id) catch _ { return true }
   notice = record.waiting_notice()
   moves_on = tx.user_id == record.shop_id and match write {
-    :publish(_) => false
+    :publish(_) | :set_admission(_, _) => false
     :start(flow_id, _) => flow_id == record.saved.flow_id
     :answer(attempt_id, answer) => attempt_id == id and notice?.id == answer.notice
   }

@@ -29,6 +29,7 @@ claim never uses records.take_answer except [attempt_routes.take_answer]
 
 // Before adding a writer here, give its edits to the State a case in `interference.Write`.
 claim never uses saved_state.Database.write except [
+  accounts.set_admission,
   accounts.set_role,
   attempt_routes.start,
   attempt_routes.take_answer,

@@ -16,8 +16,21 @@ fn with_server(scenario: fn()) {
   scenarios.run(main, settings: ["ADMIN_NAME=root", "ADMIN_PASSWORD=root password"], scenario)
 }
 
+// Returns the new member, whom nobody has admitted, and their id.
+fn join(name: Str) -> (TestClient, Text) {
+  joined = anonymous().post("/join", "name={name}&password={name}+password", :form)
+  (as_user(name).with_login(joined), joined.text_at("id"))
+}
+
+// Signs a shop up, and has the admin admit it.
 fn sign_up(name: Str) -> TestClient {
-  as_user(name).with_login(anonymous().post("/join", "name={name}&password={name}+password", :form))
+  (shop, id) = join(name)
+  expect set_admission(log_in("root"), id, true).status() == 200
+  shop
+}
+
+fn set_admission(client: TestClient, member_id: Str, admitted: Bool) -> Reply {
+  client.put("/members/{member_id}/admission", json.object().put("admitted", admitted).finish())
 }
 
 fn log_in(name: Str) -> TestClient {
@@ -27,9 +40,9 @@ fn log_in(name: Str) -> TestClient {
 
 // Signs someone up, and has the admin give them a role.
 fn appoint(name: Str, role: Str) -> TestClient {
-  joined = anonymous().post("/join", "name={name}&password={name}+password", :form)
-  expect set_role(log_in("root"), joined.text_at("id"), role) == 204
-  as_user(name).with_login(joined)
+  (member, id) = join(name)
+  expect set_role(log_in("root"), id, role) == 204
+  member
 }
 
 fn set_role(client: TestClient, member_id: Str, role: Str) -> Int {
@@ -97,7 +110,7 @@ test "only staff give roles, and none above their own" {
 
 test "a developer finds a flow, and reads all of its transitions" {
   with_server(() => {
-    (flow, ann) = (publish(), sign_up("ann"))
+    (flow, ann) = (publish(), join("ann").0)
     expect flow == "/flows/{ann.get("/flows").text_at("items.0.id")}"
     expect ann.get(flow).int_at("transitions.size") == 25
     expect ann.get("/flows/unknown").status() == 404
@@ -120,11 +133,68 @@ fn expect_not_admitted(shop: TestClient, flow: Str) {
 
 test "a stranger can't start an attempt, whatever the flow" {
   with_server(() => {
-    (flow, stranger) = (publish(), sign_up("teashop"))
+    (flow, stranger) = (publish(), join("teashop").0)
     rows = stored_rows()
     for path in [flow, "/flows/unknown"] { expect_not_admitted(stranger, path) }
     expect stored_rows() == rows
     expect log_in("root").get("{flow}/shops").int_at("items.size") == 0
+  })
+}
+
+test "only staff admit a shop, and a reviewer needs no admission" {
+  with_server(() => {
+    (flow, (shop, id)) = (publish(), join("teashop"))
+    (rae, sam) = (appoint("rae", "reviewer"), appoint("sam", "staff"))
+    expect set_admission(anonymous(), id, true).status() == 401
+    for other in [shop, rae] { expect set_admission(other, id, true).status() == 403 }
+    expect sam.put("/members/{id}/admission", `{}`).status() == 400
+    expect set_admission(sam, id, false).json_at("admitted") == "false"
+    expect_not_admitted(shop, flow)
+
+    for _ in 0..2 {
+      reply = set_admission(sam, id, true)
+      expect reply.status() == 200
+      expect reply.body
+        == json.object().put("id", id).put("name", "teashop").put("admitted", true).finish()
+    }
+
+    for member in [shop, rae] { expect member.get(begin(member, flow)).int_at("number") == 1 }
+    expect set_admission(sam, "nobody", true).status() == 404
+  })
+}
+
+test "withdrawing admission only stops new attempts" {
+  with_server(() => {
+    (flow, (shop, id), sam) = (publish(), join("teashop"), appoint("sam", "staff"))
+    _ = set_admission(sam, id, true)
+    keyed = shop.with_header("idempotency-key", "key")
+    attempt = begin(keyed, flow)
+    fetched = shop.get("{attempt}/notice")
+    expect set_admission(sam, id, false).status() == 200
+    power_loss()
+    start([])
+
+    expect_not_admitted(shop, flow)
+    expect shop.get("{attempt}/notice").body == fetched.body
+    expect play(shop, attempt, :no_bug) == "passed"
+    expect_not_admitted(shop, flow)
+    expect begin(keyed, flow) == attempt
+    expect shop.get(attempt).text_at("verdict") == "passed"
+    for path in ["/coverage", "/failures"] { expect shop.get(attempt + path).status() == 200 }
+  })
+}
+
+test "admission is kept whatever happens to the member's role" {
+  admitted = each(true, false)
+  with_server(() => {
+    (flow, (ann, id), root) = (publish(), join("ann"), log_in("root"))
+    _ = set_admission(root, id, not admitted)
+    expect set_role(root, id, "staff") == 204
+    expect set_admission(appoint("sam", "staff"), id, admitted).json_at("admitted") == "{admitted}"
+    expect ann.post("{flow}/attempts", "").status() == 201
+
+    for role in ["developer", "reviewer", "developer"] { expect set_role(root, id, role) == 204 }
+    expect ann.post("{flow}/attempts", "").status() == if admitted { 201 } else { 403 }
   })
 }
 
@@ -441,6 +511,20 @@ test "an answer that races with two new attempts counts for neither, and one of 
     expect summaries.map(it => it.int_at("number")) == [2, 3]
     expect summaries.map(it => it.text_at("verdict")) == ["superseded", "running"]
     expect summaries.all(it => it.int_at("required.untested") == 19)
+  })
+}
+
+test "a start that races with a withdrawal is saved whole or refused, and none follows it" {
+  with_server(() => {
+    (flow, (ann, id), root) = (publish(), join("ann"), log_in("root"))
+    _ = set_admission(root, id, true)
+    (started, withdrawn) = simulate(only: [], () => {
+      tasks.all(() => ann.post("{flow}/attempts", ""), () => set_admission(root, id, false))
+    })
+
+    expect withdrawn.status() == 200
+    expect (started.status(), root.get("{flow}/shops").int_at("items.size")) is (201, 1) | (403, 0)
+    expect_not_admitted(ann, flow)
   })
 }
 

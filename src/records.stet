@@ -4,6 +4,7 @@ import json { Json }
 import server/private_rows { Private }
 import server/saved_state { Tx }
 import ./access { Viewer }
+import ./admission
 import ./attempt {
   Attempt, Failure, Order, Verdict, goes_on_from, is_marked_fairly, is_paired_fairly,
   is_shortened_fairly,
@@ -99,6 +100,7 @@ pub fn start(edit state: State, edit tx: Tx, flow_id: Str, seed: u64) -> Text {
   claim if succeeds and (old state).is_valid_at(result) { state.is_valid_at(result) }
   claim if fails { identical(state, old state) }
 
+  admission.check_may_start(state, tx)
   flow = error.found(state.flows.get(flow_id))
   earlier = state.attempts.count_by(it => it.flow_and_shop, (flow_id, tx.user_id))
   if earlier >= max_attempts_per_flow {
