@@ -1,20 +1,7 @@
 # Notes
 
 ## Open questions about the spec
-- **Which transitions are required?** The spec doesn't say who decides. Here every pair of a state
-  and an event is a transition, and a pair that staff don't list must leave the order as it is.
-  Those pairs are the late, repeated and early notices, so they're required too, unless staff list
-  them as optional.
-- **Does a right answer make up for a wrong one?** Read loosely, the spec would let a shop guess
-  until it's right. Here one wrong answer on a required transition fails the attempt.
-- **Is a repeated notice the same event, or the same message?** Here it's the same event under a new
-  id, so the staff's description alone says what's right. Spotting a repeat by its id isn't tested.
-- **Who vouches for an answer?** Nobody. Developers can read the description, and the service can't
-  tell whether an answer came from the shop's real software. Nobody vouches for a shop's name either,
-  and one can look just like another's, as with a Cyrillic letter. Only its id tells them apart.
-- **Should a replay be sent again if the shop slips before its end?** Here it counts as tried, so one
-  chance slip can leave a needless event in a failure that's `fully_shortened`. Sending it again would
-  help with a shop that slips by chance, and cost every other faulty shop more notices.
+None.
 
 ## Rules that must always hold
 1. My shop passes only when it has answered every required transition correctly in its current
@@ -36,6 +23,14 @@
     change that.
 
 ## Other rules
+- A pair of a state and an event that staff don't list leaves the order as it is. It's required, unless
+  it can only be reached through an optional line.
+- One wrong answer on a required transition fails the attempt.
+- A repeat is the same event under a new notice id.
+- Nobody vouches for an answer: the service can't tell whether it came from the shop's real software.
+- Names may look alike, so staff admit a shop by the id that it gives them.
+- A replay that's cut short counts as tried, so a chance slip can leave a needless event in a failure
+  that's `fully_shortened`.
 - A flow has at most 50 states and 50 events. A name has 1 to 64 bytes, and its case matters.
 - A flow is refused if a state can't be reached, if nothing is required, or if a line is required
   but can only be reached through an optional one.
