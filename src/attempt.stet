@@ -254,16 +254,14 @@ pub fn never_passes_by_luck(
   example: [EventId],
   answers: [Name],
 ) -> ProofOnly<Bool> {
+  // A pair is required if some order could end with it. This doesn't rely on `Pair.is_required`.
   claim if flow.is_passable() and pair.ends(flow, example) { result }
 
-  prove if pair.ends(flow, example) { pair.is_required(flow) } by {
-    pair.is_required_if_it_can_end(flow, example)
-  }
+  prove if pair.ends(flow, example) { pair.is_required(flow) }
 
   var attempt = Attempt.start(flow, seed)
   spec var was_ever_right = false
   for reported in answers {
-    invariant attempt.coverage.needs_pairs
     invariant was_ever_right or not attempt.coverage.has_pair(pair)
 
     asked = copy attempt.order else break

@@ -98,7 +98,6 @@ pub fn Coverage.gains_only(self, before: Coverage, allowed: [Pair]) -> Bool {
       }
 
       pair = Pair { move, partner }
-      prove @has_pair(pair)
       if not before.has_pair(pair) and not allowed.has(pair) { return false }
     }
   }

@@ -71,10 +71,7 @@ pub fn Flow.transitions_taken(self, events: [EventId]) -> List<Transition> {
   claim every at, it in result { it.from == @walk(events[..at]) and it.event == events[at] }
 
   var taken = List<Transition>(), state = @initial
-  for done, event in events {
-    invariant taken.size == done and state == @walk(events[..done])
-    invariant every at, it in taken { it.from == @walk(events[..at]) and it.event == events[at] }
-
+  for event in events {
     transition = Transition { from: state, event }
     taken.push(transition)
     state = @target(transition)

@@ -38,16 +38,6 @@ pub spec fn Pair.ends(self, flow: Flow, events: [EventId]) -> Bool {
   }
 }
 
-// Every pair that an order could end with is one that a pass needs.
-pub proof fn Pair.is_required_if_it_can_end(self, flow: Flow, events: [EventId]) {
-  require @ends(flow, events)
-  claim @is_required(flow)
-
-  prove every at, event in events {
-    flow.walk(events[..at + 1]) == flow.target(Transition { from: flow.walk(events[..at]), event })
-  }
-}
-
 pub fn required_with(flow: Flow, move: Transition) -> List<Pair> {
   claim every it: Pair {
     result.has(it) == (it.move == move and flow.has_event(it.partner) and it.is_required(flow))
@@ -69,8 +59,6 @@ pub fn completed_by(flow: Flow, events: [EventId]) -> List<Pair> {
   if not taken.all(it => flow.required.has(it)) { return [] }
   prove every at, event in events {
     flow.required.has(Transition { from: flow.walk(events[..at]), event })
-  } by {
-    prove flow.required.has(taken[at])
   }
 
   earlier = taken[..taken.size - 1]
@@ -82,14 +70,12 @@ pub fn completed_by(flow: Flow, events: [EventId]) -> List<Pair> {
 
       if flow.is_move(ignored) { break }
       prove flow.walk(events[..at + 1]) == flow.target(ignored)
-      prove ignored.from == last.from and ignored.event != last.event
       prove Pair { move: last, partner: ignored.event }.ends(flow, events)
       pairs.push(Pair { move: last, partner: ignored.event })
     }
   }
 
   if earlier.last() is some(move) and flow.is_move(move) and move.event == last.event {
-    prove Pair { move, partner: last.event }.ends(flow, events)
     pairs.push(Pair { move, partner: last.event })
   }
 

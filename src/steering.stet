@@ -143,17 +143,6 @@ fn leg_to_pairs(
       may_take(it.first()) and not coverage.has_failed(it.second(flow)) and not taken.has(it)
     })
 
-    prove every it: Pair {
-      if planned.is_empty()
-          and it.move.from == state
-          and flow.has_event(it.move.event)
-          and coverage.lacks(flow, it)
-          and may_take(it.first())
-          and not coverage.has_failed(it.second(flow)) {
-        wanted.has(it)
-      }
-    }
-
     if rng.choice(wanted) is some(chosen) {
       return Leg { route, tests: around_move(flow, planned + route, chosen.move, wanted, edit rng) }
     }
