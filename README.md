@@ -76,7 +76,8 @@ that had taken only required transitions:
 - Each move followed at once by the same event again, whether that's ignored or another move.
 
 A wrong answer in a pair counts against its own transition. A flow with ten states, ten events and 16
-moves takes about 200 notices, and the largest can take about 100,000.
+moves takes about 200 notices, and the largest can take about 100,000. Shortening adds to that. At worst
+a failure never comes back, and after 49 ignored notices that takes about 1,200 replays.
 
 A pass leaves these out. Each attempt shuffles its notices afresh, so a shop with such a bug may be
 caught in one attempt and pass the next.
@@ -84,7 +85,7 @@ caught in one attempt and pass the next.
 - Two ignored notices together, even the same one twice, and two moves by different events.
 - Harm from an ignored notice that shows only if the move comes straight after it, or that another
   ignored notice undoes.
-- Harm that shows only after the next move. An order goes on to a final state by just one way.
+- Harm that spares the next move and shows later. An order goes on to a final state by just one way.
 - A pair with an optional transition in it or before it.
 - The same notice id sent twice, and bugs that need several orders at once or a delay.
 

@@ -6,7 +6,8 @@ import ./flow { EventId, Flow, StateId, Transition }
 import ./pairs { Pair }
 
 // How far an order looks for more to test after it has begun to. Longer orders are more
-// awkward, but take more replays to shorten.
+// awkward, but take more replays to shorten. The first leg is sent whole even if it's longer, since
+// each part of it would need the move, and the way there, again.
 const max_further_events = 12
 
 // A shortest way to a state, and the events that test something new from there.
