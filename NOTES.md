@@ -1,11 +1,14 @@
 # Notes
 
 ## Open questions about the spec
-None.
+- Should ground that a scenario or retest covers be tested again, in an order that goes on to a final
+  state? The ticket says that those answers count like any others, so it isn't. A scenario that stops
+  early can therefore hide harm that spares the next move and shows later. The exception is a sequence
+  that takes an optional transition, where rule 11 comes first (see below).
 
 ## Rules that must always hold
 1. My shop passes only when it has answered every required transition correctly in its current
-   attempt. Nothing carries over from an earlier attempt, and guessing again doesn't help.
+   attempt. No right answer carries over from an earlier attempt, and guessing again doesn't help.
 2. A failure that a reviewer sees, however much it was shortened, is a sequence that my shop was
    really sent and really got wrong.
 3. If I fetch again before I answer, I get the same notice.
@@ -21,6 +24,10 @@ None.
     follows, or if it always gets a required immediate repeat of a required move wrong.
 13. No developer starts an attempt unless staff have admitted them, and only staff or an admin can
     change that.
+14. My shop passes only if, in its current attempt, every scenario and retest was sent to it as listed,
+    and is `correct` or `excused`.
+15. Starting again never gets rid of a failure on a required transition. While my shop still answers
+    those events as it did then, it can't pass.
 
 ## Other rules
 - A pair of a state and an event that staff don't list leaves the order as it is. It's required, unless
@@ -41,8 +48,15 @@ None.
 - An answer to a replay counts like any other.
 - A wrong answer on an optional transition is shortened and reported, but doesn't stop a pass.
 - Orders that cover new ground avoid a failed transition until there's no other way on. If it then
-  fails again, what lies beyond it stays untested. A pair isn't tested once its second transition has
-  failed.
+  fails again, what lies beyond it stays untested. If it first failed in a scenario or retest, such
+  orders have to fail on it twice. A pair isn't tested once its second transition has failed.
+- A scenario or retest that takes an optional transition counts in the coverage, and so do its replays.
+  But the required transitions and pairs in them are sent again, in orders that take no optional one.
+- A sequence's failure is shortened before the next sequence is sent.
+- Only the failures that an attempt reports are retested, and not the longer ones that they replaced.
+- A pass clears every retest, even one that it excused.
+- An attempt that was started before there were retests has none, and clears the earlier failures if it
+  passes. Rule 15 doesn't apply to it.
 - An attempt that was started before a pass had to cover pairs is judged by its transitions alone,
   whether it had ended or was still running. Rule 12 doesn't apply to it.
 - Staff may set any member's admission, even one of their own rank or above.
