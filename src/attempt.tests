@@ -1,6 +1,6 @@
 import ./description { Description, Line, describe }
 import ./flow { Transition }
-import ./samples { payment, transition_named }
+import ./samples { described_state, description_with, payment, realistic, transition_named }
 import ./shops { Bug, state_reported }
 
 // What a whole attempt came to. `exchanges` has each notice's order so far, and the shop's answer.
@@ -115,19 +115,6 @@ fn description_of(arrows: [Arrow]) -> Description {
   }
 
   description
-}
-
-// A plain model of what a shop should say, which reads only what staff wrote.
-fn described_state(description: Description, events: [Text]) -> Text {
-  var state: Text = description.initial
-  for event in events {
-    if description.transitions.first_where(it => it.from == state and it.event == event)
-        is some(line) {
-      state = line.to
-    }
-  }
-
-  state
 }
 
 test "the verdict and the failures follow from what the shop really said" (
@@ -245,21 +232,6 @@ test "no optional line lets a shop pass if a notice that it should ignore spoils
 }
 
 // ## Pairs of notices
-
-// Reads lines such as "created settle paid", each of which may end in "optional". The first starts
-// in the initial state.
-fn description_with(lines: [Str]) -> Description {
-  var states = List<Name>(), events = List<Name>(), transitions = List<Line>()
-  for line in lines {
-    [from, event, to, ..] = line.words().list() else panic("a line has three names")
-    states.push_unique(from)
-    states.push_unique(to)
-    events.push_unique(event)
-    transitions.push(Line { from, event, to, required: not line.ends_with(" optional") })
-  }
-
-  Description { name: "any", initial: states[0], states, events, transitions }
-}
 
 fn refundable_with(lines: [Str]) -> Description {
   description_with(["created settle paid", "paid refund refunded"] + lines)
@@ -420,25 +392,7 @@ test "a shop that always gets one pair wrong fails, on the pair's second transit
 }
 
 test "every pair of a realistic flow is covered within 400 notices" (seed: u64) {
-  description = description_with([
-    "created pending pending",
-    "created settled paid",
-    "pending settled paid",
-    "created rejected rejected",
-    "pending rejected rejected",
-    "created expired expired",
-    "pending expired expired",
-    "expired settled paid_late",
-    "paid refund_started refunding",
-    "paid_late refund_started refunding",
-    "refunding refund_failed paid",
-    "refunding refunded refunded",
-    "paid refunded refunded",
-    "paid recall disputed",
-    "disputed recall_denied paid",
-    "disputed recall_upheld returned",
-  ])
-
+  description = realistic()
   flow = description.to_flow()
   expect flow.required.size == 100 and pairs_to_cover(flow).size == 116 + 16
   outcome = play(flow, seed, sent => described_state(description, sent))

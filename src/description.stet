@@ -1,12 +1,19 @@
 // A flow as staff write it, and the checks that make one fit to test a shop against.
 import error
 import json { Json }
-import ./flow { EventId, Flow, Name, StateId, Transition, max_events, max_states }
+import ./flow {
+  EventId, Flow, Name, Scenario, StateId, Transition, max_events, max_scenario_events,
+  max_scenarios, max_states,
+}
 
 pub data Line { from: Name, event: Name, to: Name, required: Bool = true }
 
 pub type StateNames = List<Name> where 1 <= it.size <= max_states
 pub type EventNames = List<Name> where 1 <= it.size <= max_events
+
+pub type ScenarioEvents = List<Name> where 1 <= it.size <= max_scenario_events
+pub data WrittenScenario { name: Name, events: ScenarioEvents }
+pub type WrittenScenarios = List<WrittenScenario> where it.size <= max_scenarios
 
 pub data Description is Json {
   name: Name,
@@ -14,6 +21,7 @@ pub data Description is Json {
   events: EventNames,
   initial: Name,
   transitions: List<Line>,
+  scenarios: WrittenScenarios = [],
 }
 
 // Lists every transition, including those that staff left out.
@@ -24,6 +32,12 @@ pub fn describe(flow: Flow) -> Description {
     events: flow.events,
     initial: flow.state_name(flow.initial),
     transitions: flow.transitions().map(transition => line_for(flow, transition)),
+    scenarios: flow.scenarios.map(scenario => {
+      WrittenScenario {
+        name: scenario.name,
+        events: scenario.events.map(it => flow.event_name(it)),
+      }
+    }),
   }
 }
 
@@ -129,7 +143,16 @@ pub fn Description.to_flow(self) -> Flow {
     if to != from { moves[transition] = to }
   }
 
-  var flow = Flow { name: @name, states: @states, events: @events, initial, moves, required: Set() }
+  var flow = Flow {
+    name: @name,
+    states: @states,
+    events: @events,
+    initial,
+    moves,
+    required: Set(),
+    scenarios: @read_scenarios(),
+  }
+
   check_reachable(flow)
   spec draft = flow
   flow.required = required_transitions(flow, listed)
@@ -156,6 +179,19 @@ pub fn Description.to_flow(self) -> Flow {
 
   proof flow.allow_more(step => not @calls_optional(step), flow, step => flow.required.has(step))
   flow
+}
+
+fn Description.read_scenarios(self) -> List<Scenario> {
+  var scenarios = List<Scenario>()
+  for index, written in @scenarios {
+    field = "scenarios[{index}]"
+    check(not scenarios.any(it => it.name == written.name), "{field}.name", "is listed twice")
+    var events = List<EventId>()
+    for at, name in written.events { events.push(@find_event("{field}.events[{at}]", name)) }
+    scenarios.push(Scenario { name: written.name, events })
+  }
+
+  scenarios
 }
 
 // A transition is required unless its line says otherwise, or a shop could only get to it by an

@@ -1,4 +1,4 @@
-import ./samples { payment, payment_json, transition_named }
+import ./samples { payment, payment_json, scenario, transition_named }
 
 test "a listed event moves the order, and any other leaves it where it is" {
   flow = payment()
@@ -57,4 +57,13 @@ test "a flow that every shop would pass is refused" {
   }
 
   expect refused_field(it => it = idle) == "transitions"
+}
+
+test "scenarios are kept as they were written, and may take optional transitions" {
+  var description = json.decode<Description>(payment_json)
+  description.scenarios = [
+    scenario("z", "authorize settle dispute"),
+    scenario("Z", "refund refund"),
+  ]
+  expect describe(description.to_flow()).scenarios == description.scenarios
 }

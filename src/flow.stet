@@ -3,6 +3,8 @@
 
 pub const max_states = 50
 pub const max_events = 50
+pub const max_scenarios = 100
+pub const max_scenario_events = 50
 
 pub type Name = Text where 1 <= it.size <= 64
 
@@ -13,6 +15,9 @@ pub type EventId = distinct u8
 // An event that arrives in a state. Every such pair is a transition, even if the order stays put.
 pub data Transition { from: StateId, event: EventId }
 
+// A sequence of events that staff want every attempt to send.
+pub data Scenario { name: Name, events: List<EventId> }
+
 pub data Flow {
   name: Name,
   states: List<Name>,
@@ -20,6 +25,7 @@ pub data Flow {
   initial: StateId,
   moves: Map<Transition, StateId>,  // only the transitions that lead to another state
   required: Set<Transition>,
+  scenarios: List<Scenario> = [],
 }
 
 pub fn Flow.state_name(self, state: StateId) -> Name { @states[u8(state)] }

@@ -11,8 +11,8 @@ pub fn add_routes(edit router: http.Router<Text>) {
   router.read("GET /flows", list)
   router.read("GET /flows/:id", show)
 
-  // The largest flow takes about 600 KB if it lists every transition.
-  router.with(http.Options { max_body: 2 << 20 }, group => group.write("POST /flows", publish))
+  // The largest flow takes about 1 MB, or 2.6 MB if its names aren't ASCII and are sent as escapes.
+  router.with(http.Options { max_body: 3 << 20 }, group => group.write("POST /flows", publish))
 }
 
 data FlowSummary is Json { id: Text, name: Text }

@@ -7,13 +7,14 @@ import server/scenarios {
   Reply, TestClient, anonymous, as_user, day, power_loss, start, stored_rows, wait,
 }
 import server/two_worlds
-import ./samples { payment_json }
+import ./description { Description, WrittenScenario }
+import ./samples { payment_json, realistic, scenario }
 import ./shops { Bug, state_reported }
 
 with scenarios
 
-fn with_server(scenario: fn()) {
-  scenarios.run(main, settings: ["ADMIN_NAME=root", "ADMIN_PASSWORD=root password"], scenario)
+fn with_server(scene: fn()) {
+  scenarios.run(main, settings: ["ADMIN_NAME=root", "ADMIN_PASSWORD=root password"], scene)
 }
 
 // Returns the new member, whom nobody has admitted, and their id.
@@ -121,6 +122,53 @@ test "a faulty description is refused, and the reply says where" {
   with_server(() => {
     reply = log_in("root").post("/flows", payment_json.replace(`"to": "paid"`, `"to": "payed"`))
     expect reply.status() == 400 and reply.text_at("field") == "transitions[1].to"
+  })
+}
+
+// ## Scenarios in a flow
+
+fn post_flow(description: Description, listed: [WrittenScenario]) -> Reply {
+  log_in("root").post("/flows", json.encode(Description { ..description, scenarios: copy listed }))
+}
+
+// Returns the flow's path.
+fn publish_with(description: Description, listed: [WrittenScenario]) -> Text {
+  "/flows/{post_flow(description, listed).text_at("id")}"
+}
+
+test "a flow shows its scenarios as they were given, or an empty list" {
+  with_server(() => {
+    (ann, listed) = (join("ann").0, [scenario("b", "recall settled"), scenario("a", "expired")])
+    expect ann.get(publish_with(realistic(), listed)).json_at("scenarios")
+      == `[{"name":"b","events":["recall","settled"]},{"name":"a","events":["expired"]}]`
+    expect ann.get(publish()).json_at("scenarios") == "[]"
+  })
+}
+
+fn scenario_json(name: Str, event: Str, count: Size) -> Text {
+  json.object().put("name", name).put("events", List.filled(count, copy event)).finish()
+}
+
+test "a flow with a faulty scenario is refused, and isn't saved" {
+  sound = scenario_json("a", "settle", 1)
+  (listed, field) = each(
+    (List.filled_by(101, at => scenario_json("{at}", "settle", 1)).join(","), "scenarios"),
+    ("{sound},{sound}", "scenarios[1].name"),
+    (scenario_json("", "settle", 1), "scenarios[0].name"),
+    (scenario_json("x".repeat(65), "settle", 1), "scenarios[0].name"),
+    (scenario_json("a", "settle", 0), "scenarios[0].events"),
+    (scenario_json("a", "settle", 51), "scenarios[0].events"),
+    ("{sound},{scenario_json("b", "pay", 1)}", "scenarios[1].events[0]"),
+  )
+
+  with_server(() => {
+    root = log_in("root")
+    reply = root.post(
+      "/flows",
+      payment_json.replace(`"initial"`, "\"scenarios\": [{listed}], \"initial\""),
+    )
+    expect reply.status() == 400 and reply.text_at("field") == field
+    expect root.get("/flows").int_at("items.size") == 0
   })
 }
 
@@ -549,7 +597,8 @@ test "whatever fails, an answer is saved with its failure or not at all, and a r
 
 fn set_up_customer(name: Str) -> Customer {
   (owner, spare) = (sign_up(name), log_in(name))
-  attempt = begin(owner, publish())
+  flow = publish_with(realistic(), [scenario("early", "refunded settled")])
+  attempt = begin(owner, flow)
   _ = send_answer(owner, attempt, waiting_id(owner, attempt), "{name} is lost")
   Customer {
     people: [owner],

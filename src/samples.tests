@@ -1,7 +1,7 @@
 // Flows that several modules' tests share.
 import json
-import ./description { Description }
-import ./flow { EventId, Flow, StateId, Transition }
+import ./description { Description, Line, WrittenScenario }
+import ./flow { EventId, Flow, Name, StateId, Transition }
 
 // Disputes are optional.
 pub const payment_json = `
@@ -22,6 +22,61 @@ pub const payment_json = `
   `
 
 pub fn payment() -> Flow { json.decode<Description>(payment_json).to_flow() }
+
+// Reads lines such as "created settle paid", each of which may end in "optional". The first starts
+// in the initial state.
+pub fn description_with(lines: [Str]) -> Description {
+  var states = List<Name>(), events = List<Name>(), transitions = List<Line>()
+  for line in lines {
+    [from, event, to, ..] = line.words().list() else panic("a line has three names")
+    states.push_unique(from)
+    states.push_unique(to)
+    events.push_unique(event)
+    transitions.push(Line { from, event, to, required: not line.ends_with(" optional") })
+  }
+
+  Description { name: "any", initial: states[0], states, events, transitions }
+}
+
+// Ten states and ten events, with every line required.
+pub fn realistic() -> Description {
+  description_with([
+    "created pending pending",
+    "created settled paid",
+    "pending settled paid",
+    "created rejected rejected",
+    "pending rejected rejected",
+    "created expired expired",
+    "pending expired expired",
+    "expired settled paid_late",
+    "paid refund_started refunding",
+    "paid_late refund_started refunding",
+    "refunding refund_failed paid",
+    "refunding refunded refunded",
+    "paid refunded refunded",
+    "paid recall disputed",
+    "disputed recall_denied paid",
+    "disputed recall_upheld returned",
+  ])
+}
+
+// Reads names such as "settle refund".
+pub fn scenario(name: Name, events: Str) -> WrittenScenario {
+  WrittenScenario { name, events: events.words().map(event => copy event) }
+}
+
+// A plain model of what a shop should say, which reads only what staff wrote.
+pub fn described_state(description: Description, events: [Text]) -> Text {
+  var state: Text = description.initial
+  for event in events {
+    if description.transitions.first_where(it => it.from == state and it.event == event)
+        is some(line) {
+      state = line.to
+    }
+  }
+
+  state
+}
 
 fn event_named(flow: Flow, name: Str) -> EventId {
   EventId(u8(flow.events.find_where(it => it == name) else panic("no such event")))
