@@ -8,12 +8,18 @@ import server/store
 import ./coverage { Coverage }
 import ./flow { EventId, Flow, Name, Transition }
 import ./pairs { Pair }
+import ./sequences { Mistake, Outcome, Sequence }
 import ./shortening { Shortener }
 import ./steering
 
 // The last notice that has been sent is the one that waits for an answer.
-pub data Order { number: Int, events: List<EventId>, is_replay: Bool, sent_count: Int = 1 }
-  where 1 <= sent_count <= events.size
+pub data Order {
+  number: Int,
+  events: List<EventId>,
+  is_replay: Bool,
+  sent_count: Int = 1,
+  is_sequence: Bool = false,
+} where 1 <= sent_count <= events.size
 
 pub fn Order.sent(self) -> [EventId] { @events[..@sent_count] }
 
@@ -30,12 +36,14 @@ pub type Attempt {
   pub readonly shortener: Shortener = Shortener(),
   pub readonly order_count: Int = 0,
   pub readonly order: Order? = none,  // none once the attempt has ended
+  pub readonly sequence_count: Size = 0,
+  pub readonly outcomes: List<Outcome> = [],  // for the sequences whose orders have ended
 }
   claim if @order is some(open) { open.number == @order_count }
 
 pub Attempt is store.Row
 
-pub fn Attempt.start(flow: Flow, seed: u64) -> Attempt {
+pub fn Attempt.start(flow: Flow, listed: [Sequence], seed: u64) -> Attempt {
   // Nothing carries over from an earlier attempt.
   claim every transition: Transition { result.coverage.mark(transition) is :untested }
   claim result.coverage.needs_pairs and every pair: Pair { not result.coverage.has_pair(pair) }
@@ -45,14 +53,17 @@ pub fn Attempt.start(flow: Flow, seed: u64) -> Attempt {
     result.shortener.shortest_size(it) is none and not result.shortener.is_shortening(it)
   }
 
-  var attempt = Attempt { seed }
-  attempt.open_next_order(flow)
+  var attempt = Attempt { seed, sequence_count: listed.size }
+  attempt.open_next_order(flow, listed)
   attempt
 }
 
 // Takes the state that the shop reports after the waiting notice. Returns none if that's correct.
-pub fn Attempt.answer(edit self, flow: Flow, reported: Name) -> Failure? {
-  require @order is not none
+//
+// The attempt is saved at every answer, so it doesn't hold its sequences. `listed` has to be those
+// that it started with.
+pub fn Attempt.answer(edit self, flow: Flow, listed: [Sequence], reported: Name) -> Failure? {
+  require @order is not none and listed.size == @sequence_count
   claim if old @order is some(asked) {
     is_judged_fairly(flow, asked, reported, result)
       and is_marked_fairly(
@@ -98,7 +109,8 @@ pub fn Attempt.answer(edit self, flow: Flow, reported: Name) -> Failure? {
     if order.sent_count < order.events.size {
       @order = Order { ..order, sent_count: order.sent_count + 1 }
     } else {
-      @open_next_order(flow)
+      if order.is_sequence { @outcomes.push(:correct) }
+      @open_next_order(flow, listed)
     }
 
     return none
@@ -110,8 +122,13 @@ pub fn Attempt.answer(edit self, flow: Flow, reported: Name) -> Failure? {
     @coverage.note_wrong(transition)
   }
 
+  if order.is_sequence {
+    mistake = Mistake { order_number: order.number, at: order.sent_count, reported }
+    @outcomes.push(if flow.required.has(transition) { :wrong(mistake) } else { :excused(mistake) })
+  }
+
   @shortener.add_failure(flow, order.sent())
-  @open_next_order(flow)
+  @open_next_order(flow, listed)
   Failure { order_number: order.number, events: order.sent(), reported }
 }
 
@@ -197,14 +214,21 @@ pub spec fn Attempt.is_open_or_done(self, flow: Flow) -> Bool {
     or (@coverage.is_exhausted(flow) and every it: Transition { not @shortener.is_shortening(it) })
 }
 
-// Failures are shortened before any more ground is covered.
-fn Attempt.open_next_order(edit self, flow: Flow) {
+// Failures are shortened first, and every sequence is sent before any more ground is covered.
+fn Attempt.open_next_order(edit self, flow: Flow, listed: [Sequence]) {
   @order = none
-  var rng = random.stream(@seed, @order_count)
-  replay = @shortener.next_replay(flow)
-  events = replay else steering.plan_order(flow, @coverage, edit rng) else return
-  @order_count += 1
-  @order = Order { number: @order_count, events, is_replay: replay is not none }
+  number = @order_count + 1
+  @order = if @shortener.next_replay(flow) is some(events) {
+    Order { number, events, is_replay: true }
+  } else if listed.get(@outcomes.size) is some(sequence) {
+    Order { number, events: sequence.events, is_replay: false, is_sequence: true }
+  } else {
+    var rng = random.stream(@seed, @order_count)
+    events = steering.plan_order(flow, @coverage, edit rng) else return
+    Order { number, events, is_replay: false }
+  }
+
+  @order_count = number
 }
 
 pub type Verdict = running | passed | failed | superseded
@@ -249,6 +273,7 @@ pub proof fn fails_only_by_a_wrong_answer(flow: Flow, attempt: Attempt) {
 // it answers. Nothing calls this.
 pub fn never_passes_by_luck(
   flow: Flow,
+  listed: [Sequence],
   seed: u64,
   pair: Pair,
   example: [EventId],
@@ -259,7 +284,7 @@ pub fn never_passes_by_luck(
 
   prove if pair.ends(flow, example) { pair.is_required(flow) }
 
-  var attempt = Attempt.start(flow, seed)
+  var attempt = Attempt.start(flow, listed, seed)
   spec var was_ever_right = false
   for reported in answers {
     invariant was_ever_right or not attempt.coverage.has_pair(pair)
@@ -268,7 +293,7 @@ pub fn never_passes_by_luck(
     spec was_ever_right = was_ever_right
       or (pair.ends(flow, asked.sent())
         and flow.states.get(u8(flow.walk(asked.sent()))) == reported)
-    _ = attempt.answer(flow, reported)
+    _ = attempt.answer(flow, listed, reported)
   }
 
   verdict = attempt.verdict(flow, true)

@@ -1,10 +1,12 @@
-import ./description { Description, Line, describe }
+import ./description { Description, Line, WrittenScenario, describe }
 import ./flow { Transition }
-import ./samples { described_state, description_with, payment, realistic, transition_named }
+import ./samples {
+  described_state, description_with, payment, realistic, scenario, transition_named,
+}
 import ./shops { Bug, state_reported }
 
 // What a whole attempt came to. `exchanges` has each notice's order so far, and the shop's answer.
-type Outcome {
+type Played {
   attempt: Attempt,
   failures: Map<Transition, Failure> = Map(),
   exchanges: List<(List<Text>, Text)> = [],
@@ -12,15 +14,16 @@ type Outcome {
 
 fn names(flow: Flow, events: [EventId]) -> List<Text> { events.map(it => "{flow.event_name(it)}") }
 
-fn play(flow: Flow, seed: u64, shop: fn([Text]) -> Text) -> Outcome {
-  var outcome = Outcome { attempt: Attempt.start(flow, seed) }
+fn play(flow: Flow, seed: u64, shop: fn([Text]) -> Text) -> Played {
+  listed = sequences.list(flow)
+  var outcome = Played { attempt: Attempt.start(flow, listed, seed) }
   while outcome.attempt.order is some(order) {
     expect outcome.attempt.verdict(flow, true) == :running
     expect outcome.exchanges.size < 20_000
     (sent, transition) = (names(flow, order.sent()), flow.last_transition(order.sent()))
     reported = shop(sent)
     outcome.exchanges.push((sent, reported))
-    if outcome.attempt.answer(flow, reported) is some(failure)
+    if outcome.attempt.answer(flow, listed, reported) is some(failure)
         and failure.is_shorter_than(outcome.failures.get(transition)) {
       outcome.failures[transition] = failure
     }
@@ -29,7 +32,7 @@ fn play(flow: Flow, seed: u64, shop: fn([Text]) -> Text) -> Outcome {
   outcome
 }
 
-fn play_payment(bug: Bug, seed: u64) -> Outcome {
+fn play_payment(bug: Bug, seed: u64) -> Played {
   play(payment(), seed, sent => state_reported(bug, sent))
 }
 
@@ -167,7 +170,7 @@ test "every order covers new ground or replays a failure with events removed, un
   seed: u64,
 ) {
   flow = description_of(arrows).to_flow()
-  var attempt = Attempt.start(flow, seed), count = 0, failures = List<Failure>()
+  var attempt = Attempt.start(flow, [], seed), count = 0, failures = List<Failure>()
   loop {
     opened = copy attempt.order else break
     covered = copy attempt.coverage
@@ -180,7 +183,7 @@ test "every order covers new ground or replays a failure with events removed, un
       expect count < 20_000
       slips = pattern.is_empty() or pattern[count % pattern.size] == 0
       reported: Text = if slips { "lost" } else { flow.expected_after(order.sent()) }
-      if attempt.answer(flow, reported) is some(failure) { failures.push(failure) }
+      if attempt.answer(flow, [], reported) is some(failure) { failures.push(failure) }
     }
 
     // An order that's stopped short of its new ground marks what stopped it.
@@ -342,7 +345,7 @@ fn ends_with_pair(taken: [Line], pair: (Line, Line)) -> Bool {
   earlier.last_where(it => it == first or it.from != it.to) == first
 }
 
-fn expect_pass_with_every_pair(flow: Flow, outcome: Outcome) {
+fn expect_pass_with_every_pair(flow: Flow, outcome: Played) {
   expect outcome.attempt.verdict(flow, true) == :passed
   whole = describe(flow)
   counted = outcome.exchanges
@@ -398,4 +401,81 @@ test "every pair of a realistic flow is covered within 400 notices" (seed: u64) 
   outcome = play(flow, seed, sent => described_state(description, sent))
   expect outcome.exchanges.size <= 400
   expect_pass_with_every_pair(flow, outcome)
+}
+
+// ## Scenarios
+
+fn flow_with(description: Description, listed: [WrittenScenario]) -> Flow {
+  Description { ..description, scenarios: copy listed }.to_flow()
+}
+
+// The events that each order was sent.
+fn Played.orders(self) -> List<List<Text>> {
+  var orders = List<List<Text>>()
+  for (sent, _) in @exchanges {
+    if sent.size > 1 { _ = orders.pop() }
+    orders.push(sent)
+  }
+
+  orders
+}
+
+test "scenarios that cover everything leave nothing more to send" (seed: u64) {
+  flow = flow_with(description_with(["created settle paid"]), [scenario("all", "settle settle")])
+  outcome = play(flow, seed, _ => "paid")
+  expect outcome.orders() == [["settle", "settle"]]
+  expect outcome.attempt.verdict(flow, true) == :passed
+}
+
+type Script = List<Few> where 1 <= it.size <= 8
+type Scripts = List<Script> where it.size <= 5
+
+fn scenarios_of(scripts: [Script]) -> List<WrittenScenario> {
+  List.filled_by(scripts.size, at => scenario("{at}", scripts[at].map(it => "e{it}").join(" ")))
+}
+
+// The shop's bug depends on all of an order's events, so it's the same each time that they're sent.
+fn is_bugged(pattern: [Few], sent: [Text]) -> Bool {
+  pattern.is_empty() or pattern[sent.sum(it => Int(it[1]) + sent.size) % pattern.size] == 0
+}
+
+test "each scenario is sent in turn, up to its first wrong answer, and judged by that" (
+  arrows: List<Arrow>,
+  scripts: Scripts,
+  pattern: List<Few>,
+  seed: u64,
+) {
+  (description, listed) = (description_of(arrows), scenarios_of(scripts))
+  flow = flow_with(description, listed)
+  whole = describe(flow)
+  outcome = play(flow, seed, sent => {
+    if is_bugged(pattern, sent) { "lost" } else { described_state(description, sent) }
+  })
+
+  expect outcome.attempt.outcomes.size == listed.size
+  var later = outcome.orders()
+  for index, written in listed {
+    events = written.events.map(it => "{it}")
+    wrong_at =
+      List.filled_by(events.size, at => at + 1).first_where(it => is_bugged(pattern, events[..it]))
+    sent = events[..wrong_at else events.size]
+    place = later.find_where(it => it == sent) else panic("it wasn't sent in its turn")
+    later.remove_range(0, place + 1)
+
+    match outcome.attempt.outcomes[index] {
+      :correct => expect wrong_at is none
+      :wrong(mistake) | :excused(mistake) => {
+        expect mistake.at == wrong_at and mistake.reported == "lost"
+        expect outcome.orders()[mistake.order_number - 1] == sent
+        expect lines_taken(whole, sent).last()?.required
+          == (outcome.attempt.outcomes[index] is :wrong(_))
+      }
+    }
+  }
+
+  slipped_on_required = outcome.exchanges.any(((sent, reported)) => {
+    reported == "lost" and lines_taken(whole, sent).last()?.required == true
+  })
+
+  expect outcome.attempt.verdict(flow, true) == if slipped_on_required { :failed } else { :passed }
 }

@@ -11,6 +11,7 @@ import ./attempt {
 }
 import ./flow { Flow, Name }
 import ./pairs { Pair }
+import ./sequences
 import ./state { SavedAttempt, State, failure_key }
 
 const max_attempts_per_flow = 10_000
@@ -111,7 +112,7 @@ pub fn start(edit state: State, edit tx: Tx, flow_id: Str, seed: u64) -> Text {
   }
 
   id = tx.new_id()
-  attempt = Attempt.start(flow, seed)
+  attempt = Attempt.start(flow, sequences.list(flow), seed)
   saved = SavedAttempt { flow_id, number: earlier + 1, started_at: tx.now, attempt }
   state.attempts.insert(id, Private(tx.user_id, saved))
   state.current.put((flow_id, tx.user_id), id)
@@ -134,7 +135,7 @@ pub fn take_answer(edit state: State, tx: Tx, id: Str, answer: Answer) -> Judgme
 
   var record = find(state, access.writer_for(tx), id)
   order = record.order_waiting_on(answer.notice)
-  failure = record.saved.attempt.answer(record.flow, answer.state)
+  failure = record.saved.attempt.answer(record.flow, sequences.list(record.flow), answer.state)
   state.attempts.put(id, Private(tx.user_id, record.saved))
   if failure is some(found) { keep_if_shortest(edit state, tx, record, found) }
   prove state.attempt(id) is some(now) and identical(now, record.saved)

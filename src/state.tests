@@ -8,14 +8,14 @@ fn new_attempt() -> SavedAttempt {
     flow_id: "flow",
     number: 1,
     started_at: Moment.epoch(),
-    attempt: Attempt.start(payment(), 0),
+    attempt: Attempt.start(payment(), [], 0),
   }
 }
 
 // The right answer to each of the first four notices is "created".
 fn answered_with(answers: [Name]) -> SavedAttempt {
   var saved = new_attempt()
-  for reported in answers { _ = saved.attempt.answer(payment(), reported) }
+  for reported in answers { _ = saved.attempt.answer(payment(), [], reported) }
   saved
 }
 
@@ -117,8 +117,8 @@ test "an attempt changes only by one answer to its waiting notice" {
 
   // Its order is just like `twice`'s, but it has a mark on a transition that was never asked about.
   var padded = new_attempt()
-  _ = padded.attempt.answer(Flow { ..payment(), initial: StateId(3) }, "refunded")
-  _ = padded.attempt.answer(payment(), "created")
+  _ = padded.attempt.answer(Flow { ..payment(), initial: StateId(3) }, [], "refunded")
+  _ = padded.attempt.answer(payment(), [], "created")
 
   forged = each(
     padded,
@@ -139,7 +139,7 @@ test "an answer covers no pair that its notice doesn't end" {
   var forged = answered_attempt(), flow = payment()
   asked = forged.attempt.order else panic("a notice is waiting")
   flow.moves[payment().last_transition(asked.sent())] = StateId(1)
-  expect forged.attempt.answer(flow, "pending") is none
+  expect forged.attempt.answer(flow, [], "pending") is none
   expect broken_by_step(answered_attempt(), forged)
     == "an attempt changes only by one answer to its waiting notice"
 }
@@ -152,7 +152,7 @@ test "a wrong answer can't be taken back" {
 // What Ann's second attempt would find if she got its waiting notice wrong.
 fn real_failure() -> Failure {
   var saved = new_attempt()
-  saved.attempt.answer(payment(), "paid") else panic("the order is still new")
+  saved.attempt.answer(payment(), [], "paid") else panic("the order is still new")
 }
 
 fn put_failure(edit state: State, failure: Failure) {
