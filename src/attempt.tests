@@ -1,7 +1,8 @@
 import ./description { Description, Line, WrittenScenario, describe }
 import ./flow { Transition }
 import ./samples {
-  described_state, description_with, payment, realistic, scenario, transition_named,
+  described_state, description_with, drops_after, three_scenarios, payment, realistic, scenario,
+  transition_named,
 }
 import ./shops { Bug, state_reported }
 
@@ -418,6 +419,30 @@ fn Played.orders(self) -> List<List<Text>> {
   }
 
   orders
+}
+
+test "a realistic flow's scenarios come first, and the attempt takes at most 450 notices" (
+  seed: u64,
+) {
+  (description, listed) = (realistic(), three_scenarios())
+  flow = flow_with(description, listed)
+  outcome = play(flow, seed, sent => described_state(description, sent))
+  expect outcome.orders()[..3].map(it => it.join(" ")) == listed.map(it => it.events.join(" "))
+  expect outcome.exchanges.size <= 450
+  expect_pass_with_every_pair(flow, outcome)
+}
+
+test "a scenario always catches a shop that drops a second refund" {
+  description = realistic()
+  flow = flow_with(description, three_scenarios())
+  expect_always_one_failure(
+    flow,
+    "settled refund_started refund_failed refund_started",
+    "paid",
+    sent => {
+      drops_after(description, "refund_failed", "refund_started", sent)
+    },
+  )
 }
 
 test "scenarios that cover everything leave nothing more to send" (seed: u64) {

@@ -8,7 +8,10 @@ import server/scenarios {
 }
 import server/two_worlds
 import ./description { Description, WrittenScenario }
-import ./samples { payment_json, realistic, scenario }
+import ./reports
+import ./samples {
+  described_state, drops_after, payment_json, realistic, scenario, small, three_scenarios,
+}
 import ./shops { Bug, state_reported }
 
 with scenarios
@@ -522,6 +525,110 @@ test "the reports agree with what the shop was sent and said" (bug: Bug, slips: 
 
 test "the reports stay true when a shop slips in the middle of its replays" {
   with_server(() => expect_true_reports(:books_repeats, [8, 9, 12, 20]))
+}
+
+// ## Sequences
+
+// Answers the notices by `answer`, which is given an order's events so far, until none is left or
+// `order_limit` orders have ended. Returns each order's events, by its id.
+fn play_by(
+  shop: TestClient,
+  attempt: Str,
+  answer: fn([Text]) -> Text,
+  order_limit: Int? = none,
+) -> Map<Text, List<Text>> {
+  var orders = Map<Text, List<Text>>()
+  loop {
+    fetched = shop.get("{attempt}/notice")
+    if fetched.json_at("notice") == "null" { return orders }
+    order = fetched.text_at("notice.order")
+    if orders.size == order_limit and not orders.has(order) { return orders }
+    edit events = orders.get_or_insert(order, [])
+    events.push(fetched.text_at("notice.event"))
+    expect send_answer(shop, attempt, fetched.text_at("notice.id"), answer(events)).status() == 200
+  }
+}
+
+// Each sequence as a line, such as "scenario wrong at 2: settle refund".
+fn sequence_lines(client: TestClient, attempt: Str) -> List<Text> {
+  page = client.get("{attempt}/sequences")
+  List.filled_by(page.int_at("items.size"), index => {
+    item = json.decode<reports.SequenceReport>(page.json_at("items.{index}"))
+    place = if item.at is some(at) { " at {at}" } else { "" }
+    "{item.kind.name} {item.result.name}{place}: {item.events.join(" ")}"
+  })
+}
+
+test "scenarios are untested until they're sent, and then correct" {
+  with_server(() => {
+    (description, ann) = (realistic(), sign_up("ann"))
+    flow = publish_with(description, three_scenarios())
+    attempt = begin(ann, flow)
+    expect ann.get(attempt).json_at("sequences")
+      == `{"correct":0,"wrong":0,"excused":0,"untested":3}`
+    expect ann.get("{attempt}/sequences").json_at("items.2")
+      == `{"kind":"scenario","name":"pending again","events":["pending","settled","pending"],"result":"untested"}`
+
+    _ = play_by(ann, attempt, sent => described_state(description, sent))
+    expect ann.get(attempt).text_at("verdict") == "passed"
+    tally = `{"correct":3,"wrong":0,"excused":0,"untested":0}`
+    expect ann.get(attempt).json_at("sequences") == tally
+    expect ann.get("{flow}/shops").json_at("items.0.sequences") == tally
+  })
+}
+
+test "a scenario's wrong answer ends its order, and the other scenarios are still sent" {
+  with_server(() => {
+    (description, ann) = (realistic(), sign_up("ann"))
+    attempt = begin(ann, publish_with(description, three_scenarios()))
+    orders = play_by(
+      ann,
+      attempt,
+      sent => drops_after(description, "refund_failed", "refund_started", sent),
+    )
+    expect ann.get(attempt).text_at("verdict") == "failed"
+    expect ann.get(attempt).json_at("sequences")
+      == `{"correct":2,"wrong":1,"excused":0,"untested":0}`
+    expect sequence_lines(ann, attempt) == [
+      "scenario wrong at 4: settled refund_started refund_failed refund_started refunded",
+      "scenario correct: expired settled refund_started refund_failed",
+      "scenario correct: pending settled pending",
+    ]
+
+    page = ann.get("{attempt}/sequences")
+    expect page.text_at("items.0.reported") == "paid"
+    expect orders.get(page.text_at("items.0.order"))?.size == 4
+  })
+}
+
+fn ignores_disputes(sent: [Text]) -> Text {
+  described_state(small(), sent.filter(it => it != "dispute"))
+}
+
+test "a wrong answer on an optional transition excuses a scenario" {
+  with_server(() => {
+    ann = sign_up("ann")
+    attempt = begin(ann, publish_with(small(), [scenario("denied", "settle dispute deny refund")]))
+    _ = play_by(ann, attempt, ignores_disputes)
+    expect ann.get(attempt).text_at("verdict") == "passed"
+    expect ann.get(attempt).json_at("sequences")
+      == `{"correct":0,"wrong":0,"excused":1,"untested":0}`
+    expect sequence_lines(ann, attempt) == ["scenario excused at 2: settle dispute deny refund"]
+  })
+}
+
+test "a reviewer reads 100 scenarios in two pages, and another shop can't" {
+  with_server(() => {
+    (ann, bo, rae) = (sign_up("ann"), sign_up("bo"), appoint("rae", "reviewer"))
+    listed = List.filled_by(100, at => scenario("{at}", "pending settled ".repeat(25)))
+    path = "{begin(ann, publish_with(realistic(), listed))}/sequences"
+    first = rae.get(path)
+    second = rae.get("{path}?from={first.text_at("next")}")
+    expect [first, second].all(it => it.int_at("items.size") == 50)
+    expect first.text_at("items.49.name") == "49" and second.text_at("items.0.name") == "50"
+    expect second.json_at("next") == "null"
+    expect bo.get(path).status() == 404
+  })
 }
 
 // ## Races and faults

@@ -5,7 +5,8 @@ import server/verbs { Verbs }
 import ./access
 import ./paging { Page, Wanted }
 import ./records { Record }
-import ./reports { CoverageReport, FailureReport, Summary }
+import ./reports { CoverageReport, FailureReport, SequenceReport, Summary }
+import ./sequences
 import ./state { database }
 
 pub fn add_routes(edit router: http.Router<Text>) {
@@ -14,6 +15,7 @@ pub fn add_routes(edit router: http.Router<Text>) {
   router.read("GET /attempts/:id", show)
   router.read("GET /attempts/:id/coverage", show_coverage)
   router.read("GET /attempts/:id/failures", list_failures)
+  router.read("GET /attempts/:id/sequences", list_sequences)
 }
 
 // Each shop's current attempt at a flow.
@@ -87,5 +89,19 @@ fn list_failures(
     })
 
     Page { items: page.items, next: page.next }
+  })
+}
+
+// In the order of sending.
+fn list_sequences(
+  caller: SignedIn<Text>,
+  request: Request,
+  id: Str,
+  wanted: Wanted,
+) -> Page<SequenceReport> {
+  database.read(request, state => {
+    record = records.find(state, access.viewer_for(caller), id)
+    listed = sequences.list(record.flow)
+    wanted.page_of(listed.size, index => reports.sequence_report(record, listed, index))
   })
 }

@@ -1,10 +1,11 @@
 // What a reviewer, or the shop itself, is shown about an attempt.
 import json { Json }
-import ./attempt { Failure, Verdict }
+import ./attempt { Attempt, Failure, Verdict }
 import ./coverage { Mark }
 import ./description { Line, line_for }
 import ./flow { Name, Transition }
 import ./records { Record }
+import ./sequences { Sequence }
 
 pub type Result = untested | correct | wrong
 
@@ -22,6 +23,7 @@ fn result_for(record: Record, transition: Transition) -> Result {
 }
 
 pub data Tally { correct: Int, wrong: Int, untested: Int }
+pub data SequenceTally { correct: Int, wrong: Int, excused: Int, untested: Int }
 pub data Shop { id: Text, name: Text }
 
 pub data Summary is Json {
@@ -33,6 +35,7 @@ pub data Summary is Json {
   verdict: Verdict,
   required: Tally,
   optional: Tally,
+  sequences: SequenceTally,
 }
 
 pub fn summary(record: Record, shop_name: Str) -> Summary {
@@ -50,6 +53,7 @@ pub fn summary(record: Record, shop_name: Str) -> Summary {
     verdict: record.verdict(),
     required: tally(record, flow.required.keys()),
     optional: tally(record, flow.transitions().filter(it => not flow.required.has(it))),
+    sequences: sequence_tally(record.saved.attempt),
   }
 }
 
@@ -59,6 +63,15 @@ fn tally(record: Record, transitions: [Transition]) -> Tally {
     correct: results.count(it => it is :correct),
     wrong: results.count(it => it is :wrong),
     untested: results.count(it => it is :untested),
+  }
+}
+
+fn sequence_tally(attempt: Attempt) -> SequenceTally {
+  SequenceTally {
+    correct: attempt.outcomes.count(it => it is :correct),
+    wrong: attempt.outcomes.count(it => it is :wrong(_)),
+    excused: attempt.outcomes.count(it => it is :excused(_)),
+    untested: attempt.sequence_count - attempt.outcomes.size,
   }
 }
 
@@ -108,5 +121,38 @@ pub fn failure_report(record: Record, failure: Failure) -> FailureReport {
     events: failure.events.map(event => record.flow.event_name(event)),
     reported: failure.reported,
     fully_shortened: not record.saved.attempt.shortener.is_shortening(transition),
+  }
+}
+
+pub type SequenceKind = retest | scenario
+pub type SequenceResult = untested | correct | wrong | excused
+
+pub data SequenceReport is Json {
+  kind: SequenceKind,
+  name: Name?,
+  events: List<Name>,
+  result: SequenceResult,
+  order: Text?,
+  reported: Name?,
+  at: Int?,
+}
+
+pub fn sequence_report(record: Record, listed: [Sequence], index: Int) -> SequenceReport {
+  (sequence, outcome) = (listed[index], record.saved.attempt.outcomes.get(index))
+  mistake = outcome?.mistake()
+  :scenario(name) = sequence.source
+  SequenceReport {
+    kind: :scenario,
+    name,
+    events: sequence.events.map(event => record.flow.event_name(event)),
+    result: match outcome {
+      none => :untested
+      some(:correct) => :correct
+      some(:wrong(_)) => :wrong
+      some(:excused(_)) => :excused
+    },
+    order: mistake.map(it => record.order_id(it.order_number)),
+    reported: mistake?.reported,
+    at: mistake?.at,
   }
 }

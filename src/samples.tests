@@ -60,9 +60,28 @@ pub fn realistic() -> Description {
   ])
 }
 
+// Disputes are optional.
+pub fn small() -> Description {
+  description_with([
+    "created settle paid",
+    "paid refund refunded",
+    "paid dispute disputed optional",
+    "disputed deny paid optional",
+  ])
+}
+
 // Reads names such as "settle refund".
 pub fn scenario(name: Name, events: Str) -> WrittenScenario {
   WrittenScenario { name, events: events.words().map(event => copy event) }
+}
+
+// For the realistic flow.
+pub fn three_scenarios() -> List<WrittenScenario> {
+  [
+    scenario("second refund", "settled refund_started refund_failed refund_started refunded"),
+    scenario("late refund fails", "expired settled refund_started refund_failed"),
+    scenario("pending again", "pending settled pending"),
+  ]
 }
 
 // A plain model of what a shop should say, which reads only what staff wrote.
@@ -73,6 +92,20 @@ pub fn described_state(description: Description, events: [Text]) -> Text {
         is some(line) {
       state = line.to
     }
+  }
+
+  state
+}
+
+// The answer of a shop that says "paid" when `dropped` should move an order that `trigger` has
+// moved.
+pub fn drops_after(description: Description, trigger: Str, dropped: Str, sent: [Text]) -> Text {
+  var state: Text = description.initial, is_triggered = false
+  for at, event in sent {
+    next = described_state(description, sent[..at + 1])
+    if next != state and event == dropped and is_triggered { return "paid" }
+    if next != state and event == trigger { is_triggered = true }
+    state = next
   }
 
   state

@@ -14,3 +14,10 @@ pub data Mistake { order_number: Int, at: Int, reported: Name }
 
 // A mistake is excused if it was on an optional transition.
 pub type Outcome = correct | wrong(Mistake) | excused(Mistake)
+
+pub fn Outcome.mistake(self) -> Mistake? {
+  match self {
+    :correct => none
+    :wrong(mistake) | :excused(mistake) => mistake
+  }
+}
