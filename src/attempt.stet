@@ -116,15 +116,14 @@ pub fn Attempt.answer(edit self, flow: Flow, listed: [Sequence], reported: Name)
     return none
   }
 
-  if @coverage.has_failed(transition) and not order.is_replay {
-    @coverage.note_impassable(transition)
-  } else {
-    @coverage.note_wrong(transition)
-  }
-
   if order.is_sequence {
+    @coverage.note_wrong_in_sequence(transition)
     mistake = Mistake { order_number: order.number, at: order.sent_count, reported }
     @outcomes.push(if flow.required.has(transition) { :wrong(mistake) } else { :excused(mistake) })
+  } else if order.is_replay {
+    @coverage.note_wrong(transition)
+  } else {
+    @coverage.note_blocked(transition)
   }
 
   @shortener.add_failure(flow, order.sent())
@@ -152,7 +151,8 @@ pub spec fn is_marked_fairly(
   is_fair = match (before.mark(asked), is_correct) {
     (:untested, true) => after.mark(asked) is :correct
     (_, true) => after.mark(asked) == before.mark(asked)
-    (:untested | :correct, false) => after.mark(asked) is :wrong
+    (:untested | :correct | :wrong_in_sequence, false) =>
+      after.mark(asked) is :wrong | :wrong_in_sequence
     (:wrong | :impassable, false) => after.mark(asked) is :wrong | :impassable
   }
 
@@ -252,7 +252,9 @@ pub fn Attempt.verdict(self, flow: Flow, is_current: Bool) -> Verdict {
 pub proof fn fails_only_by_a_wrong_answer(flow: Flow, attempt: Attempt) {
   require flow.is_passable() and attempt.is_open_or_done(flow)
   claim if attempt.verdict(flow, true) is :failed {
-    any it in flow.required { attempt.coverage.mark(it) is :wrong | :impassable }
+    any it in flow.required {
+      attempt.coverage.mark(it) is :wrong | :impassable | :wrong_in_sequence
+    }
   }
 
   if every it in flow.required { attempt.coverage.mark(it) is not :impassable } {

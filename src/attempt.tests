@@ -445,6 +445,24 @@ test "a scenario always catches a shop that drops a second refund" {
   )
 }
 
+test "wrong answers in scenarios leave nothing untested, even with one more slip there" (
+  seed: u64,
+) {
+  description = refundable_with([])
+  flow = flow_with(description, [scenario("a", "refund settle"), scenario("b", "refund settle")])
+  var slips_left = each(0, 1), count = 0
+  outcome = play(flow, seed, sent => {
+    // The scenarios and their one replay take five notices.
+    count += 1
+    slips = count > 5 and sent == ["settle"] and slips_left > 0
+    if slips { slips_left -= 1 }
+    if slips or sent == ["refund", "settle"] { "lost" } else { described_state(description, sent) }
+  })
+
+  expect slips_left == 0 and outcome.attempt.outcomes.count(it => it is :wrong(_)) == 2
+  expect flow.transitions().all(it => outcome.attempt.coverage.mark(it) is not :untested)
+}
+
 test "scenarios that cover everything leave nothing more to send" (seed: u64) {
   flow = flow_with(description_with(["created settle paid"]), [scenario("all", "settle settle")])
   outcome = play(flow, seed, _ => "paid")

@@ -8,6 +8,7 @@ pub type Mark =
   | correct  // answered at least once, and never wrongly
   | wrong
   | impassable  // wrong, and it has since stopped an order that was on its way to somewhere else
+  | wrong_in_sequence  // first wrong in a sequence, which doesn't count toward being impassable
 
 pub type Coverage {
   marks: Map<Transition, Mark> = Map(),
@@ -36,7 +37,7 @@ pub fn Coverage.is_empty(self) -> Bool {
 pub fn Coverage.mark(self, transition: Transition) -> Mark { @marks.get(transition) else :untested }
 
 pub fn Coverage.has_failed(self, transition: Transition) -> Bool {
-  @mark(transition) is :wrong | :impassable
+  @mark(transition) is :wrong | :impassable | :wrong_in_sequence
 }
 
 pub fn Coverage.differs_only_at(self, other: Coverage, transition: Transition) -> Bool {
@@ -68,8 +69,13 @@ pub fn Coverage.note_wrong(edit self, transition: Transition) {
   if not @has_failed(transition) { @marks[transition] = :wrong }
 }
 
-pub fn Coverage.note_impassable(edit self, transition: Transition) {
-  @marks[transition] = :impassable
+pub fn Coverage.note_wrong_in_sequence(edit self, transition: Transition) {
+  if not @has_failed(transition) { @marks[transition] = :wrong_in_sequence }
+}
+
+// For a wrong answer in an order that was to cover new ground.
+pub fn Coverage.note_blocked(edit self, transition: Transition) {
+  @marks[transition] = if @mark(transition) is :wrong | :impassable { :impassable } else { :wrong }
 }
 
 pub fn Coverage.has_pair(self, pair: Pair) -> Bool {

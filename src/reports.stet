@@ -10,9 +10,9 @@ import ./sequences { Sequence }
 pub type Result = untested | correct | wrong
 
 table result_of(mark: Mark) -> Result {
-  :untested             => :untested
-  :correct              => :correct
-  :wrong or :impassable => :wrong
+  :untested                                   => :untested
+  :correct                                    => :correct
+  :wrong or :impassable or :wrong_in_sequence => :wrong
 }
 
 fn result_for(record: Record, transition: Transition) -> Result {

@@ -44,9 +44,9 @@ test "an order goes round a failed transition, and through one only as a last re
   coverage.note_wrong(refund)
   expect plan(flow, coverage) == events_named(flow, "authorize settle dispute refund settle")
 
-  coverage.note_impassable(dispute)
+  for _ in 0..2 { coverage.note_blocked(dispute) }
   expect plan(flow, coverage) == events_named(flow, "authorize settle refund settle")
 
-  coverage.note_impassable(refund)
+  coverage.note_blocked(refund)
   expect plan(flow, coverage) is none
 }
