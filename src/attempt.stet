@@ -104,8 +104,13 @@ pub fn Attempt.answer(edit self, flow: Flow, listed: [Sequence], reported: Name)
   order = @order else panic("an order is open")
   transition = flow.last_transition(order.sent())
   if reported == flow.expected_after(order.sent()) {
-    @coverage.note_correct(transition)
-    @coverage.note_pairs(pairs.completed_by(flow, order.sent()))
+    if flow.required.has(transition) and @may_hide_harm(flow, order) {
+      @coverage.note_provisional(transition)
+    } else {
+      @coverage.note_correct(transition)
+      @coverage.note_pairs(pairs.completed_by(flow, order.sent()))
+    }
+
     if order.sent_count < order.events.size {
       @order = Order { ..order, sent_count: order.sent_count + 1 }
     } else {
@@ -129,6 +134,12 @@ pub fn Attempt.answer(edit self, flow: Flow, listed: [Sequence], reported: Name)
   @shortener.add_failure(flow, order.sent())
   @open_next_order(flow, listed)
   Failure { order_number: order.number, events: order.sent(), reported }
+}
+
+// Steering tests what's required before it takes an optional transition, which could hide harm.
+// Sequences and their replays come sooner, so what they cover in such an order is sent again.
+fn Attempt.may_hide_harm(self, flow: Flow, order: Order) -> Bool {
+  @sequence_count > 0 and flow.transitions_taken(order.events).any(it => not flow.required.has(it))
 }
 
 // There's a failure just when the answer is wrong, and it has what was really sent and reported.

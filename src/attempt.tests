@@ -210,7 +210,10 @@ test "no optional line lets a shop pass if a notice that it should ignore spoils
   takes_options: Bool,
   seed: u64,
 ) {
-  description = chain_with_options(length, arrows)
+  expect_harm_to_show(chain_with_options(length, arrows), length, takes_options, seed)
+}
+
+fn expect_harm_to_show(description: Description, length: Few, takes_options: Bool, seed: u64) {
   flow = description.to_flow()
   for ignored in flow.required.keys().filter(it => not flow.moves.has(it)) {
     for state in Int(u8(ignored.from))..length {
@@ -521,4 +524,50 @@ test "each scenario is sent in turn, up to its first wrong answer, and judged by
   })
 
   expect outcome.attempt.verdict(flow, true) == if slipped_on_required { :failed } else { :passed }
+}
+
+// ## Scenarios that take an optional transition
+
+test "an excused scenario doesn't hide harm that shows two moves later" (seed: u64) {
+  lines = ["new pay paid", "paid ship sent", "sent refund refunded"]
+  without_disputes = description_with(lines)
+  description = description_with(lines + ["sent dispute disputed optional"])
+  flow = flow_with(description, [scenario("disputed", "pay pay ship dispute")])
+  outcome = play(flow, seed, sent => {
+    is_spoiled = sent.last() == "refund"
+      and described_state(description, sent[..sent.size - 1]) == "sent"
+      and sent[..sent.find_last_where(it => it == "ship") else 0].count(it => it == "pay") > 1
+    if is_spoiled { "sent" } else { described_state(without_disputes, sent) }
+  })
+
+  expect outcome.attempt.verdict(flow, true) == :failed
+}
+
+test "a scenario's optional way into a state doesn't stand in for the required one" (seed: u64) {
+  description = refundable_with(["created cancel refunded optional"])
+  flow = flow_with(description, [scenario("canceled", "cancel cancel settle")])
+  outcome = play(flow, seed, sent => {
+    taken = lines_taken(describe(flow), sent)
+    breaks =
+      taken.all(it => it.required) and taken.last()?.from == "refunded" and sent.last() == "settle"
+    if breaks { "paid" } else { described_state(description, sent) }
+  })
+
+  expect outcome.attempt.outcomes == [:correct] and outcome.attempt.verdict(flow, true) == :failed
+}
+
+test "no scenario with an optional line in it hides harm to a later move" (
+  length: Few,
+  arrows: List<Arrow>,
+  scripts: Scripts,
+  takes_options: Bool,
+  seed: u64,
+) {
+  var description = chain_with_options(length, arrows)
+  whole = describe(description.to_flow())
+  description.scenarios = scenarios_of(scripts).filter(written => {
+    lines_taken(whole, written.events.map(it => "{it}")).any(it => not it.required)
+  })
+
+  expect_harm_to_show(description, length, takes_options, seed)
 }

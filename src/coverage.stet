@@ -18,6 +18,9 @@ pub type Coverage {
 
   // This is false only in an attempt that was saved before a pass had to cover pairs.
   pub readonly needs_pairs: Bool = false,
+
+  // Required transitions that are marked correct, but only by orders that take an optional one.
+  provisional: Set<Transition> = Set(),
 }
 
 pub Coverage is store.Row
@@ -63,6 +66,17 @@ fn Coverage.has_marks_of(self, other: Coverage, ignored: Transition) -> Bool {
 
 pub fn Coverage.note_correct(edit self, transition: Transition) {
   if @mark(transition) is :untested { @marks[transition] = :correct }
+  _ = @provisional.swap_remove(transition)
+}
+
+pub fn Coverage.note_provisional(edit self, transition: Transition) {
+  if @mark(transition) is not :untested { return }
+  @marks[transition] = :correct
+  @provisional.add(transition)
+}
+
+pub fn Coverage.is_provisional(self, transition: Transition) -> Bool {
+  @provisional.has(transition) and @mark(transition) is :correct
 }
 
 pub fn Coverage.note_wrong(edit self, transition: Transition) {

@@ -26,6 +26,12 @@ fn Scope.is_safe(self, flow: Flow, coverage: Coverage, transition: Transition) -
   @has(flow, transition) and not coverage.has_failed(transition)
 }
 
+fn Scope.needs_test(self, flow: Flow, coverage: Coverage, transition: Transition) -> Bool {
+  @has(flow, transition)
+    and (coverage.mark(transition) is :untested
+      or (self is :required and coverage.is_provisional(transition)))
+}
+
 fn Scope.is_final(self, flow: Flow, state: StateId) -> Bool {
   not flow.transitions_from(state).any(it => flow.is_move(it) and @has(flow, it))
 }
@@ -202,7 +208,7 @@ fn leg_to_untested(
     }
 
     untested = flow.transitions_from(state)
-      .filter(it => scope.has(flow, it) and coverage.mark(it) is :untested and not taken.has(it))
+      .filter(it => scope.needs_test(flow, coverage, it) and not taken.has(it))
     if most_awkward(flow, untested, edit rng) is some(chosen) {
       return Leg { route, tests: [chosen.event] }
     }
