@@ -16,7 +16,7 @@ type Played {
 fn names(flow: Flow, events: [EventId]) -> List<Text> { events.map(it => "{flow.event_name(it)}") }
 
 fn play(flow: Flow, seed: u64, shop: fn([Text]) -> Text) -> Played {
-  listed = sequences.list(flow)
+  listed = sequences.list(flow, [])
   var outcome = Played { attempt: Attempt.start(flow, listed, seed) }
   while outcome.attempt.order is some(order) {
     expect outcome.attempt.verdict(flow, true) == :running

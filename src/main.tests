@@ -631,6 +631,94 @@ test "a reviewer reads 100 scenarios in two pages, and another shop can't" {
   })
 }
 
+// ## Retests
+
+fn drops_second_recall(sent: [Text]) -> Text {
+  drops_after(realistic(), "recall_denied", "recall", sent)
+}
+
+const second_recall = "settled recall recall_denied recall"
+
+test "a retest and a scenario with the same events are sent apart, and leave nothing untested" {
+  with_server(() => {
+    (flow, ann) = (publish_with(realistic(), [scenario("again", second_recall)]), sign_up("ann"))
+    first = begin(ann, flow)
+    _ = play_by(ann, first, drops_second_recall)
+    expect ann.get(first).text_at("verdict") == "failed"
+
+    second = begin(ann, flow)
+    _ = play_by(ann, second, drops_second_recall)
+    expect sequence_lines(ann, second)
+      == ["retest wrong at 4: {second_recall}", "scenario wrong at 4: {second_recall}"]
+    page = ann.get("{second}/sequences")
+    expect page.text_at("items.0.order") != page.text_at("items.1.order")
+    expect ann.get(second).json_at("required") == `{"correct":99,"wrong":1,"untested":0}`
+  })
+}
+
+// A shop at the small flow that answers "error" to each of these events in that state.
+fn errs_on(bugs: [(Str, Str)], sent: [Text]) -> Text {
+  from = described_state(small(), sent[..sent.size - 1])
+  if bugs.any(it => it.0 == from and sent.last() == it.1) {
+    "error"
+  } else {
+    described_state(small(), sent)
+  }
+}
+
+fn retest_sources(client: TestClient, attempt: Str) -> List<Text> {
+  page = client.get("{attempt}/sequences")
+  List.filled_by(page.int_at("items.size"), at => "/attempts/{page.text_at("items.{at}.attempt")}")
+}
+
+test "retests gather until a pass, even once they're answered correctly" {
+  with_server(() => {
+    (flow, ann) = (publish_with(small(), []), sign_up("ann"))
+    first = begin(ann, flow)
+    _ = play_by(ann, first, sent => errs_on([("created", "dispute"), ("paid", "settle")], sent))
+    second = begin(ann, flow)
+    _ = play_by(ann, second, sent => errs_on([("created", "refund")], sent))
+
+    third = begin(ann, flow)
+    orders = play_by(ann, third, sent => errs_on([], sent))
+    expect orders.values()[..3].map(it => it.join(" ")) == ["refund", "dispute", "settle settle"]
+    expect ann.get(third).text_at("verdict") == "passed"
+    expect ann.get("{third}/failures").int_at("items.size") == 0
+    expect sequence_lines(ann, begin(ann, flow)).is_empty()
+
+    // Each attempt still lists what it took up itself.
+    expect sequence_lines(ann, first).is_empty()
+    expect sequence_lines(ann, second)
+      == ["retest correct: dispute", "retest correct: settle settle"]
+    expect sequence_lines(ann, third)
+      == ["retest correct: refund", "retest correct: dispute", "retest correct: settle settle"]
+    expect retest_sources(ann, third) == [second, first, first]
+  })
+}
+
+fn drops_refund_after_deny(sent: [Text]) -> Text { drops_after(small(), "deny", "refund", sent) }
+
+test "a failure on an optional transition isn't retested, and can excuse a retest" {
+  with_server(() => {
+    events = "settle dispute deny refund"
+    (flow, ann, bo) =
+      (publish_with(small(), [scenario("denied", events)]), sign_up("ann"), sign_up("bo"))
+    _ = play_by(ann, begin(ann, flow), ignores_disputes, 1)
+    expect sequence_lines(ann, begin(ann, flow)) == ["scenario untested: {events}"]
+
+    first = begin(bo, flow)
+    _ = play_by(bo, first, drops_refund_after_deny)
+    expect bo.get(first).text_at("verdict") == "failed"
+    expect sequence_lines(bo, first) == ["scenario wrong at 4: {events}"]
+
+    second = begin(bo, flow)
+    _ = play_by(bo, second, ignores_disputes)
+    expect bo.get(second).text_at("verdict") == "passed"
+    expect sequence_lines(bo, second)
+      == ["retest excused at 2: {events}", "scenario excused at 2: {events}"]
+  })
+}
+
 // ## Races and faults
 
 test "of two answers to one notice, only one counts" {

@@ -11,7 +11,8 @@ import ./attempt {
 }
 import ./flow { Flow, Name }
 import ./pairs { Pair }
-import ./sequences
+import ./retests
+import ./sequences { Sequence }
 import ./state { SavedAttempt, State, failure_key }
 
 const max_attempts_per_flow = 10_000
@@ -57,6 +58,13 @@ pub fn Record.verdict(self) -> Verdict { @saved.attempt.verdict(@flow, @is_curre
 pub proof fn passes_by_the_stored_rows(state: State, record: Record) {
   require record.is_from(state)
   claim if record.verdict() returns verdict { (verdict is :passed) == has_passed(state, record.id) }
+}
+
+// The attempt's sequences, in the order of sending.
+pub fn Record.listed(self, state: State, viewer: Viewer) -> List<Sequence> {
+  var own = retests.stored(state, viewer, @shop_id, @saved)
+  if not @is_current { own.retain(it => it.attempt_number < @saved.number) }
+  sequences.list(@flow, own)
 }
 
 // Ids are unique across attempts, so a shop needn't clear its own data between them.
@@ -112,8 +120,17 @@ pub fn start(edit state: State, edit tx: Tx, flow_id: Str, seed: u64) -> Text {
   }
 
   id = tx.new_id()
-  attempt = Attempt.start(flow, sequences.list(flow), seed)
-  saved = SavedAttempt { flow_id, number: earlier + 1, started_at: tx.now, attempt }
+  backlog = retests.gather(state, access.writer_for(tx), tx.user_id, flow_id, flow)
+  attempt = Attempt.start(flow, sequences.list(flow, backlog.retests), seed)
+  saved = SavedAttempt {
+    flow_id,
+    number: earlier + 1,
+    started_at: tx.now,
+    attempt,
+    last_pass: backlog.last_pass,
+  }
+
+  state.retests.put((flow_id, tx.user_id, backlog.last_pass), Private(tx.user_id, backlog.retests))
   state.attempts.insert(id, Private(tx.user_id, saved))
   state.current.put((flow_id, tx.user_id), id)
   id
@@ -135,7 +152,8 @@ pub fn take_answer(edit state: State, tx: Tx, id: Str, answer: Answer) -> Judgme
 
   var record = find(state, access.writer_for(tx), id)
   order = record.order_waiting_on(answer.notice)
-  failure = record.saved.attempt.answer(record.flow, sequences.list(record.flow), answer.state)
+  listed = record.listed(state, access.writer_for(tx))
+  failure = record.saved.attempt.answer(record.flow, listed, answer.state)
   state.attempts.put(id, Private(tx.user_id, record.saved))
   if failure is some(found) { keep_if_shortest(edit state, tx, record, found) }
   prove state.attempt(id) is some(now) and identical(now, record.saved)

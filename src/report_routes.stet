@@ -6,7 +6,6 @@ import ./access
 import ./paging { Page, Wanted }
 import ./records { Record }
 import ./reports { CoverageReport, FailureReport, SequenceReport, Summary }
-import ./sequences
 import ./state { database }
 
 pub fn add_routes(edit router: http.Router<Text>) {
@@ -100,8 +99,9 @@ fn list_sequences(
   wanted: Wanted,
 ) -> Page<SequenceReport> {
   database.read(request, state => {
-    record = records.find(state, access.viewer_for(caller), id)
-    listed = sequences.list(record.flow)
+    viewer = access.viewer_for(caller)
+    record = records.find(state, viewer, id)
+    listed = record.listed(state, viewer)
     wanted.page_of(listed.size, index => reports.sequence_report(record, listed, index))
   })
 }

@@ -130,6 +130,7 @@ pub type SequenceResult = untested | correct | wrong | excused
 pub data SequenceReport is Json {
   kind: SequenceKind,
   name: Name?,
+  attempt: Text?,
   events: List<Name>,
   result: SequenceResult,
   order: Text?,
@@ -140,10 +141,10 @@ pub data SequenceReport is Json {
 pub fn sequence_report(record: Record, listed: [Sequence], index: Int) -> SequenceReport {
   (sequence, outcome) = (listed[index], record.saved.attempt.outcomes.get(index))
   mistake = outcome?.mistake()
-  :scenario(name) = sequence.source
   SequenceReport {
-    kind: :scenario,
-    name,
+    kind: if sequence.source is :retest(_) { :retest } else { :scenario },
+    name: if sequence.source is :scenario(name) { name } else { none },
+    attempt: if sequence.source is :retest(attempt_id) { attempt_id } else { none },
     events: sequence.events.map(event => record.flow.event_name(event)),
     result: match outcome {
       none => :untested

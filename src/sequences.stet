@@ -1,12 +1,16 @@
 // The sequences that an attempt has to send, each as an order of its own, and how they turned out.
 import ./flow { EventId, Flow, Name }
 
-pub type Source = scenario(Name)
+// A failure on a required transition, with the earliest attempt since the last pass that has it.
+pub data Retest { events: List<EventId>, attempt_id: Text, attempt_number: Int }
+
+pub type Source = retest(attempt_id: Text) | scenario(name: Name)
 pub data Sequence { events: List<EventId>, source: Source }
 
 // In the order of sending.
-pub fn list(flow: Flow) -> List<Sequence> {
-  flow.scenarios.map(it => Sequence { events: it.events, source: :scenario(it.name) })
+pub fn list(flow: Flow, retests: [Retest]) -> List<Sequence> {
+  retests.map(it => Sequence { events: it.events, source: :retest(it.attempt_id) })
+    + flow.scenarios.map(it => Sequence { events: it.events, source: :scenario(it.name) })
 }
 
 // The wrong answer that ended a sequence's order. `at` counts from 1.

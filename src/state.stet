@@ -6,9 +6,18 @@ import ./access { Role }
 import ./attempt { Attempt, Failure, Order }
 import ./flow { EventId, Flow, StateId, Transition }
 import ./pairs { Pair }
+import ./sequences { Retest }
 
-// `number` counts the shop's attempts at this flow, from 1.
-pub data SavedAttempt { flow_id: Text, number: Int, started_at: Moment, attempt: Attempt }
+pub data SavedAttempt {
+  flow_id: Text,
+  number: Int,  // This counts the shop's attempts at this flow, from 1.
+  started_at: Moment,
+  attempt: Attempt,
+
+  // The number of the last earlier attempt that passed, or 0. This is none only in an attempt that
+  // was saved before there were retests.
+  last_pass: Int? = none,
+}
 
 pub data AttemptIndexes { flow_and_shop: store.Index<(Text, Text)> }
 
@@ -47,6 +56,10 @@ pub type State {
 
   // The ids of the members whom staff have admitted, whatever their roles are now.
   pub admitted: store.Table<Text, ()> = store.Table(),
+
+  // The retests by flow, shop and last pass, in the order of sending. The attempts between two
+  // passes share a row, so that starting again doesn't store them again.
+  pub retests: store.Table<(Text, Text, Int), Private<List<Retest>>> = store.Table(),
 }
 
 pub State is store.Tables
@@ -95,7 +108,7 @@ pub State is saved_state.Stored {
   // If a change breaks one of these, nothing is saved.
   fn rules(before: State, after: State, edit tx: Tx) {
     // A new table won't compile until it's listed here.
-    State { flows, attempts, current, failures, admitted } = after
+    State { flows, attempts, current, failures, admitted, retests: _ } = after
 
     by_staff = flows.all_changes(before.flows, (_, _, _) => tx.role >= Role.staff.rank)
     tx.guard_rule("only staff publish a flow", by_staff)
