@@ -656,6 +656,25 @@ test "a retest and a scenario with the same events are sent apart, and leave not
   })
 }
 
+test "a retest outlasts new attempts and a restart, and is only that shop's at that flow" {
+  with_server(() => {
+    (flow, ann, bo) = (publish_with(small(), []), sign_up("ann"), sign_up("bo"))
+    first = begin(ann, flow)
+    event = ann.get("{first}/notice").text_at("notice.event")
+    _ = send_answer(ann, first, waiting_id(ann, first), "lost")
+    for _ in 0..3 { _ = begin(ann, flow) }
+    power_loss()
+    start([])
+
+    attempt = begin(ann, flow)
+    expect sequence_lines(ann, attempt) == ["retest untested: {event}"]
+    expect retest_sources(ann, attempt) == [first]
+    expect ann.get("{attempt}/notice").text_at("notice.event") == event
+    expect sequence_lines(bo, begin(bo, flow)).is_empty()
+    expect sequence_lines(ann, begin(ann, publish_with(small(), []))).is_empty()
+  })
+}
+
 // A shop at the small flow that answers "error" to each of these events in that state.
 fn errs_on(bugs: [(Str, Str)], sent: [Text]) -> Text {
   from = described_state(small(), sent[..sent.size - 1])
@@ -757,6 +776,24 @@ test "an answer that races with two new attempts counts for neither, and one of 
   })
 }
 
+test "a wrong answer that races with two new attempts is retested by both, unless it's refused" {
+  with_server(() => {
+    (flow, ann) = (publish(), sign_up("ann"))
+    first = begin(ann, flow)
+    notice_id = waiting_id(ann, first)
+    (reply, one, other) = simulate(only: [], () => {
+      tasks.all(
+        () => send_answer(ann, first, notice_id, "lost"),
+        () => begin(ann, flow),
+        () => begin(ann, flow),
+      )
+    })
+
+    counts = (retest_sources(ann, one).size, retest_sources(ann, other).size)
+    expect (reply.status(), counts) is (200, (1, 1)) | (409, (0, 0))
+  })
+}
+
 test "a start that races with a withdrawal is saved whole or refused, and none follows it" {
   with_server(() => {
     (flow, (ann, id), root) = (publish(), join("ann"), log_in("root"))
@@ -793,8 +830,13 @@ test "whatever fails, an answer is saved with its failure or not at all, and a r
 fn set_up_customer(name: Str) -> Customer {
   (owner, spare) = (sign_up(name), log_in(name))
   flow = publish_with(realistic(), [scenario("early", "refunded settled")])
-  attempt = begin(owner, flow)
-  _ = send_answer(owner, attempt, waiting_id(owner, attempt), "{name} is lost")
+
+  // The second attempt retests the first one's failure.
+  for _ in 0..2 {
+    attempt = begin(owner, flow)
+    _ = send_answer(owner, attempt, waiting_id(owner, attempt), "{name} is lost")
+  }
+
   Customer {
     people: [owner],
     staff: [log_in("root")],

@@ -1,0 +1,132 @@
+import server/private_rows { Private }
+import server/saved_state { Tx }
+import ./description { Description }
+import ./records { Answer, Record }
+import ./reports
+import ./samples { described_state, drops_after, realistic, small }
+
+// Ann's dealings with one flow.
+type World { state: State, tx: Tx, attempt_ids: List<Text> = [] }
+
+fn World.new(description: Description) -> World {
+  var state = State {}
+  state.flows.insert("flow", description.to_flow())
+  state.admitted.insert("ann", ())
+  World { state, tx: saved_state.fake_tx("ann", Moment.epoch()) }
+}
+
+fn World.begin(edit self) -> Text {
+  id = records.start(edit @state, edit @tx, "flow", u64(@attempt_ids.size))
+  @attempt_ids.push(id)
+  id
+}
+
+fn World.record(self, id: Str) -> Record { records.find(@state, access.writer_for(@tx), id) }
+
+// Answers up to `limit` notices, and returns the order's events so far at each.
+fn World.play(edit self, id: Str, limit: Int, shop: fn([Text]) -> Text) -> List<List<Text>> {
+  var orders = Map<Text, List<Text>>(), exchanges = List<List<Text>>()
+  while exchanges.size < limit and @record(id).waiting_notice() is some(notice) {
+    edit events = orders.get_or_insert(notice.order, [])
+    events.push(notice.event)
+    exchanges.push(events)
+    _ = records.take_answer(edit @state, @tx, id, Answer { notice: notice.id, state: shop(events) })
+  }
+
+  exchanges
+}
+
+// Each retest's events, and the attempt that it's from.
+fn World.retests(self, id: Str) -> List<(Text, Text)> {
+  record = @record(id)
+  listed = record.listed(@state, access.writer_for(@tx))
+  List
+    .filled_by(listed.size, at => reports.sequence_report(record, listed, at))
+    .filter_map(it => (it.events.join(" "), try it.attempt))
+}
+
+fn World.failures(self, id: Str) -> List<reports.FailureReport> {
+  @state.failures.all().under(id).values().map(row => {
+    reports.failure_report(@record(id), access.writer_for(@tx).open(row) else panic("it's Ann's"))
+  })
+}
+
+test "a shop that drops a second recall never passes once it has been caught" {
+  set_time_limit(120s)
+  description = realistic()
+  var world = World(description), caught: Text? = none
+  while caught is none {
+    id = world.begin()
+    _ = world.play(id, 5000, sent => drops_after(description, "recall_denied", "recall", sent))
+    if world.record(id).verdict() is :failed { caught = id }
+    expect world.attempt_ids.size < 50
+  }
+
+  for _ in 0..3 { _ = world.begin() }
+  for _ in 0..100 {
+    id = world.begin()
+    expect world.retests(id) == [("settled recall recall_denied recall", caught else "")]
+    expect world.failures(id).is_empty()
+    sent = world.play(id, 5000, sent => drops_after(description, "recall_denied", "recall", sent))
+    expect sent[3].join(" ") == "settled recall recall_denied recall"
+    expect world.record(id).verdict() == :failed
+  }
+}
+
+// ## Any history, against a plain model
+
+// An attempt: the positions of the answers that it gets wrong, and when it's abandoned.
+type Position = Int where 0 <= it < 30
+data Try { slips: List<Position>, limit: Position? } where slips.size <= 4
+type Tries = List<Try> where it.size <= 8
+
+// It's as if the program that had no retests had saved this attempt.
+fn World.begin_as_of_old(edit self) -> Text {
+  id = @begin()
+  record = @record(id)
+  saved = SavedAttempt {
+    ..record.saved,
+    attempt: Attempt.start(record.flow, [], 0),
+    last_pass: none,
+  }
+
+  @state.attempts.put(id, Private("ann", saved))
+  @state.retests.clear()
+  id
+}
+
+fn sending_key(events: Str) -> (Int, List<Int>) {
+  places = events.words().map(
+    word => Int(["settle", "refund", "dispute", "deny"].find(word) else panic("it's an event"))
+  )
+  (places.size, places)
+}
+
+test "an attempt retests each required failure since the last pass, whichever program saved it" (
+  tries: Tries,
+  old_count: u8,
+) {
+  description = small()
+  var world = World(description), owed = List<(Text, Text)>(), taken_up = List<List<(Text, Text)>>()
+  for number, one in tries {
+    is_old = number < old_count % 8
+    id = if is_old { world.begin_as_of_old() } else { world.begin() }
+    taken_up.push(if is_old { [] } else { owed.sorted_by(it => sending_key(it.0)) })
+
+    var count = 0
+    _ = world.play(id, one.limit else 5000, sent => {
+      count += 1
+      if one.slips.any(it => it == count - 1) { "lost" } else { described_state(description, sent) }
+    })
+
+    if world.record(id).verdict() is :passed { owed.clear() }
+    for failure in world.failures(id) {
+      events = failure.events.join(" ")
+      if failure.transition.required and not owed.any(it => it.0 == events) {
+        owed.push((events, id))
+      }
+    }
+
+    expect world.attempt_ids.map(it => world.retests(it)) == taken_up
+  }
+}
