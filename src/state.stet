@@ -108,7 +108,7 @@ pub State is saved_state.Stored {
   // If a change breaks one of these, nothing is saved.
   fn rules(before: State, after: State, edit tx: Tx) {
     // A new table won't compile until it's listed here.
-    State { flows, attempts, current, failures, admitted, retests: _ } = after
+    State { flows, attempts, current, failures, admitted, retests } = after
 
     by_staff = flows.all_changes(before.flows, (_, _, _) => tx.role >= Role.staff.rank)
     tx.guard_rule("only staff publish a flow", by_staff)
@@ -147,11 +147,22 @@ pub State is saved_state.Stored {
         and flow_id == saved.flow_id
         and not before.attempts.has(id)
         and saved.attempt.coverage.is_empty()
+        and saved.attempt.outcomes.is_empty()
     })
 
     kept_starts_afresh =
       tx.keeps_rule("only a new attempt, with nothing covered, becomes current", starts_afresh)
     proved require kept_starts_afresh
+
+    at_a_start = retests.all_changes(before.retests, ((flow_id, shop_id, _), _, new_row) => {
+      shop_id == tx.user_id
+        and new_row?.owner == shop_id
+        and current.get((flow_id, shop_id)) != before.current.get((flow_id, shop_id))
+    })
+
+    kept_at_a_start =
+      tx.keeps_rule("a shop's retests change only as it starts an attempt", at_a_start)
+    proved require kept_at_a_start
 
     by_one_answer = attempts.all_changes(before.attempts, (_, old_row, new_row) => {
       step = before.step(shop, old_row else return true, new_row) else return false
@@ -235,7 +246,10 @@ fn State.step(
   new_row: Private<SavedAttempt>?,
 ) -> Step? {
   (was, now) = (try shop.open(old_row), try shop.open(try new_row))
-  if now.flow_id != was.flow_id or now.number != was.number or now.started_at != was.started_at {
+  if now.flow_id != was.flow_id
+      or now.number != was.number
+      or now.started_at != was.started_at
+      or now.last_pass != was.last_pass {
     return none
   }
 
@@ -257,6 +271,16 @@ fn Step.is_one_answer(self) -> Bool {
     and now.mark(@transition) is not :untested
     and (now.has_failed(@transition) or not was.has_failed(@transition))
     and @moves_to_next_notice()
+    and @judges_only_its_sequence()
+}
+
+// A sequence gets its result as its order ends, and keeps it.
+fn Step.judges_only_its_sequence(self) -> Bool {
+  (was, now) = (@before.outcomes, @after.outcomes)
+  has_ended = @asked.is_sequence and @after.order?.number != @asked.number
+  @after.sequence_count == @before.sequence_count
+    and now.size == was.size + (if has_ended { 1 } else { 0 })
+    and now[..was.size] == was
 }
 
 fn Step.moves_to_next_notice(self) -> Bool {

@@ -1,7 +1,8 @@
 // These tests break each rule in `State.rules` on purpose. The routes never do, so nothing else
 // would notice if a rule were weakened or removed.
 import ./flow { Name }
-import ./samples { payment }
+import ./samples { events_named, payment }
+import ./sequences { Sequence }
 
 fn new_attempt() -> SavedAttempt {
   SavedAttempt {
@@ -126,6 +127,7 @@ test "an attempt changes only by one answer to its waiting notice" {
     answered_with(["created", "created", "created"]),
     SavedAttempt { ..twice, number: 2 },
     SavedAttempt { ..twice, started_at: twice.started_at + 1s },
+    SavedAttempt { ..twice, last_pass: 1 },
   )
   expect broken_by_step(once, forged)
     == "an attempt changes only by one answer to its waiting notice"
@@ -142,6 +144,42 @@ test "an answer covers no pair that its notice doesn't end" {
   expect forged.attempt.answer(flow, [], "pending") is none
   expect broken_by_step(answered_attempt(), forged)
     == "an attempt changes only by one answer to its waiting notice"
+}
+
+// An attempt whose sequences each have these events.
+fn with_sequences(count: Size, names: Str, answers: [Name]) -> SavedAttempt {
+  listed =
+    List.filled(count, Sequence { events: events_named(payment(), names), source: :scenario("s") })
+  var attempt = Attempt.start(payment(), listed, 0)
+  for reported in answers { _ = attempt.answer(payment(), listed, reported) }
+  SavedAttempt { ..new_attempt(), attempt }
+}
+
+test "a sequence gets one result, as its order ends" {
+  rule = "an attempt changes only by one answer to its waiting notice"
+  once = with_sequences(3, "refund", ["created"])
+  expect broken_by_step(once, with_sequences(3, "refund", ["created", "created"])) is none
+
+  // These drop a sequence, skip one, and change an earlier result.
+  expect broken_by_step(once, with_sequences(2, "refund", ["created", "created"])) == rule
+  expect broken_by_step(once, with_sequences(3, "refund", ["created", "created", "created"]))
+    == rule
+  expect broken_by_step(
+    with_sequences(3, "refund", ["lost"]),
+    with_sequences(3, "refund", ["paid", "created"]),
+  ) == rule
+}
+
+test "a shop's retests change only as it starts an attempt" {
+  rule = "a shop's retests change only as it starts an attempt"
+  (shop_id, owner, starts) =
+    each(("ann", "ann", true), ("ann", "ann", false), ("bo", "bo", true), ("ann", "bo", true))
+  broken = broken_rule("ann", :developer, state => {
+    if starts { put_current(edit state, "ann", "new", new_attempt()) }
+    state.retests.put(("flow", shop_id, 0), Private(owner, []))
+  })
+
+  expect broken == if starts and owner == "ann" { none } else { rule }
 }
 
 test "a wrong answer can't be taken back" {
