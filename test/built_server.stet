@@ -13,6 +13,8 @@ pub data Notice { id: Text, order: Text, event: Text }
 pub data Fetched is Json { notice: Notice?, verdict: Text }
 pub data Answer is Json { notice: Text, state: Text }
 pub data Judgment is Json { correct: Bool }
+pub data Sequence { kind: Text, events: List<Text>, attempt: Text? }
+pub data Sequences is Json { items: List<Sequence> }
 
 // Starts the server, and waits until it says that it's ready.
 pub fn start() -> exec.Child {
