@@ -435,6 +435,19 @@ test "a realistic flow's scenarios come first, and the attempt takes at most 450
   expect_pass_with_every_pair(flow, outcome)
 }
 
+test "a shop passes with 100 scenarios of 50 events" {
+  description = realistic()
+  listed = List.filled_by(100, number => {
+    events = List.filled_by(50, at => description.events[(number + at * (number / 10)) % 10])
+    WrittenScenario { name: "{number}", events }
+  })
+
+  flow = flow_with(description, listed)
+  outcome = play(flow, 0, sent => described_state(description, sent))
+  expect outcome.attempt.outcomes == List.filled(100, Outcome.correct)
+  expect outcome.attempt.verdict(flow, true) == :passed
+}
+
 test "a scenario always catches a shop that drops a second refund" {
   description = realistic()
   flow = flow_with(description, three_scenarios())

@@ -1,13 +1,14 @@
-// Takes the built server through a whole attempt at the largest flow that it allows, and kills it
-// on the way.
+// Takes the built server through a whole attempt at the largest flow that it allows, with the most
+// scenarios, and kills it on the way.
 import exec
 import json { Json }
 import web
-import ./built_server { Answer, Created, Fetched, Judgment, log_in, start }
+import ./built_server { Answer, Created, Fetched, Judgment, Sequence, Sequences, log_in, start }
 
 const size = 50
 
 data Line { from: Text, event: Text, to: Text }
+data Scenario { name: Text, events: List<Text> }
 
 data Description is Json {
   name: Text,
@@ -15,10 +16,11 @@ data Description is Json {
   events: List<Text>,
   initial: Text,
   transitions: List<Line>,
+  scenarios: List<Scenario>,
 }
 
 data Tally { correct: Int, wrong: Int, untested: Int }
-data Summary is Json { verdict: Text, required: Tally }
+data Summary is Json { verdict: Text, required: Tally, sequences: Tally }
 data Failure { events: List<Text> }
 data Failures is Json { items: List<Failure> }
 
@@ -39,7 +41,15 @@ fn chain() -> Description {
     }
   }
 
-  Description { name: name(0), states: names, events: names, initial: name(0), transitions }
+  scenarios = List.filled_by(100, number => Scenario { name: name(number), events: names })
+  Description {
+    name: name(0),
+    states: names,
+    events: names,
+    initial: name(0),
+    transitions,
+    scenarios,
+  }
 }
 
 // Answers as a shop that's right except when the first event is repeated in the last state.
@@ -55,9 +65,11 @@ fn play(api: web.Client, attempt: Str) {
   }
 }
 
-fn check_reports(api: web.Client, attempt: Str) {
+fn check_reports(api: web.Client, flow: Str, attempt: Str) {
   required = Tally { correct: size * size - 1, wrong: 1, untested: 0 }
-  if api.get_json<Summary>("/attempts/{attempt}") != (Summary { verdict: "failed", required }) {
+  sequences = Tally { correct: 100, wrong: 0, untested: 0 }
+  if api.get_json<Summary>("/attempts/{attempt}")
+      != (Summary { verdict: "failed", required, sequences }) {
     panic("the summary is wrong")
   }
 
@@ -65,6 +77,11 @@ fn check_reports(api: web.Client, attempt: Str) {
   if api.get_json<Failures>("/attempts/{attempt}/failures").items != [shortest] {
     panic("the failure wasn't shortened")
   }
+
+  next = api.post_json<Created>("/flows/{flow}/attempts", `{}`).id
+  listed = api.get_json<Sequences>("/attempts/{next}/sequences?limit=200").items
+  retest = Sequence { kind: "retest", events: shortest.events, attempt }
+  if listed.size != 101 or listed[0] != retest { panic("the failure isn't retested") }
 }
 
 fn main() {
@@ -79,6 +96,6 @@ fn main() {
   if api.get_json<Fetched>("/attempts/{attempt}/notice") != waiting { panic("the notice changed") }
 
   play(api, attempt)
-  check_reports(api, attempt)
+  check_reports(api, flow, attempt)
   if exec.stop(server, :term, 10s) is not :exited(0) { panic("the server didn't stop cleanly") }
 }
