@@ -44,11 +44,13 @@ pub type Attempt {
 pub Attempt is store.Row
 
 pub fn Attempt.start(flow: Flow, listed: [Sequence], seed: u64) -> Attempt {
-  // Nothing carries over from an earlier attempt.
+  // No answer carries over from an earlier attempt.
   claim every transition: Transition { result.coverage.mark(transition) is :untested }
   claim result.coverage.needs_pairs and every pair: Pair { not result.coverage.has_pair(pair) }
   claim if result.order is some(order) { order.sent_count == 1 }
   claim result.is_open_or_done(flow)
+  claim result.sequence_count == listed.size and result.outcomes.is_empty()
+  claim result.opens_in_turn(listed)
   claim every it: Transition {
     result.shortener.shortest_size(it) is none and not result.shortener.is_shortening(it)
   }
@@ -77,6 +79,18 @@ pub fn Attempt.answer(edit self, flow: Flow, listed: [Sequence], reported: Name)
   }
 
   claim @is_open_or_done(flow)
+  claim @sequence_count == old @sequence_count and @opens_in_turn(listed)
+  claim if old @order is some(asked) {
+    is_settled_fairly(old @outcomes, @outcomes, flow, asked, reported, result is none)
+  }
+
+  // Only an order that's to cover new ground can block the way to it.
+  claim if old @order is some(asked) and (asked.is_sequence or asked.is_replay) {
+    every it: Transition {
+      if @coverage.mark(it) is :impassable { (old @coverage).mark(it) is :impassable }
+    }
+  }
+
   claim if old @order is some(asked) {
     is_shortened_fairly(
       old @shortener,
@@ -195,6 +209,38 @@ pub spec fn goes_on_from(asked: Order, following: Order?, is_correct: Bool) -> B
   next.number > asked.number and next.sent_count == 1
 }
 
+// A sequence gets its outcome from the answer that ends its own order, and from no other.
+pub spec fn is_settled_fairly(
+  before: [Outcome],
+  after: [Outcome],
+  flow: Flow,
+  asked: Order,
+  reported: Name,
+  is_correct: Bool,
+) -> Bool {
+  if not asked.is_sequence or (is_correct and asked.sent_count < asked.events.size) {
+    return after == before
+  }
+
+  if after.size != before.size + 1 or after[..before.size] != before { return false }
+  is_required = flow.required.has(flow.last_transition(asked.sent()))
+  mistake = Mistake { order_number: asked.number, at: asked.sent_count, reported }
+  match after[before.size] {
+    :correct => is_correct
+    :wrong(kept) => not is_correct and is_required and kept == mistake
+    :excused(kept) => not is_correct and not is_required and kept == mistake
+  }
+}
+
+// While a sequence has no outcome, a new order is a replay, or has just the first such one's
+// events.
+pub spec fn Attempt.opens_in_turn(self, listed: [Sequence]) -> Bool {
+  order = @order else return true
+  if order.sent_count > 1 { return true }
+  sequence = listed.get(@outcomes.size) else return not order.is_sequence
+  if order.is_sequence { order.events == sequence.events } else { order.is_replay }
+}
+
 // A failure that's the shortest yet on its transition is taken up, and none is put down while it
 // has a cut that hasn't been tried.
 pub spec fn is_shortened_fairly(
@@ -219,10 +265,12 @@ pub spec fn is_shortened_fairly(
   }
 }
 
-// An attempt ends only once there's nothing left that it could test or shorten.
+// An attempt ends only once there's nothing left that it could send, test or shorten.
 pub spec fn Attempt.is_open_or_done(self, flow: Flow) -> Bool {
   @order is not none
-    or (@coverage.is_exhausted(flow) and every it: Transition { not @shortener.is_shortening(it) })
+    or (@outcomes.size >= @sequence_count
+      and @coverage.is_exhausted(flow)
+      and every it: Transition { not @shortener.is_shortening(it) })
 }
 
 // Failures are shortened first, and every sequence is sent before any more ground is covered.
@@ -311,4 +359,88 @@ pub fn never_passes_by_luck(
 
   verdict = attempt.verdict(flow, true)
   proof_only(was_ever_right or verdict is not :passed)
+}
+
+// A shop passes only if some order had just this sequence's events, and the shop got them all right
+// or was first wrong on an optional transition. Nothing calls this.
+pub fn passes_only_through_each_sequence(
+  flow: Flow,
+  listed: [Sequence],
+  seed: u64,
+  index: Size,
+  answers: [Name],
+) -> ProofOnly<Bool> {
+  require index < listed.size
+  claim result
+
+  var attempt = Attempt.start(flow, listed, seed)
+  spec var was_cleared = false
+  for reported in answers {
+    invariant attempt.sequence_count == listed.size and attempt.is_open_or_done(flow)
+    invariant if attempt.order is some(order) and order.is_sequence {
+      listed.get(attempt.outcomes.size)?.events == order.events
+    }
+
+    invariant if attempt.outcomes.get(index) is some(outcome) {
+      if outcome is :wrong(_) {
+        any it in flow.required { attempt.coverage.has_failed(it) }
+      } else {
+        was_cleared
+      }
+    }
+
+    asked = copy attempt.order else break
+    spec was_cleared = was_cleared
+      or (asked.events == listed[index].events
+        and if flow.states.get(u8(flow.walk(asked.sent()))) == reported {
+          asked.sent_count == asked.events.size
+        } else {
+          not flow.required.has(flow.last_transition(asked.sent()))
+        })
+
+    _ = attempt.answer(flow, listed, reported)
+  }
+
+  verdict = attempt.verdict(flow, true)
+  proof_only(
+    verdict is not :passed
+      or (was_cleared and attempt.outcomes.get(index) is some(:correct | :excused(_))),
+  )
+}
+
+// A shop that still fails a sequence on its last, required transition can't pass, whatever the seed
+// and whatever it answers to other events. Nothing calls this.
+pub fn never_passes_unmended(
+  flow: Flow,
+  listed: [Sequence],
+  seed: u64,
+  index: Size,
+  answers: [Name],
+) -> ProofOnly<Bool> {
+  require index < listed.size and listed[index].events.size > 0
+  require flow.required.has(flow.last_transition(listed[index].events))
+  claim result
+
+  var attempt = Attempt.start(flow, listed, seed)
+  spec events = listed[index].events
+  spec var has_changed = false
+  for reported in answers {
+    invariant attempt.sequence_count == listed.size and attempt.is_open_or_done(flow)
+    invariant if attempt.order is some(order) and order.is_sequence {
+      listed.get(attempt.outcomes.size)?.events == order.events
+    }
+
+    invariant has_changed
+      or attempt.outcomes.size <= index
+      or attempt.coverage.has_failed(flow.last_transition(events))
+
+    asked = copy attempt.order else break
+    spec is_right = flow.states.get(u8(flow.walk(asked.sent()))) == reported
+    spec has_changed =
+      has_changed or (asked.events == events and is_right == (asked.sent_count == events.size))
+    _ = attempt.answer(flow, listed, reported)
+  }
+
+  verdict = attempt.verdict(flow, true)
+  proof_only(has_changed or verdict is not :passed)
 }

@@ -67,6 +67,17 @@ spec fn Description.calls_optional(self, transition: Transition) -> Bool {
   any line in @transitions { @is_about(line, transition) and not line.required }
 }
 
+spec fn Description.has_scenarios(self, scenarios: [Scenario]) -> Bool {
+  scenarios.size == @scenarios.size
+    and every index, it in scenarios { @scenarios[index].is_read_as(it, @events) }
+}
+
+spec fn WrittenScenario.is_read_as(self, scenario: Scenario, names: [Name]) -> Bool {
+  scenario.name == @name
+    and scenario.events.size == @events.size
+    and every at, event in scenario.events { names.get(u8(event)) == @events[at] }
+}
+
 // Fails with a 400 that names the field at fault.
 pub fn Description.to_flow(self) -> Flow {
   claim if succeeds { result.required.size > 0 and result.is_passable() }
@@ -110,6 +121,8 @@ pub fn Description.to_flow(self) -> Flow {
           and result.can_reach(it.from, step => not @calls_optional(step)))
     }
   }
+
+  claim if succeeds { @has_scenarios(result.scenarios) }
 
   check_distinct("states", @states)
   check_distinct("events", @events)
@@ -182,6 +195,8 @@ pub fn Description.to_flow(self) -> Flow {
 }
 
 fn Description.read_scenarios(self) -> List<Scenario> {
+  claim if succeeds { @has_scenarios(result) }
+
   var scenarios = List<Scenario>()
   for index, written in @scenarios {
     field = "scenarios[{index}]"

@@ -139,6 +139,11 @@ pub data SequenceReport is Json {
 }
 
 pub fn sequence_report(record: Record, listed: [Sequence], index: Int) -> SequenceReport {
+  claim result.events.size == listed[index].events.size
+    and every at, event in listed[index].events {
+      record.flow.events.get(u8(event)) == result.events[at]
+    }
+
   (sequence, outcome) = (listed[index], record.saved.attempt.outcomes.get(index))
   mistake = outcome?.mistake()
   SequenceReport {
