@@ -7,12 +7,12 @@ import ./access { Viewer }
 import ./admission
 import ./attempt {
   Attempt, Failure, Order, Verdict, goes_on_from, is_marked_fairly, is_paired_fairly,
-  is_shortened_fairly,
+  is_settled_fairly, is_shortened_fairly,
 }
 import ./flow { Flow, Name }
 import ./pairs { Pair }
 import ./retests
-import ./sequences { Sequence }
+import ./sequences { Sequence, are_listed }
 import ./state { SavedAttempt, State, failure_key }
 
 const max_attempts_per_flow = 10_000
@@ -62,6 +62,8 @@ pub proof fn passes_by_the_stored_rows(state: State, record: Record) {
 
 // The attempt's sequences, in the order of sending.
 pub fn Record.listed(self, state: State, viewer: Viewer) -> List<Sequence> {
+  claim if @is_from(state) and @is_current { are_listed(@flow, state.retests_of(@id), result) }
+
   var own = retests.stored(state, viewer, @shop_id, @saved)
   if not @is_current { own.retain(it => it.attempt_number < @saved.number) }
   sequences.list(@flow, own)
@@ -102,8 +104,25 @@ pub fn start(edit state: State, edit tx: Tx, flow_id: Str, seed: u64) -> Text {
       and state.current.row((flow_id, tx.user_id)) == result
       and state.current.differs_only_at((old state).current, (flow_id, tx.user_id))
       and state.attempts.differs_only_at((old state).attempts, result)
+      and (old state).current.row((flow_id, tx.user_id)) != result
+      and state.attempt(result)?.last_pass is some(last_pass)
+      and state.retests.differs_only_at((old state).retests, (flow_id, tx.user_id, last_pass))
+      and state.retests.row((flow_id, tx.user_id, last_pass))?.owner == tx.user_id
       and identical(state.flows, (old state).flows)
       and identical(state.failures, (old state).failures)
+  }
+
+  // Starting again gets rid of no retest and no required failure, unless the last attempt passed.
+  claim if succeeds
+      and (old state).current.row((flow_id, tx.user_id)) is some(last_id)
+      and (old state).attempt(last_id)?.flow_id == flow_id
+      and (old state).flows.row(flow_id) is some(flow) {
+    has_passed(old state, last_id)
+      or retests.takes_up(state.retests_of(result), old state, flow, last_id)
+  }
+
+  claim if succeeds {
+    state.attempt(result)?.attempt.outcomes.size == 0 and sends_its_sequences(state, result)
   }
 
   claim if succeeds and (old state).is_valid_at(result) { state.is_valid_at(result) }
@@ -120,7 +139,7 @@ pub fn start(edit state: State, edit tx: Tx, flow_id: Str, seed: u64) -> Text {
   }
 
   id = tx.new_id()
-  backlog = retests.gather(state, access.writer_for(tx), tx.user_id, flow_id, flow)
+  backlog = retests.gather(state, tx, flow_id, flow)
   attempt = Attempt.start(flow, sequences.list(flow, backlog.retests), seed)
   saved = SavedAttempt {
     flow_id,
@@ -130,10 +149,23 @@ pub fn start(edit state: State, edit tx: Tx, flow_id: Str, seed: u64) -> Text {
     last_pass: backlog.last_pass,
   }
 
+  spec gathered = backlog.retests
   state.retests.put((flow_id, tx.user_id, backlog.last_pass), Private(tx.user_id, backlog.retests))
   state.attempts.insert(id, Private(tx.user_id, saved))
   state.current.put((flow_id, tx.user_id), id)
+  prove identical(state.retests_of(id), gathered)
   id
+}
+
+// The attempt goes by its stored retests and its flow's scenarios, in that order.
+spec fn sends_its_sequences(state: State, id: Str) -> Bool {
+  saved = state.attempt(id) else return false
+  flow = state.flows.row(saved.flow_id) else return false
+  any listed: List<Sequence> {
+    are_listed(flow, state.retests_of(id), listed)
+      and saved.attempt.sequence_count == listed.size
+      and saved.attempt.opens_in_turn(listed)
+  }
 }
 
 pub data Answer is Json { notice: Text, state: Name }
@@ -146,6 +178,7 @@ pub fn take_answer(edit state: State, tx: Tx, id: Str, answer: Answer) -> Judgme
       and found.open_order() is some(asked)
       and found.notice_id(asked) == answer.notice)
   claim if succeeds { is_taken_fairly(old state, state, id, answer, result) }
+  claim if succeeds { sends_its_sequences(state, id) }
   claim if succeeds and (old state).is_valid_at(id) { state.is_valid_at(id) }
   claim if succeeds { moves_one_attempt(old state, state, tx.user_id, id) }
   claim if fails { identical(state, old state) }
@@ -174,6 +207,7 @@ spec fn moves_one_attempt(before: State, after: State, shop_id: Str, id: Str) ->
   asked = was.attempt.order else return false
   identical(after.flows, before.flows)
     and identical(after.current, before.current)
+    and identical(after.retests, before.retests)
     and after.attempts.differs_only_at(before.attempts, id)
     and after.failures.differs_only_at(
       before.failures,
@@ -210,6 +244,9 @@ spec fn is_taken_fairly(
     and is_marked_fairly(was.attempt.coverage, now.attempt.coverage, transition, judgment.correct)
     and is_paired_fairly(was.attempt.coverage, now.attempt.coverage, flow, asked, judgment.correct)
     and goes_on_from(asked, now.attempt.order, judgment.correct)
+    and is_settled_fairly(
+      was.attempt.outcomes, now.attempt.outcomes, flow, asked, answer.state, judgment.correct,
+    )
     and now.attempt.is_open_or_done(flow)
     and is_shortened_fairly(was.attempt.shortener, now.attempt.shortener, flow, transition, found)
     and (judgment.correct

@@ -1,15 +1,22 @@
 // A shop's failures on required transitions are sent to it again in each attempt, until one passes.
+import server/saved_state { Tx }
 import ./access { Viewer }
 import ./attempt { Attempt }
 import ./flow { EventId, Flow, StateId, Transition }
-import ./sequences { Retest }
+import ./sequences { Retest, has_retest }
 import ./state { SavedAttempt, State }
 
 // `last_pass` is the number of the shop's last attempt that passed, or 0.
 pub data Backlog { last_pass: Int, retests: List<Retest> }
 
-// What the shop's next attempt at the flow has to retest.
-pub fn gather(state: State, shop: Viewer, shop_id: Str, flow_id: Str, flow: Flow) -> Backlog {
+// What the caller's next attempt at the flow has to retest.
+pub fn gather(state: State, tx: Tx, flow_id: Str, flow: Flow) -> Backlog {
+  claim if state.current.row((flow_id, tx.user_id)) is some(id)
+      and state.attempt(id) is some(last) {
+    last.attempt.verdict(flow, true) is :passed or takes_up(result.retests, state, flow, id)
+  }
+
+  (shop, shop_id) = (access.writer_for(tx), tx.user_id)
   id = state.current.get((flow_id, shop_id)) else return Backlog { last_pass: 0, retests: [] }
   last = opened(state, shop, id)
   if is_pass(last.attempt, flow) { return Backlog { last_pass: last.number, retests: [] } }
@@ -22,6 +29,14 @@ pub fn gather(state: State, shop: Viewer, shop_id: Str, flow_id: Str, flow: Flow
 
   found = earlier.retests + failures_of(state, shop, flow, id, last.number)
   Backlog { last_pass: earlier.last_pass, retests: in_sending_order(found) }
+}
+
+// This has every retest of that attempt, and every failure that it has on a required transition.
+pub spec fn takes_up(retests: [Retest], state: State, flow: Flow, id: Str) -> Bool {
+  (every it in state.retests_of(id) { has_retest(retests, it.events) })
+    and every it in flow.required {
+      if state.failure(id, it) is some(failure) { has_retest(retests, failure.events) }
+    }
 }
 
 // Attempts that were saved before there were retests took up nothing, so each has to be read.
@@ -54,8 +69,20 @@ fn opened(state: State, shop: Viewer, id: Str) -> SavedAttempt {
 }
 
 fn failures_of(state: State, shop: Viewer, flow: Flow, id: Str, number: Int) -> List<Retest> {
+  claim every it in flow.required {
+    if state.failure(id, it) is some(failure) { has_retest(result, failure.events) }
+  }
+
   var retests = List<Retest>()
-  for ((_, from, event), row) in state.failures.all().under(id).to_list() {
+  rows = state.failures.all().under(id).to_list()
+  for done, ((_, from, event), row) in rows {
+    invariant every it in rows[..done] {
+      if flow.required.has(Transition { from: StateId(it.0.1), event: EventId(it.0.2) })
+          and access.inside(some(it.1)) is some(failure) {
+        has_retest(retests, failure.events)
+      }
+    }
+
     if not flow.required.has(Transition { from: StateId(from), event: EventId(event) }) { continue }
     failure = shop.open(row) else panic("a failure has the same owner as its attempt")
     retests.push(Retest { events: failure.events, attempt_id: id, attempt_number: number })
@@ -67,6 +94,8 @@ fn failures_of(state: State, shop: Viewer, flow: Flow, id: Str, number: Int) -> 
 // Shortest first, and then by the flow's order of events. Of those that are alike, the earliest
 // stays.
 fn in_sending_order(take retests: List<Retest>) -> List<Retest> {
+  claim every it in old retests { has_retest(result, it.events) }
+
   retests.sort_by(it => (it.events.size, it.events.map(event => u8(event)), it.attempt_number))
   retests.dedup_by(it => it.events[..])
   retests

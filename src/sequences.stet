@@ -4,13 +4,25 @@ import ./flow { EventId, Flow, Name }
 // A failure on a required transition, with the earliest attempt since the last pass that has it.
 pub data Retest { events: List<EventId>, attempt_id: Text, attempt_number: Int }
 
+pub spec fn has_retest(retests: [Retest], events: [EventId]) -> Bool {
+  any it in retests { it.events == events }
+}
+
 pub type Source = retest(attempt_id: Text) | scenario(name: Name)
 pub data Sequence { events: List<EventId>, source: Source }
 
 // In the order of sending.
 pub fn list(flow: Flow, retests: [Retest]) -> List<Sequence> {
+  claim are_listed(flow, retests, result)
+
   retests.map(it => Sequence { events: it.events, source: :retest(it.attempt_id) })
     + flow.scenarios.map(it => Sequence { events: it.events, source: :scenario(it.name) })
+}
+
+pub spec fn are_listed(flow: Flow, retests: [Retest], listed: [Sequence]) -> Bool {
+  listed.size == retests.size + flow.scenarios.size
+    and (every at, it in retests { listed[at].events == it.events })
+    and every at, it in flow.scenarios { listed[retests.size + at].events == it.events }
 }
 
 // The wrong answer that ended a sequence's order. `at` counts from 1.

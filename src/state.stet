@@ -79,6 +79,14 @@ pub spec fn State.failure(self, id: Str, transition: Transition) -> Failure? {
   access.inside(@failures.row((id, u8(transition.from), u8(transition.event))))
 }
 
+// These are all the attempt's own for as long as it's current.
+pub spec fn State.retests_of(self, id: Str) -> List<Retest> {
+  shop_id = @attempts.row(id)?.owner else return []
+  saved = @attempt(id) else return []
+  last_pass = saved.last_pass else return []
+  access.inside(@retests.row((saved.flow_id, shop_id, last_pass))) else []
+}
+
 // What's true of a new store, and stays true through every change. It isn't checked at run time.
 spec fn State.is_valid(self) -> Bool {
   every id: Text { @is_valid_at(id) }
