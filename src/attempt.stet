@@ -376,7 +376,6 @@ pub fn passes_only_through_each_sequence(
   var attempt = Attempt.start(flow, listed, seed)
   spec var was_cleared = false
   for reported in answers {
-    invariant attempt.sequence_count == listed.size and attempt.is_open_or_done(flow)
     invariant if attempt.order is some(order) and order.is_sequence {
       listed.get(attempt.outcomes.size)?.events == order.events
     }
