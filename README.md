@@ -6,7 +6,8 @@ The provider's staff publish a **flow**: an order's states, and the events that 
 developer starts an **attempt**, fetches one pretend notice at a time, and reports the state that the
 shop's order ends up in. The service steers toward untested transitions. After a wrong answer it
 replays the sequence on new orders with events removed, and keeps the shortest that the shop really
-got wrong. A reviewer sees the verdict, the coverage and those failures.
+got wrong. Each attempt also sends the **scenarios** that staff gave the flow, and **retests** of the
+shop's earlier failures. A reviewer sees the verdict, the coverage, the failures and those sequences.
 
 ## Running it
 
@@ -29,12 +30,13 @@ flow=$(api $root /flows '{
   "transitions": [
     {"from": "created", "event": "settle", "to": "paid"},
     {"from": "paid", "event": "refund", "to": "refunded"}
-  ]
+  ],
+  "scenarios": [{"name": "early refund", "events": ["refund", "settle", "refund"]}]
 }' | field id)
 ```
 
-Then join as a shop, have the admin admit it, and get the first notice wrong. It's a refund that comes
-before the payment.
+Then join as a shop, have the admin admit it, and get the first notice wrong. It's the scenario's
+refund, which comes before the payment. Starting again then brings that failure back as a retest.
 
 ```sh
 joined=$(curl -s 127.0.0.1:8080/join --json '{"name":"teashop","password":"a long password"}')
@@ -45,6 +47,8 @@ notice=$(api $shop /attempts/$attempt/notice | field id)
 api $shop /attempts/$attempt/answers '{"notice":"'$notice'","state":"refunded"}'
 # {"correct":false,"expected":"created","verdict":"running"}
 api $root /attempts/$attempt/failures
+api $root /attempts/$attempt/sequences
+api $root /attempts/$(api $shop /flows/$flow/attempts '{}' | field id)/sequences
 ```
 
 ## How an attempt goes
@@ -54,6 +58,14 @@ api $root /attempts/$attempt/failures
   can only be reached through one.
 - **A notice has an `id`, an `order` and an `event`.** An order that the shop hasn't seen starts in the
   flow's initial state. Keep fetching and answering until `notice` is null.
+- **Sequences come first,** each as one order with exactly its events, up to the first wrong answer.
+  Retests go shortest first, with ties in the order of the flow's `events`, and then scenarios as listed.
+  Replays may come between. A flow has up to 100 scenarios, with different names and 1 to 50 events.
+- **A retest is a failure on a required transition** from any of the shop's attempts at the flow since
+  its last pass, even an abandoned one. It's in every attempt until one passes.
+- **A sequence is `untested` until its order ends.** It's then `correct`, `wrong` if the wrong answer was
+  on a required transition, or `excused` if that was optional. Its answers count like any others. The
+  orders that follow cover new ground, as the next two points say.
 - **Untested notices that an order should ignore come before one that moves it.** It goes on to the
   nearest final state, if there is one, so that hidden harm such as a double booking can show. A wrong
   answer ends the order.
@@ -68,8 +80,11 @@ api $root /attempts/$attempt/failures
 
 ## What a pass covers
 
+A shop that passes was sent every scenario and retest in that attempt, and each is `correct` or
+`excused`. An excused one stopped at an optional transition, so the rest of it wasn't sent.
+
 A **move** is a transition that changes the order's state, and any other is **ignored**. A shop that
-passes has correctly answered every required transition, and these **pairs** of them, each in an order
+passes has also correctly answered every required transition, and these **pairs** of them, each in an order
 that had taken only required transitions:
 - Each move out of a state after each ignored transition of that state. The order stays in the state
   between the two, but may get other notices to ignore.
@@ -79,17 +94,19 @@ A wrong answer in a pair counts against its own transition. A flow with ten stat
 moves takes about 200 notices, and the largest can take about 100,000. Shortening adds to that. At worst
 a failure never comes back, and after 49 ignored notices that takes about 1,200 replays.
 
-A pass leaves these out. Each attempt shuffles its notices afresh, so a shop with such a bug may be
-caught in one attempt and pass the next.
+A pass leaves these out, unless a scenario or a retest has them. Each attempt shuffles its other notices
+afresh, so a shop with such a bug may pass before it's ever caught. Once caught, it's retested.
 - A bug that needs three or more particular notices, or a particular way into a state.
 - Two ignored notices together, even the same one twice, and two moves by different events.
 - Harm from an ignored notice that shows only if the move comes straight after it, or that another
   ignored notice undoes.
-- Harm that spares the next move and shows later. An order goes on to a final state by just one way.
+- Harm that spares the next move and shows later. An order goes on to a final state by just one way,
+  and a sequence's order stops at its last event.
 - A pair with an optional transition in it or before it.
 - The same notice id sent twice, and bugs that need several orders at once or a delay.
 
-An attempt that was started before pairs were required is judged by its transitions alone.
+An attempt that was started before pairs were required is judged by its transitions alone. One that was
+started before there were sequences has none, but its failures are retested in later attempts.
 
 ## The API
 
@@ -107,14 +124,15 @@ of role leaves the setting as it is. Data from before admission existed opens wi
 | `POST /logout` | Ends the session |
 | `PUT /members/:id/role` | Staff give a lower-ranked member a `role`, up to their own |
 | `PUT /members/:id/admission` | Staff set whether a member is `admitted`, and get that back with its `id` and `name` |
-| `POST /flows` | Staff publish a flow |
-| `GET /flows`, `GET /flows/:id` | Lists the flows, or shows one with all of its transitions |
+| `POST /flows` | Staff publish a flow, with any `scenarios` |
+| `GET /flows`, `GET /flows/:id` | Lists the flows, or shows one with all of its transitions and scenarios |
 | `POST /flows/:id/attempts` | Starts the caller's next attempt. A developer who isn't admitted gets 403 `not_admitted` |
 | `GET /attempts/:id/notice` | The waiting `notice`, and the `verdict` |
 | `POST /attempts/:id/answers` | Takes the `notice`'s id and the order's `state`. Any notice but the waiting one gets 409 `not_waiting` |
-| `GET /attempts/:id` | The verdict, and how many transitions are correct, wrong and untested |
+| `GET /attempts/:id` | The verdict, and how many transitions are correct, wrong and untested. `sequences` counts their four results |
 | `GET /attempts/:id/coverage` | The result for each transition |
 | `GET /attempts/:id/failures` | The shortest failure on each transition, shortest first |
+| `GET /attempts/:id/sequences` | Each sequence's `kind`, `events` and `result`, in the order of sending. A scenario has its `name`, and a retest the earliest `attempt` that has its failure. One that's wrong or excused has its `order`, the state `reported`, and `at`, the place of that answer from 1 |
 | `GET /flows/:id/shops` | Each shop's current attempt |
 | `GET /flows/:id/shops/:shop_id/attempts` | All of one shop's attempts, newest first |
 | `GET /healthz` | Whether the server is ready |
@@ -131,7 +149,8 @@ they don't rule out a panic, which fails one request and saves nothing.
 **Proved**
 - **A flow is what staff wrote** (description.stet). An accepted description's lines are its only
   moves. What's required is exactly what an order can be put through without an optional line, and is
-  never nothing. That's the flow that's saved, and it never changes.
+  never nothing. Its scenarios have the names and events that were given, in that order. That's the flow
+  that's saved, and it never changes.
 - **A pass is earned** (records.stet, attempt.stet). A fetch, an answer's reply or `GET /attempts/:id`
   says `passed` exactly when the attempt is the shop's latest at that flow, it has ended, every
   required transition is marked correct, and it lacks no pair. A new attempt has no marks. An answer
@@ -143,6 +162,14 @@ they don't rule out a panic, which fails one request and saves nothing.
 - **No pair is left to luck** (pairs.stet, attempt.stet). A new attempt lacks every pair, and covers one
   only by a right answer to its second notice, in an order that has taken only required transitions. So
   a shop that always gets some pair wrong never passes a new attempt, whatever else it answers.
+- **A pass needs every sequence** (attempt.stet, records.stet). An attempt's sequences are its stored
+  retests and then its flow's scenarios. Each in turn gets an order with just its events, and its result
+  comes from the answer that ends that order. An attempt passes only if each is correct or excused. A
+  wrong answer in a sequence never marks its transition as one that orders can't get through.
+- **Starting again drops nothing** (retests.stet, records.stet, attempt.stet). Unless the shop's last
+  attempt at the flow passed, a new one retests all of that attempt's retests and required failures. A
+  shop can't pass while it gets such a sequence right up to its last event, and that one wrong. Finding
+  the failures of attempts further back, if they were saved before there were retests, is only tested.
 - **What's shown and sent is what's judged** (records.stet, attempt_routes.stet). A notice has the
   event that its answer is judged on. An answer is taken exactly when it's the shop's own and names the
   waiting notice, and a second answer to that notice, straight after it, is refused. The state that's
@@ -167,7 +194,8 @@ they don't rule out a panic, which fails one request and saves nothing.
 **Proved for every route, and also checked on every change** (state.stet): a developer starts an attempt
 only while admitted, and only staff or an admin change who is admitted. An attempt changes only by
 one answer to its waiting notice, a wrong mark comes with its failure and is never undone, and only a
-new attempt becomes current. These rules can't see a request, so it's the claims above that tie a mark
+new attempt becomes current. A sequence gets one result, as its order ends, and a shop's retests change
+only as it starts an attempt. These rules can't see a request, so it's the claims above that tie a mark
 to what was sent. That attempts end only when they're done, and that searches match the saved failures,
 is proved of a store that starts empty, and isn't checked on rows that are loaded.
 
@@ -176,12 +204,19 @@ is proved of a store that starts empty, and isn't checked on rows that are loade
 **Only tested**
 - That a good description is accepted, and that an admitted shop can start an attempt.
 - That the admission route sets what it was asked to, and that a change of role leaves that alone.
-- That data from before pairs and admission opens, with its verdicts and waiting notices.
+- That a faulty scenario is refused, and that a flow shows its scenarios as they were saved.
+- That data from before pairs, admission and sequences opens, with its verdicts and waiting notices.
+- That retests are nothing but the failures since the last pass, each once, in order and with its
+  earliest attempt, and that a superseded attempt still lists its own. A plain model checks that.
+- That a report gives each sequence its own kind, name and result.
 - That every attempt comes to an end, that orders are awkward and take short ways, and that the longest
   runs are removed first. Pretend shops with known bugs test that, with generated flows and random slips.
-- That attempts are short: at most 400 notices at one flow of ten states, ten events and 16 moves.
-- That each order is aimed at untested ground, or replays a real failure with events removed.
-- That an optional transition can't hide harm to a required one, in flows with one required way through.
+- That attempts are short: at most 400 notices at one flow of ten states, ten events and 16 moves, or
+  450 with three short scenarios.
+- That each order is aimed at untested ground, or replays a real failure with events removed, in attempts
+  without sequences.
+- That an optional transition can't hide harm to a required one, in flows with one required way through,
+  even if a scenario takes it.
 - That no order's or notice's id comes back later, and that attempts are shuffled afresh.
 - That notices and answers hold up through races, crashes and a failing disk.
 - The tallies, and which rows each list or report is made from. One test plays shops that slip at
