@@ -9,7 +9,7 @@ import ./attempt {
   Attempt, Failure, Order, Verdict, goes_on_from, is_marked_fairly, is_paired_fairly,
   is_settled_fairly, is_shortened_fairly,
 }
-import ./flow { Flow, Name }
+import ./flow { Flow, Name, Transition }
 import ./pairs { Pair }
 import ./retests
 import ./sequences { Sequence, are_listed }
@@ -140,7 +140,15 @@ pub fn start(edit state: State, edit tx: Tx, flow_id: Str, seed: u64) -> Text {
 
   id = tx.new_id()
   backlog = retests.gather(state, tx, flow_id, flow)
-  attempt = Attempt.start(flow, sequences.list(flow, backlog.retests), seed)
+
+  // A verdict of `passed` is a pass by the stored rows, since `gather` reads the current attempt.
+  prove if state.current.row((flow_id, tx.user_id)) is some(last_id)
+      and state.attempt(last_id)?.flow_id == flow_id {
+    has_passed(state, last_id) or retests.takes_up(backlog.retests, state, flow, last_id)
+  }
+
+  listed = sequences.list(flow, backlog.retests)
+  attempt = Attempt.start(flow, listed, seed)
   saved = SavedAttempt {
     flow_id,
     number: earlier + 1,
@@ -153,7 +161,15 @@ pub fn start(edit state: State, edit tx: Tx, flow_id: Str, seed: u64) -> Text {
   state.retests.put((flow_id, tx.user_id, backlog.last_pass), Private(tx.user_id, backlog.retests))
   state.attempts.insert(id, Private(tx.user_id, saved))
   state.current.put((flow_id, tx.user_id), id)
+
+  // The prover needs a long search to find these by itself.
   prove identical(state.retests_of(id), gathered)
+  prove are_listed(flow, state.retests_of(id), listed)
+  prove state.attempt(id) is some(now)
+    and now.attempt.opens_in_turn(listed)
+    and now.attempt.is_open_or_done(flow)
+  prove state.attempt(id) is some(now)
+    and every it: Transition { not now.attempt.coverage.has_failed(it) }
   id
 }
 

@@ -11,6 +11,10 @@ pub data Backlog { last_pass: Int, retests: List<Retest> }
 
 // What the caller's next attempt at the flow has to retest.
 pub fn gather(state: State, tx: Tx, flow_id: Str, flow: Flow) -> Backlog {
+  claim if state.current.row((flow_id, tx.user_id)) is some(id) {
+    state.attempts.row(id)?.owner == tx.user_id
+  }
+
   claim if state.current.row((flow_id, tx.user_id)) is some(id)
       and state.attempt(id) is some(last) {
     last.attempt.verdict(flow, true) is :passed or takes_up(result.retests, state, flow, id)
