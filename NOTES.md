@@ -1,10 +1,9 @@
 # Notes
 
 ## Open questions about the spec
-- Should ground that a scenario or retest covers be tested again, in an order that goes on to a final
-  state? The ticket says that those answers count like any others, so it isn't. A scenario that stops
-  early can therefore hide harm that spares the next move and shows later. The exception is a sequence
-  that takes an optional transition, where rule 11 comes first (see below).
+- Should an added scenario reach the attempts that had already started? The ticket doesn't say, and
+  rule 7 forbids it, so it doesn't. A shop that has passed stays passed, and one that's running can pass
+  without it. Its next attempt is sent the scenario.
 
 ## Rules that must always hold
 1. My shop passes only when it has answered every required transition correctly in its current
@@ -15,7 +14,8 @@
 4. My answer counts once, and only for the notice that I meant it for.
 5. Every attempt comes to an end, and a shop that gets every required transition right passes.
 6. No other shop sees my attempts, and nobody else answers for me.
-7. Only the provider's staff describe an order, and a description never changes under an attempt.
+7. Only the provider's staff describe an order, and a description never changes under an attempt. An
+   attempt has the scenarios that its flow had as it started.
 8. My shop is judged by what staff wrote, on the event that it was shown and the state that it sent.
 9. No wrong answer is lost: its transition keeps that failure, or one as short.
 10. A failure isn't called fully shortened while one of its replays is still to be tried.
@@ -28,6 +28,10 @@
     and is `correct` or `excused`.
 15. Starting again never gets rid of a failure on a required transition. While my shop still answers
     those events as it did then, it can't pass.
+16. Only staff or an admin add a scenario, and a refused request changes nothing.
+17. A scenario that got 201 is never lost, and a flow never has more than 100, or two with one name.
+18. Right answers in a scenario or retest never take the place of anything that an attempt would
+    otherwise have to test.
 
 ## Other rules
 - A pair of a state and an event that staff don't list leaves the order as it is. It's required, unless
@@ -41,17 +45,20 @@
 - A flow has at most 50 states and 50 events. A name has 1 to 64 bytes, and its case matters.
 - A flow is refused if a state can't be reached, if nothing is required, or if a line is required
   but can only be reached through an optional one.
-- To change a flow, staff publish a new one. Passes at the old one don't count for it.
+- To change a flow, other than by adding a scenario, staff publish a new one. Passes at the old one
+  don't count for it.
 - A reported state that the flow doesn't have is a wrong answer. One that's empty or over 64 bytes
   gets 400, and the notice goes on waiting.
 - Paging through a running attempt's failures can miss one that's shortened meanwhile.
-- An answer to a replay counts like any other.
+- An answer to a replay counts like any other, unless the attempt has scenarios or retests. There a
+  right one shows in the coverage, but its ground is sent again, as theirs is.
 - A wrong answer on an optional transition is shortened and reported, but doesn't stop a pass.
 - Orders that cover new ground avoid a failed transition until there's no other way on. If it then
   fails again, what lies beyond it stays untested. If it first failed in a scenario or retest, such
   orders have to fail on it twice. A pair isn't tested once its second transition has failed.
-- A scenario or retest that takes an optional transition counts in the coverage, and so do its replays.
-  But the required transitions and pairs in them are sent again, in orders that take no optional one.
+- The optional transitions that a scenario or retest got right are sent again too, by rule 18, since an
+  order that tests one can show harm to a required one.
+- Ground that a running attempt had counted before there was rule 18 isn't sent again.
 - A sequence's failure is shortened before the next sequence is sent.
 - Only the failures that an attempt reports are retested, and not the longer ones that they replaced.
 - A pass clears every retest, even one that it excused.
