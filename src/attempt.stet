@@ -118,7 +118,7 @@ pub fn Attempt.answer(edit self, flow: Flow, listed: [Sequence], reported: Name)
   order = @order else panic("an order is open")
   transition = flow.last_transition(order.sent())
   if reported == flow.expected_after(order.sent()) {
-    if flow.required.has(transition) and @may_hide_harm(flow, order) {
+    if @may_hide_harm(order) {
       @coverage.note_provisional(transition)
     } else {
       @coverage.note_correct(transition)
@@ -150,10 +150,10 @@ pub fn Attempt.answer(edit self, flow: Flow, listed: [Sequence], reported: Name)
   Failure { order_number: order.number, events: order.sent(), reported }
 }
 
-// Steering tests what's required before it takes an optional transition, which could hide harm.
-// Sequences and their replays come sooner, so what they cover in such an order is sent again.
-fn Attempt.may_hide_harm(self, flow: Flow, order: Order) -> Bool {
-  @sequence_count > 0 and flow.transitions_taken(order.events).any(it => not flow.required.has(it))
+// A sequence can stop, or take an optional transition, before the harm of its notices shows. So can
+// its replays, which aren't told from any others. What those orders cover is sent again.
+fn Attempt.may_hide_harm(self, order: Order) -> Bool {
+  order.is_sequence or (order.is_replay and @sequence_count > 0)
 }
 
 // There's a failure just when the answer is wrong, and it has what was really sent and reported.

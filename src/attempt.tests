@@ -1,8 +1,8 @@
 import ./description { Description, Line, WrittenScenario, describe }
 import ./flow { Transition }
 import ./samples {
-  described_state, description_with, drops_after, three_scenarios, payment, realistic, scenario,
-  transition_named,
+  after_double_booking, described_state, description_with, drops_after, three_scenarios, payment,
+  realistic, scenario, slow_refund, small, transition_named,
 }
 import ./shops { Bug, state_reported }
 
@@ -479,10 +479,10 @@ test "wrong answers in scenarios leave nothing untested, even with one more slip
   expect flow.transitions().all(it => outcome.attempt.coverage.mark(it) is not :untested)
 }
 
-test "scenarios that cover everything leave nothing more to send" (seed: u64) {
+test "scenarios that cover everything are still followed by an order that covers it" (seed: u64) {
   flow = flow_with(description_with(["created settle paid"]), [scenario("all", "settle settle")])
   outcome = play(flow, seed, _ => "paid")
-  expect outcome.orders() == [["settle", "settle"]]
+  expect outcome.orders() == [["settle", "settle"], ["settle", "settle"]]
   expect outcome.attempt.verdict(flow, true) == :passed
 }
 
@@ -539,7 +539,83 @@ test "each scenario is sent in turn, up to its first wrong answer, and judged by
   expect outcome.attempt.verdict(flow, true) == if slipped_on_required { :failed } else { :passed }
 }
 
-// ## Scenarios that take an optional transition
+// ## Testing a scenario's ground again
+
+test "a scenario that stops early doesn't hide harm that shows after it" {
+  flow = flow_with(slow_refund(), [scenario("twice", "settle settle start_refund")])
+  expect_always_one_failure(flow, "settle settle start_refund finish_refund", "paid", sent => {
+    after_double_booking("finish_refund", sent)
+  })
+
+  outcome = play(flow, 0, sent => after_double_booking("finish_refund", sent))
+  expect outcome.attempt.outcomes == [:correct]
+}
+
+test "a scenario's right answers show in the coverage at once" {
+  flow = flow_with(slow_refund(), [scenario("paid", "settle")])
+  listed = sequences.list(flow, [])
+  var attempt = Attempt.start(flow, listed, 0)
+  expect attempt.answer(flow, listed, "paid") is none
+  expect attempt.coverage.mark(transition_named(flow, "created", "settle")) == :correct
+}
+
+test "a scenario that covers every optional transition doesn't hide the harm of one" (seed: u64) {
+  flow = flow_with(small(), [scenario("all", "settle dispute settle refund dispute deny")])
+  outcome = play(flow, seed, sent => drops_after(small(), "deny", "refund", sent))
+  expect outcome.attempt.outcomes == [:correct] and outcome.attempt.verdict(flow, true) == :failed
+}
+
+test "a failed scenario's replays don't hide a second bug" (seed: u64) {
+  flow =
+    flow_with(slow_refund(), [scenario("long", "finish_refund settle settle start_refund settle")])
+  outcome = play(flow, seed, sent => {
+    if sent.join(" ") == "finish_refund settle settle start_refund settle" { return "lost" }
+    after_double_booking("finish_refund", sent)
+  })
+
+  expect outcome.failures
+    .map((_, failure) => names(flow, failure.events).join(" "))
+    .has("settle settle start_refund finish_refund")
+}
+
+// The shop always gets some transitions wrong, but none in a scenario, so there may be ground that
+// only a scenario has reached.
+test "what follows the scenarios tests all that an attempt without them does" (
+  arrows: List<Arrow>,
+  scripts: Scripts,
+  bugs: List<(Few, Few)>,
+  seed: u64,
+) {
+  (description, listed) = (description_of(arrows), scenarios_of(scripts))
+  whole = describe(description.to_flow())
+  expect ground_tested(whole, listed, bugs, seed) == ground_tested(whole, [], bugs, seed)
+}
+
+// The lines that were sent after the scenarios. Without bugs, every pair has to be among them.
+fn ground_tested(
+  whole: Description,
+  listed: [WrittenScenario],
+  bugs: [(Few, Few)],
+  seed: u64,
+) -> Set<(Name, Name)> {
+  (flow, scripted) = (flow_with(whole, listed), listed.sum(it => it.events.size))
+  var count = 0, tested = Set<(Name, Name)>()
+  var outcome = play(flow, seed, sent => {
+    count += 1
+    line = lines_taken(whole, sent)[sent.size - 1]
+    if count <= scripted { return line.to }
+    tested.add((line.from, line.event))
+    if bugs.any(it => line.from == "s{it.0}" and line.event == "e{it.1}") {
+      "lost"
+    } else {
+      line.to
+    }
+  })
+
+  outcome.exchanges.remove_range(0, scripted)
+  if outcome.failures.is_empty() { expect_pass_with_every_pair(flow, outcome) }
+  tested
+}
 
 test "an excused scenario doesn't hide harm that shows two moves later" (seed: u64) {
   lines = ["new pay paid", "paid ship sent", "sent refund refunded"]
@@ -569,7 +645,7 @@ test "a scenario's optional way into a state doesn't stand in for the required o
   expect outcome.attempt.outcomes == [:correct] and outcome.attempt.verdict(flow, true) == :failed
 }
 
-test "no scenario with an optional line in it hides harm to a later move" (
+test "no scenario hides harm to a later move, whether it stops early or takes an optional line" (
   length: Few,
   arrows: List<Arrow>,
   scripts: Scripts,
@@ -577,10 +653,6 @@ test "no scenario with an optional line in it hides harm to a later move" (
   seed: u64,
 ) {
   var description = chain_with_options(length, arrows)
-  whole = describe(description.to_flow())
-  description.scenarios = scenarios_of(scripts).filter(written => {
-    lines_taken(whole, written.events.map(it => "{it}")).any(it => not it.required)
-  })
-
+  description.scenarios = scenarios_of(scripts)
   expect_harm_to_show(description, length, takes_options, seed)
 }

@@ -19,7 +19,7 @@ pub type Coverage {
   // This is false only in an attempt that was saved before a pass had to cover pairs.
   pub readonly needs_pairs: Bool = false,
 
-  // Required transitions that are marked correct, but only by orders that take an optional one.
+  // The transitions that are marked correct, but only by sequences and replays.
   provisional: Set<Transition> = Set(),
 }
 
@@ -75,8 +75,13 @@ pub fn Coverage.note_provisional(edit self, transition: Transition) {
   @provisional.add(transition)
 }
 
-pub fn Coverage.is_provisional(self, transition: Transition) -> Bool {
-  @provisional.has(transition) and @mark(transition) is :correct
+// An order that covers new ground still has to send this transition.
+pub fn Coverage.needs_test(self, transition: Transition) -> Bool {
+  match @mark(transition) {
+    :untested => true
+    :correct => @provisional.has(transition)
+    :wrong | :impassable | :wrong_in_sequence => false
+  }
 }
 
 pub fn Coverage.note_wrong(edit self, transition: Transition) {
@@ -194,12 +199,12 @@ pub spec fn Coverage.has_no_pair_left(self, flow: Flow, may_take: fn(Transition)
   }
 }
 
-// Every transition has been answered, apart from any that lie behind an impassable one.
+// Every transition has been tested, apart from any that lie behind an impassable one.
 spec fn Coverage.has_no_transition_left(self, flow: Flow) -> Bool {
   every it: Transition {
     if flow.has_event(it.event)
         and flow.can_reach(it.from, step => @mark(step) is not :impassable) {
-      @mark(it) is not :untested
+      not @needs_test(it)
     }
   }
 }

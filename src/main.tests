@@ -10,7 +10,8 @@ import server/two_worlds
 import ./description { Description, WrittenScenario }
 import ./reports
 import ./samples {
-  described_state, drops_after, payment_json, realistic, scenario, small, three_scenarios,
+  after_double_booking, described_state, drops_after, payment_json, realistic, scenario,
+  slow_refund, small, three_scenarios,
 }
 import ./shops { Bug, state_reported }
 
@@ -735,6 +736,24 @@ test "a failure on an optional transition isn't retested, and can excuse a retes
     expect bo.get(second).text_at("verdict") == "passed"
     expect sequence_lines(bo, second)
       == ["retest excused at 2: {events}", "scenario excused at 2: {events}"]
+  })
+}
+
+test "a retest that stops early doesn't hide harm that shows after it" {
+  with_server(() => {
+    (flow, ann) = (publish_with(slow_refund(), []), sign_up("ann"))
+    _ = play_by(ann, begin(ann, flow), sent => after_double_booking("start_refund", sent))
+
+    second = begin(ann, flow)
+    _ = play_by(ann, second, sent => after_double_booking("finish_refund", sent))
+    expect sequence_lines(ann, second) == ["retest correct: settle settle start_refund"]
+    expect ann.get(second).text_at("verdict") == "failed"
+
+    failures = ann.get("{second}/failures")
+    expect failures.int_at("items.size") == 1
+    expect failures.json_at("items.0.events")
+      == `["settle","settle","start_refund","finish_refund"]`
+    expect failures.json_at("items.0.fully_shortened") == "true"
   })
 }
 

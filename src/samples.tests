@@ -70,6 +70,15 @@ pub fn small() -> Description {
   ])
 }
 
+// A refund takes two moves.
+pub fn slow_refund() -> Description {
+  description_with([
+    "created settle paid",
+    "paid start_refund refunding",
+    "refunding finish_refund refunded",
+  ])
+}
+
 // Reads names such as "settle refund".
 pub fn scenario(name: Name, events: Str) -> WrittenScenario {
   WrittenScenario { name, events: events.words().map(event => copy event) }
@@ -105,6 +114,20 @@ pub fn drops_after(description: Description, trigger: Str, dropped: Str, sent: [
     next = described_state(description, sent[..at + 1])
     if next != state and event == dropped and is_triggered { return "paid" }
     if next != state and event == trigger { is_triggered = true }
+    state = next
+  }
+
+  state
+}
+
+// The answer of a shop at `slow_refund` that says "paid" when `spoiled` should move an order that
+// has had a settlement while paid.
+pub fn after_double_booking(spoiled: Str, sent: [Text]) -> Text {
+  var state: Text = "created", is_booked_twice = false
+  for at, event in sent {
+    next = described_state(slow_refund(), sent[..at + 1])
+    if next != state and event == spoiled and is_booked_twice { return "paid" }
+    if state == "paid" and event == "settle" { is_booked_twice = true }
     state = next
   }
 

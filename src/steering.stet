@@ -27,9 +27,7 @@ fn Scope.is_safe(self, flow: Flow, coverage: Coverage, transition: Transition) -
 }
 
 fn Scope.needs_test(self, flow: Flow, coverage: Coverage, transition: Transition) -> Bool {
-  @has(flow, transition)
-    and (coverage.mark(transition) is :untested
-      or (self is :required and coverage.is_provisional(transition)))
+  @has(flow, transition) and coverage.needs_test(transition)
 }
 
 fn Scope.is_final(self, flow: Flow, state: StateId) -> Bool {
@@ -189,7 +187,7 @@ fn leg_to_untested(
   claim if result is none and planned.is_empty() {
     every it: Transition {
       if flow.has_event(it.event) and scope.has(flow, it) and flow.can_reach(it.from, may_take) {
-        coverage.mark(it) is not :untested
+        not coverage.needs_test(it)
       }
     }
   }
@@ -203,7 +201,7 @@ fn leg_to_untested(
           and scope.has(flow, it)
           and routes.has(it.from)
           and not _rest.has(it.from) {
-        coverage.mark(it) is not :untested
+        not coverage.needs_test(it)
       }
     }
 
