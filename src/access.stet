@@ -12,6 +12,7 @@ pub table Role | rank: Int {
 }
 
 pub fn may_admit(tx: Tx) -> Bool { tx.role >= Role.staff.rank }
+pub fn may_add_scenario(tx: Tx) -> Bool { tx.role >= Role.staff.rank }
 pub fn needs_admission(tx: Tx) -> Bool { tx.role < Role.reviewer.rank }
 
 // Who is asking. The fields are private, so that handlers can't test a role themselves.

@@ -16,7 +16,7 @@ type Played {
 fn names(flow: Flow, events: [EventId]) -> List<Text> { events.map(it => "{flow.event_name(it)}") }
 
 fn play(flow: Flow, seed: u64, shop: fn([Text]) -> Text) -> Played {
-  listed = sequences.list(flow, [])
+  listed = sequences.list([], flow.scenarios)
   var outcome = Played { attempt: Attempt.start(flow, listed, seed) }
   while outcome.attempt.order is some(order) {
     expect outcome.attempt.verdict(flow, true) == :running
@@ -553,7 +553,7 @@ test "a scenario that stops early doesn't hide harm that shows after it" {
 
 test "a scenario's right answers show in the coverage at once" {
   flow = flow_with(slow_refund(), [scenario("paid", "settle")])
-  listed = sequences.list(flow, [])
+  listed = sequences.list([], flow.scenarios)
   var attempt = Attempt.start(flow, listed, 0)
   expect attempt.answer(flow, listed, "paid") is none
   expect attempt.coverage.mark(transition_named(flow, "created", "settle")) == :correct

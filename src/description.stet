@@ -12,7 +12,7 @@ pub type StateNames = List<Name> where 1 <= it.size <= max_states
 pub type EventNames = List<Name> where 1 <= it.size <= max_events
 
 pub type ScenarioEvents = List<Name> where 1 <= it.size <= max_scenario_events
-pub data WrittenScenario { name: Name, events: ScenarioEvents }
+pub data WrittenScenario is Json { name: Name, events: ScenarioEvents }
 pub type WrittenScenarios = List<WrittenScenario> where it.size <= max_scenarios
 
 pub data Description is Json {
@@ -72,7 +72,7 @@ spec fn Description.has_scenarios(self, scenarios: [Scenario]) -> Bool {
     and every index, it in scenarios { @scenarios[index].is_read_as(it, @events) }
 }
 
-spec fn WrittenScenario.is_read_as(self, scenario: Scenario, names: [Name]) -> Bool {
+pub spec fn WrittenScenario.is_read_as(self, scenario: Scenario, names: [Name]) -> Bool {
   scenario.name == @name
     and scenario.events.size == @events.size
     and every at, event in scenario.events { names.get(u8(event)) == @events[at] }
@@ -149,7 +149,7 @@ pub fn Description.to_flow(self) -> Flow {
 
     field = "transitions[{index}]"
     from = @find_state("{field}.from", line.from)
-    transition = Transition { from, event: @find_event("{field}.event", line.event) }
+    transition = Transition { from, event: find_event(@events, "{field}.event", line.event) }
     to = @find_state("{field}.to", line.to)
     check(not listed.has(transition), field, "repeats an earlier line's state and event")
     listed[transition] = line
@@ -199,14 +199,31 @@ fn Description.read_scenarios(self) -> List<Scenario> {
 
   var scenarios = List<Scenario>()
   for index, written in @scenarios {
-    field = "scenarios[{index}]"
-    check(not scenarios.any(it => it.name == written.name), "{field}.name", "is listed twice")
-    var events = List<EventId>()
-    for at, name in written.events { events.push(@find_event("{field}.events[{at}]", name)) }
-    scenarios.push(Scenario { name: written.name, events })
+    scenarios.push(written.read("scenarios[{index}].", @events, scenarios))
   }
 
   scenarios
+}
+
+// Fails with a 400 that names the field at fault, after `prefix`.
+pub fn WrittenScenario.read(
+  self,
+  prefix: Str,
+  event_names: [Name],
+  others: [Scenario],
+) -> Scenario {
+  claim succeeds
+    == ((every it in others { it.name != @name })
+      and every name in @events { event_names.has(name) })
+  claim if succeeds { @is_read_as(result, event_names) }
+
+  check(not others.any(it => it.name == @name), "{prefix}name", "is listed twice")
+  var events = List<EventId>()
+  for at, name in @events {
+    events.push(find_event(event_names, "{prefix}events[{at}]", name))
+  }
+
+  Scenario { name: @name, events }
 }
 
 // A transition is required unless its line says otherwise, or a shop could only get to it by an
@@ -279,8 +296,8 @@ fn Description.find_state(self, field: Str, name: Name) -> StateId {
   StateId(u8(error.check_field(field, @states.find(name), "isn't one of the states")))
 }
 
-fn Description.find_event(self, field: Str, name: Name) -> EventId {
-  EventId(u8(error.check_field(field, @events.find(name), "isn't one of the events")))
+fn find_event(event_names: [Name], field: Str, name: Name) -> EventId {
+  EventId(u8(error.check_field(field, event_names.find(name), "isn't one of the events")))
 }
 
 fn check(holds: Bool, field: Str, message: Literal) {

@@ -33,6 +33,14 @@ pub fn Flow.event_name(self, event: EventId) -> Name { @events[u8(event)] }
 
 pub spec fn Flow.has_event(self, event: EventId) -> Bool { u8(event) < @events.size }
 
+// Whether this is `earlier` with one more scenario at the end, which has room and a new name.
+pub fn Flow.adds_scenario_to(self, earlier: Flow) -> Bool {
+  added = @scenarios.last() else return false
+  self == Flow { ..earlier, scenarios: earlier.scenarios + [added] }
+    and @scenarios.size <= max_scenarios
+    and not earlier.scenarios.any(it => it.name == added.name)
+}
+
 pub fn Flow.target(self, transition: Transition) -> StateId {
   @moves.get(transition) else transition.from
 }

@@ -12,7 +12,7 @@ import ./attempt {
 import ./flow { Flow, Name, Transition }
 import ./pairs { Pair }
 import ./retests
-import ./sequences { Sequence, are_listed }
+import ./sequences { Retest, Sequence, are_listed }
 import ./state { SavedAttempt, State, failure_key }
 
 const max_attempts_per_flow = 10_000
@@ -60,13 +60,21 @@ pub proof fn passes_by_the_stored_rows(state: State, record: Record) {
   claim if record.verdict() returns verdict { (verdict is :passed) == has_passed(state, record.id) }
 }
 
-// The attempt's sequences, in the order of sending.
+// The attempt's sequences, in the order of sending. A flow gains scenarios only at the end, so
+// those that it had as the attempt started are the first.
 pub fn Record.listed(self, state: State, viewer: Viewer) -> List<Sequence> {
-  claim if @is_from(state) and @is_current { are_listed(@flow, state.retests_of(@id), result) }
+  claim result.size == @saved.attempt.sequence_count
+  claim if @is_from(state) and @is_current { lists_first(state.retests_of(@id), @flow, result) }
 
   var own = retests.stored(state, viewer, @shop_id, @saved)
   if not @is_current { own.retain(it => it.attempt_number < @saved.number) }
-  sequences.list(@flow, own)
+  sequences.list(own, @flow.scenarios[..@saved.attempt.sequence_count - own.size])
+}
+
+// All of the retests are listed, and then the flow's first scenarios.
+spec fn lists_first(own: [Retest], flow: Flow, listed: [Sequence]) -> Bool {
+  count = listed.size - own.size
+  0 <= count <= flow.scenarios.size and are_listed(own, flow.scenarios[..count], listed)
 }
 
 // Ids are unique across attempts, so a shop needn't clear its own data between them.
@@ -125,6 +133,12 @@ pub fn start(edit state: State, edit tx: Tx, flow_id: Str, seed: u64) -> Text {
     state.attempt(result)?.attempt.outcomes.size == 0 and sends_its_sequences(state, result)
   }
 
+  // It has every scenario that its flow has by now.
+  claim if succeeds and state.flows.row(flow_id) is some(flow) {
+    state.attempt(result)?.attempt.sequence_count
+      == state.retests_of(result).size + flow.scenarios.size
+  }
+
   claim if succeeds and (old state).is_valid_at(result) { state.is_valid_at(result) }
   claim if fails { identical(state, old state) }
 
@@ -147,7 +161,7 @@ pub fn start(edit state: State, edit tx: Tx, flow_id: Str, seed: u64) -> Text {
     has_passed(state, last_id) or retests.takes_up(backlog.retests, state, flow, last_id)
   }
 
-  listed = sequences.list(flow, backlog.retests)
+  listed = sequences.list(backlog.retests, flow.scenarios)
   attempt = Attempt.start(flow, listed, seed)
   saved = SavedAttempt {
     flow_id,
@@ -164,7 +178,7 @@ pub fn start(edit state: State, edit tx: Tx, flow_id: Str, seed: u64) -> Text {
 
   // The prover needs a long search to find these by itself.
   prove identical(state.retests_of(id), gathered)
-  prove are_listed(flow, state.retests_of(id), listed)
+  prove lists_first(state.retests_of(id), flow, listed)
   prove state.attempt(id) is some(now)
     and now.attempt.opens_in_turn(listed)
     and now.attempt.is_open_or_done(flow)
@@ -173,12 +187,12 @@ pub fn start(edit state: State, edit tx: Tx, flow_id: Str, seed: u64) -> Text {
   id
 }
 
-// The attempt goes by its stored retests and its flow's scenarios, in that order.
+// The attempt goes by its stored retests and its flow's first scenarios, in that order.
 spec fn sends_its_sequences(state: State, id: Str) -> Bool {
   saved = state.attempt(id) else return false
   flow = state.flows.row(saved.flow_id) else return false
   any listed: List<Sequence> {
-    are_listed(flow, state.retests_of(id), listed)
+    lists_first(state.retests_of(id), flow, listed)
       and saved.attempt.sequence_count == listed.size
       and saved.attempt.opens_in_turn(listed)
   }

@@ -3,7 +3,7 @@ import server/saved_state { Tx }
 import ./description { Description }
 import ./records { Answer, Record }
 import ./reports
-import ./samples { described_state, drops_after, realistic, small }
+import ./samples { described_state, drops_after, realistic, scenario, small }
 
 // Ann's dealings with one flow.
 type World { state: State, tx: Tx, attempt_ids: List<Text> = [] }
@@ -43,6 +43,13 @@ fn World.retests(self, id: Str) -> List<(Text, Text)> {
   List
     .filled_by(listed.size, at => reports.sequence_report(record, listed, at))
     .filter_map(it => (it.events.join(" "), try it.attempt))
+}
+
+fn World.scenario_names(self, id: Str) -> List<Text> {
+  @record(id).listed(@state, access.writer_for(@tx)).filter_map(it => {
+    :scenario(name) = it.source else return none
+    "{name}"
+  })
 }
 
 fn World.failures(self, id: Str) -> List<reports.FailureReport> {
@@ -128,5 +135,44 @@ test "an attempt retests each required failure since the last pass, whichever pr
     }
 
     expect world.attempt_ids.map(it => world.retests(it)) == taken_up
+  }
+}
+
+test "an attempt keeps the scenarios that it started with, whenever staff add one" (
+  tries: Tries,
+  pause: Position,
+  old_count: u8,
+) {
+  (description, staff) =
+    (small(), saved_state.fake_tx("sam", Moment.epoch(), access.Role.staff.rank))
+  var world = World(description), added = List<Text>(), taken_up = List<List<Text>>()
+  for number, one in tries {
+    is_old = number < old_count % 3
+    id = if is_old { world.begin_as_of_old() } else { world.begin() }
+    taken_up.push(if is_old { [] } else { added })
+
+    // One is added part of the way through the attempt, and one as the shop leaves it.
+    var count = 0
+    for limit in [pause, one.limit else 5000] {
+      _ = world.play(id, limit, sent => {
+        count += 1
+        if one.slips.any(it => it == count - 1) {
+          "lost"
+        } else {
+          described_state(description, sent)
+        }
+      })
+
+      (before, name) = (world.record(id), "{added.size}")
+      world.state.add_scenario(staff, "flow", scenario(name, "refund settle"))
+      added.push(name)
+      expect world.record(id).waiting_notice() == before.waiting_notice()
+      expect world.record(id).verdict() == before.verdict()
+    }
+
+    attempt = world.record(id).saved.attempt
+    expect attempt.order is not none
+      or attempt.outcomes.size == world.retests(id).size + taken_up[number].size
+    expect world.attempt_ids.map(it => world.scenario_names(it)) == taken_up
   }
 }

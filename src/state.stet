@@ -1,10 +1,12 @@
 // The stored data, and the rules that every change to it has to follow.
+import error
 import server/private_rows { Private }
 import server/saved_state { Tx }
 import server/store
 import ./access { Role }
 import ./attempt { Attempt, Failure, Order }
-import ./flow { EventId, Flow, StateId, Transition }
+import ./description { WrittenScenario }
+import ./flow { EventId, Flow, StateId, Transition, max_scenarios }
 import ./pairs { Pair }
 import ./sequences { Retest }
 
@@ -73,6 +75,18 @@ pub fn State.add_flow(edit self, edit tx: Tx, flow: Flow) -> Text {
   id
 }
 
+pub fn State.add_scenario(edit self, tx: Tx, flow_id: Str, written: WrittenScenario) {
+  if not access.may_add_scenario(tx) { fail error.forbidden() }
+  var flow = error.found(@flows.get(flow_id))
+  scenario = written.read("", flow.events, flow.scenarios)
+  if flow.scenarios.size >= max_scenarios {
+    fail error.conflict("This flow has no room for another scenario.", code: "too_many_scenarios")
+  }
+
+  flow.scenarios.push(scenario)
+  @flows.put(flow_id, flow)
+}
+
 pub spec fn State.attempt(self, id: Str) -> SavedAttempt? { access.inside(@attempts.row(id)) }
 
 pub spec fn State.failure(self, id: Str, transition: Transition) -> Failure? {
@@ -121,9 +135,14 @@ pub State is saved_state.Stored {
     by_staff = flows.all_changes(before.flows, (_, _, _) => tx.role >= Role.staff.rank)
     tx.guard_rule("only staff publish a flow", by_staff)
 
-    flows_are_fixed = flows.all_old_rows(before.flows, _ => false)
-    kept_flows_are_fixed = tx.keeps_rule("a published flow never changes", flows_are_fixed)
-    proved require kept_flows_are_fixed
+    only_gains = flows.all_changes(before.flows, (_, old_row, new_row) => {
+      earlier = old_row else return true
+      new_row is some(flow) and flow.adds_scenario_to(earlier) and tx.role >= Role.staff.rank
+    })
+
+    kept_only_gains =
+      tx.keeps_rule("a published flow changes only as staff add a scenario", only_gains)
+    proved require kept_only_gains
 
     staff_admit = admitted.all_changes(before.admitted, (_, _, _) => tx.role >= Role.staff.rank)
     kept_staff_admit = tx.keeps_rule("only staff change who is admitted", staff_admit)

@@ -1,6 +1,6 @@
 // These tests break each rule in `State.rules` on purpose. The routes never do, so nothing else
 // would notice if a rule were weakened or removed.
-import ./flow { Name }
+import ./flow { Name, Scenario }
 import ./samples { events_named, payment }
 import ./sequences { Sequence }
 
@@ -57,13 +57,52 @@ test "only staff publish a flow" {
     == "only staff publish a flow"
 }
 
-test "a published flow never changes" {
-  rule = "a published flow never changes"
+test "a published flow is never removed, and keeps its moves" {
+  rule = "a published flow changes only as staff add a scenario"
   expect broken_rule("sam", :admin, state => state.flows.remove("flow")) == rule
   expect broken_rule("sam", :admin, state => state.flows.put("flow", Flow {
     ..payment(),
     moves: Map(),
   })) == rule
+}
+
+// The sample flow, with a scenario for each of these names.
+fn with_scenarios(names: Str, events: Str = "settle") -> Flow {
+  scenarios = names.words().map(name => Scenario { name, events: events_named(payment(), events) })
+  Flow { ..payment(), scenarios }
+}
+
+fn broken_by_flow(role: Role, was: Flow, now: Flow) -> Text? {
+  var start = sample_state()
+  start.flows.put("flow", was)
+  broken_rule("sam", role, it => it.flows.put("flow", now), start)
+}
+
+test "a flow gains a scenario only from staff, at the end and under a new name" {
+  was = with_scenarios("a b")
+  expect broken_by_flow(:staff, was, with_scenarios("a b c")) is none
+  expect broken_by_flow(:reviewer, was, with_scenarios("a b c")) is not none
+
+  forged = each(
+    with_scenarios("a"),
+    with_scenarios("a c"),
+    with_scenarios("c a b"),
+    with_scenarios("a b a"),
+    with_scenarios("a b c", "refund"),
+    Flow { ..with_scenarios("a b c"), moves: Map() },
+  )
+  expect broken_by_flow(:admin, was, forged)
+    == "a published flow changes only as staff add a scenario"
+}
+
+fn with_scenario_count(count: Size) -> Flow {
+  with_scenarios(List.filled_by(count, at => "{at}").join(" "))
+}
+
+test "a flow never gains a 101st scenario" {
+  expect broken_by_flow(:staff, with_scenario_count(99), with_scenario_count(100)) is none
+  expect broken_by_flow(:staff, with_scenario_count(100), with_scenario_count(101))
+    == "a published flow changes only as staff add a scenario"
 }
 
 test "only staff change who is admitted" {
