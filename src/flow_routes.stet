@@ -1,15 +1,17 @@
-// The routes by which staff publish flows, and everyone who is signed in reads them.
+// The routes by which staff publish flows and add scenarios, and everyone who is signed in reads
+// them.
 import error
 import json { Json }
 import server/http { Created, Reply, Request, Response, SignedIn, Staff }
 import server/verbs { Verbs }
-import ./description { Description, describe }
+import ./description { Description, WrittenScenario, describe }
 import ./paging { Page, Wanted }
 import ./state { State, database }
 
 pub fn add_routes(edit router: http.Router<Text>) {
   router.read("GET /flows", list)
   router.read("GET /flows/:id", show)
+  router.write("POST /flows/:id/scenarios", add_scenario)
 
   // The largest flow takes about 1 MB, or 2.6 MB if its names aren't ASCII and are sent as escapes.
   router.with(http.Options { max_body: 3 << 20 }, group => group.write("POST /flows", publish))
@@ -28,6 +30,21 @@ fn publish(caller: Staff<Text>, request: Request, description: Description) -> R
   database.write(request, caller, (state, tx) => {
     id = state.add_flow(edit tx, flow)
     Created(FlowSummary { id, name: flow.name }).respond()
+  })
+}
+
+fn add_scenario(
+  caller: Staff<Text>,
+  request: Request,
+  id: Str,
+  body: http.Later<WrittenScenario>,
+) -> Response {
+  database.write(request, caller, (state, tx) => {
+    // An unknown flow gets 404 even if the scenario breaks its limits.
+    if not state.flows.has(id) { fail error.not_found() }
+    written = body.read()
+    state.add_scenario(tx, id, written)
+    Created(written).respond()
   })
 }
 

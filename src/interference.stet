@@ -3,6 +3,7 @@ import error
 import server/saved_state { Tx }
 import ./access { Viewer }
 import ./admission
+import ./description { WrittenScenario }
 import ./flow { Flow }
 import ./records { Answer, Record }
 import ./state { State }
@@ -10,6 +11,7 @@ import ./state { State }
 // Every route that edits the State, with its inputs. Add a case for each new one.
 pub type Write =
   | publish(Flow)
+  | add_scenario(flow_id: Text, written: WrittenScenario)
   | set_admission(member_id: Text, is_admitted: Bool)
   | start(flow_id: Text, seed: u64)
   | answer(attempt_id: Text, answer: Answer)
@@ -18,6 +20,9 @@ pub type Write =
 inline fn apply(edit state: State, edit tx: Tx, write: Write) -> Bool {
   match write {
     :publish(flow) => _ = state.add_flow(edit tx, flow)
+    :add_scenario(flow_id, written) => state.add_scenario(tx, flow_id, written) catch _ {
+      return false
+    }
     :set_admission(id, is_admitted) => admission.set(edit state, tx, id, is_admitted) catch _ {
       return false
     }
@@ -41,7 +46,7 @@ pub fn notice_waits(edit state: State, edit tx: Tx, write: Write, viewer: Viewer
   record = records.find(state, viewer, id) catch _ { return true }
   notice = record.waiting_notice()
   moves_on = tx.user_id == record.shop_id and match write {
-    :publish(_) | :set_admission(_, _) => false
+    :publish(_) | :add_scenario(_, _) | :set_admission(_, _) => false
     :start(flow_id, _) => flow_id == record.saved.flow_id
     :answer(attempt_id, answer) => attempt_id == id and notice?.id == answer.notice
   }

@@ -33,6 +33,7 @@ claim never uses saved_state.Database.write except [
   accounts.set_role,
   attempt_routes.start,
   attempt_routes.take_answer,
+  flow_routes.add_scenario,
   flow_routes.publish,
 ]
 

@@ -8,6 +8,7 @@ import server/scenarios {
 }
 import server/two_worlds
 import ./description { Description, WrittenScenario }
+import ./flow { Name }
 import ./reports
 import ./samples {
   after_double_booking, described_state, drops_after, payment_json, realistic, scenario,
@@ -757,7 +758,190 @@ test "a retest that stops early doesn't hide harm that shows after it" {
   })
 }
 
+// ## Adding a scenario
+
+fn add_scenario(client: TestClient, flow: Str, name: Name, events: Str) -> Reply {
+  client.post("{flow}/scenarios", json.encode(scenario(name, events)))
+}
+
+fn scenario_names(flow: Str) -> List<Text> {
+  json.decode<Description>(log_in("root").get(flow).body).scenarios.map(it => "{it.name}")
+}
+
+test "an added scenario outlasts a restart, and is sent, judged and reported like any other" {
+  with_server(() => {
+    (flow, ann, bo) = (publish_with(realistic(), []), sign_up("ann"), sign_up("bo"))
+    reply = add_scenario(appoint("sam", "staff"), flow, "second recall", second_recall)
+    written = `{"name":"second recall","events":["settled","recall","recall_denied","recall"]}`
+    expect reply.status() == 201 and reply.body == written
+    power_loss()
+    start([])
+    expect ann.get(flow).json_at("scenarios") == "[{written}]"
+
+    faulty = begin(ann, flow)
+    expect play_by(ann, faulty, drops_second_recall).values()[0].join(" ") == second_recall
+    expect ann.get(faulty).text_at("verdict") == "failed"
+    expect sequence_lines(ann, faulty) == ["scenario wrong at 4: {second_recall}"]
+    expect ann.get("{faulty}/sequences").text_at("items.0.reported") == "paid"
+
+    sound = begin(bo, flow)
+    _ = play_by(bo, sound, sent => described_state(realistic(), sent))
+    expect bo.get(sound).text_at("verdict") == "passed"
+    expect bo.get(sound).json_at("sequences") == `{"correct":1,"wrong":0,"excused":0,"untested":0}`
+  })
+}
+
+// Publishes a flow with the scenario m, to which staff add z and then the admin adds a.
+fn publish_and_add_two(sam: TestClient) -> Text {
+  flow = publish_with(slow_refund(), [scenario("m", "settle")])
+  expect add_scenario(sam, flow, "z", "finish_refund settle").status() == 201
+  expect add_scenario(log_in("root"), flow, "a", "start_refund").status() == 201
+  flow
+}
+
+test "added scenarios follow the others, at that flow alone" {
+  with_server(() => {
+    other = publish_with(slow_refund(), [scenario("m", "settle")])
+    (flow, ann) = (publish_and_add_two(appoint("sam", "staff")), sign_up("ann"))
+    expect scenario_names(flow) == ["m", "z", "a"] and scenario_names(other) == ["m"]
+
+    orders = play_by(ann, begin(ann, flow), sent => described_state(slow_refund(), sent), 3)
+    expect orders.values().map(it => it.join(" "))
+      == ["settle", "finish_refund settle", "start_refund"]
+  })
+}
+
+test "a scenario is refused for its caller, then its flow and then its fields, and isn't saved" {
+  with_server(() => {
+    (ann, rae, sam) = (sign_up("ann"), appoint("rae", "reviewer"), appoint("sam", "staff"))
+    (flow, sound) = (publish_and_add_two(sam), scenario_json("new", "settle", 1))
+    faulty = [
+      (scenario_json("m", "settle", 1), "name"),
+      (scenario_json("z", "settle", 1), "name"),
+      (scenario_json("", "settle", 1), "name"),
+      (scenario_json("x".repeat(65), "settle", 1), "name"),
+      (scenario_json("new", "settle", 0), "events"),
+      (scenario_json("new", "settle", 51), "events"),
+      (json.encode(scenario("new", "settle recall")), "events[1]"),
+    ]
+
+    rows = stored_rows()
+    for body in [sound] + faulty.map(it => it.0) {
+      for path in ["{flow}/scenarios", "/flows/unknown/scenarios"] {
+        expect anonymous().post(path, body).status() == 401
+        for other in [ann, rae] { expect other.post(path, body).status() == 403 }
+      }
+
+      expect sam.post("/flows/unknown/scenarios", body).status() == 404
+    }
+
+    for (body, field) in faulty {
+      reply = sam.post("{flow}/scenarios", body)
+      expect reply.status() == 400 and reply.text_at("field") == field
+    }
+
+    expect stored_rows() == rows and scenario_names(flow) == ["m", "z", "a"]
+    expect add_scenario(sam, flow, "M", "settle").status() == 201
+  })
+}
+
+test "a repeat adds nothing, and of eight scenarios at once only one takes the last place" {
+  with_server(() => {
+    flow = publish_with(slow_refund(), List.filled_by(98, at => scenario("{at}", "settle")))
+    sam = appoint("sam", "staff")
+    keyed = sam.with_header("idempotency-key", "key")
+    (first, repeat) =
+      (add_scenario(keyed, flow, "new", "settle"), add_scenario(keyed, flow, "new", "settle"))
+    expect first.status() == 201 and repeat.status() == 201 and repeat.body == first.body
+    expect scenario_names(flow).size == 99
+
+    replies = simulate(only: [], () => {
+      tasks.map_index(8, at => add_scenario(sam, flow, "racer {at}", "settle"))
+    })
+
+    expect scenario_names(flow)[99..]
+      == replies.filter(it => it.status() == 201).map(it => it.text_at("name"))
+    expect replies.count(it => it.status() == 409 and it.text_at("error") == "too_many_scenarios")
+      == 7
+
+    // A faulty scenario gets its 400 even at a full flow.
+    expect add_scenario(sam, flow, "new", "settle").text_at("field") == "name"
+    expect add_scenario(sam, flow, "late", "recall").text_at("field") == "events[0]"
+  })
+}
+
+test "a shop keeps its retests when a scenario is added" {
+  with_server(() => {
+    (flow, ann) = (publish_with(realistic(), []), sign_up("ann"))
+    first = begin(ann, flow)
+    _ = play_by(ann, first, sent => {
+      state = described_state(realistic(), sent)
+      if state == "paid" and sent.last() == "pending" { "pending" } else { state }
+    })
+
+    expect add_scenario(log_in("root"), flow, "pending again", "pending settled pending").status()
+      == 201
+    second = begin(ann, flow)
+    _ = play_by(ann, second, sent => described_state(realistic(), sent))
+    expect sequence_lines(ann, second)
+      == ["retest correct: settled pending", "scenario correct: pending settled pending"]
+    expect ann.get(second).text_at("verdict") == "passed"
+    expect sequence_lines(ann, first).is_empty()
+  })
+}
+
+test "an added scenario leaves a running attempt and a pass as they were" {
+  with_server(() => {
+    flow = publish_with(slow_refund(), [scenario("m", "settle")])
+    (ann, root) = (sign_up("ann"), log_in("root"))
+    attempt = begin(ann, flow)
+    for name in ["while running", "after the pass"] {
+      paths = ["{attempt}/notice", "{attempt}/sequences", attempt]
+      shown = paths.map(path => ann.get(path).body)
+      expect add_scenario(root, flow, name, "start_refund").status() == 201
+      expect paths.map(path => ann.get(path).body) == shown
+      _ = play_by(ann, attempt, sent => described_state(slow_refund(), sent))
+      expect ann.get(attempt).text_at("verdict") == "passed"
+    }
+
+    expect sequence_lines(ann, begin(ann, flow)).size == 3
+    expect sequence_lines(ann, attempt) == ["scenario correct: settle"]
+  })
+}
+
 // ## Races and faults
+
+test "of scenarios that race with each other and a start, none is lost or shares a name" {
+  with_server(() => {
+    (flow, ann, root) = (publish_with(slow_refund(), []), sign_up("ann"), log_in("root"))
+    names: List<Name> = ["a", "b", "a"]
+    (statuses, attempt) = simulate(only: [], () => {
+      tasks.all(
+        () => tasks.map_index(3, at => add_scenario(root, flow, names[at], "settle").status()),
+        () => begin(ann, flow),
+      )
+    })
+
+    expect statuses.sorted() == [201, 201, 400] and scenario_names(flow).sorted() == ["a", "b"]
+    count = ann.get(attempt).int_at("sequences.untested")
+    _ = play_by(ann, attempt, sent => described_state(slow_refund(), sent))
+    expect sequence_lines(ann, attempt) == List.filled(count, "scenario correct: settle")
+  })
+}
+
+test "whatever fails, a scenario that got 201 is kept, and a retry adds it just once" {
+  with_server(() => {
+    flow = publish_with(slow_refund(), [])
+    keyed = log_in("root").with_header("idempotency-key", "key")
+    reply = simulate(() => add_scenario(keyed, flow, "new", "settle"))
+    power_loss()
+    start([])
+    if reply.end is :status(201) { expect scenario_names(flow) == ["new"] }
+
+    expect add_scenario(keyed, flow, "new", "settle").status() == 201
+    expect scenario_names(flow) == ["new"]
+  })
+}
 
 test "of two answers to one notice, only one counts" {
   with_server(() => {
@@ -850,8 +1034,9 @@ fn set_up_customer(name: Str) -> Customer {
   (owner, spare) = (sign_up(name), log_in(name))
   flow = publish_with(realistic(), [scenario("early", "refunded settled")])
 
-  // The second attempt retests the first one's failure.
-  for _ in 0..2 {
+  // The second attempt retests the first one's failure, and has a scenario more.
+  for number in 0..2 {
+    _ = add_scenario(log_in("root"), flow, "late {number}", "expired settled")
     attempt = begin(owner, flow)
     _ = send_answer(owner, attempt, waiting_id(owner, attempt), "{name} is lost")
   }
@@ -859,7 +1044,7 @@ fn set_up_customer(name: Str) -> Customer {
   Customer {
     people: [owner],
     staff: [log_in("root")],
-    staff_only: ["POST /flows", "/members/*"],
+    staff_only: ["POST /flows", "POST /flows/:id/scenarios", "/members/*"],
     leavers: [(spare, spare.new_request("POST", "/logout", ""))],
   }
 }
