@@ -208,3 +208,19 @@ spec fn Coverage.has_no_transition_left(self, flow: Flow) -> Bool {
     }
   }
 }
+
+pub proof fn Coverage.stays_exhausted(self, earlier: Flow, flow: Flow) {
+  require flow.differs_only_in_scenarios(earlier)
+  claim if @is_exhausted(earlier) { @is_exhausted(flow) }
+
+  flow.allow_more(
+    step => @mark(step) is not :impassable,
+    earlier,
+    step => @mark(step) is not :impassable,
+  )
+  flow.allow_more(
+    step => @leads_to_pairs(flow, step),
+    earlier,
+    step => @leads_to_pairs(earlier, step),
+  )
+}

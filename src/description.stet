@@ -72,6 +72,16 @@ spec fn Description.has_scenarios(self, scenarios: [Scenario]) -> Bool {
     and every index, it in scenarios { @scenarios[index].is_read_as(it, @events) }
 }
 
+pub spec fn WrittenScenario.fits(self, event_names: [Name], others: [Scenario]) -> Bool {
+  (every it in others { it.name != @name }) and every name in @events { event_names.has(name) }
+}
+
+spec fn are_within_limits(scenarios: [Scenario]) -> Bool {
+  scenarios.size <= 100 and every j in 0..scenarios.size {
+    every i in 0..j { scenarios[i].name != scenarios[j].name }
+  }
+}
+
 pub spec fn WrittenScenario.is_read_as(self, scenario: Scenario, names: [Name]) -> Bool {
   scenario.name == @name
     and scenario.events.size == @events.size
@@ -122,7 +132,9 @@ pub fn Description.to_flow(self) -> Flow {
     }
   }
 
-  claim if succeeds { @has_scenarios(result.scenarios) }
+  claim if succeeds {
+    @has_scenarios(result.scenarios) and are_within_limits(result.scenarios)
+  }
 
   check_distinct("states", @states)
   check_distinct("events", @events)
@@ -195,7 +207,7 @@ pub fn Description.to_flow(self) -> Flow {
 }
 
 fn Description.read_scenarios(self) -> List<Scenario> {
-  claim if succeeds { @has_scenarios(result) }
+  claim if succeeds { @has_scenarios(result) and are_within_limits(result) }
 
   var scenarios = List<Scenario>()
   for index, written in @scenarios {
@@ -212,9 +224,7 @@ pub fn WrittenScenario.read(
   event_names: [Name],
   others: [Scenario],
 ) -> Scenario {
-  claim succeeds
-    == ((every it in others { it.name != @name })
-      and every name in @events { event_names.has(name) })
+  claim succeeds == @fits(event_names, others)
   claim if succeeds { @is_read_as(result, event_names) }
 
   check(not others.any(it => it.name == @name), "{prefix}name", "is listed twice")

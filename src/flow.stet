@@ -41,6 +41,10 @@ pub fn Flow.adds_scenario_to(self, earlier: Flow) -> Bool {
     and not earlier.scenarios.any(it => it.name == added.name)
 }
 
+pub spec fn Flow.differs_only_in_scenarios(self, other: Flow) -> Bool {
+  identical(self, Flow { ..other, scenarios: @scenarios })
+}
+
 pub fn Flow.target(self, transition: Transition) -> StateId {
   @moves.get(transition) else transition.from
 }

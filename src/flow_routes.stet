@@ -40,6 +40,13 @@ fn add_scenario(
   body: http.Later<WrittenScenario>,
 ) -> Response {
   database.write(request, caller, (state, tx) => {
+    // The reply is the scenario that was added to the path's flow.
+    claim if succeeds {
+      any State.add_scenario(_, _, flow_id, added) returned _ {
+        flow_id == id and identical(result, Created(added).respond())
+      }
+    }
+
     // An unknown flow gets 404 even if the scenario breaks its limits.
     if not state.flows.has(id) { fail error.not_found() }
     written = body.read()

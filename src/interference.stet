@@ -53,8 +53,31 @@ pub fn notice_waits(edit state: State, edit tx: Tx, write: Write, viewer: Viewer
 
   if apply(edit state, edit tx, write) and moves_on { return true }
   again = records.find(state, viewer, id) catch _ { return false }
-  prove identical(again, record)
+  prove differ_only_in_scenarios(again, record)
   again.waiting_notice() == notice
+}
+
+spec fn differ_only_in_scenarios(now: Record, was: Record) -> Bool {
+  identical(now, Record { ..was, flow: now.flow }) and now.flow.differs_only_in_scenarios(was.flow)
+}
+
+// An attempt that has started keeps its sequences and its verdict when a scenario is added.
+pub fn attempt_keeps_its_scenarios(
+  edit state: State,
+  tx: Tx,
+  flow_id: Str,
+  written: WrittenScenario,
+  viewer: Viewer,
+  id: Str,
+) -> ProofOnly<Bool> fails nothing {
+  claim result
+
+  record = records.find(state, viewer, id) catch _ { return proof_only(true) }
+  (listed, verdict) = (record.listed(state, viewer), record.verdict())
+  state.add_scenario(tx, flow_id, written) catch _ {}
+  again = records.find(state, viewer, id) catch _ { return proof_only(false) }
+  (listed_again, verdict_again) = (again.listed(state, viewer), again.verdict())
+  proof_only(listed_again == listed and verdict_again == verdict)
 }
 
 // Once an answer is taken, another to the same notice is refused.
@@ -75,7 +98,7 @@ inline fn look_up(state: State, viewer: Viewer, id: Str) -> Lookup {
 }
 
 // What one shop starts or answers makes no difference to what another gets for any attempt's id,
-// even to the wording of a refusal.
+// even to the wording of a refusal. Staff change only the scenarios of its flow, by adding one.
 pub fn shops_stay_apart(
   edit state: State,
   edit tx: Tx,
@@ -89,5 +112,11 @@ pub fn shops_stay_apart(
   before = look_up(state, viewer, id)
   _ = apply(edit state, edit tx, write)
   after = look_up(state, viewer, id)
-  proof_only(identical(before, after))
+  proof_only(
+    match (write, before, after) {
+      (:add_scenario(_, _), :found(was), :found(now)) if tx.role >= 2 =>
+        differ_only_in_scenarios(now, was)
+      else => identical(before, after)
+    }
+  )
 }

@@ -76,6 +76,25 @@ pub fn State.add_flow(edit self, edit tx: Tx, flow: Flow) -> Text {
 }
 
 pub fn State.add_scenario(edit self, tx: Tx, flow_id: Str, written: WrittenScenario) {
+  claim succeeds
+    == (tx.role >= 2
+      and (old @flows).row(flow_id) is some(was)
+      and was.scenarios.size < 100
+      and written.fits(was.events, was.scenarios))
+  claim if succeeds {
+    (old @flows).row(flow_id) is some(was)
+      and @flows.row(flow_id) is some(now)
+      and now.scenarios.last() is some(added)
+      and written.is_read_as(added, was.events)
+      and now.scenarios == was.scenarios + [added]
+      and now.differs_only_in_scenarios(was)
+  }
+
+  claim @flows.differs_only_at(old @flows, flow_id)
+  claim identical(self, State { ..old self, flows: @flows })
+  claim if fails { identical(self, old self) }
+  claim if (old self).is_valid() { @is_valid() }
+
   if not access.may_add_scenario(tx) { fail error.forbidden() }
   var flow = error.found(@flows.get(flow_id))
   scenario = written.read("", flow.events, flow.scenarios)
@@ -83,8 +102,17 @@ pub fn State.add_scenario(edit self, tx: Tx, flow_id: Str, written: WrittenScena
     fail error.conflict("This flow has no room for another scenario.", code: "too_many_scenarios")
   }
 
+  spec earlier = flow
   flow.scenarios.push(scenario)
+  spec later = flow
   @flows.put(flow_id, flow)
+
+  // An attempt that had nothing left to test still hasn't.
+  prove every id: Text {
+    if (old self).is_valid_at(id) { @is_valid_at(id) }
+  } by {
+    if @attempt(id) is some(saved) { saved.attempt.coverage.stays_exhausted(earlier, later) }
+  }
 }
 
 pub spec fn State.attempt(self, id: Str) -> SavedAttempt? { access.inside(@attempts.row(id)) }
