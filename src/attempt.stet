@@ -84,6 +84,12 @@ pub fn Attempt.answer(edit self, flow: Flow, listed: [Sequence], reported: Name)
     is_settled_fairly(old @outcomes, @outcomes, flow, asked, reported, result is none)
   }
 
+  // A right answer in a sequence leaves just as much to be tested.
+  claim if old @order is some(asked) and asked.is_sequence and result is none {
+    (every it: Transition { @coverage.needs_test(it) == (old @coverage).needs_test(it) })
+      and every it: Pair { @coverage.has_pair(it) == (old @coverage).has_pair(it) }
+  }
+
   // Only an order that's to cover new ground can block the way to it.
   claim if old @order is some(asked) and (asked.is_sequence or asked.is_replay) {
     every it: Transition {
@@ -359,6 +365,53 @@ pub fn never_passes_by_luck(
 
   verdict = attempt.verdict(flow, true)
   proof_only(was_ever_right or verdict is not :passed)
+}
+
+// Whatever the sequences cover, a shop passes only by getting each required transition and pair
+// right in an order that isn't one. Nothing calls this.
+pub fn never_passes_by_sequences(
+  flow: Flow,
+  listed: [Sequence],
+  seed: u64,
+  transition: Transition,
+  pair: Pair,
+  example: [EventId],
+  answers: [Name],
+) -> ProofOnly<Bool> {
+  claim if flow.is_passable() { result }
+
+  prove if pair.ends(flow, example) { pair.is_required(flow) }
+
+  var attempt = Attempt.start(flow, listed, seed)
+  spec var had_transition = false
+  spec var had_pair = false
+  for reported in answers {
+    invariant attempt.is_open_or_done(flow)
+    invariant had_transition
+      or attempt.coverage.needs_test(transition)
+      or attempt.coverage.has_failed(transition)
+    invariant had_pair or not attempt.coverage.has_pair(pair)
+
+    asked = copy attempt.order else break
+    spec counts = not asked.is_sequence and flow.states.get(u8(flow.walk(asked.sent()))) == reported
+    spec had_transition =
+      had_transition or (counts and flow.last_transition(asked.sent()) == transition)
+    spec had_pair = had_pair or (counts and pair.ends(flow, asked.sent()))
+    _ = attempt.answer(flow, listed, reported)
+  }
+
+  verdict = attempt.verdict(flow, true)
+  if verdict is not :passed { return proof_only(true) }
+  proof flow.allow_more(
+    step => flow.required.has(step),
+    flow,
+    step => attempt.coverage.mark(step) is not :impassable,
+  )
+
+  proof_only(
+    (had_transition or not flow.required.has(transition))
+      and (had_pair or not pair.ends(flow, example))
+  )
 }
 
 // A shop passes only if some order had just this sequence's events, and the shop got them all right
