@@ -8,7 +8,7 @@ import ./built_server { Answer, Created, Fetched, Judgment, Sequence, Sequences,
 const size = 50
 
 data Line { from: Text, event: Text, to: Text }
-data Scenario { name: Text, events: List<Text> }
+data Scenario is Json { name: Text, events: List<Text> }
 
 data Description is Json {
   name: Text,
@@ -41,7 +41,7 @@ fn chain() -> Description {
     }
   }
 
-  scenarios = List.filled_by(100, number => Scenario { name: name(number), events: names })
+  scenarios = List.filled_by(99, number => Scenario { name: name(number), events: names })
   Description {
     name: name(0),
     states: names,
@@ -88,6 +88,11 @@ fn main() {
   var server = start()
   api = log_in("root")
   flow = api.post_json<Created>("/flows", json.encode(chain())).id
+  last = Scenario { name: name(99), events: List.filled_by(size, number => name(number)) }
+  if api.post_json<Scenario>("/flows/{flow}/scenarios", json.encode(last)) != last {
+    panic("the last scenario wasn't added")
+  }
+
   attempt = api.post_json<Created>("/flows/{flow}/attempts", `{}`).id
 
   waiting = api.get_json<Fetched>("/attempts/{attempt}/notice")

@@ -44,5 +44,15 @@ fn main() {
     panic("an old attempt gained a later one's retest")
   }
 
+  scenario = `{"name":"late","events":["expired"]}`
+  _ = log_in("root").post_json<json.RawJson>("/flows/{flow}/scenarios", scenario)
+  if not sequences_of(ann, second).is_empty() or sequences_of(ann, third) != [retest] {
+    panic("an earlier attempt gained an added scenario")
+  }
+
+  fourth = ann.post_json<Created>("/flows/{flow}/attempts", `{}`).id
+  added = Sequence { kind: "scenario", events: ["expired"], attempt: none }
+  if sequences_of(ann, fourth) != [retest, added] { panic("an old flow's new scenario isn't sent") }
+
   if exec.stop(server, :term, 10s) is not :exited(0) { panic("the server didn't stop cleanly") }
 }
