@@ -51,6 +51,12 @@ api $root /attempts/$attempt/sequences
 api $root /attempts/$(api $shop /flows/$flow/attempts '{}' | field id)/sequences
 ```
 
+Staff can add a scenario later. Attempts that start from then on send it.
+
+```sh
+api $root /flows/$flow/scenarios '{"name":"paid twice","events":["settle","settle","refund"]}'
+```
+
 ## How an attempt goes
 
 - **Every pair of a state and an event is a transition.** One that the flow doesn't list has to leave
@@ -61,11 +67,14 @@ api $root /attempts/$(api $shop /flows/$flow/attempts '{}' | field id)/sequences
 - **Sequences come first,** each as one order with exactly its events, up to the first wrong answer.
   Retests go shortest first, with ties in the order of the flow's `events`, and then scenarios as listed.
   Replays may come between. A flow has up to 100 scenarios, with different names and 1 to 50 events.
+- **An attempt has the scenarios that its flow had as it started.** Adding one changes no attempt that's
+  running or has ended, and takes away no pass. Scenarios can't be edited or removed.
 - **A retest is a failure on a required transition** from any of the shop's attempts at the flow since
   its last pass, even an abandoned one. It's in every attempt until one passes.
 - **A sequence is `untested` until its order ends.** It's then `correct`, `wrong` if the wrong answer was
-  on a required transition, or `excused` if that was optional. Its answers count like any others. The
-  orders that follow cover new ground, as the next two points say.
+  on a required transition, or `excused` if that was optional. Its right answers show in the coverage,
+  but spare the shop nothing. The orders that follow cover new ground, as the next two points say, and
+  send those transitions and pairs again.
 - **Untested notices that an order should ignore come before one that moves it.** It goes on to the
   nearest final state, if there is one, so that hidden harm such as a double booking can show. A wrong
   answer ends the order.
@@ -84,8 +93,8 @@ A shop that passes was sent every scenario and retest in that attempt, and each 
 `excused`. An excused one stopped at an optional transition, so the rest of it wasn't sent.
 
 A **move** is a transition that changes the order's state, and any other is **ignored**. A shop that
-passes has also correctly answered every required transition, and these **pairs** of them, each in an order
-that had taken only required transitions:
+passes has also correctly answered every required transition, and these **pairs** of them, outside its
+scenarios and retests. Each pair came in an order that had taken only required transitions:
 - Each move out of a state after each ignored transition of that state. The order stays in the state
   between the two, but may get other notices to ignore.
 - Each move followed at once by the same event again, whether that's ignored or another move.
@@ -106,13 +115,14 @@ afresh, so a shop with such a bug may pass before it's ever caught. Once caught,
 - The same notice id sent twice, and bugs that need several orders at once or a delay.
 
 An attempt that was started before pairs were required is judged by its transitions alone. One that was
-started before there were sequences has none, but its failures are retested in later attempts.
+started before there were sequences has none, but its failures are retested in later attempts. One that
+had counted a sequence's ground, before that was sent again, keeps what it had counted.
 
 ## The API
 
 Send the token from `/join` or `/login` as a bearer token. Anyone may join, as a `developer`, whose
 account stands for one shop. A `reviewer` also reads every shop's attempts, `staff` also publish flows,
-admit shops and give roles, and an `admin` can also demote staff.
+add scenarios, admit shops and give roles, and an `admin` can also demote staff.
 
 A developer can read flows at once, but starts attempts only while staff have admitted the account.
 Withdrawing that stops new attempts and nothing else. Reviewers and above need no admission, and a change
@@ -125,6 +135,7 @@ of role leaves the setting as it is. Data from before admission existed opens wi
 | `PUT /members/:id/role` | Staff give a lower-ranked member a `role`, up to their own |
 | `PUT /members/:id/admission` | Staff set whether a member is `admitted`, and get that back with its `id` and `name` |
 | `POST /flows` | Staff publish a flow, with any `scenarios` |
+| `POST /flows/:id/scenarios` | Staff add a scenario after the flow's others, as `name` and `events`, and get it back with 201. The refusals, in order, are 403, 404, 400 with the `field`, and 409 `too_many_scenarios` if the flow has 100 |
 | `GET /flows`, `GET /flows/:id` | Lists the flows, or shows one with all of its transitions and scenarios |
 | `POST /flows/:id/attempts` | Starts the caller's next attempt. A developer who isn't admitted gets 403 `not_admitted` |
 | `GET /attempts/:id/notice` | The waiting `notice`, and the `verdict` |
@@ -150,7 +161,16 @@ they don't rule out a panic, which fails one request and saves nothing.
 - **A flow is what staff wrote** (description.stet). An accepted description's lines are its only
   moves. What's required is exactly what an order can be put through without an optional line, and is
   never nothing. Its scenarios have the names and events that were given, in that order. That's the flow
-  that's saved, and it never changes.
+  that's saved, and it changes only by gaining scenarios.
+- **An added scenario is kept** (state.stet, description.stet). One that's within the limits is added
+  exactly when the caller is staff or an admin, and the flow exists, has fewer than 100, has its events
+  and has none of that name. It goes at the end as written, and nothing else changes. A refusal changes
+  nothing. No flow is published with over 100, or with two of one name.
+- **Adding one leaves attempts alone** (interference.stet). Each keeps its sequences and its verdict.
+- **A sequence spares the shop nothing** (attempt.stet). A right answer in one leaves every transition
+  and pair as much in need of a test as it was. A shop passes a new attempt only by getting each required
+  transition and pair right in an order that isn't a sequence. That those orders go on to a final state,
+  and that a sequence's replays spare nothing either, is only tested.
 - **A pass is earned** (records.stet, attempt.stet). A fetch, an answer's reply or `GET /attempts/:id`
   says `passed` exactly when the attempt is the shop's latest at that flow, it has ended, every
   required transition is marked correct, and it lacks no pair. A new attempt has no marks. An answer
@@ -163,9 +183,10 @@ they don't rule out a panic, which fails one request and saves nothing.
   only by a right answer to its second notice, in an order that has taken only required transitions. So
   a shop that always gets some pair wrong never passes a new attempt, whatever else it answers.
 - **A pass needs every sequence** (attempt.stet, records.stet). An attempt's sequences are its stored
-  retests and then its flow's scenarios. Each in turn gets an order with just its events, and its result
-  comes from the answer that ends that order. An attempt passes only if each is correct or excused. A
-  wrong answer in a sequence never marks its transition as one that orders can't get through.
+  retests and then all the scenarios that its flow had as it started. Each in turn gets an order with
+  just its events, and its result comes from the answer that ends that order. An attempt passes only if
+  each is correct or excused. A wrong answer in a sequence never marks its transition as one that orders
+  can't get through.
 - **Starting again drops nothing** (retests.stet, records.stet, attempt.stet). Unless the shop's last
   attempt at the flow passed, a new one retests all of that attempt's retests and required failures. A
   shop can't pass while it gets such a sequence right up to its last event, and that one wrong. Finding
@@ -185,14 +206,15 @@ they don't rule out a panic, which fails one request and saves nothing.
   ends only when each replay has been tried, and a replay counts as tried only by becoming an order,
   which nothing but a wrong answer cuts short.
 - **Fetching again returns the same notice** (interference.stet), at any point of an order or a replay.
-  No publishing, admitting, withdrawing, starting or answering changes it, apart from the shop's own
-  answer to that notice or its new attempt at that flow.
+  No publishing, adding, admitting, withdrawing, starting or answering changes it, apart from the shop's
+  own answer to that notice or its new attempt at that flow.
 - **Shops are kept apart** (access.stet, interference.stet). Only a shop changes its attempts, and only
   its current ones. Its attempts and failures can be opened only for it, or for a reviewer or above.
   What it does makes no difference to another shop's lookup of any attempt, even to a refusal.
 
 **Proved for every route, and also checked on every change** (state.stet): a developer starts an attempt
-only while admitted, and only staff or an admin change who is admitted. An attempt changes only by
+only while admitted, and only staff or an admin change who is admitted. A published flow changes only as
+they add one scenario at its end, under a new name and up to 100. An attempt changes only by
 one answer to its waiting notice, a wrong mark comes with its failure and is never undone, and only a
 new attempt becomes current. A sequence gets one result, as its order ends, and a shop's retests change
 only as it starts an attempt. These rules can't see a request, so it's the claims above that tie a mark
@@ -204,7 +226,8 @@ is proved of a store that starts empty, and isn't checked on rows that are loade
 **Only tested**
 - That a good description is accepted, and that an admitted shop can start an attempt.
 - That the admission route sets what it was asked to, and that a change of role leaves that alone.
-- That a faulty scenario is refused, and that a flow shows its scenarios as they were saved.
+- That a scenario's name and length are held to their limits, which refusal a faulty request gets, and
+  that a flow shows its scenarios as they were saved.
 - That data from before pairs, admission and sequences opens, with its verdicts and waiting notices.
 - That retests are nothing but the failures since the last pass, each once, in order and with its
   earliest attempt, and that a superseded attempt still lists its own. A plain model checks that.
@@ -216,9 +239,9 @@ is proved of a store that starts empty, and isn't checked on rows that are loade
 - That each order is aimed at untested ground, or replays a real failure with events removed, in attempts
   without sequences.
 - That an optional transition can't hide harm to a required one, in flows with one required way through,
-  even if a scenario takes it.
+  and that no scenario can, whether it takes one or stops early.
 - That no order's or notice's id comes back later, and that attempts are shuffled afresh.
-- That notices and answers hold up through races, crashes and a failing disk.
+- That notices, answers and added scenarios hold up through races, crashes and a failing disk.
 - The tallies, and which rows each list or report is made from. One test plays shops that slip at
   random, and compares the failures, the coverage and the verdict with what the shop itself saw.
 - That handlers look rows up for the real caller, and that no list gives away another shop's attempts.
