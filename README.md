@@ -104,7 +104,8 @@ moves takes about 200 notices, and the largest can take about 100,000. Shortenin
 a failure never comes back, and after 49 ignored notices that takes about 1,200 replays.
 
 A pass leaves these out, unless a scenario or a retest has them. Each attempt shuffles its other notices
-afresh, so a shop with such a bug may pass before it's ever caught. Once caught, it's retested.
+afresh, so a shop with such a bug may pass before it's ever caught. Once caught, its shortest failure is
+retested.
 - A bug that needs three or more particular notices, or a particular way into a state.
 - Two ignored notices together, even the same one twice, and two moves by different events.
 - Harm from an ignored notice that shows only if the move comes straight after it, or that another
@@ -155,71 +156,82 @@ A list has `items`. All but the coverage come in pages of at most `?limit=` (50,
 ## What's proved, and what's tested
 
 The proofs trust the library's store, sign-in, routing and JSON. They're about calls that return, so
-they don't rule out a panic, which fails one request and saves nothing.
+they don't rule out a panic, which fails one request and saves nothing. Most are about the functions that
+the routes call. That a route hands on the right caller and values, and refuses nothing more, is only
+tested, except where a point below says otherwise.
+
+A transition's **mark** is its result so far in an attempt: untested, correct or wrong.
 
 **Proved**
-- **A flow is what staff wrote** (description.stet). An accepted description's lines are its only
-  moves. What's required is exactly what an order can be put through without an optional line, and is
-  never nothing. Its scenarios have the names and events that were given, in that order. That's the flow
-  that's saved, and it changes only by gaining scenarios.
-- **An added scenario is kept** (state.stet, description.stet). One that's within the limits is added
-  exactly when the caller is staff or an admin, and the flow exists, has fewer than 100, has its events
-  and has none of that name. It goes at the end as written, and nothing else changes. A refusal changes
-  nothing. No flow is published with over 100, or with two of one name.
+- **A flow is what staff wrote** (description.stet). Only their lines move an order. A transition is
+  required exactly when an order can be put through it without an optional line, and at least one is.
+  The scenarios have the names and events that were given, in that order. The route saves that flow, and
+  it changes only by gaining scenarios.
+- **A scenario is added as written** (state.stet, description.stet). If its name and length are within
+  the limits, it's added exactly when the caller is staff or an admin, and the flow exists, has its
+  events, has fewer than 100 scenarios and has none of that name. It goes at the end, and nothing else
+  changes. A refusal changes nothing. No flow is published with over 100, or with two of one name.
 - **Adding one leaves attempts alone** (interference.stet). Each keeps its sequences and its verdict.
-- **A sequence spares the shop nothing** (attempt.stet). A right answer in one leaves every transition
-  and pair as much in need of a test as it was. A shop passes a new attempt only by getting each required
+- **A right answer in a sequence spares the shop nothing** (attempt.stet). Whatever had to be tested
+  before that answer still has to be. A shop passes a new attempt only by getting each required
   transition and pair right in an order that isn't a sequence. That those orders go on to a final state,
-  and that a sequence's replays spare nothing either, is only tested.
+  and that a sequence's replays spare nothing either, is only tested. This doesn't cover an excused
+  wrong answer, which today can hide harm to a required transition (the bug in REVIEWS.md).
 - **A pass is earned** (records.stet, attempt.stet). A fetch, an answer's reply or `GET /attempts/:id`
-  says `passed` exactly when the attempt is the shop's latest at that flow, it has ended, every
-  required transition is marked correct, and it lacks no pair. A new attempt has no marks. An answer
-  marks only the transition that it was about, as correct only if it's right and no earlier answer there
-  was wrong. A reply that's repeated for an `Idempotency-Key` has the verdict as it was the first time.
-- **So is a fail** (attempt.stet). An attempt ends only when every failure is fully shortened and every
-  transition has been answered, apart from those behind one that the shop got wrong more than once.
-  It fails only if the shop got a required transition wrong.
-- **No pair is left to luck** (pairs.stet, attempt.stet). A new attempt lacks every pair, and covers one
-  only by a right answer to its second notice, in an order that has taken only required transitions. So
-  a shop that always gets some pair wrong never passes a new attempt, whatever else it answers.
-- **A pass needs every sequence** (attempt.stet, records.stet). An attempt's sequences are its stored
-  retests and then all the scenarios that its flow had as it started. Each in turn gets an order with
-  just its events, and its result comes from the answer that ends that order. An attempt passes only if
-  each is correct or excused. A wrong answer in a sequence never marks its transition as one that orders
-  can't get through.
-- **Starting again drops nothing** (retests.stet, records.stet, attempt.stet). Unless the shop's last
-  attempt at the flow passed, a new one retests all of that attempt's retests and required failures. A
-  shop can't pass while it gets such a sequence right up to its last event, and that one wrong. Finding
-  the failures of attempts further back, if they were saved before there were retests, is only tested.
+  says `passed` exactly when the attempt is the shop's latest at that flow, it has ended, every required
+  transition is marked correct, and every pair that it needs is covered. A new attempt starts with
+  everything untested. An answer marks only the transition that it was about, as correct only if it's
+  right and no earlier answer there was wrong. A reply that's repeated for an `Idempotency-Key` has the
+  verdict as it was the first time.
+- **So is a fail** (attempt.stet). An attempt fails only if the shop got a required transition wrong. It
+  gets to a pass or a fail only when every failure is fully shortened and every transition has been
+  answered, apart from those behind one that the shop got wrong more than once.
+- **No pair is left to luck** (pairs.stet, attempt.stet). A new attempt starts with no pair covered. It
+  covers one only by a right answer to its second notice, in an order that has taken only required
+  transitions. So a shop that always gets some pair wrong never passes a new attempt.
+- **A pass needs every sequence** (attempt.stet, records.stet). An attempt's sequences are its retests
+  and then all the scenarios that its flow had as it started. Each in turn gets an order with just its
+  events, and its result comes from the answer that ends that order. An attempt passes only if each is
+  correct or excused. A wrong answer in a sequence is never itself the reason that transitions beyond it
+  stay untested.
+- **Starting again drops no reported failure on a required transition** (retests.stet, records.stet,
+  attempt.stet). Unless the shop's last attempt at the flow passed, a new one retests those failures of
+  that attempt, and all of its retests. A shop can't pass while it gets a retest right up to its last
+  event, and that one wrong. But a shop that isn't mended may still pass in two ways. A failure that a
+  shorter one replaced isn't retested, even if the shorter was a chance slip. And a retest is excused if
+  the shop first gets an optional transition in it wrong. Finding the failures of attempts further back,
+  if they were saved before there were retests, is only tested.
 - **What's shown and sent is what's judged** (records.stet, attempt_routes.stet). A notice has the
-  event that its answer is judged on. An answer is taken exactly when it's the shop's own and names the
-  waiting notice, and a second answer to that notice, straight after it, is refused. The state that's
-  judged is the request's.
+  event that its answer is judged on, and the route judges the state that the request gave. An answer is
+  taken exactly when it's the shop's own and names the waiting notice. A second answer to that notice,
+  straight after it, is refused.
 - **A failure really happened** (state.stet, reports.stet). It has exactly the events that its order
   had been sent, and the wrong state that the shop reported, and so does a report made from it. Every
-  wrong answer's failure is kept, unless there's one as short on that transition. Only a shorter one
-  replaces it.
+  wrong answer's failure is kept, unless the attempt has one as short on that transition. Only a shorter
+  one replaces it.
 - **The coverage shows the marks** (reports.stet). A coverage report has every transition of the flow,
-  under its own names, with the result that the attempt has marked for it.
-- **`fully_shortened` means what it says above** (shortening.stet, attempt.stet). This is proved an
-  answer at a time, since no history is stored: the failure being shortened is the saved one, its search
-  ends only when each replay has been tried, and a replay counts as tried only by becoming an order,
-  which nothing but a wrong answer cuts short.
+  by name, with its own mark.
+- **A failure is `fully_shortened` only once each of its replays has been sent** (shortening.stet,
+  attempt.stet). Nothing but a wrong answer cuts a replay short, and the failure that's being shortened
+  is the one that's reported. This is proved of each answer, and not of an attempt's whole history.
 - **Fetching again returns the same notice** (interference.stet), at any point of an order or a replay.
   No publishing, adding, admitting, withdrawing, starting or answering changes it, apart from the shop's
   own answer to that notice or its new attempt at that flow.
 - **Shops are kept apart** (access.stet, interference.stet). Only a shop changes its attempts, and only
-  its current ones. Its attempts and failures can be opened only for it, or for a reviewer or above.
-  What it does makes no difference to another shop's lookup of any attempt, even to a refusal.
+  its current ones. Only it, or a reviewer or above, can read its attempts and failures. Nothing that it
+  does changes what another shop gets by asking for an attempt, even the wording of a refusal.
 
-**Proved for every route, and also checked on every change** (state.stet): a developer starts an attempt
-only while admitted, and only staff or an admin change who is admitted. A published flow changes only as
-they add one scenario at its end, under a new name and up to 100. An attempt changes only by
-one answer to its waiting notice, a wrong mark comes with its failure and is never undone, and only a
-new attempt becomes current. A sequence gets one result, as its order ends, and a shop's retests change
-only as it starts an attempt. These rules can't see a request, so it's the claims above that tie a mark
-to what was sent. That attempts end only when they're done, and that searches match the saved failures,
-is proved of a store that starts empty, and isn't checked on rows that are loaded.
+**Proved for every route, and also checked on every change** (state.stet)
+- A developer starts an attempt only while admitted, and only staff or an admin change who is admitted.
+- A published flow changes only as staff or an admin add one scenario at its end, under a new name and
+  up to 100.
+- An attempt changes only by one answer to its waiting notice. A wrong mark comes with its failure, and
+  is never undone. Only a new attempt becomes the shop's current one.
+- A sequence gets one result, as its order ends. A shop's retests change only as it starts an attempt.
+
+These checks can't see the shop's answer, so it's the proofs above that tie a mark to it. Two things are
+proved of a store that starts empty, and aren't checked on data that's loaded: that attempts end only
+when they're done, and that the failure being shortened is the one that's saved.
 
 **Checked on every change, and tested:** only staff publish a flow.
 
@@ -239,7 +251,8 @@ is proved of a store that starts empty, and isn't checked on rows that are loade
 - That each order is aimed at untested ground, or replays a real failure with events removed, in attempts
   without sequences.
 - That an optional transition can't hide harm to a required one, in flows with one required way through,
-  and that no scenario can, whether it takes one or stops early.
+  and that no scenario can, whether it takes one or stops early. The generated shops get every optional
+  transition right, or every one wrong. For a shop that gets one wrong only sometimes, see REVIEWS.md.
 - That no order's or notice's id comes back later, and that attempts are shuffled afresh.
 - That notices, answers and added scenarios hold up through races, crashes and a failing disk.
 - The tallies, and which rows each list or report is made from. One test plays shops that slip at
