@@ -544,10 +544,10 @@ test "each scenario is sent in turn, up to its first wrong answer, and judged by
 test "a scenario that stops early doesn't hide harm that shows after it" {
   flow = flow_with(slow_refund(), [scenario("twice", "settle settle start_refund")])
   expect_always_one_failure(flow, "settle settle start_refund finish_refund", "paid", sent => {
-    after_double_booking("finish_refund", sent)
+    after_double_booking(slow_refund(), "finish_refund", sent)
   })
 
-  outcome = play(flow, 0, sent => after_double_booking("finish_refund", sent))
+  outcome = play(flow, 0, sent => after_double_booking(slow_refund(), "finish_refund", sent))
   expect outcome.attempt.outcomes == [:correct]
 }
 
@@ -570,7 +570,7 @@ test "a failed scenario's replays don't hide a second bug" (seed: u64) {
     flow_with(slow_refund(), [scenario("long", "finish_refund settle settle start_refund settle")])
   outcome = play(flow, seed, sent => {
     if sent.join(" ") == "finish_refund settle settle start_refund settle" { return "lost" }
-    after_double_booking("finish_refund", sent)
+    after_double_booking(slow_refund(), "finish_refund", sent)
   })
 
   expect outcome.failures
@@ -655,4 +655,69 @@ test "no scenario hides harm to a later move, whether it stops early or takes an
   var description = chain_with_options(length, arrows)
   description.scenarios = scenarios_of(scripts)
   expect_harm_to_show(description, length, takes_options, seed)
+}
+
+// ## Excused answers
+
+// The shop may have failures on optional transitions too.
+fn expect_always_fails_on(flow: Flow, events: Str, shop: fn([Text]) -> Text) {
+  for seed in 0..100 {
+    outcome = play(flow, u64(seed), shop)
+    expect outcome.attempt.verdict(flow, true) == :failed
+    required = outcome.failures.entry_list().filter(it => flow.required.has(it.key))
+    expect required.map(it => names(flow, it.value.events).join(" ")) == [events]
+    expect not outcome.attempt.shortener.is_shortening(required[0].key)
+  }
+}
+
+fn expect_always_passes(flow: Flow, shop: fn([Text]) -> Text) {
+  for seed in 0..100 {
+    expect play(flow, u64(seed), shop).attempt.verdict(flow, true) == :passed
+  }
+}
+
+// How often the order has had `event` while in `state`, or 0 if its last notice wasn't one of them.
+fn times_sent(description: Description, state: Str, event: Str, sent: [Text]) -> Int {
+  hits = List.filled_by(sent.size, at => {
+    sent[at] == event and described_state(description, sent[..at]) == state
+  })
+
+  if hits.last() == true { hits.count(it => it) } else { 0 }
+}
+
+fn drops_second_deny(has_deny_bug: Bool, sent: [Text]) -> Text {
+  if times_sent(small(), "disputed", "deny", sent) == 2 { return "disputed" }
+  if has_deny_bug {
+    drops_after(small(), "deny", "refund", sent)
+  } else {
+    described_state(small(), sent)
+  }
+}
+
+test "a scenario that's excused at a second deny doesn't hide the harm of the first" {
+  flow = flow_with(small(), [scenario("twice", "settle dispute deny dispute deny")])
+  outcome = play(flow, 0, sent => drops_second_deny(true, sent))
+  expect outcome.attempt.outcomes is [:excused(Mistake { at: 5, .. })]
+  expect_always_fails_on(flow, "settle dispute deny refund", sent => drops_second_deny(true, sent))
+  expect_always_passes(flow, sent => drops_second_deny(false, sent))
+}
+
+fn slow_refund_with(lines: [Str]) -> Description {
+  required = [
+    "created settle paid",
+    "paid start_refund refunding",
+    "refunding finish_refund refunded",
+  ]
+  description_with(required + ["paid settle paid optional"] + lines)
+}
+
+fn books_twice_then_errs(sent: [Text]) -> Text {
+  if times_sent(slow_refund(), "paid", "settle", sent) == 2 { return "error" }
+  after_double_booking(slow_refund(), "finish_refund", sent)
+}
+
+test "a scenario that's excused at a third settlement doesn't hide a double booking" {
+  flow = flow_with(slow_refund_with([]), [scenario("thrice", "settle settle settle")])
+  expect play(flow, 0, books_twice_then_errs).attempt.outcomes is [:excused(Mistake { at: 3, .. })]
+  expect_always_fails_on(flow, "settle settle start_refund finish_refund", books_twice_then_errs)
 }

@@ -743,10 +743,10 @@ test "a failure on an optional transition isn't retested, and can excuse a retes
 test "a retest that stops early doesn't hide harm that shows after it" {
   with_server(() => {
     (flow, ann) = (publish_with(slow_refund(), []), sign_up("ann"))
-    _ = play_by(ann, begin(ann, flow), sent => after_double_booking("start_refund", sent))
+    _ = play_by(ann, begin(ann, flow), sent => after_double_booking(slow_refund(), "start_refund", sent))
 
     second = begin(ann, flow)
-    _ = play_by(ann, second, sent => after_double_booking("finish_refund", sent))
+    _ = play_by(ann, second, sent => after_double_booking(slow_refund(), "finish_refund", sent))
     expect sequence_lines(ann, second) == ["retest correct: settle settle start_refund"]
     expect ann.get(second).text_at("verdict") == "failed"
 

@@ -120,12 +120,12 @@ pub fn drops_after(description: Description, trigger: Str, dropped: Str, sent: [
   state
 }
 
-// The answer of a shop at `slow_refund` that says "paid" when `spoiled` should move an order that
-// has had a settlement while paid.
-pub fn after_double_booking(spoiled: Str, sent: [Text]) -> Text {
+// The answer of a shop that says "paid" when `spoiled` should move an order that has had a
+// settlement while paid.
+pub fn after_double_booking(description: Description, spoiled: Str, sent: [Text]) -> Text {
   var state: Text = "created", is_booked_twice = false
   for at, event in sent {
-    next = described_state(slow_refund(), sent[..at + 1])
+    next = described_state(description, sent[..at + 1])
     if next != state and event == spoiled and is_booked_twice { return "paid" }
     if state == "paid" and event == "settle" { is_booked_twice = true }
     state = next
