@@ -90,6 +90,16 @@ pub fn Attempt.answer(edit self, flow: Flow, listed: [Sequence], reported: Name)
       and every it: Pair { @coverage.has_pair(it) == (old @coverage).has_pair(it) }
   }
 
+  // An excused answer leaves just as much to be tested, in a sequence or in any replay.
+  claim if old @order is some(asked)
+      and (asked.is_sequence or asked.is_replay)
+      and result is not none
+      and not flow.required.has(flow.last_transition(asked.sent())) {
+    every it: Transition {
+      if (old @coverage).needs_test(it) { @coverage.needs_test(it) }
+    }
+  }
+
   // Only an order that's to cover new ground can block the way to it.
   claim if old @order is some(asked) and (asked.is_sequence or asked.is_replay) {
     every it: Transition {

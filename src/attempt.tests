@@ -1,5 +1,5 @@
 import ./description { Description, Line, WrittenScenario, describe }
-import ./flow { Transition }
+import ./flow { StateId, Transition }
 import ./samples {
   after_double_booking, described_state, description_with, drops_after, three_scenarios, payment,
   realistic, scenario, slow_refund, small, transition_named,
@@ -16,13 +16,18 @@ type Played {
 fn names(flow: Flow, events: [EventId]) -> List<Text> { events.map(it => "{flow.event_name(it)}") }
 
 fn play(flow: Flow, seed: u64, shop: fn([Text]) -> Text) -> Played {
+  play_orders(flow, seed, order => shop(names(flow, order.sent())))
+}
+
+// This shop can tell what each order is for, which a real one can't.
+fn play_orders(flow: Flow, seed: u64, shop: fn(Order) -> Text) -> Played {
   listed = sequences.list([], flow.scenarios)
   var outcome = Played { attempt: Attempt.start(flow, listed, seed) }
   while outcome.attempt.order is some(order) {
     expect outcome.attempt.verdict(flow, true) == :running
     expect outcome.exchanges.size < 20_000
     (sent, transition) = (names(flow, order.sent()), flow.last_transition(order.sent()))
-    reported = shop(sent)
+    reported = shop(order)
     outcome.exchanges.push((sent, reported))
     if outcome.attempt.answer(flow, listed, reported) is some(failure)
         and failure.is_shorter_than(outcome.failures.get(transition)) {
@@ -720,4 +725,38 @@ test "a scenario that's excused at a third settlement doesn't hide a double book
   flow = flow_with(slow_refund_with([]), [scenario("thrice", "settle settle settle")])
   expect play(flow, 0, books_twice_then_errs).attempt.outcomes is [:excused(Mistake { at: 3, .. })]
   expect_always_fails_on(flow, "settle settle start_refund finish_refund", books_twice_then_errs)
+}
+
+fn has_move(flow: Flow, state: StateId) -> Bool { flow.moves.any((it, _) => it.from == state) }
+
+test "whatever was excused before, new ground has every transition, and orders go on to an end" (
+  arrows: List<Arrow>,
+  scripts: Scripts,
+  pattern: List<Bool>,
+  seed: u64,
+) {
+  flow = flow_with(description_of(arrows), scenarios_of(scripts))
+  var count = 0, tested = Set<Transition>(), ends = Set<StateId>()
+  outcome = play_orders(flow, seed, order => {
+    count += 1
+    transition = flow.last_transition(order.sent())
+    if not order.is_sequence and not order.is_replay {
+      tested.add(transition)
+      ends.add(flow.state_after(order.events))
+    } else if not flow.required.has(transition)
+        and (pattern.is_empty() or pattern[count % pattern.size]) {
+      return "lost"
+    }
+
+    flow.expected_after(order.sent())
+  })
+
+  expect outcome.attempt.verdict(flow, true) == :passed
+  expect tested == Set.of(flow.transitions())
+
+  // An order of required transitions may stop where only optional moves go on.
+  required_states = flow.routes_from(flow.initial, it => flow.required.has(it))
+  for end in ends.keys().filter(it => has_move(flow, it) and not required_states.has(it)) {
+    expect flow.routes_from(end, _ => true).all((state, _) => has_move(flow, state))
+  }
 }
