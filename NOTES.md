@@ -30,8 +30,8 @@
     those events as it did then, it can't pass.
 16. Only staff or an admin add a scenario, and a refused request changes nothing.
 17. A scenario that got 201 is never lost, and a flow never has more than 100, or two with one name.
-18. Right answers in a scenario or retest never take the place of anything that an attempt would
-    otherwise have to test.
+18. Right or excused answers in a scenario or retest never take the place of anything that an attempt
+    would otherwise have to test.
 
 ## Other rules
 - A pair of a state and an event that staff don't list leaves the order as it is. It's required, unless
@@ -56,8 +56,8 @@
 - Orders that cover new ground avoid a failed transition until there's no other way on. If it then
   fails again, what lies beyond it stays untested. If it first failed in a scenario or retest, such
   orders have to fail on it twice. A pair isn't tested once its second transition has failed.
-- The optional transitions that a scenario or retest got right are sent again too, by rule 18, since an
-  order that tests one can show harm to a required one.
+- Orders that cover new ground take no notice of a wrong optional answer in a scenario, a retest or any
+  replay. They still test that transition, go through it, and have to fail on it twice.
 - Ground that a running attempt had counted before there was rule 18 isn't sent again.
 - A sequence's failure is shortened before the next sequence is sent.
 - Only the failures that an attempt reports are retested, and not the longer ones that they replaced.

@@ -72,9 +72,9 @@ api $root /flows/$flow/scenarios '{"name":"paid twice","events":["settle","settl
 - **A retest is a failure on a required transition** from any of the shop's attempts at the flow since
   its last pass, even an abandoned one. It's in every attempt until one passes.
 - **A sequence is `untested` until its order ends.** It's then `correct`, `wrong` if the wrong answer was
-  on a required transition, or `excused` if that was optional. Its right answers show in the coverage,
-  but spare the shop nothing. The orders that follow cover new ground, as the next two points say, and
-  send those transitions and pairs again.
+  on a required transition, or `excused` if that was optional. Its right and excused answers show in the
+  coverage, but spare the shop nothing. The orders that follow cover new ground, as the next points say,
+  and send those transitions and pairs again.
 - **Untested notices that an order should ignore come before one that moves it.** It goes on to the
   nearest final state, if there is one, so that hidden harm such as a double booking can show. A wrong
   answer ends the order.
@@ -172,11 +172,11 @@ A transition's **mark** is its result so far in an attempt: untested, correct or
   events, has fewer than 100 scenarios and has none of that name. It goes at the end, and nothing else
   changes. A refusal changes nothing. No flow is published with over 100, or with two of one name.
 - **Adding one leaves attempts alone** (interference.stet). Each keeps its sequences and its verdict.
-- **A right answer in a sequence spares the shop nothing** (attempt.stet). Whatever had to be tested
-  before that answer still has to be. A shop passes a new attempt only by getting each required
-  transition and pair right in an order that isn't a sequence. That those orders go on to a final state,
-  and that a sequence's replays spare nothing either, is only tested. This doesn't cover an excused
-  wrong answer, which today can hide harm to a required transition (the bug in REVIEWS.md).
+- **A right or excused answer in a sequence spares the shop nothing** (attempt.stet). Each transition and
+  pair that had to be tested before that answer still has to be. So it is after a wrong optional answer
+  in a replay. A shop passes a new attempt only by getting each required transition and pair right in an
+  order that isn't a sequence. That those orders go on to a final state, and that right answers in a
+  sequence's replays spare nothing either, is only tested.
 - **A pass is earned** (records.stet, attempt.stet). A fetch, an answer's reply or `GET /attempts/:id`
   says `passed` exactly when the attempt is the shop's latest at that flow, it has ended, every required
   transition is marked correct, and every pair that it needs is covered. A new attempt starts with

@@ -22,6 +22,7 @@ pub data Order {
 } where 1 <= sent_count <= events.size
 
 pub fn Order.sent(self) -> [EventId] { @events[..@sent_count] }
+pub fn Order.covers_new_ground(self) -> Bool { not @is_sequence and not @is_replay }
 
 // An order whose events were all answered correctly except the last.
 pub data Failure { order_number: Int, events: List<EventId>, reported: Name } where events.size > 0
@@ -151,14 +152,20 @@ pub fn Attempt.answer(edit self, flow: Flow, listed: [Sequence], reported: Name)
     return none
   }
 
-  if order.is_sequence {
-    @coverage.note_wrong_in_sequence(transition)
-    mistake = Mistake { order_number: order.number, at: order.sent_count, reported }
-    @outcomes.push(if flow.required.has(transition) { :wrong(mistake) } else { :excused(mistake) })
-  } else if order.is_replay {
-    @coverage.note_wrong(transition)
-  } else {
+  is_required = flow.required.has(transition)
+  if order.covers_new_ground() {
     @coverage.note_blocked(transition)
+  } else if not is_required {
+    @coverage.note_excused(transition)
+  } else if order.is_sequence {
+    @coverage.note_wrong_in_sequence(transition)
+  } else {
+    @coverage.note_wrong(transition)
+  }
+
+  if order.is_sequence {
+    mistake = Mistake { order_number: order.number, at: order.sent_count, reported }
+    @outcomes.push(if is_required { :wrong(mistake) } else { :excused(mistake) })
   }
 
   @shortener.add_failure(flow, order.sent())

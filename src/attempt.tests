@@ -195,6 +195,7 @@ test "every order covers new ground or replays a failure with events removed, un
     // An order that's stopped short of its new ground marks what stopped it.
     expect opened.is_replay or flow.transitions().any(it => {
       attempt.coverage.mark(it) != covered.mark(it)
+        or (covered.needs_test(it) and not attempt.coverage.needs_test(it))
         or attempt.coverage.missing_pairs(flow, it).size < covered.missing_pairs(flow, it).size
     })
   }

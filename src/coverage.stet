@@ -8,7 +8,10 @@ pub type Mark =
   | correct  // answered at least once, and never wrongly
   | wrong
   | impassable  // wrong, and it has since stopped an order that was on its way to somewhere else
-  | wrong_in_sequence  // first wrong in a sequence, which doesn't count toward being impassable
+
+  // First wrong in a sequence, or in a replay if it's optional. That doesn't count toward being
+  // impassable.
+  | wrong_in_sequence
 
 pub type Coverage {
   marks: Map<Transition, Mark> = Map(),
@@ -19,7 +22,7 @@ pub type Coverage {
   // This is false only in an attempt that was saved before a pass had to cover pairs.
   pub readonly needs_pairs: Bool = false,
 
-  // The transitions that are marked correct, but only by sequences and replays.
+  // The transitions that are marked correct or were excused, but only by sequences and replays.
   provisional: Set<Transition> = Set(),
 }
 
@@ -79,8 +82,17 @@ pub fn Coverage.note_provisional(edit self, transition: Transition) {
 pub fn Coverage.needs_test(self, transition: Transition) -> Bool {
   match @mark(transition) {
     :untested => true
-    :correct => @provisional.has(transition)
-    :wrong | :impassable | :wrong_in_sequence => false
+    :correct | :wrong_in_sequence => @provisional.has(transition)
+    :wrong | :impassable => false
+  }
+}
+
+// Orders that cover new ground go round a failed transition, unless it has only been excused.
+pub fn Coverage.is_avoided(self, flow: Flow, transition: Transition) -> Bool {
+  match @mark(transition) {
+    :untested | :correct => false
+    :wrong_in_sequence => flow.required.has(transition)
+    :wrong | :impassable => true
   }
 }
 
@@ -89,6 +101,13 @@ pub fn Coverage.note_wrong(edit self, transition: Transition) {
 }
 
 pub fn Coverage.note_wrong_in_sequence(edit self, transition: Transition) {
+  if not @has_failed(transition) { @marks[transition] = :wrong_in_sequence }
+  _ = @provisional.swap_remove(transition)
+}
+
+// For a wrong answer on an optional transition, in a sequence or a replay.
+pub fn Coverage.note_excused(edit self, transition: Transition) {
+  if @needs_test(transition) { @provisional.add(transition) }
   if not @has_failed(transition) { @marks[transition] = :wrong_in_sequence }
 }
 

@@ -23,7 +23,7 @@ fn Scope.has(self, flow: Flow, transition: Transition) -> Bool {
 }
 
 fn Scope.is_safe(self, flow: Flow, coverage: Coverage, transition: Transition) -> Bool {
-  @has(flow, transition) and not coverage.has_failed(transition)
+  @has(flow, transition) and not coverage.is_avoided(flow, transition)
 }
 
 fn Scope.needs_test(self, flow: Flow, coverage: Coverage, transition: Transition) -> Bool {

@@ -50,3 +50,11 @@ test "an order goes round a failed transition, and through one only as a last re
   coverage.note_blocked(refund)
   expect plan(flow, coverage) is none
 }
+
+test "an excused transition is tested and gone through as if it had never been sent" (seed: u64) {
+  flow = payment()
+  optional = flow.transitions().filter(it => not flow.required.has(it))
+  var excused = all_correct_except(flow, optional)
+  for transition in optional { excused.note_excused(transition) }
+  expect plan(flow, excused, seed) == plan(flow, all_correct_except(flow, optional), seed)
+}
