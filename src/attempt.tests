@@ -761,3 +761,82 @@ test "whatever was excused before, new ground has every transition, and orders g
     expect flow.routes_from(end, _ => true).all((state, _) => has_move(flow, state))
   }
 }
+
+// ## Following up optional transitions
+
+// The small flow's shop, which may book a repeat twice and may leave disputes out.
+fn at_repeat_flow(
+  lines: [Str],
+  has_double_booking: Bool,
+  takes_disputes: Bool,
+  sent: [Text],
+) -> Text {
+  description = refundable_with(lines)
+  if not takes_disputes and times_sent(description, "paid", "dispute", sent) > 0 { return "paid" }
+  if has_double_booking {
+    after_double_booking(description, "refund", sent)
+  } else {
+    described_state(description, sent)
+  }
+}
+
+test "an optional dispute doesn't hide the double booking of an optional repeat" {
+  takes_disputes = each(true, false)
+  var lines: List<Str> = ["paid settle paid optional", "paid dispute disputed optional"]
+  if not takes_disputes { lines.push("disputed deny paid optional") }
+  flow = refundable_with(lines).to_flow()
+  expect_always_fails_on(
+    flow,
+    "settle settle refund",
+    sent => at_repeat_flow(lines, true, takes_disputes, sent),
+  )
+  expect_always_passes(flow, sent => at_repeat_flow(lines, false, takes_disputes, sent))
+}
+
+test "an optional line further on doesn't hide a double booking, whether it's refused or taken" {
+  description = slow_refund_with([
+    each("refunding start_refund refunding optional", "refunding cancel cancelled optional"),
+  ])
+  is_refused = not description.events.has("cancel")
+  expect_always_fails_on(
+    description.to_flow(),
+    "settle settle start_refund finish_refund",
+    sent => {
+      if is_refused and times_sent(description, "refunding", "start_refund", sent) > 0 {
+        return "error"
+      }
+
+      after_double_booking(description, "finish_refund", sent)
+    },
+  )
+}
+
+test "an optional chargeback doesn't hide the harm of a deny" {
+  description = refundable_with([
+    "paid dispute disputed optional",
+    "disputed deny paid optional",
+    "paid chargeback lost optional",
+  ])
+  expect_always_fails_on(
+    description.to_flow(),
+    "settle dispute deny refund",
+    sent => drops_after(description, "deny", "refund", sent),
+  )
+}
+
+test "a realistic flow with optional lines takes at most 400 notices" (seed: u64) {
+  var description = realistic()
+  for edit line in description.transitions { line.required = not line.event.starts_with("recall") }
+  description.transitions.push(Line { from: "paid", event: "settled", to: "paid", required: false })
+  description.transitions.push(Line {
+    from: "refunding",
+    event: "refund_started",
+    to: "refunding",
+    required: false,
+  })
+
+  flow = description.to_flow()
+  outcome = play(flow, seed, sent => described_state(description, sent))
+  expect outcome.exchanges.size <= 400
+  expect_pass_with_every_pair(flow, outcome)
+}
