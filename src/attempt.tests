@@ -840,3 +840,112 @@ test "a realistic flow with optional lines takes at most 400 notices" (seed: u64
   expect outcome.exchanges.size <= 400
   expect_pass_with_every_pair(flow, outcome)
 }
+
+// Its other optional answers depend on all of an order's events, and may be wrong anywhere.
+test "no shop passes if an optional notice that it got right always spoils a later required move" (
+  length: Few,
+  arrows: List<Arrow>,
+  scripts: Scripts,
+  pattern: List<Few>,
+  seed: u64,
+) {
+  set_time_limit(120s)
+  flow = flow_with(chain_with_options(length, arrows), scenarios_of(scripts))
+  whole = describe(flow)
+  chain = whole.transitions.filter(it => it.required and it.from != it.to)
+  for harmful in whole.transitions.filter(it => not it.required) {
+    for spoiled in chain[chain.find_where(it => it.from == harmful.to) else chain.size..] {
+      var was_right = false, was_right_outside_replays = false
+      outcome = play_orders(flow, seed, order => {
+        sent = names(flow, order.sent())
+        taken = lines_taken(whole, sent)
+        line = taken[taken.size - 1]
+
+        // An optional move undoes the harm, so that only the required way shows it.
+        last_option =
+          taken.last_where(it => it == harmful or (not it.required and it.from != it.to))
+        if line == spoiled and last_option == harmful { return "lost" }
+        if not line.required and is_bugged(pattern, sent) { return "lost" }
+        if line == harmful { was_right = true }
+        if line == harmful and not order.is_replay { was_right_outside_replays = true }
+        line.to
+      })
+
+      // A replay can take a line that the shop has already failed twice, and that's been given up.
+      if was_right_outside_replays { expect outcome.attempt.verdict(flow, true) == :failed }
+      if not was_right { expect outcome.attempt.verdict(flow, true) == :passed }
+    }
+  }
+}
+
+// A plain model of the ticket's rule. It reads only lines, and knows nothing of how they're
+// steered.
+fn moves_from(whole: Description, state: Str) -> List<Line> {
+  whole.transitions.filter(it => it.required and it.from == state and it.to != state)
+}
+
+// The fewest required moves to a state that has none.
+fn distance_to_end(whole: Description, state: Name) -> Int? {
+  var states: List<Name> = [state]
+  for distance in 0..whole.states.size {
+    if states.any(it => moves_from(whole, it).is_empty()) { return distance }
+    states = states.flat_map(it => moves_from(whole, it).map(move => move.to))
+  }
+
+  none
+}
+
+fn is_followed_up(whole: Description, option: Line, taken: [Line]) -> Bool {
+  distance = distance_to_end(whole, option.to)
+  count = distance else 1
+  List.filled_by(taken.size, at => at).any(at => {
+    moves = taken[at + 1..].filter(it => it.from != it.to)
+    taken[at] == option
+      and moves.size >= count
+      and moves[..count].all(it => it.required)
+      and (distance is none or moves_from(whole, moves[count - 1].to).is_empty())
+  })
+}
+
+fn has_way_to(whole: Description, state: Name, blocked: [Line]) -> Bool {
+  var states: List<Name> = [whole.initial]
+  for _ in whole.states {
+    for line in whole.transitions {
+      if states.has(line.from) and not blocked.has(line) { states.push_unique(line.to) }
+    }
+  }
+
+  states.has(state)
+}
+
+test "a pass follows up each optional line that was right, unless it or every way to it failed twice" (
+  arrows: List<Arrow>,
+  scripts: Scripts,
+  pattern: List<Few>,
+  seed: u64,
+) {
+  flow = flow_with(description_of(arrows), scenarios_of(scripts))
+  whole = describe(flow)
+  var count = 0, right = List<Line>(), wrong = List<Line>(), ground = List<List<Line>>()
+  outcome = play_orders(flow, seed, order => {
+    count += 1
+    taken = lines_taken(whole, names(flow, order.sent()))
+    line = taken[taken.size - 1]
+    if not line.required and not pattern.is_empty() and pattern[count % pattern.size] == 0 {
+      if order.covers_new_ground() { wrong.push(line) }
+      return "lost"
+    }
+
+    right.push_unique(line)
+    if order.covers_new_ground() { ground.push(taken) }
+    line.to
+  })
+
+  expect outcome.attempt.verdict(flow, true) == :passed
+  blocked = wrong.filter(line => wrong.count(it => it == line) >= 2)
+  for option in right.filter(it => not it.required and not moves_from(whole, it.to).is_empty()) {
+    expect ground.any(taken => is_followed_up(whole, option, taken))
+      or blocked.has(option)
+      or not has_way_to(whole, option.from, blocked)
+  }
+}
