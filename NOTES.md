@@ -32,6 +32,8 @@
 17. A scenario that got 201 is never lost, and a flow never has more than 100, or two with one name.
 18. Right or excused answers in a scenario or retest never take the place of anything that an attempt
     would otherwise have to test.
+19. A shop never passes if an optional notice that it gets right always spoils a move on the only
+    required way from there to an end, whatever its scenarios and retests.
 
 ## Other rules
 - A pair of a state and an event that staff don't list leaves the order as it is. It's required, unless
@@ -58,6 +60,11 @@
   orders have to fail on it twice. A pair isn't tested once its second transition has failed.
 - Orders that cover new ground take no notice of a wrong optional answer in a scenario, a retest or any
   replay. They still test that transition, go through it, and have to fail on it twice.
+- An optional transition is followed up if the shop got it right in any order, even a sequence or a
+  replay. It's given up once orders that cover new ground have failed twice on it, or on some transition
+  of every way to it. Rule 19 doesn't apply then, or to an attempt that was started before it.
+- An attempt follows nothing more up once a required transition has failed, so harm that only a
+  follow-up would show waits for a later attempt.
 - Ground that a running attempt had counted before there was rule 18 isn't sent again.
 - A sequence's failure is shortened before the next sequence is sent.
 - Only the failures that an attempt reports are retested, and not the longer ones that they replaced.

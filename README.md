@@ -79,6 +79,11 @@ api $root /flows/$flow/scenarios '{"name":"paid twice","events":["settle","settl
   nearest final state, if there is one, so that hidden harm such as a double booking can show. A wrong
   answer ends the order.
 - **Required transitions are tested first,** in orders that take no optional one.
+- **An optional transition that the shop gets right is followed up,** if it ends in a state with a
+  required move. An order takes it, and goes on by required moves alone to the nearest state that has
+  none, or makes just one if there's no such state. Ignored notices may come between. If a wrong optional
+  answer ends that order, another tries again, until the shop has twice failed that transition or every
+  way to it. **Where there are several required ways on, just one is tried.**
 - **Replays remove a run of events, the longest first,** and end on the transition that failed. A
   failure is `fully_shortened` only once every such replay has been sent, up to its end or its first
   wrong answer, and none gave a shorter failure on that transition. Removing two separate runs at once,
@@ -112,7 +117,9 @@ retested.
   ignored notice undoes.
 - Harm that spares the next move and shows later. An order goes on to a final state by just one way,
   and a sequence's order stops at its last event.
-- A pair with an optional transition in it or before it.
+- A pair with an optional transition in it or before it, apart from that transition's follow-up. So harm
+  from an optional notice can pass if it spares the one required way on that's tried, or if the notice
+  leaves the order in a state with no required move.
 - The same notice id sent twice, and bugs that need several orders at once or a delay.
 
 An attempt that was started before pairs were required is judged by its transitions alone. One that was

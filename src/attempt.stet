@@ -142,10 +142,12 @@ pub fn Attempt.answer(edit self, flow: Flow, listed: [Sequence], reported: Name)
       @coverage.note_pairs(pairs.completed_by(flow, order.sent()))
     }
 
+    @coverage.owe_follow_up(flow, order.sent())
     if order.sent_count < order.events.size {
       @order = Order { ..order, sent_count: order.sent_count + 1 }
     } else {
       if order.is_sequence { @outcomes.push(:correct) }
+      if order.covers_new_ground() { @coverage.note_follow_ups(flow, order.events) }
       @open_next_order(flow, listed)
     }
 

@@ -196,6 +196,7 @@ test "every order covers new ground or replays a failure with events removed, un
     expect opened.is_replay or flow.transitions().any(it => {
       attempt.coverage.mark(it) != covered.mark(it)
         or (covered.needs_test(it) and not attempt.coverage.needs_test(it))
+        or (covered.owed.has(it) and not attempt.coverage.owed.has(it))
         or attempt.coverage.missing_pairs(flow, it).size < covered.missing_pairs(flow, it).size
     })
   }

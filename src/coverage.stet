@@ -1,6 +1,7 @@
 // How a shop has answered each transition, and each pair of notices, in one attempt.
 import server/store
 import ./flow { EventId, Flow, StateId, Transition }
+import ./follow_ups
 import ./pairs { Pair }
 
 pub type Mark =
@@ -24,6 +25,11 @@ pub type Coverage {
 
   // The transitions that are marked correct or were excused, but only by sequences and replays.
   provisional: Set<Transition> = Set(),
+
+  // The optional transitions that still have to be followed up. Each has the events, ending with
+  // its own, that the shop first got it right in.
+  pub readonly owed: Map<Transition, List<EventId>> = Map(),
+  followed_up: Set<Transition> = Set(),
 }
 
 pub Coverage is store.Row
@@ -37,13 +43,17 @@ pub fn Coverage.new() -> Coverage {
 
 // Nothing is covered, and nothing is excused.
 pub fn Coverage.is_empty(self) -> Bool {
-  @marks.is_empty() and @partners.is_empty() and @needs_pairs
+  @marks.is_empty() and @partners.is_empty() and @followed_up.is_empty() and @needs_pairs
 }
 
 pub fn Coverage.mark(self, transition: Transition) -> Mark { @marks.get(transition) else :untested }
 
 pub fn Coverage.has_failed(self, transition: Transition) -> Bool {
   @mark(transition) is :wrong | :impassable | :wrong_in_sequence
+}
+
+pub fn Coverage.has_failed_required(self, flow: Flow) -> Bool {
+  flow.required.any(it => @has_failed(it))
 }
 
 pub fn Coverage.differs_only_at(self, other: Coverage, transition: Transition) -> Bool {
@@ -187,6 +197,27 @@ pub fn Coverage.missing_pairs_from(self, flow: Flow, state: StateId) -> List<Pai
   }
 
   missing
+}
+
+// For a right answer to the last of these events, in any order. An attempt that's bound to fail
+// follows nothing up.
+pub fn Coverage.owe_follow_up(edit self, flow: Flow, sent: [EventId]) {
+  transition = flow.last_transition(sent)
+  if @owed.has(transition) or @followed_up.has(transition) { return }
+  if follow_ups.is_needed(flow, transition) and not @has_failed_required(flow) {
+    @owed[transition] = sent
+  }
+}
+
+// For an order that covered new ground, and that the shop got right to its end.
+pub fn Coverage.note_follow_ups(edit self, flow: Flow, events: [EventId]) {
+  taken = flow.transitions_taken(events)
+  for at, transition in taken {
+    if @owed.has(transition) and follow_ups.is_made_by(flow, transition, taken[at + 1..]) {
+      _ = @owed.swap_remove(transition)
+      @followed_up.add(transition)
+    }
+  }
 }
 
 pub fn Coverage.meets_requirements(self, flow: Flow) -> Bool {

@@ -1,8 +1,9 @@
 // Chooses the events for a new order, so that each one tests a new transition or pair, is on a
-// shortest way to one, or takes the order on to its end.
+// way to one, follows an optional transition up, or takes the order on to its end.
 import random { Rng }
 import ./coverage { Coverage }
 import ./flow { EventId, Flow, StateId, Transition }
+import ./follow_ups
 import ./pairs { Pair }
 
 // How far an order looks for more to test after it has begun to. Longer orders are more
@@ -34,7 +35,7 @@ fn Scope.is_final(self, flow: Flow, state: StateId) -> Bool {
   not flow.transitions_from(state).any(it => flow.is_move(it) and @has(flow, it))
 }
 
-// Returns none if no untested transition or pair can be reached.
+// Returns none if no untested transition, pair or follow-up can be reached.
 //
 // Required transitions are tested first, in orders of their own. A wrong answer on an optional one
 // would end the order without failing the shop, and so hide the harm of the notices before it.
@@ -45,6 +46,9 @@ pub fn plan_order(flow: Flow, coverage: Coverage, edit rng: Rng) -> List<EventId
     return complete_order(flow, coverage, :required, leg, edit rng)
   }
 
+  // Follow-ups come before the orders that could make the ways to them impassable.
+  if follow_up(flow, coverage) is some(events) { return events }
+
   if first_leg(flow, coverage, edit rng) is some(leg) {
     return complete_order(flow, coverage, :all, leg, edit rng)
   }
@@ -54,6 +58,25 @@ pub fn plan_order(flow: Flow, coverage: Coverage, edit rng: Rng) -> List<EventId
   leg = try leg_to_pairs(flow, coverage, [], edit rng, it => coverage.leads_to_pairs(flow, it))
 
   complete_order(flow, coverage, :required, leg, edit rng)
+}
+
+// An order that takes an owed transition, and then only required moves. It goes the way that the
+// shop got right, unless that's impassable by now. The longest goes first, since it may follow up
+// others that lie along it.
+fn follow_up(flow: Flow, coverage: Coverage) -> List<EventId>? {
+  if coverage.owed.is_empty() or coverage.has_failed_required(flow) { return none }
+  routes = flow.routes_from(flow.initial, it => coverage.mark(it) is not :impassable)
+  var longest: List<EventId>? = none
+  for transition, known in coverage.owed {
+    if coverage.mark(transition) is :impassable { continue }
+    route = routes.get(transition.from) else continue
+    is_open = flow.transitions_taken(known).all(it => coverage.mark(it) is not :impassable)
+    way = if is_open { known } else { route + [transition.event] }
+    if way.size > (longest?.size else 0) { longest = way }
+  }
+
+  chosen = try longest
+  chosen + follow_ups.way_on(flow, flow.last_transition(chosen))
 }
 
 fn complete_order(
