@@ -196,6 +196,12 @@ A transition's **mark** is its result so far in an attempt: untested, correct or
 - **No pair is left to luck** (pairs.stet, attempt.stet). A new attempt starts with no pair covered. It
   covers one only by a right answer to its second notice, in an order that has taken only required
   transitions. So a shop that always gets some pair wrong never passes a new attempt.
+- **An optional transition is followed up** (attempt.stet, follow_ups.stet). Say that a shop gets one
+  right, and it ends in a state with a required move. The shop then passes a new attempt only by getting
+  a whole order right that isn't a sequence or a replay, takes that transition, and goes on by required
+  moves to a state that has none. If they lead to no such state, one move is enough. The exception is a
+  shop that has more than once got that transition wrong, or some transition of every way to it. That the
+  state is the nearest is only tested.
 - **A pass needs every sequence** (attempt.stet, records.stet). An attempt's sequences are its retests
   and then all the scenarios that its flow had as it started. Each in turn gets an order with just its
   events, and its result comes from the answer that ends that order. An attempt passes only if each is

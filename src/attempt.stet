@@ -7,6 +7,7 @@ import random
 import server/store
 import ./coverage { Coverage }
 import ./flow { EventId, Flow, Name, Transition }
+import ./follow_ups
 import ./pairs { Pair }
 import ./sequences { Mistake, Outcome, Sequence }
 import ./shortening { Shortener }
@@ -48,6 +49,7 @@ pub fn Attempt.start(flow: Flow, listed: [Sequence], seed: u64) -> Attempt {
   // No answer carries over from an earlier attempt.
   claim every transition: Transition { result.coverage.mark(transition) is :untested }
   claim result.coverage.needs_pairs and every pair: Pair { not result.coverage.has_pair(pair) }
+  claim result.coverage.followed_up.is_empty()
   claim if result.order is some(order) { order.sent_count == 1 }
   claim result.is_open_or_done(flow)
   claim result.sequence_count == listed.size and result.outcomes.is_empty()
@@ -99,6 +101,10 @@ pub fn Attempt.answer(edit self, flow: Flow, listed: [Sequence], reported: Name)
     every it: Transition {
       if (old @coverage).needs_test(it) { @coverage.needs_test(it) }
     }
+  }
+
+  claim if old @order is some(asked) {
+    is_followed_up_fairly(old @coverage, @coverage, flow, asked, result is none)
   }
 
   // Only an order that's to cover new ground can block the way to it.
@@ -220,6 +226,30 @@ pub spec fn is_paired_fairly(
   after.needs_pairs == before.needs_pairs and every it: Pair {
     after.has_pair(it) == before.has_pair(it)
       or (after.has_pair(it) and is_correct and it.ends(flow, asked.sent()))
+  }
+}
+
+// A right answer on an optional transition is owed a follow-up, unless the attempt is bound to
+// fail. Only the last right answer of an order that covers new ground pays that.
+spec fn is_followed_up_fairly(
+  before: Coverage,
+  after: Coverage,
+  flow: Flow,
+  asked: Order,
+  is_correct: Bool,
+) -> Bool {
+  transition = flow.last_transition(asked.sent())
+  is_owed = is_correct
+    and not flow.required.has(transition)
+    and follow_ups.has_required_move(flow, flow.target(transition))
+    and every it in flow.required { not before.has_failed(it) }
+  may_pay = is_correct and asked.covers_new_ground() and asked.sent_count == asked.events.size
+
+  (not is_owed or after.has_taken_up(transition)) and every it: Transition {
+    (after.has_taken_up(it) or not before.has_taken_up(it))
+      and if after.followed_up.has(it) and not before.followed_up.has(it) {
+        may_pay and follow_ups.is_among(flow, it, flow.transitions_taken(asked.events))
+      }
   }
 }
 
@@ -430,6 +460,55 @@ pub fn never_passes_by_sequences(
   proof_only(
     (had_transition or not flow.required.has(transition))
       and (had_pair or not pair.ends(flow, example))
+  )
+}
+
+// A shop that got an optional transition right passes only by getting a whole order right that
+// follows it up, unless it has failed that transition, or every way to it. Nothing calls this.
+pub fn never_passes_without_a_follow_up(
+  flow: Flow,
+  listed: [Sequence],
+  seed: u64,
+  option: Transition,
+  answers: [Name],
+) -> ProofOnly<Bool> {
+  claim if not flow.required.has(option)
+      and follow_ups.has_required_move(flow, flow.target(option)) {
+    result
+  }
+
+  spec is_needed =
+    not flow.required.has(option) and follow_ups.has_required_move(flow, flow.target(option))
+  var attempt = Attempt.start(flow, listed, seed)
+  spec var was_right = false
+  spec var was_followed_up = false
+  for reported in answers {
+    invariant attempt.is_open_or_done(flow)
+    invariant was_followed_up or not attempt.coverage.followed_up.has(option)
+    invariant if is_needed and was_right {
+      attempt.coverage.has_taken_up(option)
+        or any it in flow.required { attempt.coverage.has_failed(it) }
+    }
+
+    asked = copy attempt.order else break
+    taken = flow.transitions_taken(asked.events)
+    spec is_right = flow.states.get(u8(flow.walk(asked.sent()))) == reported
+    spec was_right = was_right or (is_right and flow.last_transition(asked.sent()) == option)
+    spec was_followed_up = was_followed_up
+      or (is_right
+        and asked.sent_count == asked.events.size
+        and not asked.is_sequence
+        and not asked.is_replay
+        and follow_ups.is_among(flow, option, taken))
+    _ = attempt.answer(flow, listed, reported)
+  }
+
+  verdict = attempt.verdict(flow, true)
+  proof_only(
+    verdict is not :passed
+      or not was_right
+      or was_followed_up
+      or attempt.coverage.is_cut_off(flow, option)
   )
 }
 

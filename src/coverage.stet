@@ -29,7 +29,7 @@ pub type Coverage {
   // The optional transitions that still have to be followed up. Each has the events, ending with
   // its own, that the shop first got it right in.
   pub readonly owed: Map<Transition, List<EventId>> = Map(),
-  followed_up: Set<Transition> = Set(),
+  pub readonly followed_up: Set<Transition> = Set(),
 }
 
 pub Coverage is store.Row
@@ -37,6 +37,7 @@ pub Coverage is store.Row
 pub fn Coverage.new() -> Coverage {
   claim every transition: Transition { result.mark(transition) is :untested }
   claim result.needs_pairs and every pair: Pair { not result.has_pair(pair) }
+  claim result.followed_up.is_empty()
 
   Coverage { needs_pairs: true }
 }
@@ -199,11 +200,15 @@ pub fn Coverage.missing_pairs_from(self, flow: Flow, state: StateId) -> List<Pai
   missing
 }
 
+pub fn Coverage.has_taken_up(self, transition: Transition) -> Bool {
+  @owed.has(transition) or @followed_up.has(transition)
+}
+
 // For a right answer to the last of these events, in any order. An attempt that's bound to fail
 // follows nothing up.
 pub fn Coverage.owe_follow_up(edit self, flow: Flow, sent: [EventId]) {
   transition = flow.last_transition(sent)
-  if @owed.has(transition) or @followed_up.has(transition) { return }
+  if @has_taken_up(transition) { return }
   if follow_ups.is_needed(flow, transition) and not @has_failed_required(flow) {
     @owed[transition] = sent
   }
@@ -211,6 +216,14 @@ pub fn Coverage.owe_follow_up(edit self, flow: Flow, sent: [EventId]) {
 
 // For an order that covered new ground, and that the shop got right to its end.
 pub fn Coverage.note_follow_ups(edit self, flow: Flow, events: [EventId]) {
+  claim every it: Transition {
+    if @followed_up.has(it) and not (old @followed_up).has(it) {
+      follow_ups.is_among(flow, it, flow.transitions_taken(events))
+    }
+  }
+
+  claim every it: Transition { if (old self).has_taken_up(it) { @has_taken_up(it) } }
+
   taken = flow.transitions_taken(events)
   for at, transition in taken {
     if @owed.has(transition) and follow_ups.is_made_by(flow, transition, taken[at + 1..]) {
@@ -235,6 +248,18 @@ pub fn Coverage.leads_to_pairs(self, flow: Flow, transition: Transition) -> Bool
 
 pub spec fn Coverage.is_exhausted(self, flow: Flow) -> Bool {
   @has_no_transition_left(flow) and @has_no_pair_left(flow, step => @leads_to_pairs(flow, step))
+    and @has_no_follow_up_left(flow)
+}
+
+// This transition is impassable, or one is on every way to it.
+pub spec fn Coverage.is_cut_off(self, flow: Flow, transition: Transition) -> Bool {
+  @mark(transition) is :impassable
+    or not flow.can_reach(transition.from, step => @mark(step) is not :impassable)
+}
+
+pub spec fn Coverage.has_no_follow_up_left(self, flow: Flow) -> Bool {
+  (any it in flow.required { @has_failed(it) })
+    or every it: Transition { if @owed.has(it) { @is_cut_off(flow, it) } }
 }
 
 // Every pair within reach has been covered, unless its second transition has failed.

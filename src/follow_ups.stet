@@ -6,15 +6,62 @@ fn required_moves(flow: Flow, state: StateId) -> List<Transition> {
   flow.transitions_from(state).filter(it => flow.is_move(it) and flow.required.has(it))
 }
 
-fn is_end(flow: Flow, state: StateId) -> Bool { required_moves(flow, state).is_empty() }
+pub spec fn has_required_move(flow: Flow, state: StateId) -> Bool {
+  any it: Transition {
+    it.from == state
+      and flow.has_event(it.event)
+      and flow.required.has(it)
+      and flow.target(it) != state
+  }
+}
+
+spec fn leads_to_no_end(flow: Flow, start: StateId) -> Bool {
+  every route: List<EventId> {
+    if flow.follow(start, route, it => flow.required.has(it)) is some(state) {
+      has_required_move(flow, state)
+    }
+  }
+}
+
+// These transitions make a move, and none but required ones, until they come to a state that has no
+// required move. If there's no way to such a state from `start`, any move will do.
+pub spec fn goes_on_to_an_end(flow: Flow, start: StateId, later: [Transition]) -> Bool {
+  any last in 0..later.size {
+    flow.is_move(later[last])
+      and (every at in 0..=last { flow.required.has(later[at]) or not flow.is_move(later[at]) })
+      and (not has_required_move(flow, flow.target(later[last])) or leads_to_no_end(flow, start))
+  }
+}
+
+// An order that takes these transitions follows that one up.
+pub spec fn is_among(flow: Flow, transition: Transition, taken: [Transition]) -> Bool {
+  any at in 0..taken.size {
+    taken[at] == transition and goes_on_to_an_end(flow, flow.target(transition), taken[at + 1..])
+  }
+}
+
+fn is_end(flow: Flow, state: StateId) -> Bool {
+  claim result == not has_required_move(flow, state)
+
+  required_moves(flow, state).is_empty()
+}
 
 pub fn is_needed(flow: Flow, transition: Transition) -> Bool {
   not flow.required.has(transition) and not is_end(flow, flow.target(transition))
 }
 
 fn way_to_nearest_end(flow: Flow, start: StateId) -> List<EventId>? {
-  for state, route in flow.routes_from(start, it => flow.required.has(it)) {
+  claim if result is none { leads_to_no_end(flow, start) }
+
+  routes = flow.routes_from(start, it => flow.required.has(it))
+  for state, route in routes {
+    invariant every it, _ in routes { _rest.has(it) or has_required_move(flow, it) }
+
     if is_end(flow, state) { return route }
+  }
+
+  prove every route: List<EventId> {
+    if flow.follow(start, route, it => flow.required.has(it)) is some(state) { routes.has(state) }
   }
 
   none
@@ -28,6 +75,8 @@ pub fn way_on(flow: Flow, transition: Transition) -> List<EventId> {
 
 // Whether an order follows this transition up by going on with `later`.
 pub fn is_made_by(flow: Flow, transition: Transition, later: [Transition]) -> Bool {
+  claim if result { goes_on_to_an_end(flow, flow.target(transition), later) }
+
   shortest = way_to_nearest_end(flow, flow.target(transition))
   var move_count = 0
   for step in later {

@@ -64,19 +64,30 @@ pub fn plan_order(flow: Flow, coverage: Coverage, edit rng: Rng) -> List<EventId
 // shop got right, unless that's impassable by now. The longest goes first, since it may follow up
 // others that lie along it.
 fn follow_up(flow: Flow, coverage: Coverage) -> List<EventId>? {
+  claim if result is none { coverage.has_no_follow_up_left(flow) }
+
   if coverage.owed.is_empty() or coverage.has_failed_required(flow) { return none }
   routes = flow.routes_from(flow.initial, it => coverage.mark(it) is not :impassable)
-  var longest: List<EventId>? = none
+  prove every state: StateId {
+    if flow.can_reach(state, step => coverage.mark(step) is not :impassable) { routes.has(state) }
+  }
+
+  var ways = List<List<EventId>>()
   for transition, known in coverage.owed {
+    invariant every it: Transition {
+      if ways.is_empty() and coverage.owed.has(it) and not _rest.has(it) {
+        coverage.is_cut_off(flow, it)
+      }
+    }
+
     if coverage.mark(transition) is :impassable { continue }
     route = routes.get(transition.from) else continue
     is_open = flow.transitions_taken(known).all(it => coverage.mark(it) is not :impassable)
-    way = if is_open { known } else { route + [transition.event] }
-    if way.size > (longest?.size else 0) { longest = way }
+    ways.push(if is_open { known } else { route + [transition.event] })
   }
 
-  chosen = try longest
-  chosen + follow_ups.way_on(flow, flow.last_transition(chosen))
+  longest = try ways.max_by(it => it.size)
+  longest + follow_ups.way_on(flow, flow.last_transition(longest))
 }
 
 fn complete_order(
