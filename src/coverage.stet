@@ -222,7 +222,9 @@ pub fn Coverage.note_follow_ups(edit self, flow: Flow, events: [EventId]) {
     }
   }
 
-  claim every it: Transition { if (old self).has_taken_up(it) { @has_taken_up(it) } }
+  claim every it: Transition {
+    if (old self).has_taken_up(it) { @has_taken_up(it) }
+  }
 
   taken = flow.transitions_taken(events)
   for at, transition in taken {
@@ -247,7 +249,8 @@ pub fn Coverage.leads_to_pairs(self, flow: Flow, transition: Transition) -> Bool
 }
 
 pub spec fn Coverage.is_exhausted(self, flow: Flow) -> Bool {
-  @has_no_transition_left(flow) and @has_no_pair_left(flow, step => @leads_to_pairs(flow, step))
+  @has_no_transition_left(flow)
+    and @has_no_pair_left(flow, step => @leads_to_pairs(flow, step))
     and @has_no_follow_up_left(flow)
 }
 
@@ -258,8 +261,9 @@ pub spec fn Coverage.is_cut_off(self, flow: Flow, transition: Transition) -> Boo
 }
 
 pub spec fn Coverage.has_no_follow_up_left(self, flow: Flow) -> Bool {
-  (any it in flow.required { @has_failed(it) })
-    or every it: Transition { if @owed.has(it) { @is_cut_off(flow, it) } }
+  (any it in flow.required { @has_failed(it) }) or every it: Transition {
+    if @owed.has(it) { @is_cut_off(flow, it) }
+  }
 }
 
 // Every pair within reach has been covered, unless its second transition has failed.

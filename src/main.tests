@@ -743,7 +743,11 @@ test "a failure on an optional transition isn't retested, and can excuse a retes
 test "a retest that stops early doesn't hide harm that shows after it" {
   with_server(() => {
     (flow, ann) = (publish_with(slow_refund(), []), sign_up("ann"))
-    _ = play_by(ann, begin(ann, flow), sent => after_double_booking(slow_refund(), "start_refund", sent))
+    _ = play_by(
+      ann,
+      begin(ann, flow),
+      sent => after_double_booking(slow_refund(), "start_refund", sent),
+    )
 
     second = begin(ann, flow)
     _ = play_by(ann, second, sent => after_double_booking(slow_refund(), "finish_refund", sent))
@@ -755,6 +759,42 @@ test "a retest that stops early doesn't hide harm that shows after it" {
     expect failures.json_at("items.0.events")
       == `["settle","settle","start_refund","finish_refund"]`
     expect failures.json_at("items.0.fully_shortened") == "true"
+  })
+}
+
+test "a slip in a replay or an earlier scenario erases no retest, unless it reports the bug's state" {
+  (slip, comes_first) = each(("timeout", false), ("timeout", true), ("paid", false))
+  with_server(() => {
+    (short, long) = ("settle refund", "settle dispute deny refund")
+    var listed: List<WrittenScenario> = [scenario("denied", long)]
+    if comes_first { listed.insert(0, scenario("refunded", short)) }
+    (flow, ann) = (publish_with(small(), listed), sign_up("ann"))
+
+    first = begin(ann, flow)
+    var has_slipped = false
+    _ = play_by(ann, first, sent => {
+      if has_slipped or sent.join(" ") != short { return drops_refund_after_deny(sent) }
+      has_slipped = true
+      slip
+    })
+
+    failures = ann.get("{first}/failures")
+    expect failures.int_at("items.size") == 1 and failures.text_at("items.0.reported") == slip
+    expect failures.json_at("items.0.events") == `["settle","refund"]`
+    power_loss()
+    start([])
+
+    second = begin(ann, flow)
+    _ = play_by(ann, second, drops_refund_after_deny)
+    var lines: List<Text> = ["retest correct: {short}"]
+    if slip != "paid" { lines.push("retest wrong at 4: {long}") }
+    page = ann.get("{second}/sequences")
+    for at in 0..lines.size {
+      expect "/attempts/{page.text_at("items.{at}.attempt")}" == first
+    }
+
+    if comes_first { lines.push("scenario correct: {short}") }
+    expect sequence_lines(ann, second) == lines + ["scenario wrong at 4: {long}"]
   })
 }
 

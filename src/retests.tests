@@ -80,6 +80,37 @@ test "a shop that drops a second recall never passes once it has been caught" {
   }
 }
 
+test "a shop that slips as its second recall is shortened doesn't pass until it's mended" {
+  set_time_limit(120s)
+  description = realistic()
+  var world = World(description), is_caught = false, has_slipped = false
+  while not is_caught {
+    _ = world.play(world.begin(), 5000, sent => {
+      reported = drops_after(description, "recall_denied", "recall", sent)
+      if reported != described_state(description, sent) { is_caught = true }
+      is_moved =
+        reported == "disputed" and described_state(description, sent[..sent.size - 1]) == "paid"
+      if not is_caught or has_slipped or not is_moved { return reported }
+      has_slipped = true
+      "timeout"
+    })
+
+    expect world.attempt_ids.size < 50
+  }
+
+  expect has_slipped
+  for _ in 0..20 {
+    id = world.begin()
+    _ = world.play(id, 5000, sent => drops_after(description, "recall_denied", "recall", sent))
+    expect world.record(id).verdict() == :failed
+  }
+
+  mended = world.begin()
+  _ = world.play(mended, 5000, sent => described_state(description, sent))
+  expect world.record(mended).verdict() == :passed
+  expect world.retests(world.begin()).is_empty()
+}
+
 // ## Any history, against a plain model
 
 // An attempt: the positions of the answers that it gets wrong, and when it's abandoned.
