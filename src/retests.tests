@@ -3,7 +3,7 @@ import server/saved_state { Tx }
 import ./description { Description }
 import ./records { Answer, Record }
 import ./reports
-import ./samples { described_state, drops_after, realistic, scenario, small }
+import ./samples { described_state, drops_after, events_named, realistic, scenario, small }
 
 // Ann's dealings with one flow.
 type World { state: State, tx: Tx, attempt_ids: List<Text> = [] }
@@ -167,6 +167,42 @@ test "an attempt retests each required failure since the last pass, whichever pr
 
     expect world.attempt_ids.map(it => world.retests(it)) == taken_up
   }
+}
+
+// The model goes only by what the shop was sent and said.
+test "each wrong state on a required transition is retested, by the first of its shortest orders" (
+  tries: Tries,
+  states: List<Bool>,
+) {
+  description = small()
+  flow = description.to_flow()
+  var world = World(description), owed = List<(Text, Text)>(), slip_count = 0
+  for one in tries {
+    id = world.begin()
+    expect world.retests(id) == owed.sorted_by(it => sending_key(it.0))
+
+    var count = 0, shortest = Map<(Transition, Text), List<Text>>()
+    _ = world.play(id, one.limit else 5000, sent => {
+      count += 1
+      if not one.slips.any(it => it == count - 1) { return described_state(description, sent) }
+      slip_count += 1
+      reported: Text = if states.get(slip_count % 8) == true { "timeout" } else { "error" }
+      transition = flow.last_transition(events_named(flow, sent.join(" ")))
+      edit known = shortest.get_or_insert((transition, reported), sent)
+      if sent.size < known.size { known = sent }
+      reported
+    })
+
+    if world.record(id).verdict() is :passed { owed.clear() }
+    for (transition, _), sent in shortest {
+      events = sent.join(" ")
+      if flow.required.has(transition) and not owed.any(it => it.0 == events) {
+        owed.push((events, id))
+      }
+    }
+  }
+
+  expect world.retests(world.begin()) == owed.sorted_by(it => sending_key(it.0))
 }
 
 test "an attempt keeps the scenarios that it started with, whenever staff add one" (
