@@ -26,14 +26,16 @@
     change that.
 14. My shop passes only if, in its current attempt, every scenario and retest was sent to it as listed,
     and is `correct` or `excused`.
-15. Starting again never gets rid of a failure on a required transition. While my shop still answers
-    those events as it did then, it can't pass.
+15. Starting again never gets rid of a failure on a required transition. For each wrong state that my shop
+    reported there, the shortest order is retested. While it answers those events as it did then, it
+    can't pass.
 16. Only staff or an admin add a scenario, and a refused request changes nothing.
 17. A scenario that got 201 is never lost, and a flow never has more than 100, or two with one name.
 18. Right or excused answers in a scenario or retest never take the place of anything that an attempt
     would otherwise have to test.
 19. A shop never passes if an optional notice that it gets right always spoils a move on the only
     required way from there to an end, whatever its scenarios and retests.
+20. A failure's retest is never dropped for one in which the shop reported a different state.
 
 ## Other rules
 - A pair of a state and an event that staff don't list leaves the order as it is. It's required, unless
@@ -67,7 +69,8 @@
   follow-up would show waits for a later attempt.
 - Ground that a running attempt had counted before there was rule 18 isn't sent again.
 - A sequence's failure is shortened before the next sequence is sent.
-- Only the failures that an attempt reports are retested, and not the longer ones that they replaced.
+- An attempt that was started before rule 20 retests the failures that it reports, and only those other
+  wrong states that it has been given since.
 - A pass clears every retest, even one that it excused.
 - An attempt that was started before there were retests has none, and clears the earlier failures if it
   passes. Rule 15 doesn't apply to it.

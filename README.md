@@ -70,7 +70,10 @@ api $root /flows/$flow/scenarios '{"name":"paid twice","events":["settle","settl
 - **An attempt has the scenarios that its flow had as it started.** Adding one changes no attempt that's
   running or has ended, and takes away no pass. Scenarios can't be edited or removed.
 - **A retest is a failure on a required transition** from any of the shop's attempts at the flow since
-  its last pass, even an abandoned one. It's in every attempt until one passes.
+  its last pass, even an abandoned one. It's in every attempt until one passes. Each different wrong
+  state that the shop reported on a transition has one: the attempt's shortest order that got that answer,
+  or the earliest of those that tie, even if it was never the reported failure. **So a chance slip that
+  reports the same state as a bug can still replace that bug's retest,** if it comes in a shorter order.
 - **A sequence is `untested` until its order ends.** It's then `correct`, `wrong` if the wrong answer was
   on a required transition, or `excused` if that was optional. Its right and excused answers show in the
   coverage, but spare the shop nothing. The orders that follow cover new ground, as the next points say,
@@ -209,9 +212,10 @@ A transition's **mark** is its result so far in an attempt: untested, correct or
   stay untested.
 - **Starting again drops no reported failure on a required transition** (retests.stet, records.stet,
   attempt.stet). Unless the shop's last attempt at the flow passed, a new one retests those failures of
-  that attempt, and all of its retests. A shop can't pass while it gets a retest right up to its last
-  event, and that one wrong. But a shop that isn't mended may still pass in two ways. A failure that a
-  shorter one replaced isn't retested, even if the shorter was a chance slip. And a retest is excused if
+  that attempt, and all of its retests. It also retests the shortest failure for each other wrong state
+  that the shop reported on such a transition. A shop can't pass while it gets a retest right up to its
+  last event, and that one wrong. But a shop that isn't mended may still pass in two ways. A failure isn't
+  retested if a shorter one has the same wrong state, even by a chance slip. And a retest is excused if
   the shop first gets an optional transition in it wrong. Finding the failures of attempts further back,
   if they were saved before there were retests, is only tested.
 - **What's shown and sent is what's judged** (records.stet, attempt_routes.stet). A notice has the
@@ -241,6 +245,7 @@ A transition's **mark** is its result so far in an attempt: untested, correct or
 - An attempt changes only by one answer to its waiting notice. A wrong mark comes with its failure, and
   is never undone. Only a new attempt becomes the shop's current one.
 - A sequence gets one result, as its order ends. A shop's retests change only as it starts an attempt.
+- The failure that's kept for a wrong state gives way only to a shorter one with the same state.
 
 These checks can't see the shop's answer, so it's the proofs above that tie a mark to it. Two things are
 proved of a store that starts empty, and aren't checked on data that's loaded: that attempts end only

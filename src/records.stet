@@ -13,7 +13,7 @@ import ./flow { Flow, Name, Transition }
 import ./pairs { Pair }
 import ./retests
 import ./sequences { Retest, Sequence, are_listed }
-import ./state { SavedAttempt, State, failure_key }
+import ./state { SavedAttempt, State, failure_key, wrong_state_key }
 
 const max_attempts_per_flow = 10_000
 
@@ -118,6 +118,7 @@ pub fn start(edit state: State, edit tx: Tx, flow_id: Str, seed: u64) -> Text {
       and state.retests.row((flow_id, tx.user_id, last_pass))?.owner == tx.user_id
       and identical(state.flows, (old state).flows)
       and identical(state.failures, (old state).failures)
+      and identical(state.wrong_states, (old state).wrong_states)
   }
 
   // Starting again gets rid of no retest and no required failure, unless the last attempt passed.
@@ -208,6 +209,7 @@ pub fn take_answer(edit state: State, tx: Tx, id: Str, answer: Answer) -> Judgme
       and found.open_order() is some(asked)
       and found.notice_id(asked) == answer.notice)
   claim if succeeds { is_taken_fairly(old state, state, id, answer, result) }
+  claim if succeeds { keeps_wrong_state(old state, state, id, answer, result) }
   claim if succeeds { sends_its_sequences(state, id) }
   claim if succeeds and (old state).is_valid_at(id) { state.is_valid_at(id) }
   claim if succeeds { moves_one_attempt(old state, state, tx.user_id, id) }
@@ -218,7 +220,11 @@ pub fn take_answer(edit state: State, tx: Tx, id: Str, answer: Answer) -> Judgme
   listed = record.listed(state, access.writer_for(tx))
   failure = record.saved.attempt.answer(record.flow, listed, answer.state)
   state.attempts.put(id, Private(tx.user_id, record.saved))
-  if failure is some(found) { keep_if_shortest(edit state, tx, record, found) }
+  if failure is some(found) {
+    keep_if_shortest(edit state, tx, record, found)
+    keep_for_retest(edit state, tx, record, found)
+  }
+
   prove state.attempt(id) is some(now) and identical(now, record.saved)
   proof passes_by_the_stored_rows(state, record)
 
@@ -288,6 +294,33 @@ spec fn is_taken_fairly(
     }
 }
 
+// A wrong answer on a required transition is kept under the state that the shop sent, unless one as
+// short is there already. No other state's failure is touched.
+spec fn keeps_wrong_state(
+  before: State,
+  after: State,
+  id: Str,
+  answer: Answer,
+  judgment: Judgment,
+) -> Bool {
+  was = before.attempt(id) else return false
+  flow = before.flows.row(was.flow_id) else return false
+  asked = was.attempt.order else return false
+  transition = flow.last_transition(asked.sent())
+  failure = Failure { order_number: asked.number, events: asked.sent(), reported: answer.state }
+  if not judgment.correct
+      and flow.required.has(transition)
+      and failure.is_shorter_than(before.wrong_state(id, transition, answer.state)) {
+    after.wrong_state(id, transition, answer.state) == failure
+      and after.wrong_states.differs_only_at(
+        before.wrong_states,
+        wrong_state_key(id, transition, answer.state),
+      )
+  } else {
+    identical(after.wrong_states, before.wrong_states)
+  }
+}
+
 fn Record.order_waiting_on(self, notice_id: Str) -> Order {
   claim if succeeds {
     @is_current and @saved.attempt.order == result and @notice_id(result) == notice_id
@@ -308,9 +341,39 @@ fn keep_if_shortest(edit state: State, tx: Tx, record: Record, failure: Failure)
   }
 
   key = failure_key(record.id, record.flow.last_transition(failure.events))
-  known = state.failures.get(key).map(stored => {
+  if replaces(tx, failure, state.failures.get(key)) {
+    state.failures.put(key, Private(tx.user_id, failure))
+  }
+}
+
+// A shorter failure that reports another state may be a chance slip, so each state keeps its own.
+fn keep_for_retest(edit state: State, tx: Tx, record: Record, failure: Failure) {
+  spec asked = record.flow.last_transition(failure.events)
+  claim state.wrong_states.differs_only_at(
+    (old state).wrong_states,
+    wrong_state_key(record.id, asked, failure.reported),
+  )
+  claim if record.flow.required.has(asked)
+      and failure.is_shorter_than((old state).wrong_state(record.id, asked, failure.reported)) {
+    state.wrong_state(record.id, asked, failure.reported) == failure
+      and state.wrong_states.row(wrong_state_key(record.id, asked, failure.reported))?.owner
+        == tx.user_id
+  } else {
+    identical(state.wrong_states, (old state).wrong_states)
+  }
+
+  transition = record.flow.last_transition(failure.events)
+  if not record.flow.required.has(transition) { return }
+  key = wrong_state_key(record.id, transition, failure.reported)
+  if replaces(tx, failure, state.wrong_states.get(key)) {
+    state.wrong_states.put(key, Private(tx.user_id, failure))
+  }
+}
+
+fn replaces(tx: Tx, failure: Failure, row: Private<Failure>?) -> Bool {
+  known = row.map(stored => {
     access.writer_for(tx).open(stored) else panic("a failure has the same owner as its attempt")
   })
 
-  if failure.is_shorter_than(known) { state.failures.put(key, Private(tx.user_id, failure)) }
+  failure.is_shorter_than(known)
 }

@@ -1,7 +1,8 @@
 // A shop's failures on required transitions are sent to it again in each attempt, until one passes.
+import server/private_rows { Private }
 import server/saved_state { Tx }
 import ./access { Viewer }
-import ./attempt { Attempt }
+import ./attempt { Attempt, Failure }
 import ./flow { EventId, Flow, StateId, Transition }
 import ./sequences { Retest, has_retest }
 import ./state { SavedAttempt, State }
@@ -31,16 +32,30 @@ pub fn gather(state: State, tx: Tx, flow_id: Str, flow: Flow) -> Backlog {
     gather_from_old_attempts(state, shop, shop_id, flow_id, flow)
   }
 
-  found = earlier.retests + failures_of(state, shop, flow, id, last.number)
+  found = earlier.retests
+    + failures_of(state, shop, flow, id, last.number)
+    + other_states_of(state, shop, id, last.number)
   Backlog { last_pass: earlier.last_pass, retests: in_sending_order(found) }
 }
 
 // This has every retest of that attempt, and every failure that it has on a required transition.
+// Each wrong state has its own failure there, or the reported one if that has the same state.
 pub spec fn takes_up(retests: [Retest], state: State, flow: Flow, id: Str) -> Bool {
   (every it in state.retests_of(id) { has_retest(retests, it.events) })
     and every it in flow.required {
       if state.failure(id, it) is some(failure) { has_retest(retests, failure.events) }
     }
+    and has_other_states(retests, state, id)
+}
+
+spec fn has_other_states(retests: [Retest], state: State, id: Str) -> Bool {
+  every it: Transition {
+    every reported: Text {
+      if state.wrong_state(id, it, reported) is some(failure) {
+        has_retest(retests, failure.events) or state.failure(id, it)?.reported == reported
+      }
+    }
+  }
 }
 
 // Attempts that were saved before there were retests took up nothing, so each has to be read.
@@ -88,11 +103,42 @@ fn failures_of(state: State, shop: Viewer, flow: Flow, id: Str, number: Int) -> 
     }
 
     if not flow.required.has(Transition { from: StateId(from), event: EventId(event) }) { continue }
-    failure = shop.open(row) else panic("a failure has the same owner as its attempt")
+    failure = opened_failure(shop, row)
     retests.push(Retest { events: failure.events, attempt_id: id, attempt_number: number })
   }
 
   retests
+}
+
+// The failures with another state than the one that's reported on their transition. That one is the
+// shortest with its own state, even in an attempt that began before wrong states were kept.
+fn other_states_of(state: State, shop: Viewer, id: Str, number: Int) -> List<Retest> {
+  claim has_other_states(result, state, id)
+
+  var retests = List<Retest>()
+  rows = state.wrong_states.all().under(id).to_list()
+  for done, ((_, from, event, reported), row) in rows {
+    invariant every it in rows[..done] {
+      if access.inside(some(it.1)) is some(failure) {
+        has_retest(retests, failure.events)
+          or access.inside(state.failures.row((id, it.0.1, it.0.2)))?.reported == it.0.3
+      }
+    }
+
+    shortest = state.failures.get((id, from, event)) else panic("no wrong answer is lost")
+    if opened_failure(shop, shortest).reported == reported { continue }
+    retests.push(Retest {
+      events: opened_failure(shop, row).events,
+      attempt_id: id,
+      attempt_number: number,
+    })
+  }
+
+  retests
+}
+
+fn opened_failure(shop: Viewer, row: Private<Failure>) -> Failure {
+  shop.open(row) else panic("a failure has the same owner as its attempt")
 }
 
 // Shortest first, and then by the flow's order of events. Of those that are alike, the earliest

@@ -1,4 +1,3 @@
-import server/private_rows { Private }
 import server/saved_state { Tx }
 import ./description { Description }
 import ./records { Answer, Record }
@@ -203,6 +202,17 @@ test "each wrong state on a required transition is retested, by the first of its
   }
 
   expect world.retests(world.begin()) == owed.sorted_by(it => sending_key(it.0))
+}
+
+test "an attempt that began before wrong states were kept retests one failure for each" {
+  var description = small()
+  description.scenarios = [scenario("short", "refund"), scenario("long", "deny refund")]
+  var world = World(description)
+  id = world.begin()
+  _ = world.play(id, 1, _ => "error")
+  world.state.wrong_states.clear()
+  _ = world.play(id, 2, sent => if sent.size == 1 { "created" } else { "error" })
+  expect world.retests(world.begin()) == [("refund", id)]
 }
 
 test "an attempt keeps the scenarios that it started with, whenever staff add one" (

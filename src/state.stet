@@ -35,6 +35,12 @@ pub fn failure_key(attempt_id: Str, transition: Transition) -> FailureKey {
   (attempt_id, u8(transition.from), u8(transition.event))
 }
 
+pub type WrongStateKey = (Text, u8, u8, Text)
+
+pub fn wrong_state_key(attempt_id: Str, transition: Transition, reported: Str) -> WrongStateKey {
+  (attempt_id, u8(transition.from), u8(transition.event), reported)
+}
+
 pub data FailureIndexes { attempt_and_size: store.Index<(Text, Int)> }
 
 pub FailureIndexes is store.Indexes<FailureKey, Private<Failure>> {
@@ -55,6 +61,10 @@ pub type State {
   // The shortest failure on each transition, in each attempt.
   pub failures: store.Table<FailureKey, Private<Failure>, store.InMemory, FailureIndexes> =
     store.Table(),
+
+  // The shortest failure for each state that was wrongly reported on a required transition, in each
+  // attempt. These are only for retests.
+  pub wrong_states: store.Table<WrongStateKey, Private<Failure>> = store.Table(),
 
   // The ids of the members whom staff have admitted, whatever their roles are now.
   pub admitted: store.Table<Text, ()> = store.Table(),
@@ -121,6 +131,10 @@ pub spec fn State.failure(self, id: Str, transition: Transition) -> Failure? {
   access.inside(@failures.row((id, u8(transition.from), u8(transition.event))))
 }
 
+pub spec fn State.wrong_state(self, id: Str, transition: Transition, reported: Str) -> Failure? {
+  access.inside(@wrong_states.row((id, u8(transition.from), u8(transition.event), reported)))
+}
+
 // These are all the attempt's own for as long as it's current.
 pub spec fn State.retests_of(self, id: Str) -> List<Retest> {
   shop_id = @attempts.row(id)?.owner else return []
@@ -158,7 +172,7 @@ pub State is saved_state.Stored {
   // If a change breaks one of these, nothing is saved.
   fn rules(before: State, after: State, edit tx: Tx) {
     // A new table won't compile until it's listed here.
-    State { flows, attempts, current, failures, admitted, retests } = after
+    State { flows, attempts, current, failures, wrong_states, admitted, retests } = after
 
     by_staff = flows.all_changes(before.flows, (_, _, _) => tx.role >= Role.staff.rank)
     tx.guard_rule("only staff publish a flow", by_staff)
@@ -237,12 +251,10 @@ pub State is saved_state.Stored {
       tx.keeps_rule("a failure is a wrong answer to the notices just sent", really_failed)
     proved require kept_really_failed
 
-    only_shorter = failures.all_changes(before.failures, (_, old_row, new_row) => {
-      known = shop.open(old_row else return true) else return false
-      failure = shop.open(new_row else return false) else return false
-      failure.events.size < known.events.size
-    })
-
+    only_shorter = failures.all_changes(
+      before.failures,
+      (_, old_row, new_row) => gives_way_fairly(shop, old_row, new_row),
+    )
     kept_only_shorter = tx.keeps_rule("a failure gives way only to a shorter one", only_shorter)
     proved require kept_only_shorter
 
@@ -265,10 +277,41 @@ pub State is saved_state.Stored {
     kept_failure_counts = tx.keeps_rule("a failure's transition is marked wrong", failure_counts)
     proved require kept_failure_counts
 
+    state_is_real = wrong_states.all_changes(
+      before.wrong_states,
+      ((id, from, event, reported), _, new_row) => {
+        failure = shop.open(new_row else return false) else return false
+        failure.reported == reported and before.would_be_wrong(shop, (id, from, event), failure)
+      },
+    )
+
+    kept_state_is_real =
+      tx.keeps_rule("a wrong state is kept with the notices that just got it", state_is_real)
+    proved require kept_state_is_real
+
+    state_stays = wrong_states.all_changes(
+      before.wrong_states,
+      (_, old_row, new_row) => gives_way_fairly(shop, old_row, new_row),
+    )
+    kept_state_stays =
+      tx.keeps_rule("a wrong state's failure gives way only to a shorter one", state_stays)
+    proved require kept_state_stays
+
     if not tx.skips_proof {
       proved require if before.is_valid() { after.is_valid() }
     }
   }
+}
+
+// Whether a failure's row is new, or has become a shorter one.
+fn gives_way_fairly(
+  shop: access.Viewer,
+  old_row: Private<Failure>?,
+  new_row: Private<Failure>?,
+) -> Bool {
+  known = shop.open(old_row else return true) else return false
+  failure = shop.open(new_row else return false) else return false
+  failure.events.size < known.events.size
 }
 
 // Whether the failure has just the events that its attempt's open order has been sent, and a state

@@ -287,3 +287,33 @@ test "a failure gives way only to a shorter one" {
   expect broken_rule("ann", :developer, it => put_wrong_answer(edit it, real), as_short)
     == "a failure gives way only to a shorter one"
 }
+
+fn put_wrong_state(edit state: State, reported: Str, failure: Failure) {
+  key = wrong_state_key("second", payment().last_transition(real_failure().events), reported)
+  state.wrong_states.put(key, Private("ann", failure))
+}
+
+test "a wrong state is kept with the notices that just got it" {
+  real = real_failure()
+  expect broken_rule("ann", :developer, it => put_wrong_state(edit it, "paid", real)) is none
+
+  (reported, made_up) = each(
+    ("refunded", real),
+    ("created", Failure { ..real, reported: "created" }),
+    ("paid", Failure { ..real, events: real.events + real.events }),
+  )
+  expect broken_rule("ann", :developer, it => put_wrong_state(edit it, reported, made_up))
+    == "a wrong state is kept with the notices that just got it"
+}
+
+test "a wrong state's failure is never removed, and gives way only to a shorter one" {
+  real = real_failure()
+  var longer = sample_state(), as_short = sample_state()
+  put_wrong_state(edit longer, "paid", Failure { ..real, events: real.events + real.events })
+  put_wrong_state(edit as_short, "paid", Failure { ..real, order_number: 0 })
+  expect broken_rule("ann", :developer, it => put_wrong_state(edit it, "paid", real), copy longer)
+    is none
+  expect broken_rule("ann", :developer, it => put_wrong_state(edit it, "paid", real), as_short)
+    == "a wrong state's failure gives way only to a shorter one"
+  expect broken_rule("ann", :developer, it => it.wrong_states.clear(), longer) is not none
+}
