@@ -11,8 +11,8 @@ import ./description { Description, WrittenScenario }
 import ./flow { Name }
 import ./reports
 import ./samples {
-  after_double_booking, described_state, drops_after, payment_json, realistic, scenario,
-  slow_refund, small, three_scenarios,
+  after_double_booking, described_state, description_with, drops_after, payment_json, realistic,
+  scenario, slow_refund, small, three_scenarios,
 }
 import ./shops { Bug, state_reported }
 
@@ -946,6 +946,39 @@ test "an added scenario leaves a running attempt and a pass as they were" {
 
     expect sequence_lines(ann, begin(ann, flow)).size == 3
     expect sequence_lines(ann, attempt) == ["scenario correct: settle"]
+  })
+}
+
+// The count is the same wherever the attempt's tallies are shown.
+fn newer_scenarios(client: TestClient, flow: Str, attempt: Str) -> Int {
+  single = client.get(attempt)
+  history = client.get("{flow}/shops/{single.text_at("shop.id")}/attempts")
+  expect history.body.contains(single.body)
+  expect client.get("{flow}/shops").body.contains(single.body)
+    == (single.text_at("verdict") != "superseded")
+  single.int_at("newer_scenarios")
+}
+
+test "a reviewer sees how many scenarios a flow has gained since an attempt started" {
+  with_server(() => {
+    description = description_with(["created settle paid", "paid refund refunded"])
+    flow = publish_with(description, [scenario("first", "settle")])
+    (ann, bo, rae) = (sign_up("ann"), sign_up("bo"), appoint("rae", "reviewer"))
+    passed = begin(ann, flow)
+    _ = play_by(ann, passed, sent => described_state(description, sent))
+    running = begin(bo, flow)
+    expect [passed, running].map(it => newer_scenarios(rae, flow, it)) == [0, 0]
+
+    for name in ["second", "third"] { _ = add_scenario(log_in("root"), flow, name, "refund") }
+    power_loss()
+    start([])
+    expect [passed, running].map(it => newer_scenarios(rae, flow, it)) == [2, 2]
+    expect rae.get(passed).text_at("verdict") == "passed"
+
+    _ = play_by(bo, running, sent => described_state(description, sent))
+    expect rae.get(running).text_at("verdict") == "passed"
+    expect sequence_lines(rae, running) == ["scenario correct: settle"]
+    expect [begin(bo, flow), running].map(it => newer_scenarios(bo, flow, it)) == [0, 2]
   })
 }
 
