@@ -1,9 +1,7 @@
 # Notes
 
 ## Open questions about the spec
-- Should an added scenario reach the attempts that had already started? The ticket doesn't say, and
-  rule 7 forbids it, so it doesn't. A shop that has passed stays passed, and one that's running can pass
-  without it. Its next attempt is sent the scenario.
+None.
 
 ## Rules that must always hold
 1. My shop passes only when it has answered every required transition correctly in its current

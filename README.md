@@ -68,7 +68,8 @@ api $root /flows/$flow/scenarios '{"name":"paid twice","events":["settle","settl
   Retests go shortest first, with ties in the order of the flow's `events`, and then scenarios as listed.
   Replays may come between. A flow has up to 100 scenarios, with different names and 1 to 50 events.
 - **An attempt has the scenarios that its flow had as it started.** Adding one changes no attempt that's
-  running or has ended, and takes away no pass. Scenarios can't be edited or removed.
+  running or has ended, and takes away no pass. An attempt's `newer_scenarios` counts those that its flow
+  has gained since, so a reviewer can see that a pass lacks them. Scenarios can't be edited or removed.
 - **A retest is a failure on a required transition** from any of the shop's attempts at the flow since
   its last pass, even an abandoned one. It's in every attempt until one passes. Each different wrong
   state that the shop reported on a transition has one: the attempt's shortest order that got that answer,
@@ -151,7 +152,7 @@ of role leaves the setting as it is. Data from before admission existed opens wi
 | `POST /flows/:id/attempts` | Starts the caller's next attempt. A developer who isn't admitted gets 403 `not_admitted` |
 | `GET /attempts/:id/notice` | The waiting `notice`, and the `verdict` |
 | `POST /attempts/:id/answers` | Takes the `notice`'s id and the order's `state`. Any notice but the waiting one gets 409 `not_waiting` |
-| `GET /attempts/:id` | The verdict, and how many transitions are correct, wrong and untested. `sequences` counts their four results |
+| `GET /attempts/:id` | The verdict, and how many transitions are correct, wrong and untested. `sequences` counts their four results, and `newer_scenarios` the scenarios that its flow has gained since it started. The two lists of attempts show the same |
 | `GET /attempts/:id/coverage` | The result for each transition |
 | `GET /attempts/:id/failures` | The shortest failure on each transition, shortest first |
 | `GET /attempts/:id/sequences` | Each sequence's `kind`, `events` and `result`, in the order of sending. A scenario has its `name`, and a retest the earliest `attempt` that has its failure. One that's wrong or excused has its `order`, the state `reported`, and `at`, the place of that answer from 1 |
@@ -273,6 +274,6 @@ when they're done, and that the failure being shortened is the one that's saved.
   transition right, or every one wrong. For a shop that gets one wrong only sometimes, see REVIEWS.md.
 - That no order's or notice's id comes back later, and that attempts are shuffled afresh.
 - That notices, answers and added scenarios hold up through races, crashes and a failing disk.
-- The tallies, and which rows each list or report is made from. One test plays shops that slip at
+- The tallies, `newer_scenarios`, and which rows each list or report is made from. One test plays shops that slip at
   random, and compares the failures, the coverage and the verdict with what the shop itself saw.
 - That handlers look rows up for the real caller, and that no list gives away another shop's attempts.

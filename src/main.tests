@@ -935,11 +935,12 @@ test "an added scenario leaves a running attempt and a pass as they were" {
     flow = publish_with(slow_refund(), [scenario("m", "settle")])
     (ann, root) = (sign_up("ann"), log_in("root"))
     attempt = begin(ann, flow)
-    for name in ["while running", "after the pass"] {
+    for added, name in ["while running", "after the pass"] {
       paths = ["{attempt}/notice", "{attempt}/sequences", attempt]
       shown = paths.map(path => ann.get(path).body)
       expect add_scenario(root, flow, name, "start_refund").status() == 201
-      expect paths.map(path => ann.get(path).body) == shown
+      (was, now) = ("\"newer_scenarios\":{added}", "\"newer_scenarios\":{added + 1}")
+      expect paths.map(path => ann.get(path).body) == shown.map(it => it.replace(was, now))
       _ = play_by(ann, attempt, sent => described_state(slow_refund(), sent))
       expect ann.get(attempt).text_at("verdict") == "passed"
     }

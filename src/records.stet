@@ -66,9 +66,19 @@ pub fn Record.listed(self, state: State, viewer: Viewer) -> List<Sequence> {
   claim result.size == @saved.attempt.sequence_count
   claim if @is_from(state) and @is_current { lists_first(state.retests_of(@id), @flow, result) }
 
+  own = @own_retests(state, viewer)
+  sequences.list(own, @flow.scenarios[..@saved.attempt.sequence_count - own.size])
+}
+
+// How many scenarios the flow has gained since the attempt started.
+pub fn Record.newer_scenarios(self, state: State, viewer: Viewer) -> Int {
+  @flow.scenarios.size - (@saved.attempt.sequence_count - @own_retests(state, viewer).size)
+}
+
+fn Record.own_retests(self, state: State, viewer: Viewer) -> List<Retest> {
   var own = retests.stored(state, viewer, @shop_id, @saved)
   if not @is_current { own.retain(it => it.attempt_number < @saved.number) }
-  sequences.list(own, @flow.scenarios[..@saved.attempt.sequence_count - own.size])
+  own
 }
 
 // All of the retests are listed, and then the flow's first scenarios.

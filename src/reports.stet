@@ -36,9 +36,10 @@ pub data Summary is Json {
   required: Tally,
   optional: Tally,
   sequences: SequenceTally,
+  newer_scenarios: Int,
 }
 
-pub fn summary(record: Record, shop_name: Str) -> Summary {
+pub fn summary(record: Record, shop_name: Str, newer_scenarios: Int) -> Summary {
   claim result.id == record.id
     and result.shop.id == record.shop_id
     and result.verdict == record.verdict()
@@ -54,6 +55,7 @@ pub fn summary(record: Record, shop_name: Str) -> Summary {
     required: tally(record, flow.required.keys()),
     optional: tally(record, flow.transitions().filter(it => not flow.required.has(it))),
     sequences: sequence_tally(record.saved.attempt),
+    newer_scenarios,
   }
 }
 
