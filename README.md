@@ -109,12 +109,14 @@ scenarios and retests. Each pair came in an order that had taken only required t
 - Each move followed at once by the same event again, whether that's ignored or another move.
 
 A wrong answer in a pair counts against its own transition. A flow with ten states, ten events and 16
-moves takes about 200 notices, and the largest can take about 100,000. Shortening adds to that. At worst
-a failure never comes back, and after 49 ignored notices that takes about 1,200 replays.
+moves takes about 200 notices. One with 50 states and 50 events can take hundreds of thousands, and the
+service sets no limit. Where most events send an order back to the start, a correct shop took about
+165,000 with those lines required, and 246,000 with them optional. Shortening adds to that. At worst a
+failure never comes back, and after 49 ignored notices that takes about 1,200 replays.
 
-A pass leaves these out, unless a scenario or a retest has them. Each attempt shuffles its other notices
-afresh, so a shop with such a bug may pass before it's ever caught. Once caught, its shortest failure is
-retested.
+A pass leaves out the bugs below, unless a scenario or a retest has them. **Staff must write such
+scenarios.** Each attempt shuffles some of its notices, but more attempts can't be relied on to catch
+these. A shop that mishandles pending, settled, pending passed 50 attempts of 50.
 - A bug that needs three or more particular notices, or a particular way into a state.
 - Two ignored notices together, even the same one twice, and two moves by different events.
 - Harm from an ignored notice that shows only if the move comes straight after it, or that another
@@ -128,7 +130,8 @@ retested.
 
 An attempt that was started before pairs were required is judged by its transitions alone. One that was
 started before there were sequences has none, but its failures are retested in later attempts. One that
-had counted a sequence's ground, before that was sent again, keeps what it had counted.
+had counted a sequence's ground, before that was sent again, keeps what it had counted. One that was
+started before there were follow-ups needn't have them, or send again what it had excused.
 
 ## The API
 
@@ -162,7 +165,9 @@ of role leaves the setting as it is. Data from before admission existed opens wi
 
 A list has `items`. All but the coverage come in pages of at most `?limit=` (50, up to 200): pass
 `next` as `?from=` until it's null. To retry a write and get its first reply again, send an
-`Idempotency-Key` header.
+`Idempotency-Key` header. Keys last a day, and a member may have 100,000 at a time. After that, an answer
+or any other write with a new key gets 429 `too_many`, so a shop can reach the limit in one attempt at a
+large flow. An answer is safe to retry without a key, since a second one gets 409 `not_waiting`.
 
 ## What's proved, and what's tested
 
