@@ -189,10 +189,10 @@ A transition's **mark** is its result so far in an attempt: untested, correct or
   changes. A refusal changes nothing. No flow is published with over 100, or with two of one name.
 - **Adding one leaves attempts alone** (interference.stet). Each keeps its sequences and its verdict.
 - **A right or excused answer in a sequence spares the shop nothing** (attempt.stet). Each transition and
-  pair that had to be tested before that answer still has to be. So it is after a wrong optional answer
+  pair that had to be tested before that answer still has to be. The same goes for a wrong optional answer
   in a replay. A shop passes a new attempt only by getting each required transition and pair right in an
-  order that isn't a sequence. That those orders go on to a final state, and that right answers in a
-  sequence's replays spare nothing either, is only tested.
+  order that isn't a sequence. That those orders go on to a final state, even through an excused
+  transition, and that right answers in a sequence's replays spare nothing either, is only tested.
 - **A pass is earned** (records.stet, attempt.stet). A fetch, an answer's reply or `GET /attempts/:id`
   says `passed` exactly when the attempt is the shop's latest at that flow, it has ended, every required
   transition is marked correct, and every pair that it needs is covered. A new attempt starts with
@@ -264,21 +264,23 @@ when they're done, and that the failure being shortened is the one that's saved.
 - That the admission route sets what it was asked to, and that a change of role leaves that alone.
 - That a scenario's name and length are held to their limits, which refusal a faulty request gets, and
   that a flow shows its scenarios as they were saved.
-- That data from before pairs, admission and sequences opens, with its verdicts and waiting notices.
-- That retests are nothing but the failures since the last pass, each once, in order and with its
-  earliest attempt, and that a superseded attempt still lists its own. A plain model checks that.
+- That data from before pairs, admission, sequences and follow-ups opens, with its verdicts and waiting
+  notices.
+- That retests are nothing but each wrong state's shortest failure, from each attempt since the last pass,
+  each once, in order and with its earliest attempt, and that a superseded attempt still lists its own.
+  Plain models check that.
 - That a report gives each sequence its own kind, name and result.
 - That every attempt comes to an end, that orders are awkward and take short ways, and that the longest
   runs are removed first. Pretend shops with known bugs test that, with generated flows and random slips.
-- That attempts are short: at most 400 notices at one flow of ten states, ten events and 16 moves, or
-  450 with three short scenarios.
-- That each order is aimed at untested ground, or replays a real failure with events removed, in attempts
-  without sequences.
+- That attempts are short: at most 400 notices at one flow of ten states, ten events and 16 moves, with
+  or without a few optional lines, or 450 with three short scenarios.
+- That each order is aimed at untested ground or a follow-up, or replays a real failure with events
+  removed, in attempts without sequences.
 - That an optional transition can't hide harm to a required one, in flows with one required way through,
-  and that no scenario can, whether it takes one or stops early. The generated shops get every optional
-  transition right, or every one wrong. For a shop that gets one wrong only sometimes, see REVIEWS.md.
+  and that no scenario can, whether it takes one or stops early. The harm may come from a required notice
+  or an optional one. For an optional one, the generated shops also get some optional answers wrong.
 - That no order's or notice's id comes back later, and that attempts are shuffled afresh.
 - That notices, answers and added scenarios hold up through races, crashes and a failing disk.
-- The tallies, `newer_scenarios`, and which rows each list or report is made from. One test plays shops that slip at
-  random, and compares the failures, the coverage and the verdict with what the shop itself saw.
+- The tallies, `newer_scenarios`, and which rows each list or report is made from. One test plays shops
+  that slip at random, and compares the failures, the coverage and the verdict with what the shop saw.
 - That handlers look rows up for the real caller, and that no list gives away another shop's attempts.
