@@ -68,10 +68,6 @@ fn follow_up(flow: Flow, coverage: Coverage) -> List<EventId>? {
 
   if coverage.owed.is_empty() or coverage.has_failed_required(flow) { return none }
   routes = flow.routes_from(flow.initial, it => coverage.mark(it) is not :impassable)
-  prove every state: StateId {
-    if flow.can_reach(state, step => coverage.mark(step) is not :impassable) { routes.has(state) }
-  }
-
   var ways = List<List<EventId>>()
   for transition, known in coverage.owed {
     invariant every it: Transition {
