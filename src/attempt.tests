@@ -1,8 +1,9 @@
 import ./description { Description, Line, WrittenScenario, describe }
 import ./flow { StateId, Transition }
 import ./samples {
-  after_double_booking, described_state, description_with, drops_after, three_scenarios, payment,
-  realistic, scenario, slow_refund, small, transition_named,
+  after_double_booking, decline_loop_flow, described_state, description_with, drops_after,
+  one_step_refund, optional_disputes, scenario, ten_states, three_scenarios, transition_named,
+  two_step_refund,
 }
 import ./shops { Bug, state_reported }
 
@@ -38,12 +39,12 @@ fn play_orders(flow: Flow, seed: u64, shop: fn(Order) -> Text) -> Played {
   outcome
 }
 
-fn play_payment(bug: Bug, seed: u64) -> Played {
-  play(payment(), seed, sent => state_reported(bug, sent))
+fn play_decline_loop(bug: Bug, seed: u64) -> Played {
+  play(decline_loop_flow(), seed, sent => state_reported(bug, sent))
 }
 
 test "a correct shop covers every transition and passes, while its attempt is current" (seed: u64) {
-  (flow, outcome) = (payment(), play_payment(:no_bug, seed))
+  (flow, outcome) = (decline_loop_flow(), play_decline_loop(:no_bug, seed))
   expect flow.transitions().all(it => outcome.attempt.coverage.mark(it) is :correct)
   expect outcome.exchanges.size <= 40
   expect outcome.attempt.verdict(flow, true) == :passed
@@ -51,28 +52,30 @@ test "a correct shop covers every transition and passes, while its attempt is cu
 }
 
 test "one wrong transition fails a shop only if it's required" (seed: u64) {
-  expect play_payment(:refunds_early, seed).attempt.verdict(payment(), true) == :failed
-  expect play_payment(:ignores_disputes, seed).attempt.verdict(payment(), true) == :passed
+  expect play_decline_loop(:refunds_early, seed).attempt.verdict(decline_loop_flow(), true)
+    == :failed
+  expect play_decline_loop(:ignores_disputes, seed).attempt.verdict(decline_loop_flow(), true)
+    == :passed
 }
 
 test "a shop that books a repeat twice fails, whether or not it takes disputes" {
-  (flow, seed) = (payment(), u64(each(0..8)))
+  (flow, seed) = (decline_loop_flow(), u64(each(0..8)))
   without_disputes =
     play(flow, seed, sent => state_reported(:books_repeats, sent.filter(it => it != "dispute")))
   expect without_disputes.attempt.verdict(flow, true) == :failed
-  expect play_payment(:books_repeats, seed).attempt.verdict(flow, true) == :failed
+  expect play_decline_loop(:books_repeats, seed).attempt.verdict(flow, true) == :failed
 }
 
 test "an attempt ends even if the shop never leaves the first state" (seed: u64) {
-  outcome = play_payment(:always_crashes, seed)
-  expect outcome.attempt.verdict(payment(), true) == :failed
+  outcome = play_decline_loop(:always_crashes, seed)
+  expect outcome.attempt.verdict(decline_loop_flow(), true) == :failed
   expect outcome.failures.size == 5
 }
 
 test "a transition that only fails after other notices doesn't hide what lies beyond it" (
   seed: u64,
 ) {
-  (flow, outcome) = (payment(), play_payment(:declines_stick, seed))
+  (flow, outcome) = (decline_loop_flow(), play_decline_loop(:declines_stick, seed))
   expect outcome.attempt.coverage.has_failed(transition_named(flow, "created", "authorize"))
   expect flow.transitions().all(it => outcome.attempt.coverage.mark(it) is not :untested)
   expect outcome.attempt.verdict(flow, true) == :failed
@@ -81,7 +84,8 @@ test "a transition that only fails after other notices doesn't hide what lies be
 // ## Shortening
 
 fn shortest_failures(bug: Bug, seed: u64) -> List<Text> {
-  play_payment(bug, seed).failures.map((_, failure) => names(payment(), failure.events).join(" "))
+  play_decline_loop(bug, seed).failures
+    .map((_, failure) => names(decline_loop_flow(), failure.events).join(" "))
 }
 
 test "a failure is shortened to the events that it needs" (seed: u64) {
@@ -247,10 +251,6 @@ fn expect_harm_to_show(description: Description, length: Few, takes_options: Boo
 
 // ## Pairs of notices
 
-fn refundable_with(lines: [Str]) -> Description {
-  description_with(["created settle paid", "paid refund refunded"] + lines)
-}
-
 // Once an order has had a settlement while paid, this shop doesn't let `spoiled` move it.
 fn books_twice(description: Description, spoiled: Str, sent: [Text]) -> Text {
   is_spoiled = sent.last() == spoiled
@@ -279,21 +279,21 @@ fn expect_always_one_failure(flow: Flow, events: Str, reported: Str, shop: fn([T
 }
 
 test "a shop that books a repeat twice always fails, whichever way onward that spoils" {
-  (description, spoiled) = (refundable_with(["paid dispute disputed"]), each("refund", "dispute"))
+  (description, spoiled) = (one_step_refund(["paid dispute disputed"]), each("refund", "dispute"))
   expect_always_one_failure(description.to_flow(), "settle settle {spoiled}", "paid", sent => {
     books_twice(description, spoiled, sent)
   })
 }
 
 test "a shop that breaks on a second refund in a row always fails" {
-  description = refundable_with(["paid dispute disputed"])
+  description = one_step_refund(["paid dispute disputed"])
   expect_always_one_failure(description.to_flow(), "settle refund refund", "error", sent => {
     breaks_on_second_refund(description, sent)
   })
 }
 
 test "a move that has failed doesn't hide a bug in its repeat" (seed: u64) {
-  description = refundable_with(["paid dispute disputed"])
+  description = one_step_refund(["paid dispute disputed"])
   flow = description.to_flow()
   outcome = play(flow, seed, sent => {
     reported = books_twice(description, "refund", sent)
@@ -305,7 +305,7 @@ test "a move that has failed doesn't hide a bug in its repeat" (seed: u64) {
 }
 
 test "a shop may break on a repeat that's optional" (seed: u64) {
-  description = refundable_with(["paid dispute disputed", "refunded refund refunded optional"])
+  description = one_step_refund(["paid dispute disputed", "refunded refund refunded optional"])
   flow = description.to_flow()
   outcome = play(flow, seed, sent => breaks_on_second_refund(description, sent))
   expect outcome.attempt.verdict(flow, true) == :passed
@@ -314,8 +314,8 @@ test "a shop may break on a repeat that's optional" (seed: u64) {
 test "a shop may leave out an optional move, which doesn't excuse booking a repeat twice" (
   seed: u64,
 ) {
-  description = refundable_with(["paid dispute disputed optional"])
-  (flow, without_disputes) = (description.to_flow(), refundable_with([]))
+  description = one_step_refund(["paid dispute disputed optional"])
+  (flow, without_disputes) = (description.to_flow(), one_step_refund())
   sound = play(flow, seed, sent => described_state(without_disputes, sent))
   faulty = play(flow, seed, sent => books_twice(without_disputes, "refund", sent))
   expect sound.attempt.verdict(flow, true) == :passed
@@ -405,8 +405,8 @@ test "a shop that always gets one pair wrong fails, on the pair's second transit
   }
 }
 
-test "every pair of a realistic flow is covered within 400 notices" (seed: u64) {
-  description = realistic()
+test "every pair of a ten-state flow is covered within 400 notices" (seed: u64) {
+  description = ten_states()
   flow = description.to_flow()
   expect flow.required.size == 100 and pairs_to_cover(flow).size == 116 + 16
   outcome = play(flow, seed, sent => described_state(description, sent))
@@ -431,10 +431,10 @@ fn Played.orders(self) -> List<List<Text>> {
   orders
 }
 
-test "a realistic flow's scenarios come first, and the attempt takes at most 450 notices" (
+test "a ten-state flow's scenarios come first, and the attempt takes at most 450 notices" (
   seed: u64,
 ) {
-  (description, listed) = (realistic(), three_scenarios())
+  (description, listed) = (ten_states(), three_scenarios())
   flow = flow_with(description, listed)
   outcome = play(flow, seed, sent => described_state(description, sent))
   expect outcome.orders()[..3].map(it => it.join(" ")) == listed.map(it => it.events.join(" "))
@@ -443,7 +443,7 @@ test "a realistic flow's scenarios come first, and the attempt takes at most 450
 }
 
 test "a shop passes with 100 scenarios of 50 events" {
-  description = realistic()
+  description = ten_states()
   listed = List.filled_by(100, number => {
     events = List.filled_by(50, at => description.events[(number + at * (number / 10)) % 10])
     WrittenScenario { name: "{number}", events }
@@ -456,7 +456,7 @@ test "a shop passes with 100 scenarios of 50 events" {
 }
 
 test "a scenario always catches a shop that drops a second refund" {
-  description = realistic()
+  description = ten_states()
   flow = flow_with(description, three_scenarios())
   expect_always_one_failure(
     flow,
@@ -471,7 +471,7 @@ test "a scenario always catches a shop that drops a second refund" {
 test "wrong answers in scenarios leave nothing untested, even with one more slip there" (
   seed: u64,
 ) {
-  description = refundable_with([])
+  description = one_step_refund()
   flow = flow_with(description, [scenario("a", "refund settle"), scenario("b", "refund settle")])
   var slips_left = each(0, 1), count = 0
   outcome = play(flow, seed, sent => {
@@ -549,17 +549,17 @@ test "each scenario is sent in turn, up to its first wrong answer, and judged by
 // ## Testing a scenario's ground again
 
 test "a scenario that stops early doesn't hide harm that shows after it" {
-  flow = flow_with(slow_refund(), [scenario("twice", "settle settle start_refund")])
+  flow = flow_with(two_step_refund(), [scenario("twice", "settle settle start_refund")])
   expect_always_one_failure(flow, "settle settle start_refund finish_refund", "paid", sent => {
-    after_double_booking(slow_refund(), "finish_refund", sent)
+    after_double_booking(two_step_refund(), "finish_refund", sent)
   })
 
-  outcome = play(flow, 0, sent => after_double_booking(slow_refund(), "finish_refund", sent))
+  outcome = play(flow, 0, sent => after_double_booking(two_step_refund(), "finish_refund", sent))
   expect outcome.attempt.outcomes == [:correct]
 }
 
 test "a scenario's right answers show in the coverage at once" {
-  flow = flow_with(slow_refund(), [scenario("paid", "settle")])
+  flow = flow_with(two_step_refund(), [scenario("paid", "settle")])
   listed = sequences.list([], flow.scenarios)
   var attempt = Attempt.start(flow, listed, 0)
   expect attempt.answer(flow, listed, "paid") is none
@@ -567,17 +567,19 @@ test "a scenario's right answers show in the coverage at once" {
 }
 
 test "a scenario that covers every optional transition doesn't hide the harm of one" (seed: u64) {
-  flow = flow_with(small(), [scenario("all", "settle dispute settle refund dispute deny")])
-  outcome = play(flow, seed, sent => drops_after(small(), "deny", "refund", sent))
+  flow =
+    flow_with(optional_disputes(), [scenario("all", "settle dispute settle refund dispute deny")])
+  outcome = play(flow, seed, sent => drops_after(optional_disputes(), "deny", "refund", sent))
   expect outcome.attempt.outcomes == [:correct] and outcome.attempt.verdict(flow, true) == :failed
 }
 
 test "a failed scenario's replays don't hide a second bug" (seed: u64) {
-  flow =
-    flow_with(slow_refund(), [scenario("long", "finish_refund settle settle start_refund settle")])
+  flow = flow_with(two_step_refund(), [
+    scenario("long", "finish_refund settle settle start_refund settle"),
+  ])
   outcome = play(flow, seed, sent => {
     if sent.join(" ") == "finish_refund settle settle start_refund settle" { return "lost" }
-    after_double_booking(slow_refund(), "finish_refund", sent)
+    after_double_booking(two_step_refund(), "finish_refund", sent)
   })
 
   expect outcome.failures
@@ -640,7 +642,7 @@ test "an excused scenario doesn't hide harm that shows two moves later" (seed: u
 }
 
 test "a scenario's optional way into a state doesn't stand in for the required one" (seed: u64) {
-  description = refundable_with(["created cancel refunded optional"])
+  description = one_step_refund(["created cancel refunded optional"])
   flow = flow_with(description, [scenario("canceled", "cancel cancel settle")])
   outcome = play(flow, seed, sent => {
     taken = lines_taken(describe(flow), sent)
@@ -693,38 +695,31 @@ fn times_sent(description: Description, state: Str, event: Str, sent: [Text]) ->
 }
 
 fn drops_second_deny(has_deny_bug: Bool, sent: [Text]) -> Text {
-  if times_sent(small(), "disputed", "deny", sent) == 2 { return "disputed" }
+  if times_sent(optional_disputes(), "disputed", "deny", sent) == 2 { return "disputed" }
   if has_deny_bug {
-    drops_after(small(), "deny", "refund", sent)
+    drops_after(optional_disputes(), "deny", "refund", sent)
   } else {
-    described_state(small(), sent)
+    described_state(optional_disputes(), sent)
   }
 }
 
 test "a scenario that's excused at a second deny doesn't hide the harm of the first" {
-  flow = flow_with(small(), [scenario("twice", "settle dispute deny dispute deny")])
+  flow = flow_with(optional_disputes(), [scenario("twice", "settle dispute deny dispute deny")])
   outcome = play(flow, 0, sent => drops_second_deny(true, sent))
   expect outcome.attempt.outcomes is [:excused(Mistake { at: 5, .. })]
   expect_always_fails_on(flow, "settle dispute deny refund", sent => drops_second_deny(true, sent))
   expect_always_passes(flow, sent => drops_second_deny(false, sent))
 }
 
-fn slow_refund_with(lines: [Str]) -> Description {
-  required = [
-    "created settle paid",
-    "paid start_refund refunding",
-    "refunding finish_refund refunded",
-  ]
-  description_with(required + ["paid settle paid optional"] + lines)
-}
-
 fn books_twice_then_errs(sent: [Text]) -> Text {
-  if times_sent(slow_refund(), "paid", "settle", sent) == 2 { return "error" }
-  after_double_booking(slow_refund(), "finish_refund", sent)
+  if times_sent(two_step_refund(), "paid", "settle", sent) == 2 { return "error" }
+  after_double_booking(two_step_refund(), "finish_refund", sent)
 }
 
 test "a scenario that's excused at a third settlement doesn't hide a double booking" {
-  flow = flow_with(slow_refund_with([]), [scenario("thrice", "settle settle settle")])
+  flow = flow_with(two_step_refund(["paid settle paid optional"]), [
+    scenario("thrice", "settle settle settle"),
+  ])
   expect play(flow, 0, books_twice_then_errs).attempt.outcomes is [:excused(Mistake { at: 3, .. })]
   expect_always_fails_on(flow, "settle settle start_refund finish_refund", books_twice_then_errs)
 }
@@ -772,7 +767,7 @@ fn at_repeat_flow(
   takes_disputes: Bool,
   sent: [Text],
 ) -> Text {
-  description = refundable_with(lines)
+  description = one_step_refund(lines)
   if not takes_disputes and times_sent(description, "paid", "dispute", sent) > 0 { return "paid" }
   if has_double_booking {
     after_double_booking(description, "refund", sent)
@@ -785,7 +780,7 @@ test "an optional dispute doesn't hide the double booking of an optional repeat"
   takes_disputes = each(true, false)
   var lines: List<Str> = ["paid settle paid optional", "paid dispute disputed optional"]
   if not takes_disputes { lines.push("disputed deny paid optional") }
-  flow = refundable_with(lines).to_flow()
+  flow = one_step_refund(lines).to_flow()
   expect_always_fails_on(
     flow,
     "settle settle refund",
@@ -795,7 +790,8 @@ test "an optional dispute doesn't hide the double booking of an optional repeat"
 }
 
 test "an optional line further on doesn't hide a double booking, whether it's refused or taken" {
-  description = slow_refund_with([
+  description = two_step_refund([
+    "paid settle paid optional",
     each("refunding start_refund refunding optional", "refunding cancel cancelled optional"),
   ])
   is_refused = not description.events.has("cancel")
@@ -813,7 +809,7 @@ test "an optional line further on doesn't hide a double booking, whether it's re
 }
 
 test "an optional chargeback doesn't hide the harm of a deny" {
-  description = refundable_with([
+  description = one_step_refund([
     "paid dispute disputed optional",
     "disputed deny paid optional",
     "paid chargeback lost optional",
@@ -825,8 +821,8 @@ test "an optional chargeback doesn't hide the harm of a deny" {
   )
 }
 
-test "a realistic flow with optional lines takes at most 400 notices" (seed: u64) {
-  var description = realistic()
+test "a ten-state flow with optional lines takes at most 400 notices" (seed: u64) {
+  var description = ten_states()
   for edit line in description.transitions { line.required = not line.event.starts_with("recall") }
   description.transitions.push(Line { from: "paid", event: "settled", to: "paid", required: false })
   description.transitions.push(Line {

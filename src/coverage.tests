@@ -1,11 +1,11 @@
-import ./samples { payment, transition_named }
+import ./samples { decline_loop_flow, transition_named }
 
 fn required_pairs(flow: Flow) -> List<Pair> {
   flow.transitions().flat_map(it => pairs.required_with(flow, it))
 }
 
 test "a correct answer doesn't make up for a wrong one, before it or after it" {
-  settle = transition_named(payment(), "pending", "settle")
+  settle = transition_named(decline_loop_flow(), "pending", "settle")
   var coverage = Coverage()
   coverage.note_correct(settle)
   expect coverage.mark(settle) == :correct
@@ -15,7 +15,7 @@ test "a correct answer doesn't make up for a wrong one, before it or after it" {
 }
 
 test "the requirements are met by the last required transition, whatever the optional ones did" {
-  flow = payment()
+  flow = decline_loop_flow()
   var coverage = Coverage()
   coverage.note_wrong(transition_named(flow, "paid", "dispute"))
   coverage.note_pairs(required_pairs(flow))
@@ -28,7 +28,7 @@ test "the requirements are met by the last required transition, whatever the opt
 }
 
 test "the requirements aren't met until the last pair is covered" {
-  flow = payment()
+  flow = decline_loop_flow()
   var coverage = Coverage()
   for transition in flow.required { coverage.note_correct(transition) }
   for pair in required_pairs(flow) {

@@ -1,13 +1,13 @@
-import ./samples { payment, payment_json, scenario, transition_named }
+import ./samples { decline_loop, decline_loop_flow, scenario, transition_named }
 
 test "a listed event moves the order, and any other leaves it where it is" {
-  flow = payment()
+  flow = decline_loop_flow()
   expect flow.state_name(flow.target(transition_named(flow, "pending", "settle"))) == "paid"
   expect flow.state_name(flow.target(transition_named(flow, "refunded", "settle"))) == "refunded"
 }
 
 test "every transition is required, unless it's optional or lies behind one that is" {
-  flow = payment()
+  flow = decline_loop_flow()
   expect flow.required.has(transition_named(flow, "pending", "settle"))
   expect flow.required.has(transition_named(flow, "refunded", "settle"))
   expect not flow.required.has(transition_named(flow, "paid", "dispute"))
@@ -16,13 +16,13 @@ test "every transition is required, unless it's optional or lies behind one that
 }
 
 test "a flow's full description gives the same flow" {
-  expect describe(payment()).transitions.size == 25
-  expect describe(payment()).to_flow() == payment()
+  expect describe(decline_loop_flow()).transitions.size == 25
+  expect describe(decline_loop_flow()).to_flow() == decline_loop_flow()
 }
 
 // Returns the field that's refused once the sample has been edited.
 fn refused_field(change: fn(edit Description)) -> Text? {
-  var description = json.decode<Description>(payment_json)
+  var description = decline_loop()
   change(edit description)
   _ = description.to_flow() catch e { return error.field_of(e) }
   none
@@ -60,7 +60,7 @@ test "a flow that every shop would pass is refused" {
 }
 
 test "scenarios are kept as they were written, and may take optional transitions" {
-  var description = json.decode<Description>(payment_json)
+  var description = decline_loop()
   description.scenarios = [
     scenario("z", "authorize settle dispute"),
     scenario("Z", "refund refund"),

@@ -11,8 +11,8 @@ import ./description { Description, WrittenScenario }
 import ./flow { Name }
 import ./reports
 import ./samples {
-  after_double_booking, described_state, description_with, drops_after, payment_json, realistic,
-  scenario, slow_refund, small, three_scenarios,
+  after_double_booking, decline_loop_json, described_state, drops_after, one_step_refund,
+  optional_disputes, scenario, ten_states, three_scenarios, two_step_refund,
 }
 import ./shops { Bug, state_reported }
 
@@ -55,9 +55,9 @@ fn set_role(client: TestClient, member_id: Str, role: Str) -> Int {
   client.put("/members/{member_id}/role", json.object().put("role", role).finish()).status()
 }
 
-// Publishes the sample flow, and returns its path.
+// Publishes `decline_loop`, and returns its path.
 fn publish() -> Text {
-  "/flows/{log_in("root").post("/flows", payment_json).text_at("id")}"
+  "/flows/{log_in("root").post("/flows", decline_loop_json).text_at("id")}"
 }
 
 // Starts an attempt, and returns its path.
@@ -95,10 +95,10 @@ fn play(shop: TestClient, attempt: Str, bug: Bug) -> Text {
 
 test "only staff may publish a flow" {
   with_server(() => {
-    expect anonymous().post("/flows", payment_json).status() == 401
-    expect sign_up("ann").post("/flows", payment_json).status() == 403
-    expect appoint("rae", "reviewer").post("/flows", payment_json).status() == 403
-    expect appoint("sam", "staff").post("/flows", payment_json).status() == 201
+    expect anonymous().post("/flows", decline_loop_json).status() == 401
+    expect sign_up("ann").post("/flows", decline_loop_json).status() == 403
+    expect appoint("rae", "reviewer").post("/flows", decline_loop_json).status() == 403
+    expect appoint("sam", "staff").post("/flows", decline_loop_json).status() == 201
   })
 }
 
@@ -125,7 +125,8 @@ test "a developer finds a flow, and reads all of its transitions" {
 
 test "a faulty description is refused, and the reply says where" {
   with_server(() => {
-    reply = log_in("root").post("/flows", payment_json.replace(`"to": "paid"`, `"to": "payed"`))
+    reply =
+      log_in("root").post("/flows", decline_loop_json.replace(`"to": "paid"`, `"to": "payed"`))
     expect reply.status() == 400 and reply.text_at("field") == "transitions[1].to"
   })
 }
@@ -144,7 +145,7 @@ fn publish_with(description: Description, listed: [WrittenScenario]) -> Text {
 test "a flow shows its scenarios as they were given, or an empty list" {
   with_server(() => {
     (ann, listed) = (join("ann").0, [scenario("b", "recall settled"), scenario("a", "expired")])
-    expect ann.get(publish_with(realistic(), listed)).json_at("scenarios")
+    expect ann.get(publish_with(ten_states(), listed)).json_at("scenarios")
       == `[{"name":"b","events":["recall","settled"]},{"name":"a","events":["expired"]}]`
     expect ann.get(publish()).json_at("scenarios") == "[]"
   })
@@ -170,7 +171,7 @@ test "a flow with a faulty scenario is refused, and isn't saved" {
     root = log_in("root")
     reply = root.post(
       "/flows",
-      payment_json.replace(`"initial"`, "\"scenarios\": [{listed}], \"initial\""),
+      decline_loop_json.replace(`"initial"`, "\"scenarios\": [{listed}], \"initial\""),
     )
     expect reply.status() == 400 and reply.text_at("field") == field
     expect root.get("/flows").int_at("items.size") == 0
@@ -563,7 +564,7 @@ fn sequence_lines(client: TestClient, attempt: Str) -> List<Text> {
 
 test "scenarios are untested until they're sent, and then correct" {
   with_server(() => {
-    (description, ann) = (realistic(), sign_up("ann"))
+    (description, ann) = (ten_states(), sign_up("ann"))
     flow = publish_with(description, three_scenarios())
     attempt = begin(ann, flow)
     expect ann.get(attempt).json_at("sequences")
@@ -581,7 +582,7 @@ test "scenarios are untested until they're sent, and then correct" {
 
 test "a scenario's wrong answer ends its order, and the other scenarios are still sent" {
   with_server(() => {
-    (description, ann) = (realistic(), sign_up("ann"))
+    (description, ann) = (ten_states(), sign_up("ann"))
     attempt = begin(ann, publish_with(description, three_scenarios()))
     orders = play_by(
       ann,
@@ -604,13 +605,15 @@ test "a scenario's wrong answer ends its order, and the other scenarios are stil
 }
 
 fn ignores_disputes(sent: [Text]) -> Text {
-  described_state(small(), sent.filter(it => it != "dispute"))
+  described_state(optional_disputes(), sent.filter(it => it != "dispute"))
 }
 
 test "a wrong answer on an optional transition excuses a scenario" {
   with_server(() => {
     ann = sign_up("ann")
-    attempt = begin(ann, publish_with(small(), [scenario("denied", "settle dispute deny refund")]))
+    attempt = begin(ann, publish_with(optional_disputes(), [
+      scenario("denied", "settle dispute deny refund"),
+    ]))
     _ = play_by(ann, attempt, ignores_disputes)
     expect ann.get(attempt).text_at("verdict") == "passed"
     expect ann.get(attempt).json_at("sequences")
@@ -623,7 +626,7 @@ test "a reviewer reads 100 scenarios in two pages, and another shop can't" {
   with_server(() => {
     (ann, bo, rae) = (sign_up("ann"), sign_up("bo"), appoint("rae", "reviewer"))
     listed = List.filled_by(100, at => scenario("{at}", "pending settled ".repeat(25)))
-    path = "{begin(ann, publish_with(realistic(), listed))}/sequences"
+    path = "{begin(ann, publish_with(ten_states(), listed))}/sequences"
     first = rae.get(path)
     second = rae.get("{path}?from={first.text_at("next")}")
     expect [first, second].all(it => it.int_at("items.size") == 50)
@@ -636,14 +639,14 @@ test "a reviewer reads 100 scenarios in two pages, and another shop can't" {
 // ## Retests
 
 fn drops_second_recall(sent: [Text]) -> Text {
-  drops_after(realistic(), "recall_denied", "recall", sent)
+  drops_after(ten_states(), "recall_denied", "recall", sent)
 }
 
 const second_recall = "settled recall recall_denied recall"
 
 test "a retest and a scenario with the same events are sent apart, and leave nothing untested" {
   with_server(() => {
-    (flow, ann) = (publish_with(realistic(), [scenario("again", second_recall)]), sign_up("ann"))
+    (flow, ann) = (publish_with(ten_states(), [scenario("again", second_recall)]), sign_up("ann"))
     first = begin(ann, flow)
     _ = play_by(ann, first, drops_second_recall)
     expect ann.get(first).text_at("verdict") == "failed"
@@ -660,7 +663,7 @@ test "a retest and a scenario with the same events are sent apart, and leave not
 
 test "a retest outlasts new attempts and a restart, and is only that shop's at that flow" {
   with_server(() => {
-    (flow, ann, bo) = (publish_with(small(), []), sign_up("ann"), sign_up("bo"))
+    (flow, ann, bo) = (publish_with(optional_disputes(), []), sign_up("ann"), sign_up("bo"))
     first = begin(ann, flow)
     event = ann.get("{first}/notice").text_at("notice.event")
     _ = send_answer(ann, first, waiting_id(ann, first), "lost")
@@ -673,17 +676,17 @@ test "a retest outlasts new attempts and a restart, and is only that shop's at t
     expect retest_sources(ann, attempt) == [first]
     expect ann.get("{attempt}/notice").text_at("notice.event") == event
     expect sequence_lines(bo, begin(bo, flow)).is_empty()
-    expect sequence_lines(ann, begin(ann, publish_with(small(), []))).is_empty()
+    expect sequence_lines(ann, begin(ann, publish_with(optional_disputes(), []))).is_empty()
   })
 }
 
 // A shop at the small flow that answers "error" to each of these events in that state.
 fn errs_on(bugs: [(Str, Str)], sent: [Text]) -> Text {
-  from = described_state(small(), sent[..sent.size - 1])
+  from = described_state(optional_disputes(), sent[..sent.size - 1])
   if bugs.any(it => it.0 == from and sent.last() == it.1) {
     "error"
   } else {
-    described_state(small(), sent)
+    described_state(optional_disputes(), sent)
   }
 }
 
@@ -694,7 +697,7 @@ fn retest_sources(client: TestClient, attempt: Str) -> List<Text> {
 
 test "retests gather until a pass, even once they're answered correctly" {
   with_server(() => {
-    (flow, ann) = (publish_with(small(), []), sign_up("ann"))
+    (flow, ann) = (publish_with(optional_disputes(), []), sign_up("ann"))
     first = begin(ann, flow)
     _ = play_by(ann, first, sent => errs_on([("created", "dispute"), ("paid", "settle")], sent))
     second = begin(ann, flow)
@@ -717,13 +720,18 @@ test "retests gather until a pass, even once they're answered correctly" {
   })
 }
 
-fn drops_refund_after_deny(sent: [Text]) -> Text { drops_after(small(), "deny", "refund", sent) }
+fn drops_refund_after_deny(sent: [Text]) -> Text {
+  drops_after(optional_disputes(), "deny", "refund", sent)
+}
 
 test "a failure on an optional transition isn't retested, and can excuse a retest" {
   with_server(() => {
     events = "settle dispute deny refund"
-    (flow, ann, bo) =
-      (publish_with(small(), [scenario("denied", events)]), sign_up("ann"), sign_up("bo"))
+    (flow, ann, bo) = (
+      publish_with(optional_disputes(), [scenario("denied", events)]),
+      sign_up("ann"),
+      sign_up("bo"),
+    )
     _ = play_by(ann, begin(ann, flow), ignores_disputes, 1)
     expect sequence_lines(ann, begin(ann, flow)) == ["scenario untested: {events}"]
 
@@ -742,15 +750,15 @@ test "a failure on an optional transition isn't retested, and can excuse a retes
 
 test "a retest that stops early doesn't hide harm that shows after it" {
   with_server(() => {
-    (flow, ann) = (publish_with(slow_refund(), []), sign_up("ann"))
+    (flow, ann) = (publish_with(two_step_refund(), []), sign_up("ann"))
     _ = play_by(
       ann,
       begin(ann, flow),
-      sent => after_double_booking(slow_refund(), "start_refund", sent),
+      sent => after_double_booking(two_step_refund(), "start_refund", sent),
     )
 
     second = begin(ann, flow)
-    _ = play_by(ann, second, sent => after_double_booking(slow_refund(), "finish_refund", sent))
+    _ = play_by(ann, second, sent => after_double_booking(two_step_refund(), "finish_refund", sent))
     expect sequence_lines(ann, second) == ["retest correct: settle settle start_refund"]
     expect ann.get(second).text_at("verdict") == "failed"
 
@@ -768,7 +776,7 @@ test "a slip in a replay or an earlier scenario erases no retest, unless it repo
     (short, long) = ("settle refund", "settle dispute deny refund")
     var listed: List<WrittenScenario> = [scenario("denied", long)]
     if comes_first { listed.insert(0, scenario("refunded", short)) }
-    (flow, ann) = (publish_with(small(), listed), sign_up("ann"))
+    (flow, ann) = (publish_with(optional_disputes(), listed), sign_up("ann"))
 
     first = begin(ann, flow)
     var has_slipped = false
@@ -810,7 +818,7 @@ fn scenario_names(flow: Str) -> List<Text> {
 
 test "an added scenario outlasts a restart, and is sent, judged and reported like any other" {
   with_server(() => {
-    (flow, ann, bo) = (publish_with(realistic(), []), sign_up("ann"), sign_up("bo"))
+    (flow, ann, bo) = (publish_with(ten_states(), []), sign_up("ann"), sign_up("bo"))
     reply = add_scenario(appoint("sam", "staff"), flow, "second recall", second_recall)
     written = `{"name":"second recall","events":["settled","recall","recall_denied","recall"]}`
     expect reply.status() == 201 and reply.body == written
@@ -825,7 +833,7 @@ test "an added scenario outlasts a restart, and is sent, judged and reported lik
     expect ann.get("{faulty}/sequences").text_at("items.0.reported") == "paid"
 
     sound = begin(bo, flow)
-    _ = play_by(bo, sound, sent => described_state(realistic(), sent))
+    _ = play_by(bo, sound, sent => described_state(ten_states(), sent))
     expect bo.get(sound).text_at("verdict") == "passed"
     expect bo.get(sound).json_at("sequences") == `{"correct":1,"wrong":0,"excused":0,"untested":0}`
   })
@@ -833,7 +841,7 @@ test "an added scenario outlasts a restart, and is sent, judged and reported lik
 
 // Publishes a flow with the scenario m, to which staff add z and then the admin adds a.
 fn publish_and_add_two(sam: TestClient) -> Text {
-  flow = publish_with(slow_refund(), [scenario("m", "settle")])
+  flow = publish_with(two_step_refund(), [scenario("m", "settle")])
   expect add_scenario(sam, flow, "z", "finish_refund settle").status() == 201
   expect add_scenario(log_in("root"), flow, "a", "start_refund").status() == 201
   flow
@@ -841,11 +849,11 @@ fn publish_and_add_two(sam: TestClient) -> Text {
 
 test "added scenarios follow the others, at that flow alone" {
   with_server(() => {
-    other = publish_with(slow_refund(), [scenario("m", "settle")])
+    other = publish_with(two_step_refund(), [scenario("m", "settle")])
     (flow, ann) = (publish_and_add_two(appoint("sam", "staff")), sign_up("ann"))
     expect scenario_names(flow) == ["m", "z", "a"] and scenario_names(other) == ["m"]
 
-    orders = play_by(ann, begin(ann, flow), sent => described_state(slow_refund(), sent), 3)
+    orders = play_by(ann, begin(ann, flow), sent => described_state(two_step_refund(), sent), 3)
     expect orders.values().map(it => it.join(" "))
       == ["settle", "finish_refund settle", "start_refund"]
   })
@@ -887,7 +895,7 @@ test "a scenario is refused for its caller, then its flow and then its fields, a
 
 test "a repeat adds nothing, and of eight scenarios at once only one takes the last place" {
   with_server(() => {
-    flow = publish_with(slow_refund(), List.filled_by(98, at => scenario("{at}", "settle")))
+    flow = publish_with(two_step_refund(), List.filled_by(98, at => scenario("{at}", "settle")))
     sam = appoint("sam", "staff")
     keyed = sam.with_header("idempotency-key", "key")
     (first, repeat) =
@@ -912,17 +920,17 @@ test "a repeat adds nothing, and of eight scenarios at once only one takes the l
 
 test "a shop keeps its retests when a scenario is added" {
   with_server(() => {
-    (flow, ann) = (publish_with(realistic(), []), sign_up("ann"))
+    (flow, ann) = (publish_with(ten_states(), []), sign_up("ann"))
     first = begin(ann, flow)
     _ = play_by(ann, first, sent => {
-      state = described_state(realistic(), sent)
+      state = described_state(ten_states(), sent)
       if state == "paid" and sent.last() == "pending" { "pending" } else { state }
     })
 
     expect add_scenario(log_in("root"), flow, "pending again", "pending settled pending").status()
       == 201
     second = begin(ann, flow)
-    _ = play_by(ann, second, sent => described_state(realistic(), sent))
+    _ = play_by(ann, second, sent => described_state(ten_states(), sent))
     expect sequence_lines(ann, second)
       == ["retest correct: settled pending", "scenario correct: pending settled pending"]
     expect ann.get(second).text_at("verdict") == "passed"
@@ -932,7 +940,7 @@ test "a shop keeps its retests when a scenario is added" {
 
 test "an added scenario leaves a running attempt and a pass as they were" {
   with_server(() => {
-    flow = publish_with(slow_refund(), [scenario("m", "settle")])
+    flow = publish_with(two_step_refund(), [scenario("m", "settle")])
     (ann, root) = (sign_up("ann"), log_in("root"))
     attempt = begin(ann, flow)
     for added, name in ["while running", "after the pass"] {
@@ -941,7 +949,7 @@ test "an added scenario leaves a running attempt and a pass as they were" {
       expect add_scenario(root, flow, name, "start_refund").status() == 201
       (was, now) = ("\"newer_scenarios\":{added}", "\"newer_scenarios\":{added + 1}")
       expect paths.map(path => ann.get(path).body) == shown.map(it => it.replace(was, now))
-      _ = play_by(ann, attempt, sent => described_state(slow_refund(), sent))
+      _ = play_by(ann, attempt, sent => described_state(two_step_refund(), sent))
       expect ann.get(attempt).text_at("verdict") == "passed"
     }
 
@@ -962,7 +970,7 @@ fn newer_scenarios(client: TestClient, flow: Str, attempt: Str) -> Int {
 
 test "a reviewer sees how many scenarios a flow has gained since an attempt started" {
   with_server(() => {
-    description = description_with(["created settle paid", "paid refund refunded"])
+    description = one_step_refund()
     flow = publish_with(description, [scenario("first", "settle")])
     (ann, bo, rae) = (sign_up("ann"), sign_up("bo"), appoint("rae", "reviewer"))
     passed = begin(ann, flow)
@@ -987,7 +995,7 @@ test "a reviewer sees how many scenarios a flow has gained since an attempt star
 
 test "of scenarios that race with each other and a start, none is lost or shares a name" {
   with_server(() => {
-    (flow, ann, root) = (publish_with(slow_refund(), []), sign_up("ann"), log_in("root"))
+    (flow, ann, root) = (publish_with(two_step_refund(), []), sign_up("ann"), log_in("root"))
     names: List<Name> = ["a", "b", "a"]
     (statuses, attempt) = simulate(only: [], () => {
       tasks.all(
@@ -998,14 +1006,14 @@ test "of scenarios that race with each other and a start, none is lost or shares
 
     expect statuses.sorted() == [201, 201, 400] and scenario_names(flow).sorted() == ["a", "b"]
     count = ann.get(attempt).int_at("sequences.untested")
-    _ = play_by(ann, attempt, sent => described_state(slow_refund(), sent))
+    _ = play_by(ann, attempt, sent => described_state(two_step_refund(), sent))
     expect sequence_lines(ann, attempt) == List.filled(count, "scenario correct: settle")
   })
 }
 
 test "whatever fails, a scenario that got 201 is kept, and a retry adds it just once" {
   with_server(() => {
-    flow = publish_with(slow_refund(), [])
+    flow = publish_with(two_step_refund(), [])
     keyed = log_in("root").with_header("idempotency-key", "key")
     reply = simulate(() => add_scenario(keyed, flow, "new", "settle"))
     power_loss()
@@ -1106,7 +1114,7 @@ test "whatever fails, an answer is saved with its failure or not at all, and a r
 
 fn set_up_customer(name: Str) -> Customer {
   (owner, spare) = (sign_up(name), log_in(name))
-  flow = publish_with(realistic(), [scenario("early", "refunded settled")])
+  flow = publish_with(ten_states(), [scenario("early", "refunded settled")])
 
   // The second attempt retests the first one's failure, and has a scenario more.
   for number in 0..2 {

@@ -1,7 +1,7 @@
-import ./samples { events_named, payment }
+import ./samples { decline_loop_flow, events_named }
 
 fn completed(names: Str) -> List<Text> {
-  flow = payment()
+  flow = decline_loop_flow()
   completed_by(flow, events_named(flow, names)).map(pair => {
     "{flow.event_name(pair.first().event)} {flow.event_name(pair.second(flow).event)}"
   })

@@ -2,7 +2,9 @@ import server/saved_state { Tx }
 import ./description { Description }
 import ./records { Answer, Record }
 import ./reports
-import ./samples { described_state, drops_after, events_named, realistic, scenario, small }
+import ./samples {
+  described_state, drops_after, events_named, optional_disputes, scenario, ten_states,
+}
 
 // Ann's dealings with one flow.
 type World { state: State, tx: Tx, attempt_ids: List<Text> = [] }
@@ -59,7 +61,7 @@ fn World.failures(self, id: Str) -> List<reports.FailureReport> {
 
 test "a shop that drops a second recall never passes once it has been caught" {
   set_time_limit(120s)
-  description = realistic()
+  description = ten_states()
   var world = World(description), caught: Text? = none
   while caught is none {
     id = world.begin()
@@ -81,7 +83,7 @@ test "a shop that drops a second recall never passes once it has been caught" {
 
 test "a shop that slips as its second recall is shortened doesn't pass until it's mended" {
   set_time_limit(120s)
-  description = realistic()
+  description = ten_states()
   var world = World(description), is_caught = false, has_slipped = false
   while not is_caught {
     _ = world.play(world.begin(), 5000, sent => {
@@ -143,7 +145,7 @@ test "an attempt retests each required failure since the last pass, whichever pr
   tries: Tries,
   old_count: u8,
 ) {
-  description = small()
+  description = optional_disputes()
   var world = World(description), owed = List<(Text, Text)>(), taken_up = List<List<(Text, Text)>>()
   for number, one in tries {
     is_old = number < old_count % 8
@@ -173,7 +175,7 @@ test "each wrong state on a required transition is retested, by the first of its
   tries: Tries,
   states: List<Bool>,
 ) {
-  description = small()
+  description = optional_disputes()
   flow = description.to_flow()
   var world = World(description), owed = List<(Text, Text)>(), slip_count = 0
   for one in tries {
@@ -205,7 +207,7 @@ test "each wrong state on a required transition is retested, by the first of its
 }
 
 test "an attempt that began before wrong states were kept retests one failure for each" {
-  var description = small()
+  var description = optional_disputes()
   description.scenarios = [scenario("short", "refund"), scenario("long", "deny refund")]
   var world = World(description)
   id = world.begin()
@@ -221,7 +223,7 @@ test "an attempt keeps the scenarios that it started with, whenever staff add on
   old_count: u8,
 ) {
   (description, staff) =
-    (small(), saved_state.fake_tx("sam", Moment.epoch(), access.Role.staff.rank))
+    (optional_disputes(), saved_state.fake_tx("sam", Moment.epoch(), access.Role.staff.rank))
   var world = World(description), added = List<Text>(), taken_up = List<List<Text>>()
   for number, one in tries {
     is_old = number < old_count % 3

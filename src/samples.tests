@@ -3,8 +3,8 @@ import json
 import ./description { Description, Line, WrittenScenario }
 import ./flow { EventId, Flow, Name, StateId, Transition }
 
-// Disputes are optional.
-pub const payment_json = `
+// Five states. A decline sends an order back to the start, and disputes are optional.
+pub const decline_loop_json = `
   {
     "name": "payment",
     "states": ["created", "pending", "paid", "refunded", "disputed"],
@@ -21,7 +21,8 @@ pub const payment_json = `
   }
   `
 
-pub fn payment() -> Flow { json.decode<Description>(payment_json).to_flow() }
+pub fn decline_loop() -> Description { json.decode<Description>(decline_loop_json) }
+pub fn decline_loop_flow() -> Flow { decline_loop().to_flow() }
 
 // Reads lines such as "created settle paid", each of which may end in "optional". The first starts
 // in the initial state.
@@ -38,8 +39,8 @@ pub fn description_with(lines: [Str]) -> Description {
   Description { name: "any", initial: states[0], states, events, transitions }
 }
 
-// Ten states and ten events, with every line required.
-pub fn realistic() -> Description {
+// A flow of the size that a provider would publish, with ten events and every line required.
+pub fn ten_states() -> Description {
   description_with([
     "created pending pending",
     "created settled paid",
@@ -60,23 +61,20 @@ pub fn realistic() -> Description {
   ])
 }
 
-// Disputes are optional.
-pub fn small() -> Description {
-  description_with([
-    "created settle paid",
-    "paid refund refunded",
-    "paid dispute disputed optional",
-    "disputed deny paid optional",
-  ])
+// An order is paid and then refunded. `more` has any further lines.
+pub fn one_step_refund(more: [Str] = []) -> Description {
+  description_with(["created settle paid", "paid refund refunded"] + more)
 }
 
-// A refund takes two moves.
-pub fn slow_refund() -> Description {
-  description_with([
-    "created settle paid",
-    "paid start_refund refunding",
-    "refunding finish_refund refunded",
-  ])
+// A refund takes two moves, so harm to a paid order can show one move later.
+pub fn two_step_refund(more: [Str] = []) -> Description {
+  lines = ["created settle paid", "paid start_refund refunding", "refunding finish_refund refunded"]
+  description_with(lines + more)
+}
+
+// A paid order may be disputed, and a deny makes it paid again.
+pub fn optional_disputes() -> Description {
+  one_step_refund(["paid dispute disputed optional", "disputed deny paid optional"])
 }
 
 // Reads names such as "settle refund".
@@ -84,7 +82,7 @@ pub fn scenario(name: Name, events: Str) -> WrittenScenario {
   WrittenScenario { name, events: events.words().map(event => copy event) }
 }
 
-// For the realistic flow.
+// For `ten_states`.
 pub fn three_scenarios() -> List<WrittenScenario> {
   [
     scenario("second refund", "settled refund_started refund_failed refund_started refunded"),

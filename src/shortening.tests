@@ -1,8 +1,8 @@
-import ./samples { events_named, payment }
+import ./samples { decline_loop_flow, events_named }
 
 // Every replay that's proposed, if the shop gets them all right.
 fn replays(edit shortener: Shortener) -> List<Text> {
-  flow = payment()
+  flow = decline_loop_flow()
   var proposed = List<Text>()
   while shortener.next_replay(flow) is some(replay) {
     proposed.push(replay.map(it => "{flow.event_name(it)}").join(" "))
@@ -12,7 +12,7 @@ fn replays(edit shortener: Shortener) -> List<Text> {
 }
 
 fn fail_on(edit shortener: Shortener, names: Str) {
-  shortener.add_failure(payment(), events_named(payment(), names))
+  shortener.add_failure(decline_loop_flow(), events_named(decline_loop_flow(), names))
 }
 
 test "the shortest replays come first, and each ends on the transition that failed" {

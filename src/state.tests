@@ -1,7 +1,7 @@
 // These tests break each rule in `State.rules` on purpose. The routes never do, so nothing else
 // would notice if a rule were weakened or removed.
 import ./flow { Name, Scenario }
-import ./samples { events_named, payment }
+import ./samples { decline_loop_flow, events_named, scenario }
 import ./sequences { Sequence }
 
 fn new_attempt() -> SavedAttempt {
@@ -9,14 +9,14 @@ fn new_attempt() -> SavedAttempt {
     flow_id: "flow",
     number: 1,
     started_at: Moment.epoch(),
-    attempt: Attempt.start(payment(), [], 0),
+    attempt: Attempt.start(decline_loop_flow(), [], 0),
   }
 }
 
 // The right answer to each of the first four notices is "created".
 fn answered_with(answers: [Name]) -> SavedAttempt {
   var saved = new_attempt()
-  for reported in answers { _ = saved.attempt.answer(payment(), [], reported) }
+  for reported in answers { _ = saved.attempt.answer(decline_loop_flow(), [], reported) }
   saved
 }
 
@@ -30,7 +30,7 @@ fn put_current(edit state: State, shop_id: Str, id: Str, saved: SavedAttempt) {
 // Ann is admitted, and has made two attempts.
 fn sample_state() -> State {
   var state = State {}
-  state.flows.insert("flow", payment())
+  state.flows.insert("flow", decline_loop_flow())
   state.admitted.insert("ann", ())
   for id in ["first", "second"] { put_current(edit state, "ann", id, new_attempt()) }
   state
@@ -52,8 +52,8 @@ fn broken_rule<E>(
 }
 
 test "only staff publish a flow" {
-  expect broken_rule("sam", :staff, state => state.flows.insert("new", payment())) is none
-  expect broken_rule("rae", :reviewer, state => state.flows.insert("new", payment()))
+  expect broken_rule("sam", :staff, state => state.flows.insert("new", decline_loop_flow())) is none
+  expect broken_rule("rae", :reviewer, state => state.flows.insert("new", decline_loop_flow()))
     == "only staff publish a flow"
 }
 
@@ -61,15 +61,16 @@ test "a published flow is never removed, and keeps its moves" {
   rule = "a published flow changes only as staff add a scenario"
   expect broken_rule("sam", :admin, state => state.flows.remove("flow")) == rule
   expect broken_rule("sam", :admin, state => state.flows.put("flow", Flow {
-    ..payment(),
+    ..decline_loop_flow(),
     moves: Map(),
   })) == rule
 }
 
-// The sample flow, with a scenario for each of these names.
+// `decline_loop_flow`, with a scenario for each of these names.
 fn with_scenarios(names: Str, events: Str = "settle") -> Flow {
-  scenarios = names.words().map(name => Scenario { name, events: events_named(payment(), events) })
-  Flow { ..payment(), scenarios }
+  scenarios =
+    names.words().map(name => Scenario { name, events: events_named(decline_loop_flow(), events) })
+  Flow { ..decline_loop_flow(), scenarios }
 }
 
 fn broken_by_flow(role: Role, was: Flow, now: Flow) -> Text? {
@@ -157,8 +158,8 @@ test "an attempt changes only by one answer to its waiting notice" {
 
   // Its order is just like `twice`'s, but it has a mark on a transition that was never asked about.
   var padded = new_attempt()
-  _ = padded.attempt.answer(Flow { ..payment(), initial: StateId(3) }, [], "refunded")
-  _ = padded.attempt.answer(payment(), [], "created")
+  _ = padded.attempt.answer(Flow { ..decline_loop_flow(), initial: StateId(3) }, [], "refunded")
+  _ = padded.attempt.answer(decline_loop_flow(), [], "created")
 
   forged = each(
     padded,
@@ -177,9 +178,9 @@ test "an answer covers no pair that its notice doesn't end" {
   expect broken_by_step(answered_with(early), answered_with(early + ["pending"])) is none
 
   // It's marked as it should be, but was judged as if the second notice were a move.
-  var forged = answered_attempt(), flow = payment()
+  var forged = answered_attempt(), flow = decline_loop_flow()
   asked = forged.attempt.order else panic("a notice is waiting")
-  flow.moves[payment().last_transition(asked.sent())] = StateId(1)
+  flow.moves[decline_loop_flow().last_transition(asked.sent())] = StateId(1)
   expect forged.attempt.answer(flow, [], "pending") is none
   expect broken_by_step(answered_attempt(), forged)
     == "an attempt changes only by one answer to its waiting notice"
@@ -187,10 +188,13 @@ test "an answer covers no pair that its notice doesn't end" {
 
 // An attempt whose sequences each have these events.
 fn with_sequences(count: Size, names: Str, answers: [Name]) -> SavedAttempt {
-  listed =
-    List.filled(count, Sequence { events: events_named(payment(), names), source: :scenario("s") })
-  var attempt = Attempt.start(payment(), listed, 0)
-  for reported in answers { _ = attempt.answer(payment(), listed, reported) }
+  listed = List.filled(count, Sequence {
+    events: events_named(decline_loop_flow(), names),
+    source: :scenario("s"),
+  })
+
+  var attempt = Attempt.start(decline_loop_flow(), listed, 0)
+  for reported in answers { _ = attempt.answer(decline_loop_flow(), listed, reported) }
   SavedAttempt { ..new_attempt(), attempt }
 }
 
@@ -229,11 +233,11 @@ test "a wrong answer can't be taken back" {
 // What Ann's second attempt would find if she got its waiting notice wrong.
 fn real_failure() -> Failure {
   var saved = new_attempt()
-  saved.attempt.answer(payment(), [], "paid") else panic("the order is still new")
+  saved.attempt.answer(decline_loop_flow(), [], "paid") else panic("the order is still new")
 }
 
 fn put_failure(edit state: State, failure: Failure) {
-  key = failure_key("second", payment().last_transition(real_failure().events))
+  key = failure_key("second", decline_loop_flow().last_transition(real_failure().events))
   state.failures.put(key, Private("ann", failure))
 }
 
@@ -289,7 +293,11 @@ test "a failure gives way only to a shorter one" {
 }
 
 fn put_wrong_state(edit state: State, reported: Str, failure: Failure) {
-  key = wrong_state_key("second", payment().last_transition(real_failure().events), reported)
+  key = wrong_state_key(
+    "second",
+    decline_loop_flow().last_transition(real_failure().events),
+    reported,
+  )
   state.wrong_states.put(key, Private("ann", failure))
 }
 

@@ -1,4 +1,4 @@
-import ./samples { events_named, payment, transition_named }
+import ./samples { decline_loop_flow, events_named, transition_named }
 
 fn all_correct_except(flow: Flow, untested: [Transition]) -> Coverage {
   var coverage = Coverage()
@@ -16,7 +16,7 @@ fn plan(flow: Flow, coverage: Coverage, seed: u64 = 0) -> List<EventId>? {
 }
 
 test "a first order sends every early notice before the one that moves it" (seed: u64) {
-  flow = payment()
+  flow = decline_loop_flow()
   events = plan(flow, Coverage(), seed) else panic("everything is untested")
   expect Set.of(events[..4]) == Set.of(events_named(flow, "settle decline refund dispute"))
   expect flow.event_name(events[4]) == "authorize"
@@ -25,18 +25,18 @@ test "a first order sends every early notice before the one that moves it" (seed
 }
 
 test "another seed sends the notices in another order" {
-  expect plan(payment(), Coverage(), 1) != plan(payment(), Coverage(), 2)
+  expect plan(decline_loop_flow(), Coverage(), 1) != plan(decline_loop_flow(), Coverage(), 2)
 }
 
 test "an order takes the shortest way to the last untested transition" {
-  flow = payment()
+  flow = decline_loop_flow()
   coverage = all_correct_except(flow, [transition_named(flow, "refunded", "settle")])
   expect plan(flow, coverage) == events_named(flow, "authorize settle refund settle")
   expect plan(flow, all_correct_except(flow, [])) is none
 }
 
 test "an order goes round a failed transition, and through one only as a last resort" {
-  flow = payment()
+  flow = decline_loop_flow()
   (refund, dispute) =
     (transition_named(flow, "paid", "refund"), transition_named(flow, "paid", "dispute"))
   var coverage = all_correct_except(flow, [transition_named(flow, "refunded", "settle")])
@@ -52,7 +52,7 @@ test "an order goes round a failed transition, and through one only as a last re
 }
 
 test "an excused transition is tested and gone through as if it had never been sent" (seed: u64) {
-  flow = payment()
+  flow = decline_loop_flow()
   optional = flow.transitions().filter(it => not flow.required.has(it))
   var excused = all_correct_except(flow, optional)
   for transition in optional { excused.note_excused(transition) }

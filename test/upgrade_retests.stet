@@ -1,5 +1,6 @@
 // Starts the built server on before_retests/, which the program of saved/0003 wrote. At the
-// realistic flow of src/samples.tests, Ann had failed on "settled pending", and then started again.
+// `ten_states` flow of src/samples.tests, Ann had failed on "settled pending", and then started
+// again.
 import exec
 import gzip
 import io
