@@ -1,11 +1,14 @@
 import ./description { Description, Line, WrittenScenario, describe }
 import ./flow { StateId, Transition }
 import ./samples {
-  after_double_booking, decline_loop_flow, described_state, description_with, drops_after,
-  one_step_refund, optional_disputes, scenario, ten_states, three_scenarios, transition_named,
-  two_step_refund,
+  Few, decline_loop_flow, description_with, one_step_refund, optional_disputes, scenario,
+  ten_states, three_scenarios, transition_named, two_step_refund,
 }
-import ./shops { Bug, state_reported }
+import ./shops {
+  Bug, breaks_on_second_refund, described_state, drops_after, drops_finish_after_repeat,
+  drops_finish_or_errs, drops_refund_after_deny, drops_second_deny, drops_second_refund, is_bugged,
+  state_reported, times_sent,
+}
 
 // What a whole attempt came to. `exchanges` has each notice's order so far, and the shop's answer.
 type Played {
@@ -105,7 +108,6 @@ test "a repeat that's booked twice is caught, though the shop answers the repeat
 
 // ## Any flow, and a shop that slips at random
 
-type Few = Int where 0 <= it < 4
 data Arrow { from: Few, event: Few, to: Few, is_required: Bool }
 
 // Leaves out each arrow that would make the description invalid.
@@ -251,21 +253,6 @@ fn expect_harm_to_show(description: Description, length: Few, takes_options: Boo
 
 // ## Pairs of notices
 
-// Once an order has had a settlement while paid, this shop doesn't let `spoiled` move it.
-fn books_twice(description: Description, spoiled: Str, sent: [Text]) -> Text {
-  is_spoiled = sent.last() == spoiled
-    and described_state(description, sent[..sent.size - 1]) == "paid"
-    and sent.count(it => it == "settle") > 1
-  if is_spoiled { "paid" } else { described_state(description, sent) }
-}
-
-// This shop breaks on a refund that comes straight after the one that moved the order.
-fn breaks_on_second_refund(description: Description, sent: [Text]) -> Text {
-  breaks = sent.last_items(2) == ["refund", "refund"]
-    and described_state(description, sent[..sent.size - 2]) == "paid"
-  if breaks { "error" } else { described_state(description, sent) }
-}
-
 fn expect_always_one_failure(flow: Flow, events: Str, reported: Str, shop: fn([Text]) -> Text) {
   for seed in 0..100 {
     outcome = play(flow, u64(seed), shop)
@@ -281,7 +268,7 @@ fn expect_always_one_failure(flow: Flow, events: Str, reported: Str, shop: fn([T
 test "a shop that books a repeat twice always fails, whichever way onward that spoils" {
   (description, spoiled) = (one_step_refund(["paid dispute disputed"]), each("refund", "dispute"))
   expect_always_one_failure(description.to_flow(), "settle settle {spoiled}", "paid", sent => {
-    books_twice(description, spoiled, sent)
+    drops_after(description, "paid settle", spoiled, sent)
   })
 }
 
@@ -296,7 +283,7 @@ test "a move that has failed doesn't hide a bug in its repeat" (seed: u64) {
   description = one_step_refund(["paid dispute disputed"])
   flow = description.to_flow()
   outcome = play(flow, seed, sent => {
-    reported = books_twice(description, "refund", sent)
+    reported = drops_after(description, "paid settle", "refund", sent)
     if reported == "refunded" { breaks_on_second_refund(description, sent) } else { reported }
   })
 
@@ -317,7 +304,7 @@ test "a shop may leave out an optional move, which doesn't excuse booking a repe
   description = one_step_refund(["paid dispute disputed optional"])
   (flow, without_disputes) = (description.to_flow(), one_step_refund())
   sound = play(flow, seed, sent => described_state(without_disputes, sent))
-  faulty = play(flow, seed, sent => books_twice(without_disputes, "refund", sent))
+  faulty = play(flow, seed, sent => drops_after(without_disputes, "paid settle", "refund", sent))
   expect sound.attempt.verdict(flow, true) == :passed
   expect faulty.attempt.verdict(flow, true) == :failed
 }
@@ -462,9 +449,7 @@ test "a scenario always catches a shop that drops a second refund" {
     flow,
     "settled refund_started refund_failed refund_started",
     "paid",
-    sent => {
-      drops_after(description, "refund_failed", "refund_started", sent)
-    },
+    drops_second_refund,
   )
 }
 
@@ -498,11 +483,6 @@ type Scripts = List<Script> where it.size <= 5
 
 fn scenarios_of(scripts: [Script]) -> List<WrittenScenario> {
   List.filled_by(scripts.size, at => scenario("{at}", scripts[at].map(it => "e{it}").join(" ")))
-}
-
-// The shop's bug depends on all of an order's events, so it's the same each time that they're sent.
-fn is_bugged(pattern: [Few], sent: [Text]) -> Bool {
-  pattern.is_empty() or pattern[sent.sum(it => Int(it[1]) + sent.size) % pattern.size] == 0
 }
 
 test "each scenario is sent in turn, up to its first wrong answer, and judged by that" (
@@ -550,11 +530,14 @@ test "each scenario is sent in turn, up to its first wrong answer, and judged by
 
 test "a scenario that stops early doesn't hide harm that shows after it" {
   flow = flow_with(two_step_refund(), [scenario("twice", "settle settle start_refund")])
-  expect_always_one_failure(flow, "settle settle start_refund finish_refund", "paid", sent => {
-    after_double_booking(two_step_refund(), "finish_refund", sent)
-  })
+  expect_always_one_failure(
+    flow,
+    "settle settle start_refund finish_refund",
+    "paid",
+    drops_finish_after_repeat,
+  )
 
-  outcome = play(flow, 0, sent => after_double_booking(two_step_refund(), "finish_refund", sent))
+  outcome = play(flow, 0, drops_finish_after_repeat)
   expect outcome.attempt.outcomes == [:correct]
 }
 
@@ -569,7 +552,7 @@ test "a scenario's right answers show in the coverage at once" {
 test "a scenario that covers every optional transition doesn't hide the harm of one" (seed: u64) {
   flow =
     flow_with(optional_disputes(), [scenario("all", "settle dispute settle refund dispute deny")])
-  outcome = play(flow, seed, sent => drops_after(optional_disputes(), "deny", "refund", sent))
+  outcome = play(flow, seed, drops_refund_after_deny)
   expect outcome.attempt.outcomes == [:correct] and outcome.attempt.verdict(flow, true) == :failed
 }
 
@@ -579,7 +562,7 @@ test "a failed scenario's replays don't hide a second bug" (seed: u64) {
   ])
   outcome = play(flow, seed, sent => {
     if sent.join(" ") == "finish_refund settle settle start_refund settle" { return "lost" }
-    after_double_booking(two_step_refund(), "finish_refund", sent)
+    drops_finish_after_repeat(sent)
   })
 
   expect outcome.failures
@@ -685,24 +668,6 @@ fn expect_always_passes(flow: Flow, shop: fn([Text]) -> Text) {
   }
 }
 
-// How often the order has had `event` while in `state`, or 0 if its last notice wasn't one of them.
-fn times_sent(description: Description, state: Str, event: Str, sent: [Text]) -> Int {
-  hits = List.filled_by(sent.size, at => {
-    sent[at] == event and described_state(description, sent[..at]) == state
-  })
-
-  if hits.last() == true { hits.count(it => it) } else { 0 }
-}
-
-fn drops_second_deny(has_deny_bug: Bool, sent: [Text]) -> Text {
-  if times_sent(optional_disputes(), "disputed", "deny", sent) == 2 { return "disputed" }
-  if has_deny_bug {
-    drops_after(optional_disputes(), "deny", "refund", sent)
-  } else {
-    described_state(optional_disputes(), sent)
-  }
-}
-
 test "a scenario that's excused at a second deny doesn't hide the harm of the first" {
   flow = flow_with(optional_disputes(), [scenario("twice", "settle dispute deny dispute deny")])
   outcome = play(flow, 0, sent => drops_second_deny(true, sent))
@@ -711,17 +676,12 @@ test "a scenario that's excused at a second deny doesn't hide the harm of the fi
   expect_always_passes(flow, sent => drops_second_deny(false, sent))
 }
 
-fn books_twice_then_errs(sent: [Text]) -> Text {
-  if times_sent(two_step_refund(), "paid", "settle", sent) == 2 { return "error" }
-  after_double_booking(two_step_refund(), "finish_refund", sent)
-}
-
 test "a scenario that's excused at a third settlement doesn't hide a double booking" {
   flow = flow_with(two_step_refund(["paid settle paid optional"]), [
     scenario("thrice", "settle settle settle"),
   ])
-  expect play(flow, 0, books_twice_then_errs).attempt.outcomes is [:excused(Mistake { at: 3, .. })]
-  expect_always_fails_on(flow, "settle settle start_refund finish_refund", books_twice_then_errs)
+  expect play(flow, 0, drops_finish_or_errs).attempt.outcomes is [:excused(Mistake { at: 3, .. })]
+  expect_always_fails_on(flow, "settle settle start_refund finish_refund", drops_finish_or_errs)
 }
 
 fn has_move(flow: Flow, state: StateId) -> Bool { flow.moves.any((it, _) => it.from == state) }
@@ -760,33 +720,18 @@ test "whatever was excused before, new ground has every transition, and orders g
 
 // ## Following up optional transitions
 
-// The small flow's shop, which may book a repeat twice and may leave disputes out.
-fn at_repeat_flow(
-  lines: [Str],
-  has_double_booking: Bool,
-  takes_disputes: Bool,
-  sent: [Text],
-) -> Text {
-  description = one_step_refund(lines)
-  if not takes_disputes and times_sent(description, "paid", "dispute", sent) > 0 { return "paid" }
-  if has_double_booking {
-    after_double_booking(description, "refund", sent)
-  } else {
-    described_state(description, sent)
-  }
-}
-
 test "an optional dispute doesn't hide the double booking of an optional repeat" {
   takes_disputes = each(true, false)
   var lines: List<Str> = ["paid settle paid optional", "paid dispute disputed optional"]
   if not takes_disputes { lines.push("disputed deny paid optional") }
-  flow = one_step_refund(lines).to_flow()
-  expect_always_fails_on(
-    flow,
-    "settle settle refund",
-    sent => at_repeat_flow(lines, true, takes_disputes, sent),
-  )
-  expect_always_passes(flow, sent => at_repeat_flow(lines, false, takes_disputes, sent))
+  description = one_step_refund(lines)
+  known = if takes_disputes { description } else { one_step_refund() }
+  flow = description.to_flow()
+  expect_always_fails_on(flow, "settle settle refund", sent => {
+    drops_after(known, "paid settle", "refund", sent)
+  })
+
+  expect_always_passes(flow, sent => described_state(known, sent))
 }
 
 test "an optional line further on doesn't hide a double booking, whether it's refused or taken" {
@@ -799,11 +744,11 @@ test "an optional line further on doesn't hide a double booking, whether it's re
     description.to_flow(),
     "settle settle start_refund finish_refund",
     sent => {
-      if is_refused and times_sent(description, "refunding", "start_refund", sent) > 0 {
+      if is_refused and times_sent(description, "refunding start_refund", sent) > 0 {
         return "error"
       }
 
-      after_double_booking(description, "finish_refund", sent)
+      drops_after(description, "paid settle", "finish_refund", sent)
     },
   )
 }
@@ -817,7 +762,7 @@ test "an optional chargeback doesn't hide the harm of a deny" {
   expect_always_fails_on(
     description.to_flow(),
     "settle dispute deny refund",
-    sent => drops_after(description, "deny", "refund", sent),
+    sent => drops_after(description, "disputed deny", "refund", sent),
   )
 }
 

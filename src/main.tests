@@ -11,10 +11,13 @@ import ./description { Description, WrittenScenario }
 import ./flow { Name }
 import ./reports
 import ./samples {
-  after_double_booking, decline_loop_json, described_state, drops_after, one_step_refund,
-  optional_disputes, scenario, ten_states, three_scenarios, two_step_refund,
+  decline_loop_json, one_step_refund, optional_disputes, scenario, ten_states, three_scenarios,
+  two_step_refund,
 }
-import ./shops { Bug, state_reported }
+import ./shops {
+  Bug, described_state, drops_after, drops_finish_after_repeat, drops_refund_after_deny,
+  drops_second_recall, drops_second_refund, errs_on, ignores_disputes, state_reported,
+}
 
 with scenarios
 
@@ -584,11 +587,7 @@ test "a scenario's wrong answer ends its order, and the other scenarios are stil
   with_server(() => {
     (description, ann) = (ten_states(), sign_up("ann"))
     attempt = begin(ann, publish_with(description, three_scenarios()))
-    orders = play_by(
-      ann,
-      attempt,
-      sent => drops_after(description, "refund_failed", "refund_started", sent),
-    )
+    orders = play_by(ann, attempt, drops_second_refund)
     expect ann.get(attempt).text_at("verdict") == "failed"
     expect ann.get(attempt).json_at("sequences")
       == `{"correct":2,"wrong":1,"excused":0,"untested":0}`
@@ -602,10 +601,6 @@ test "a scenario's wrong answer ends its order, and the other scenarios are stil
     expect page.text_at("items.0.reported") == "paid"
     expect orders.get(page.text_at("items.0.order"))?.size == 4
   })
-}
-
-fn ignores_disputes(sent: [Text]) -> Text {
-  described_state(optional_disputes(), sent.filter(it => it != "dispute"))
 }
 
 test "a wrong answer on an optional transition excuses a scenario" {
@@ -637,10 +632,6 @@ test "a reviewer reads 100 scenarios in two pages, and another shop can't" {
 }
 
 // ## Retests
-
-fn drops_second_recall(sent: [Text]) -> Text {
-  drops_after(ten_states(), "recall_denied", "recall", sent)
-}
 
 const second_recall = "settled recall recall_denied recall"
 
@@ -680,16 +671,6 @@ test "a retest outlasts new attempts and a restart, and is only that shop's at t
   })
 }
 
-// A shop at the small flow that answers "error" to each of these events in that state.
-fn errs_on(bugs: [(Str, Str)], sent: [Text]) -> Text {
-  from = described_state(optional_disputes(), sent[..sent.size - 1])
-  if bugs.any(it => it.0 == from and sent.last() == it.1) {
-    "error"
-  } else {
-    described_state(optional_disputes(), sent)
-  }
-}
-
 fn retest_sources(client: TestClient, attempt: Str) -> List<Text> {
   page = client.get("{attempt}/sequences")
   List.filled_by(page.int_at("items.size"), at => "/attempts/{page.text_at("items.{at}.attempt")}")
@@ -697,14 +678,15 @@ fn retest_sources(client: TestClient, attempt: Str) -> List<Text> {
 
 test "retests gather until a pass, even once they're answered correctly" {
   with_server(() => {
-    (flow, ann) = (publish_with(optional_disputes(), []), sign_up("ann"))
+    description = optional_disputes()
+    (flow, ann) = (publish_with(description, []), sign_up("ann"))
     first = begin(ann, flow)
-    _ = play_by(ann, first, sent => errs_on([("created", "dispute"), ("paid", "settle")], sent))
+    _ = play_by(ann, first, sent => errs_on(description, ["created dispute", "paid settle"], sent))
     second = begin(ann, flow)
-    _ = play_by(ann, second, sent => errs_on([("created", "refund")], sent))
+    _ = play_by(ann, second, sent => errs_on(description, ["created refund"], sent))
 
     third = begin(ann, flow)
-    orders = play_by(ann, third, sent => errs_on([], sent))
+    orders = play_by(ann, third, sent => described_state(description, sent))
     expect orders.values()[..3].map(it => it.join(" ")) == ["refund", "dispute", "settle settle"]
     expect ann.get(third).text_at("verdict") == "passed"
     expect ann.get("{third}/failures").int_at("items.size") == 0
@@ -718,10 +700,6 @@ test "retests gather until a pass, even once they're answered correctly" {
       == ["retest correct: refund", "retest correct: dispute", "retest correct: settle settle"]
     expect retest_sources(ann, third) == [second, first, first]
   })
-}
-
-fn drops_refund_after_deny(sent: [Text]) -> Text {
-  drops_after(optional_disputes(), "deny", "refund", sent)
 }
 
 test "a failure on an optional transition isn't retested, and can excuse a retest" {
@@ -754,11 +732,11 @@ test "a retest that stops early doesn't hide harm that shows after it" {
     _ = play_by(
       ann,
       begin(ann, flow),
-      sent => after_double_booking(two_step_refund(), "start_refund", sent),
+      sent => drops_after(two_step_refund(), "paid settle", "start_refund", sent),
     )
 
     second = begin(ann, flow)
-    _ = play_by(ann, second, sent => after_double_booking(two_step_refund(), "finish_refund", sent))
+    _ = play_by(ann, second, drops_finish_after_repeat)
     expect sequence_lines(ann, second) == ["retest correct: settle settle start_refund"]
     expect ann.get(second).text_at("verdict") == "failed"
 

@@ -2,9 +2,8 @@ import server/saved_state { Tx }
 import ./description { Description }
 import ./records { Answer, Record }
 import ./reports
-import ./samples {
-  described_state, drops_after, events_named, optional_disputes, scenario, ten_states,
-}
+import ./samples { events_named, optional_disputes, scenario, ten_states }
+import ./shops { described_state, drops_second_recall }
 
 // Ann's dealings with one flow.
 type World { state: State, tx: Tx, attempt_ids: List<Text> = [] }
@@ -65,7 +64,7 @@ test "a shop that drops a second recall never passes once it has been caught" {
   var world = World(description), caught: Text? = none
   while caught is none {
     id = world.begin()
-    _ = world.play(id, 5000, sent => drops_after(description, "recall_denied", "recall", sent))
+    _ = world.play(id, 5000, drops_second_recall)
     if world.record(id).verdict() is :failed { caught = id }
     expect world.attempt_ids.size < 50
   }
@@ -75,7 +74,7 @@ test "a shop that drops a second recall never passes once it has been caught" {
     id = world.begin()
     expect world.retests(id) == [("settled recall recall_denied recall", caught else "")]
     expect world.failures(id).is_empty()
-    sent = world.play(id, 5000, sent => drops_after(description, "recall_denied", "recall", sent))
+    sent = world.play(id, 5000, drops_second_recall)
     expect sent[3].join(" ") == "settled recall recall_denied recall"
     expect world.record(id).verdict() == :failed
   }
@@ -87,7 +86,7 @@ test "a shop that slips as its second recall is shortened doesn't pass until it'
   var world = World(description), is_caught = false, has_slipped = false
   while not is_caught {
     _ = world.play(world.begin(), 5000, sent => {
-      reported = drops_after(description, "recall_denied", "recall", sent)
+      reported = drops_second_recall(sent)
       if reported != described_state(description, sent) { is_caught = true }
       is_moved =
         reported == "disputed" and described_state(description, sent[..sent.size - 1]) == "paid"
@@ -102,7 +101,7 @@ test "a shop that slips as its second recall is shortened doesn't pass until it'
   expect has_slipped
   for _ in 0..20 {
     id = world.begin()
-    _ = world.play(id, 5000, sent => drops_after(description, "recall_denied", "recall", sent))
+    _ = world.play(id, 5000, drops_second_recall)
     expect world.record(id).verdict() == :failed
   }
 

@@ -91,47 +91,6 @@ pub fn three_scenarios() -> List<WrittenScenario> {
   ]
 }
 
-// A plain model of what a shop should say, which reads only what staff wrote.
-pub fn described_state(description: Description, events: [Text]) -> Text {
-  var state: Text = description.initial
-  for event in events {
-    if description.transitions.first_where(it => it.from == state and it.event == event)
-        is some(line) {
-      state = line.to
-    }
-  }
-
-  state
-}
-
-// The answer of a shop that says "paid" when `dropped` should move an order that `trigger` has
-// moved.
-pub fn drops_after(description: Description, trigger: Str, dropped: Str, sent: [Text]) -> Text {
-  var state: Text = description.initial, is_triggered = false
-  for at, event in sent {
-    next = described_state(description, sent[..at + 1])
-    if next != state and event == dropped and is_triggered { return "paid" }
-    if next != state and event == trigger { is_triggered = true }
-    state = next
-  }
-
-  state
-}
-
-// The answer of a shop that says "paid" when `spoiled` should move an order that has had a
-// settlement while paid.
-pub fn after_double_booking(description: Description, spoiled: Str, sent: [Text]) -> Text {
-  var state: Text = "created", is_booked_twice = false
-  for at, event in sent {
-    next = described_state(description, sent[..at + 1])
-    if next != state and event == spoiled and is_booked_twice { return "paid" }
-    if state == "paid" and event == "settle" { is_booked_twice = true }
-    state = next
-  }
-
-  state
-}
-
 fn event_named(flow: Flow, name: Str) -> EventId {
   EventId(u8(flow.events.find_where(it => it == name) else panic("no such event")))
 }
@@ -145,3 +104,6 @@ pub fn transition_named(flow: Flow, state: Str, event: Str) -> Transition {
   from = StateId(u8(flow.states.find_where(it => it == state) else panic("no such state")))
   Transition { from, event: event_named(flow, event) }
 }
+
+// Generated inputs choose among few values, so that they often overlap.
+pub type Few = Int where 0 <= it < 4
