@@ -1,45 +1,21 @@
 import ./description { Description, Line, WrittenScenario, describe }
 import ./flow { StateId, Transition }
+import ./line_models {
+  ends_with_pair, has_way_to, is_followed_up, lines_taken, moves_from, pairs_to_cover,
+}
+import ./plays {
+  Played, expect_always_fails_on, expect_always_passes, expect_pass_with_every_pair, failure_lines,
+  names, orders_of, play, play_orders,
+}
 import ./samples {
-  Few, decline_loop_flow, description_with, one_step_refund, optional_disputes, scenario,
-  ten_states, three_scenarios, transition_named, two_step_refund,
+  Arrow, Few, Scripts, chain_with_options, decline_loop_flow, description_of, description_with,
+  flow_with, one_step_refund, optional_disputes, scenario, scenarios_of, ten_states,
+  three_scenarios, transition_named, two_step_refund,
 }
 import ./shops {
   Bug, breaks_on_second_refund, described_state, drops_after, drops_finish_after_repeat,
   drops_finish_or_errs, drops_refund_after_deny, drops_second_deny, drops_second_refund, is_bugged,
   state_reported, times_sent,
-}
-
-// What a whole attempt came to. `exchanges` has each notice's order so far, and the shop's answer.
-type Played {
-  attempt: Attempt,
-  failures: Map<Transition, Failure> = Map(),
-  exchanges: List<(List<Text>, Text)> = [],
-}
-
-fn names(flow: Flow, events: [EventId]) -> List<Text> { events.map(it => "{flow.event_name(it)}") }
-
-fn play(flow: Flow, seed: u64, shop: fn([Text]) -> Text) -> Played {
-  play_orders(flow, seed, order => shop(names(flow, order.sent())))
-}
-
-// This shop can tell what each order is for, which a real one can't.
-fn play_orders(flow: Flow, seed: u64, shop: fn(Order) -> Text) -> Played {
-  listed = sequences.list([], flow.scenarios)
-  var outcome = Played { attempt: Attempt.start(flow, listed, seed) }
-  while outcome.attempt.order is some(order) {
-    expect outcome.attempt.verdict(flow, true) == :running
-    expect outcome.exchanges.size < 20_000
-    (sent, transition) = (names(flow, order.sent()), flow.last_transition(order.sent()))
-    reported = shop(order)
-    outcome.exchanges.push((sent, reported))
-    if outcome.attempt.answer(flow, listed, reported) is some(failure)
-        and failure.is_shorter_than(outcome.failures.get(transition)) {
-      outcome.failures[transition] = failure
-    }
-  }
-
-  outcome
 }
 
 fn play_decline_loop(bug: Bug, seed: u64) -> Played {
@@ -87,8 +63,7 @@ test "a transition that only fails after other notices doesn't hide what lies be
 // ## Shortening
 
 fn shortest_failures(bug: Bug, seed: u64) -> List<Text> {
-  play_decline_loop(bug, seed).failures
-    .map((_, failure) => names(decline_loop_flow(), failure.events).join(" "))
+  failure_lines(decline_loop_flow(), play_decline_loop(bug, seed))
 }
 
 test "a failure is shortened to the events that it needs" (seed: u64) {
@@ -107,30 +82,6 @@ test "a repeat that's booked twice is caught, though the shop answers the repeat
 }
 
 // ## Any flow, and a shop that slips at random
-
-data Arrow { from: Few, event: Few, to: Few, is_required: Bool }
-
-// Leaves out each arrow that would make the description invalid.
-fn description_of(arrows: [Arrow]) -> Description {
-  var description = Description {
-    name: "any",
-    states: ["s0"],
-    events: ["e0", "e1", "e2", "e3"],
-    initial: "s0",
-    transitions: [],
-  }
-
-  for arrow in arrows {
-    var larger = copy description
-    (from, to) = (description.states[arrow.from % description.states.size], "s{arrow.to}")
-    if not larger.states.has(to) { larger.states = larger.states + [to] }
-    larger.transitions.push(Line { from, event: "e{arrow.event}", to, required: arrow.is_required })
-    _ = larger.to_flow() catch _ { continue }
-    description = larger
-  }
-
-  description
-}
 
 test "the verdict and the failures follow from what the shop really said" (
   arrows: List<Arrow>,
@@ -210,12 +161,6 @@ test "every order covers new ground or replays a failure with events removed, un
 
 // ## Harm that shows later
 
-// The required moves form a chain from s0. Each arrow adds an optional line, if it can.
-fn chain_with_options(length: Few, arrows: [Arrow]) -> Description {
-  chain = List.filled_by(length, at => Arrow { from: at, event: at, to: at + 1, is_required: true })
-  description_of(chain + arrows.map(arrow => Arrow { ..arrow, is_required: false }))
-}
-
 // Where there's only one required way to the end, no choice of a way can excuse missing the harm.
 test "no optional line lets a shop pass if a notice that it should ignore spoils a later move" (
   length: Few,
@@ -253,28 +198,16 @@ fn expect_harm_to_show(description: Description, length: Few, takes_options: Boo
 
 // ## Pairs of notices
 
-fn expect_always_one_failure(flow: Flow, events: Str, reported: Str, shop: fn([Text]) -> Text) {
-  for seed in 0..100 {
-    outcome = play(flow, u64(seed), shop)
-    expect outcome.attempt.verdict(flow, true) == :failed
-    expect outcome.failures.size == 1
-    for transition, failure in outcome.failures {
-      expect names(flow, failure.events).join(" ") == events and failure.reported == reported
-      expect not outcome.attempt.shortener.is_shortening(transition)
-    }
-  }
-}
-
 test "a shop that books a repeat twice always fails, whichever way onward that spoils" {
   (description, spoiled) = (one_step_refund(["paid dispute disputed"]), each("refund", "dispute"))
-  expect_always_one_failure(description.to_flow(), "settle settle {spoiled}", "paid", sent => {
+  expect_always_fails_on(description.to_flow(), "settle settle {spoiled}", "paid", sent => {
     drops_after(description, "paid settle", spoiled, sent)
   })
 }
 
 test "a shop that breaks on a second refund in a row always fails" {
   description = one_step_refund(["paid dispute disputed"])
-  expect_always_one_failure(description.to_flow(), "settle refund refund", "error", sent => {
+  expect_always_fails_on(description.to_flow(), "settle refund refund", "error", sent => {
     breaks_on_second_refund(description, sent)
   })
 }
@@ -287,8 +220,7 @@ test "a move that has failed doesn't hide a bug in its repeat" (seed: u64) {
     if reported == "refunded" { breaks_on_second_refund(description, sent) } else { reported }
   })
 
-  expect outcome.failures.map((_, failure) => names(flow, failure.events).join(" ")).sorted()
-    == ["settle refund refund", "settle settle refund"]
+  expect failure_lines(flow, outcome).sorted() == ["settle refund refund", "settle settle refund"]
 }
 
 test "a shop may break on a repeat that's optional" (seed: u64) {
@@ -307,49 +239,6 @@ test "a shop may leave out an optional move, which doesn't excuse booking a repe
   faulty = play(flow, seed, sent => drops_after(without_disputes, "paid settle", "refund", sent))
   expect sound.attempt.verdict(flow, true) == :passed
   expect faulty.attempt.verdict(flow, true) == :failed
-}
-
-// A plain model of the pairs that a pass has to cover, each as its two lines.
-fn pairs_to_cover(flow: Flow) -> List<(Line, Line)> {
-  lines = describe(flow).transitions.filter(it => it.required)
-  var pairs = List<(Line, Line)>()
-  for move in lines.filter(it => it.from != it.to) {
-    for other in lines {
-      if other.from == move.from and other.to == move.from { pairs.push((other, move)) }
-      if other.from == move.to and other.event == move.event { pairs.push((move, other)) }
-    }
-  }
-
-  pairs
-}
-
-// The lines that an order goes through, in a description that lists them all.
-fn lines_taken(whole: Description, sent: [Text]) -> List<Line> {
-  var taken = List<Line>()
-  for event in sent {
-    state = taken.last()?.to else whole.initial
-    line = whole.transitions.first_where(it => it.from == state and it.event == event)
-    taken.push(line else panic("every transition is listed"))
-  }
-
-  taken
-}
-
-// Whether the last line is the pair's second, and its first came in time to spoil it.
-fn ends_with_pair(taken: [Line], pair: (Line, Line)) -> Bool {
-  ((first, second), earlier) = (pair, taken[..taken.size - 1])
-  if taken.last() != second { return false }
-  if first.from != first.to { return earlier.last() == first }
-  earlier.last_where(it => it == first or it.from != it.to) == first
-}
-
-fn expect_pass_with_every_pair(flow: Flow, outcome: Played) {
-  expect outcome.attempt.verdict(flow, true) == :passed
-  whole = describe(flow)
-  counted = outcome.exchanges
-    .map(((sent, _)) => lines_taken(whole, sent))
-    .filter(taken => taken.all(it => it.required))
-  for pair in pairs_to_cover(flow) { expect counted.any(taken => ends_with_pair(taken, pair)) }
 }
 
 test "a pass covers every pair, however the shop answers the optional transitions" (
@@ -403,28 +292,13 @@ test "every pair of a ten-state flow is covered within 400 notices" (seed: u64) 
 
 // ## Scenarios
 
-fn flow_with(description: Description, listed: [WrittenScenario]) -> Flow {
-  Description { ..description, scenarios: copy listed }.to_flow()
-}
-
-// The events that each order was sent.
-fn Played.orders(self) -> List<List<Text>> {
-  var orders = List<List<Text>>()
-  for (sent, _) in @exchanges {
-    if sent.size > 1 { _ = orders.pop() }
-    orders.push(sent)
-  }
-
-  orders
-}
-
 test "a ten-state flow's scenarios come first, and the attempt takes at most 450 notices" (
   seed: u64,
 ) {
   (description, listed) = (ten_states(), three_scenarios())
   flow = flow_with(description, listed)
   outcome = play(flow, seed, sent => described_state(description, sent))
-  expect outcome.orders()[..3].map(it => it.join(" ")) == listed.map(it => it.events.join(" "))
+  expect orders_of(outcome)[..3].map(it => it.join(" ")) == listed.map(it => it.events.join(" "))
   expect outcome.exchanges.size <= 450
   expect_pass_with_every_pair(flow, outcome)
 }
@@ -445,7 +319,7 @@ test "a shop passes with 100 scenarios of 50 events" {
 test "a scenario always catches a shop that drops a second refund" {
   description = ten_states()
   flow = flow_with(description, three_scenarios())
-  expect_always_one_failure(
+  expect_always_fails_on(
     flow,
     "settled refund_started refund_failed refund_started",
     "paid",
@@ -474,15 +348,8 @@ test "wrong answers in scenarios leave nothing untested, even with one more slip
 test "scenarios that cover everything are still followed by an order that covers it" (seed: u64) {
   flow = flow_with(description_with(["created settle paid"]), [scenario("all", "settle settle")])
   outcome = play(flow, seed, _ => "paid")
-  expect outcome.orders() == [["settle", "settle"], ["settle", "settle"]]
+  expect orders_of(outcome) == [["settle", "settle"], ["settle", "settle"]]
   expect outcome.attempt.verdict(flow, true) == :passed
-}
-
-type Script = List<Few> where 1 <= it.size <= 8
-type Scripts = List<Script> where it.size <= 5
-
-fn scenarios_of(scripts: [Script]) -> List<WrittenScenario> {
-  List.filled_by(scripts.size, at => scenario("{at}", scripts[at].map(it => "e{it}").join(" ")))
 }
 
 test "each scenario is sent in turn, up to its first wrong answer, and judged by that" (
@@ -499,7 +366,7 @@ test "each scenario is sent in turn, up to its first wrong answer, and judged by
   })
 
   expect outcome.attempt.outcomes.size == listed.size
-  var later = outcome.orders()
+  var later = orders_of(outcome)
   for index, written in listed {
     events = written.events.map(it => "{it}")
     wrong_at =
@@ -512,7 +379,7 @@ test "each scenario is sent in turn, up to its first wrong answer, and judged by
       :correct => expect wrong_at is none
       :wrong(mistake) | :excused(mistake) => {
         expect mistake.at == wrong_at and mistake.reported == "lost"
-        expect outcome.orders()[mistake.order_number - 1] == sent
+        expect orders_of(outcome)[mistake.order_number - 1] == sent
         expect lines_taken(whole, sent).last()?.required
           == (outcome.attempt.outcomes[index] is :wrong(_))
       }
@@ -530,7 +397,7 @@ test "each scenario is sent in turn, up to its first wrong answer, and judged by
 
 test "a scenario that stops early doesn't hide harm that shows after it" {
   flow = flow_with(two_step_refund(), [scenario("twice", "settle settle start_refund")])
-  expect_always_one_failure(
+  expect_always_fails_on(
     flow,
     "settle settle start_refund finish_refund",
     "paid",
@@ -565,9 +432,7 @@ test "a failed scenario's replays don't hide a second bug" (seed: u64) {
     drops_finish_after_repeat(sent)
   })
 
-  expect outcome.failures
-    .map((_, failure) => names(flow, failure.events).join(" "))
-    .has("settle settle start_refund finish_refund")
+  expect failure_lines(flow, outcome).has("settle settle start_refund finish_refund")
 }
 
 // The shop always gets some transitions wrong, but none in a scenario, so there may be ground that
@@ -651,28 +516,17 @@ test "no scenario hides harm to a later move, whether it stops early or takes an
 
 // ## Excused answers
 
-// The shop may have failures on optional transitions too.
-fn expect_always_fails_on(flow: Flow, events: Str, shop: fn([Text]) -> Text) {
-  for seed in 0..100 {
-    outcome = play(flow, u64(seed), shop)
-    expect outcome.attempt.verdict(flow, true) == :failed
-    required = outcome.failures.entry_list().filter(it => flow.required.has(it.key))
-    expect required.map(it => names(flow, it.value.events).join(" ")) == [events]
-    expect not outcome.attempt.shortener.is_shortening(required[0].key)
-  }
-}
-
-fn expect_always_passes(flow: Flow, shop: fn([Text]) -> Text) {
-  for seed in 0..100 {
-    expect play(flow, u64(seed), shop).attempt.verdict(flow, true) == :passed
-  }
-}
-
 test "a scenario that's excused at a second deny doesn't hide the harm of the first" {
   flow = flow_with(optional_disputes(), [scenario("twice", "settle dispute deny dispute deny")])
   outcome = play(flow, 0, sent => drops_second_deny(true, sent))
   expect outcome.attempt.outcomes is [:excused(Mistake { at: 5, .. })]
-  expect_always_fails_on(flow, "settle dispute deny refund", sent => drops_second_deny(true, sent))
+  expect_always_fails_on(
+    flow,
+    "settle dispute deny refund",
+    "paid",
+    sent => drops_second_deny(true, sent),
+    optional_failure_count: 1,
+  )
   expect_always_passes(flow, sent => drops_second_deny(false, sent))
 }
 
@@ -681,7 +535,13 @@ test "a scenario that's excused at a third settlement doesn't hide a double book
     scenario("thrice", "settle settle settle"),
   ])
   expect play(flow, 0, drops_finish_or_errs).attempt.outcomes is [:excused(Mistake { at: 3, .. })]
-  expect_always_fails_on(flow, "settle settle start_refund finish_refund", drops_finish_or_errs)
+  expect_always_fails_on(
+    flow,
+    "settle settle start_refund finish_refund",
+    "paid",
+    drops_finish_or_errs,
+    optional_failure_count: 1,
+  )
 }
 
 fn has_move(flow: Flow, state: StateId) -> Bool { flow.moves.any((it, _) => it.from == state) }
@@ -727,10 +587,13 @@ test "an optional dispute doesn't hide the double booking of an optional repeat"
   description = one_step_refund(lines)
   known = if takes_disputes { description } else { one_step_refund() }
   flow = description.to_flow()
-  expect_always_fails_on(flow, "settle settle refund", sent => {
-    drops_after(known, "paid settle", "refund", sent)
-  })
-
+  expect_always_fails_on(
+    flow,
+    "settle settle refund",
+    "paid",
+    sent => drops_after(known, "paid settle", "refund", sent),
+    optional_failure_count: if takes_disputes { 0 } else { 1 },
+  )
   expect_always_passes(flow, sent => described_state(known, sent))
 }
 
@@ -743,6 +606,7 @@ test "an optional line further on doesn't hide a double booking, whether it's re
   expect_always_fails_on(
     description.to_flow(),
     "settle settle start_refund finish_refund",
+    "paid",
     sent => {
       if is_refused and times_sent(description, "refunding start_refund", sent) > 0 {
         return "error"
@@ -750,6 +614,7 @@ test "an optional line further on doesn't hide a double booking, whether it's re
 
       drops_after(description, "paid settle", "finish_refund", sent)
     },
+    optional_failure_count: if is_refused { 1 } else { 0 },
   )
 }
 
@@ -762,6 +627,7 @@ test "an optional chargeback doesn't hide the harm of a deny" {
   expect_always_fails_on(
     description.to_flow(),
     "settle dispute deny refund",
+    "paid",
     sent => drops_after(description, "disputed deny", "refund", sent),
   )
 }
@@ -818,46 +684,6 @@ test "no shop passes if an optional notice that it got right always spoils a lat
       if not was_right { expect outcome.attempt.verdict(flow, true) == :passed }
     }
   }
-}
-
-// A plain model of the ticket's rule. It reads only lines, and knows nothing of how they're
-// steered.
-fn moves_from(whole: Description, state: Str) -> List<Line> {
-  whole.transitions.filter(it => it.required and it.from == state and it.to != state)
-}
-
-// The fewest required moves to a state that has none.
-fn distance_to_end(whole: Description, state: Name) -> Int? {
-  var states: List<Name> = [state]
-  for distance in 0..whole.states.size {
-    if states.any(it => moves_from(whole, it).is_empty()) { return distance }
-    states = states.flat_map(it => moves_from(whole, it).map(move => move.to))
-  }
-
-  none
-}
-
-fn is_followed_up(whole: Description, option: Line, taken: [Line]) -> Bool {
-  distance = distance_to_end(whole, option.to)
-  count = distance else 1
-  List.filled_by(taken.size, at => at).any(at => {
-    moves = taken[at + 1..].filter(it => it.from != it.to)
-    taken[at] == option
-      and moves.size >= count
-      and moves[..count].all(it => it.required)
-      and (distance is none or moves_from(whole, moves[count - 1].to).is_empty())
-  })
-}
-
-fn has_way_to(whole: Description, state: Name, blocked: [Line]) -> Bool {
-  var states: List<Name> = [whole.initial]
-  for _ in whole.states {
-    for line in whole.transitions {
-      if states.has(line.from) and not blocked.has(line) { states.push_unique(line.to) }
-    }
-  }
-
-  states.has(state)
 }
 
 test "a pass follows up each optional line that was right, unless it or every way to it failed twice" (

@@ -105,5 +105,48 @@ pub fn transition_named(flow: Flow, state: Str, event: Str) -> Transition {
   Transition { from, event: event_named(flow, event) }
 }
 
+pub fn flow_with(description: Description, listed: [WrittenScenario]) -> Flow {
+  Description { ..description, scenarios: copy listed }.to_flow()
+}
+
+// ## Generated flows and scenarios
+
 // Generated inputs choose among few values, so that they often overlap.
 pub type Few = Int where 0 <= it < 4
+
+pub data Arrow { from: Few, event: Few, to: Few, is_required: Bool }
+
+// Leaves out each arrow that would make the description invalid.
+pub fn description_of(arrows: [Arrow]) -> Description {
+  var description = Description {
+    name: "any",
+    states: ["s0"],
+    events: ["e0", "e1", "e2", "e3"],
+    initial: "s0",
+    transitions: [],
+  }
+
+  for arrow in arrows {
+    var larger = copy description
+    (from, to) = (description.states[arrow.from % description.states.size], "s{arrow.to}")
+    if not larger.states.has(to) { larger.states = larger.states + [to] }
+    larger.transitions.push(Line { from, event: "e{arrow.event}", to, required: arrow.is_required })
+    _ = larger.to_flow() catch _ { continue }
+    description = larger
+  }
+
+  description
+}
+
+// The required moves form a chain from s0. Each arrow adds an optional line, if it can.
+pub fn chain_with_options(length: Few, arrows: [Arrow]) -> Description {
+  chain = List.filled_by(length, at => Arrow { from: at, event: at, to: at + 1, is_required: true })
+  description_of(chain + arrows.map(arrow => Arrow { ..arrow, is_required: false }))
+}
+
+pub type Script = List<Few> where 1 <= it.size <= 8
+pub type Scripts = List<Script> where it.size <= 5
+
+pub fn scenarios_of(scripts: [Script]) -> List<WrittenScenario> {
+  List.filled_by(scripts.size, at => scenario("{at}", scripts[at].map(it => "e{it}").join(" ")))
+}
