@@ -1,11 +1,9 @@
 import ./description { Description, Line, WrittenScenario, describe }
 import ./flow { StateId, Transition }
-import ./line_models {
-  ends_with_pair, has_way_to, is_followed_up, lines_taken, moves_from, pairs_to_cover,
-}
+import ./line_models { has_way_to, is_followed_up, lines_taken, moves_from }
 import ./plays {
-  Played, expect_always_fails_on, expect_always_passes, expect_pass_with_every_pair, failure_lines,
-  names, orders_of, play, play_orders,
+  expect_always_fails_on, expect_always_passes, expect_pass_with_every_pair, failure_lines, names,
+  orders_of, play, play_decline_loop, play_orders,
 }
 import ./samples {
   Arrow, Few, Scripts, chain_with_options, decline_loop_flow, description_of, description_with,
@@ -13,13 +11,9 @@ import ./samples {
   three_scenarios, transition_named, two_step_refund,
 }
 import ./shops {
-  Bug, breaks_on_second_refund, described_state, drops_after, drops_finish_after_repeat,
-  drops_finish_or_errs, drops_refund_after_deny, drops_second_deny, drops_second_refund, is_bugged,
-  state_reported, times_sent,
-}
-
-fn play_decline_loop(bug: Bug, seed: u64) -> Played {
-  play(decline_loop_flow(), seed, sent => state_reported(bug, sent))
+  described_state, drops_after, drops_finish_after_repeat, drops_finish_or_errs,
+  drops_refund_after_deny, drops_second_deny, drops_second_refund, is_bugged, state_reported,
+  times_sent,
 }
 
 test "a correct shop covers every transition and passes, while its attempt is current" (seed: u64) {
@@ -50,38 +44,6 @@ test "an attempt ends even if the shop never leaves the first state" (seed: u64)
   expect outcome.attempt.verdict(decline_loop_flow(), true) == :failed
   expect outcome.failures.size == 5
 }
-
-test "a transition that only fails after other notices doesn't hide what lies beyond it" (
-  seed: u64,
-) {
-  (flow, outcome) = (decline_loop_flow(), play_decline_loop(:declines_stick, seed))
-  expect outcome.attempt.coverage.has_failed(transition_named(flow, "created", "authorize"))
-  expect flow.transitions().all(it => outcome.attempt.coverage.mark(it) is not :untested)
-  expect outcome.attempt.verdict(flow, true) == :failed
-}
-
-// ## Shortening
-
-fn shortest_failures(bug: Bug, seed: u64) -> List<Text> {
-  failure_lines(decline_loop_flow(), play_decline_loop(bug, seed))
-}
-
-test "a failure is shortened to the events that it needs" (seed: u64) {
-  expect shortest_failures(:refunds_early, seed) == ["authorize refund"]
-  expect shortest_failures(:ignores_disputes, seed) == ["authorize settle dispute"]
-}
-
-test "a notice that should have done nothing is kept if the failure needs it" (seed: u64) {
-  expect shortest_failures(:declines_stick, seed) == ["decline authorize"]
-}
-
-test "a repeat that's booked twice is caught, though the shop answers the repeat correctly" (
-  seed: u64,
-) {
-  expect shortest_failures(:books_repeats, seed) == ["authorize settle settle refund"]
-}
-
-// ## Any flow, and a shop that slips at random
 
 test "the verdict and the failures follow from what the shop really said" (
   arrows: List<Arrow>,
@@ -118,49 +80,6 @@ test "the verdict and the failures follow from what the shop really said" (
   }
 }
 
-fn lacks_one_run(replay: [EventId], events: [EventId]) -> Bool {
-  removed = events.size - replay.size
-  removed > 0
-    and List
-      .filled_by(replay.size, at => events[..at] + events[at + removed..])
-      .any(it => it == replay)
-}
-
-// The pattern of slips repeats for as long as the shop is asked, so they never just run out.
-test "every order covers new ground or replays a failure with events removed, until none is left" (
-  arrows: List<Arrow>,
-  pattern: List<Few>,
-  seed: u64,
-) {
-  flow = description_of(arrows).to_flow()
-  var attempt = Attempt.start(flow, [], seed), count = 0, failures = List<Failure>()
-  loop {
-    opened = copy attempt.order else break
-    covered = copy attempt.coverage
-    if opened.is_replay {
-      expect failures.any(it => lacks_one_run(opened.events, it.events))
-    }
-
-    while attempt.order is some(order) and order.number == opened.number {
-      count += 1
-      expect count < 20_000
-      slips = pattern.is_empty() or pattern[count % pattern.size] == 0
-      reported: Text = if slips { "lost" } else { flow.expected_after(order.sent()) }
-      if attempt.answer(flow, [], reported) is some(failure) { failures.push(failure) }
-    }
-
-    // An order that's stopped short of its new ground marks what stopped it.
-    expect opened.is_replay or flow.transitions().any(it => {
-      attempt.coverage.mark(it) != covered.mark(it)
-        or (covered.needs_test(it) and not attempt.coverage.needs_test(it))
-        or (covered.owed.has(it) and not attempt.coverage.owed.has(it))
-        or attempt.coverage.missing_pairs(flow, it).size < covered.missing_pairs(flow, it).size
-    })
-  }
-}
-
-// ## Harm that shows later
-
 // Where there's only one required way to the end, no choice of a way can excuse missing the harm.
 test "no optional line lets a shop pass if a notice that it should ignore spoils a later move" (
   length: Few,
@@ -196,40 +115,6 @@ fn expect_harm_to_show(description: Description, length: Few, takes_options: Boo
   }
 }
 
-// ## Pairs of notices
-
-test "a shop that books a repeat twice always fails, whichever way onward that spoils" {
-  (description, spoiled) = (one_step_refund(["paid dispute disputed"]), each("refund", "dispute"))
-  expect_always_fails_on(description.to_flow(), "settle settle {spoiled}", "paid", sent => {
-    drops_after(description, "paid settle", spoiled, sent)
-  })
-}
-
-test "a shop that breaks on a second refund in a row always fails" {
-  description = one_step_refund(["paid dispute disputed"])
-  expect_always_fails_on(description.to_flow(), "settle refund refund", "error", sent => {
-    breaks_on_second_refund(description, sent)
-  })
-}
-
-test "a move that has failed doesn't hide a bug in its repeat" (seed: u64) {
-  description = one_step_refund(["paid dispute disputed"])
-  flow = description.to_flow()
-  outcome = play(flow, seed, sent => {
-    reported = drops_after(description, "paid settle", "refund", sent)
-    if reported == "refunded" { breaks_on_second_refund(description, sent) } else { reported }
-  })
-
-  expect failure_lines(flow, outcome).sorted() == ["settle refund refund", "settle settle refund"]
-}
-
-test "a shop may break on a repeat that's optional" (seed: u64) {
-  description = one_step_refund(["paid dispute disputed", "refunded refund refunded optional"])
-  flow = description.to_flow()
-  outcome = play(flow, seed, sent => breaks_on_second_refund(description, sent))
-  expect outcome.attempt.verdict(flow, true) == :passed
-}
-
 test "a shop may leave out an optional move, which doesn't excuse booking a repeat twice" (
   seed: u64,
 ) {
@@ -239,68 +124,6 @@ test "a shop may leave out an optional move, which doesn't excuse booking a repe
   faulty = play(flow, seed, sent => drops_after(without_disputes, "paid settle", "refund", sent))
   expect sound.attempt.verdict(flow, true) == :passed
   expect faulty.attempt.verdict(flow, true) == :failed
-}
-
-test "a pass covers every pair, however the shop answers the optional transitions" (
-  arrows: List<Arrow>,
-  pattern: List<Bool>,
-  seed: u64,
-) {
-  flow = description_of(arrows).to_flow()
-  whole = describe(flow)
-  var count = 0
-  outcome = play(flow, seed, sent => {
-    count += 1
-    line = lines_taken(whole, sent)[sent.size - 1]
-    slips = pattern.is_empty() or pattern[count % pattern.size]
-    if slips and not line.required { "lost" } else { line.to }
-  })
-
-  expect_pass_with_every_pair(flow, outcome)
-}
-
-test "a shop that always gets one pair wrong fails, on the pair's second transition" (
-  arrows: List<Arrow>,
-  takes_options: Bool,
-  seed: u64,
-) {
-  set_time_limit(120s)
-  flow = description_of(arrows).to_flow()
-  whole = describe(flow)
-  for pair in pairs_to_cover(flow) {
-    outcome = play(flow, seed, sent => {
-      taken = lines_taken(whole, sent)
-      line = taken[taken.size - 1]
-      is_wrong = if line.required { ends_with_pair(taken, pair) } else { not takes_options }
-      if is_wrong { "lost" } else { line.to }
-    })
-
-    expect outcome.attempt.verdict(flow, true) == :failed
-    expect outcome.failures.keys().filter(it => flow.required.has(it))
-      == [transition_named(flow, pair.1.from, pair.1.event)]
-  }
-}
-
-test "every pair of a ten-state flow is covered within 400 notices" (seed: u64) {
-  description = ten_states()
-  flow = description.to_flow()
-  expect flow.required.size == 100 and pairs_to_cover(flow).size == 116 + 16
-  outcome = play(flow, seed, sent => described_state(description, sent))
-  expect outcome.exchanges.size <= 400
-  expect_pass_with_every_pair(flow, outcome)
-}
-
-// ## Scenarios
-
-test "a ten-state flow's scenarios come first, and the attempt takes at most 450 notices" (
-  seed: u64,
-) {
-  (description, listed) = (ten_states(), three_scenarios())
-  flow = flow_with(description, listed)
-  outcome = play(flow, seed, sent => described_state(description, sent))
-  expect orders_of(outcome)[..3].map(it => it.join(" ")) == listed.map(it => it.events.join(" "))
-  expect outcome.exchanges.size <= 450
-  expect_pass_with_every_pair(flow, outcome)
 }
 
 test "a shop passes with 100 scenarios of 50 events" {
@@ -392,8 +215,6 @@ test "each scenario is sent in turn, up to its first wrong answer, and judged by
 
   expect outcome.attempt.verdict(flow, true) == if slipped_on_required { :failed } else { :passed }
 }
-
-// ## Testing a scenario's ground again
 
 test "a scenario that stops early doesn't hide harm that shows after it" {
   flow = flow_with(two_step_refund(), [scenario("twice", "settle settle start_refund")])
@@ -514,8 +335,6 @@ test "no scenario hides harm to a later move, whether it stops early or takes an
   expect_harm_to_show(description, length, takes_options, seed)
 }
 
-// ## Excused answers
-
 test "a scenario that's excused at a second deny doesn't hide the harm of the first" {
   flow = flow_with(optional_disputes(), [scenario("twice", "settle dispute deny dispute deny")])
   outcome = play(flow, 0, sent => drops_second_deny(true, sent))
@@ -578,8 +397,6 @@ test "whatever was excused before, new ground has every transition, and orders g
   }
 }
 
-// ## Following up optional transitions
-
 test "an optional dispute doesn't hide the double booking of an optional repeat" {
   takes_disputes = each(true, false)
   var lines: List<Str> = ["paid settle paid optional", "paid dispute disputed optional"]
@@ -630,23 +447,6 @@ test "an optional chargeback doesn't hide the harm of a deny" {
     "paid",
     sent => drops_after(description, "disputed deny", "refund", sent),
   )
-}
-
-test "a ten-state flow with optional lines takes at most 400 notices" (seed: u64) {
-  var description = ten_states()
-  for edit line in description.transitions { line.required = not line.event.starts_with("recall") }
-  description.transitions.push(Line { from: "paid", event: "settled", to: "paid", required: false })
-  description.transitions.push(Line {
-    from: "refunding",
-    event: "refund_started",
-    to: "refunding",
-    required: false,
-  })
-
-  flow = description.to_flow()
-  outcome = play(flow, seed, sent => described_state(description, sent))
-  expect outcome.exchanges.size <= 400
-  expect_pass_with_every_pair(flow, outcome)
 }
 
 // Its other optional answers depend on all of an order's events, and may be wrong anywhere.

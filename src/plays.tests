@@ -3,7 +3,9 @@ import ./attempt { Attempt, Failure, Order }
 import ./description { describe }
 import ./flow { EventId, Flow, Transition }
 import ./line_models { ends_with_pair, lines_taken, pairs_to_cover }
+import ./samples { decline_loop_flow }
 import ./sequences
+import ./shops { Bug, state_reported }
 
 // What a whole attempt came to. `exchanges` has each notice's order so far, and the shop's answer.
 pub data Played {
@@ -87,4 +89,8 @@ pub fn expect_pass_with_every_pair(flow: Flow, outcome: Played) {
     .map(((sent, _)) => lines_taken(whole, sent))
     .filter(taken => taken.all(it => it.required))
   for pair in pairs_to_cover(flow) { expect counted.any(taken => ends_with_pair(taken, pair)) }
+}
+
+pub fn play_decline_loop(bug: Bug, seed: u64) -> Played {
+  play(decline_loop_flow(), seed, sent => state_reported(bug, sent))
 }

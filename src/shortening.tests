@@ -1,4 +1,8 @@
+import ./plays { failure_lines, names, play_decline_loop }
 import ./samples { decline_loop_flow, events_named }
+import ./shops { Bug }
+
+// ## The replays that are proposed
 
 // Every replay that's proposed, if the shop gets them all right.
 fn replays(edit shortener: Shortener) -> List<Text> {
@@ -44,4 +48,25 @@ test "a failure of one event has no replays, and nor has a longer one on the sam
   expect replays(edit shortener).is_empty()
   fail_on(edit shortener, "settle refund")
   expect replays(edit shortener).is_empty()
+}
+
+// ## In a whole attempt
+
+fn shortest_failures(bug: Bug, seed: u64) -> List<Text> {
+  failure_lines(decline_loop_flow(), play_decline_loop(bug, seed))
+}
+
+test "a failure is shortened to the events that it needs" (seed: u64) {
+  expect shortest_failures(:refunds_early, seed) == ["authorize refund"]
+  expect shortest_failures(:ignores_disputes, seed) == ["authorize settle dispute"]
+}
+
+test "a notice that should have done nothing is kept if the failure needs it" (seed: u64) {
+  expect shortest_failures(:declines_stick, seed) == ["decline authorize"]
+}
+
+test "a repeat that's booked twice is caught, though the shop answers the repeat correctly" (
+  seed: u64,
+) {
+  expect shortest_failures(:books_repeats, seed) == ["authorize settle settle refund"]
 }

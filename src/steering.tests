@@ -1,4 +1,14 @@
-import ./samples { decline_loop_flow, events_named, transition_named }
+import ./attempt { Attempt, Failure }
+import ./description { Line }
+import ./line_models { pairs_to_cover }
+import ./plays { expect_pass_with_every_pair, orders_of, play, play_decline_loop }
+import ./samples {
+  Arrow, Few, decline_loop_flow, description_of, events_named, flow_with, ten_states,
+  three_scenarios, transition_named,
+}
+import ./shops { described_state }
+
+// ## One order
 
 fn all_correct_except(flow: Flow, untested: [Transition]) -> Coverage {
   var coverage = Coverage()
@@ -57,4 +67,95 @@ test "an excused transition is tested and gone through as if it had never been s
   var excused = all_correct_except(flow, optional)
   for transition in optional { excused.note_excused(transition) }
   expect plan(flow, excused, seed) == plan(flow, all_correct_except(flow, optional), seed)
+}
+
+// ## The orders of a whole attempt
+
+test "a transition that only fails after other notices doesn't hide what lies beyond it" (
+  seed: u64,
+) {
+  (flow, outcome) = (decline_loop_flow(), play_decline_loop(:declines_stick, seed))
+  expect outcome.attempt.coverage.has_failed(transition_named(flow, "created", "authorize"))
+  expect flow.transitions().all(it => outcome.attempt.coverage.mark(it) is not :untested)
+  expect outcome.attempt.verdict(flow, true) == :failed
+}
+
+fn lacks_one_run(replay: [EventId], events: [EventId]) -> Bool {
+  removed = events.size - replay.size
+  removed > 0
+    and List
+      .filled_by(replay.size, at => events[..at] + events[at + removed..])
+      .any(it => it == replay)
+}
+
+// The pattern of slips repeats for as long as the shop is asked, so they never just run out.
+test "every order covers new ground or replays a failure with events removed, until none is left" (
+  arrows: List<Arrow>,
+  pattern: List<Few>,
+  seed: u64,
+) {
+  flow = description_of(arrows).to_flow()
+  var attempt = Attempt.start(flow, [], seed), count = 0, failures = List<Failure>()
+  loop {
+    opened = copy attempt.order else break
+    covered = copy attempt.coverage
+    if opened.is_replay {
+      expect failures.any(it => lacks_one_run(opened.events, it.events))
+    }
+
+    while attempt.order is some(order) and order.number == opened.number {
+      count += 1
+      expect count < 20_000
+      slips = pattern.is_empty() or pattern[count % pattern.size] == 0
+      reported: Text = if slips { "lost" } else { flow.expected_after(order.sent()) }
+      if attempt.answer(flow, [], reported) is some(failure) { failures.push(failure) }
+    }
+
+    // An order that's stopped short of its new ground marks what stopped it.
+    expect opened.is_replay or flow.transitions().any(it => {
+      attempt.coverage.mark(it) != covered.mark(it)
+        or (covered.needs_test(it) and not attempt.coverage.needs_test(it))
+        or (covered.owed.has(it) and not attempt.coverage.owed.has(it))
+        or attempt.coverage.missing_pairs(flow, it).size < covered.missing_pairs(flow, it).size
+    })
+  }
+}
+
+// ## How long an attempt is
+
+test "every pair of a ten-state flow is covered within 400 notices" (seed: u64) {
+  description = ten_states()
+  flow = description.to_flow()
+  expect flow.required.size == 100 and pairs_to_cover(flow).size == 116 + 16
+  outcome = play(flow, seed, sent => described_state(description, sent))
+  expect outcome.exchanges.size <= 400
+  expect_pass_with_every_pair(flow, outcome)
+}
+
+test "a ten-state flow with optional lines takes at most 400 notices" (seed: u64) {
+  var description = ten_states()
+  for edit line in description.transitions { line.required = not line.event.starts_with("recall") }
+  description.transitions.push(Line { from: "paid", event: "settled", to: "paid", required: false })
+  description.transitions.push(Line {
+    from: "refunding",
+    event: "refund_started",
+    to: "refunding",
+    required: false,
+  })
+
+  flow = description.to_flow()
+  outcome = play(flow, seed, sent => described_state(description, sent))
+  expect outcome.exchanges.size <= 400
+  expect_pass_with_every_pair(flow, outcome)
+}
+
+test "a ten-state flow's scenarios come first, and the attempt takes at most 450 notices" (
+  seed: u64,
+) {
+  (description, listed) = (ten_states(), three_scenarios())
+  flow = flow_with(description, listed)
+  outcome = play(flow, seed, sent => described_state(description, sent))
+  expect orders_of(outcome)[..3].map(it => it.join(" ")) == listed.map(it => it.events.join(" "))
+  expect outcome.exchanges.size <= 450
+  expect_pass_with_every_pair(flow, outcome)
 }
