@@ -7,6 +7,11 @@ import server/scenarios {
   Reply, TestClient, anonymous, as_user, day, power_loss, start, stored_rows, wait,
 }
 import server/two_worlds
+import ./api/client {
+  Exchange, add_scenario, answer_next, appoint, begin, expect_not_admitted, join, log_in,
+  order_lines, play, publish, publish_with, send_answer, sequence_lines, set_admission, set_role,
+  sign_up, verdict_with, waiting_id,
+}
 import ./description { Description, WrittenScenario }
 import ./flow { Name }
 import ./reports
@@ -21,77 +26,8 @@ import ./shops {
 
 with scenarios
 
-fn with_server(scene: fn()) {
+pub fn with_server(scene: fn()) {
   scenarios.run(main, settings: ["ADMIN_NAME=root", "ADMIN_PASSWORD=root password"], scene)
-}
-
-// Returns the new member, whom nobody has admitted, and their id.
-fn join(name: Str) -> (TestClient, Text) {
-  joined = anonymous().post("/join", "name={name}&password={name}+password", :form)
-  (as_user(name).with_login(joined), joined.text_at("id"))
-}
-
-// Signs a shop up, and has the admin admit it.
-fn sign_up(name: Str) -> TestClient {
-  (shop, id) = join(name)
-  expect set_admission(log_in("root"), id, true).status() == 200
-  shop
-}
-
-fn set_admission(client: TestClient, member_id: Str, admitted: Bool) -> Reply {
-  client.put("/members/{member_id}/admission", json.object().put("admitted", admitted).finish())
-}
-
-fn log_in(name: Str) -> TestClient {
-  as_user(name)
-    .with_login(anonymous().post("/login", "name={name}&password={name}+password", :form))
-}
-
-// Signs someone up, and has the admin give them a role.
-fn appoint(name: Str, role: Str) -> TestClient {
-  (member, id) = join(name)
-  expect set_role(log_in("root"), id, role) == 204
-  member
-}
-
-fn set_role(client: TestClient, member_id: Str, role: Str) -> Int {
-  client.put("/members/{member_id}/role", json.object().put("role", role).finish()).status()
-}
-
-// Publishes `decline_loop`, and returns its path.
-fn publish() -> Text {
-  "/flows/{log_in("root").post("/flows", decline_loop_json).text_at("id")}"
-}
-
-// Starts an attempt, and returns its path.
-fn begin(shop: TestClient, flow: Str) -> Text {
-  "/attempts/{shop.post("{flow}/attempts", "").text_at("id")}"
-}
-
-fn waiting_id(shop: TestClient, attempt: Str) -> Text {
-  shop.get("{attempt}/notice").text_at("notice.id")
-}
-
-fn send_answer(shop: TestClient, attempt: Str, notice_id: Str, reported: Str) -> Reply {
-  body = json.object().put("notice", notice_id).put("state", reported).finish()
-  shop.post("{attempt}/answers", body)
-}
-
-// Answers every notice as a shop with this bug would, and returns the verdict.
-fn play(shop: TestClient, attempt: Str, bug: Bug) -> Text {
-  var orders = Map<Text, List<Text>>()
-  loop {
-    fetched = shop.get("{attempt}/notice")
-    expect shop.get("{attempt}/notice").body == fetched.body
-    if fetched.json_at("notice") == "null" { return fetched.text_at("verdict") }
-    edit events = orders.get_or_insert(fetched.text_at("notice.order"), [])
-    events.push(fetched.text_at("notice.event"))
-
-    (reported, expected) = (state_reported(bug, events), state_reported(:no_bug, events))
-    judgment = send_answer(shop, attempt, fetched.text_at("notice.id"), reported)
-    expect judgment.text_at("expected") == expected
-    expect judgment.json_at("correct") == "{reported == expected}"
-  }
 }
 
 // ## Flows and roles
@@ -136,15 +72,6 @@ test "a faulty description is refused, and the reply says where" {
 
 // ## Scenarios in a flow
 
-fn post_flow(description: Description, listed: [WrittenScenario]) -> Reply {
-  log_in("root").post("/flows", json.encode(Description { ..description, scenarios: copy listed }))
-}
-
-// Returns the flow's path.
-fn publish_with(description: Description, listed: [WrittenScenario]) -> Text {
-  "/flows/{post_flow(description, listed).text_at("id")}"
-}
-
 test "a flow shows its scenarios as they were given, or an empty list" {
   with_server(() => {
     (ann, listed) = (join("ann").0, [scenario("b", "recall settled"), scenario("a", "expired")])
@@ -182,11 +109,6 @@ test "a flow with a faulty scenario is refused, and isn't saved" {
 }
 
 // ## Admission
-
-fn expect_not_admitted(shop: TestClient, flow: Str) {
-  reply = shop.post("{flow}/attempts", "")
-  expect reply.status() == 403 and reply.text_at("error") == "not_admitted"
-}
 
 test "a stranger can't start an attempt, whatever the flow" {
   with_server(() => {
@@ -233,7 +155,7 @@ test "withdrawing admission only stops new attempts" {
 
     expect_not_admitted(shop, flow)
     expect shop.get("{attempt}/notice").body == fetched.body
-    expect play(shop, attempt, :no_bug) == "passed"
+    expect verdict_with(shop, attempt, :no_bug) == "passed"
     expect_not_admitted(shop, flow)
     expect begin(keyed, flow) == attempt
     expect shop.get(attempt).text_at("verdict") == "passed"
@@ -260,8 +182,8 @@ test "admission is kept whatever happens to the member's role" {
 test "a faulty shop fails, and passes in a new attempt once it's mended" {
   with_server(() => {
     (flow, ann) = (publish(), sign_up("ann"))
-    expect play(ann, begin(ann, flow), :refunds_early) == "failed"
-    expect play(ann, begin(ann, flow), :no_bug) == "passed"
+    expect verdict_with(ann, begin(ann, flow), :refunds_early) == "failed"
+    expect verdict_with(ann, begin(ann, flow), :no_bug) == "passed"
   })
 }
 
@@ -270,7 +192,7 @@ test "a new attempt ends the shop's last one at that flow, and no other" {
     (flow, ann) = (publish(), sign_up("ann"))
     passed = begin(ann, flow)
     _ = (begin(sign_up("bo"), flow), begin(ann, publish()))
-    expect play(ann, passed, :no_bug) == "passed"
+    expect verdict_with(ann, passed, :no_bug) == "passed"
 
     unfinished = begin(ann, flow)
     notice_id = waiting_id(ann, unfinished)
@@ -368,7 +290,7 @@ test "a reviewer sees the coverage and the shortest failure, and another shop se
   with_server(() => {
     (ann, bo, rae) = (sign_up("ann"), sign_up("bo"), appoint("rae", "reviewer"))
     attempt = begin(ann, publish())
-    _ = play(ann, attempt, :refunds_early)
+    _ = verdict_with(ann, attempt, :refunds_early)
 
     summary = rae.get(attempt)
     expect summary.text_at("shop.name") == "ann" and summary.text_at("verdict") == "failed"
@@ -403,7 +325,7 @@ test "a failure that no replay brings back is reported just as it happened" {
     }
 
     expect ann.get("{attempt}/failures").json_at("items.0.fully_shortened") == "false"
-    expect play(ann, attempt, :no_bug) == "failed"
+    expect verdict_with(ann, attempt, :no_bug) == "failed"
 
     failures = ann.get("{attempt}/failures")
     expect failures.text_at("items.0.order") == order
@@ -433,12 +355,9 @@ test "a reviewer lists every shop and its earlier attempts, and a developer only
 
 // ## The reports, against what the shop itself saw
 
-// An order's events so far, and the shop's answer to the last of them.
-data Exchange is json.Json { order: Text, events: List<Text>, reported: Text }
-
 fn Exchange.is_wrong(self) -> Bool { @reported != state_reported(:no_bug, @events) }
 
-fn pair_of(events: [Text]) -> (Text, Text) {
+fn transition_of(events: [Text]) -> (Text, Text) {
   (state_reported(:no_bug, events[..events.size - 1]), events[events.size - 1])
 }
 
@@ -447,7 +366,7 @@ fn expect_every_cut_replayed(seen: [Exchange], events: [Text]) {
   for end in 1..events.size {
     for from in 0..end {
       cut = events[..from] + events[end..]
-      expect pair_of(cut) != pair_of(events)
+      expect transition_of(cut) != transition_of(events)
         or seen.any(
           it => it.events == cut or (it.is_wrong() and it.events == cut.first_items(it.events.size))
         )
@@ -458,18 +377,20 @@ fn expect_every_cut_replayed(seen: [Exchange], events: [Text]) {
 fn expect_failures(seen: [Exchange], report: Reply) {
   wrong = seen.filter(it => it.is_wrong())
   count = report.int_at("items.size")
-  expect count == Set.of(wrong.map(it => pair_of(it.events))).size
+  expect count == Set.of(wrong.map(it => transition_of(it.events))).size
   for at in 0..count {
-    failure = json.decode<Exchange>(report.json_at("items.{at}"))
-    alike = wrong.filter(it => pair_of(it.events) == pair_of(failure.events))
-    expect alike.has(failure) and alike.all(it => it.events.size >= failure.events.size)
+    failure = json.decode<reports.FailureReport>(report.json_at("items.{at}"))
+    events = failure.events.map(it => "{it}")
+    alike = wrong.filter(it => transition_of(it.events) == transition_of(events))
+    expect alike.all(it => it.events.size >= events.size) and alike.any(it => {
+      it.order == failure.order and it.events == events and it.reported == failure.reported
+    })
+
     if at > 0 {
-      expect report.int_at("items.{at - 1}.events.size") <= failure.events.size
+      expect report.int_at("items.{at - 1}.events.size") <= events.size
     }
 
-    if report.json_at("items.{at}.fully_shortened") == "true" {
-      expect_every_cut_replayed(seen, failure.events)
-    }
+    if failure.fully_shortened { expect_every_cut_replayed(seen, events) }
   }
 }
 
@@ -480,7 +401,7 @@ fn expect_coverage(seen: [Exchange], report: Reply) -> Text {
   for at in 0..25 {
     (from, event) =
       (report.text_at("items.{at}.transition.from"), report.text_at("items.{at}.transition.event"))
-    answers = seen.filter(it => pair_of(it.events) == (from, event))
+    answers = seen.filter(it => transition_of(it.events) == (from, event))
     earned = if answers.is_empty() {
       "untested"
     } else if answers.any(it => it.is_wrong()) {
@@ -507,19 +428,15 @@ fn expect_true_reports(bug: Bug, slips: Slips) {
   attempt = begin(ann, publish())
   var seen = List<Exchange>()
   loop {
-    fetched = ann.get("{attempt}/notice")
-    expect_failures(seen, ann.get("{attempt}/failures"))
-    expect ann.get("{attempt}/notice").body == fetched.body
-    if fetched.json_at("notice") == "null" { break }
+    exchange = answer_next(ann, attempt, seen, sent => {
+      expect_failures(seen, ann.get("{attempt}/failures"))
+      if slips.any(it => it == seen.size) { "lost" } else { state_reported(bug, sent) }
+    })
 
-    order = fetched.text_at("notice.order")
-    events =
-      (seen.last_where(it => it.order == order)?.events else []) + [fetched.text_at("notice.event")]
-    reported = if slips.any(it => it == seen.size) { "lost" } else { state_reported(bug, events) }
-    expect send_answer(ann, attempt, fetched.text_at("notice.id"), reported).status() == 200
-    seen.push(Exchange { order, events, reported })
+    seen.push(exchange else break)
   }
 
+  expect_failures(seen, ann.get("{attempt}/failures"))
   expect ann.get(attempt).text_at("verdict") == expect_coverage(seen, ann.get("{attempt}/coverage"))
   expect not ann.get("{attempt}/failures").body.contains(`"fully_shortened":false`)
 }
@@ -535,36 +452,6 @@ test "the reports stay true when a shop slips in the middle of its replays" {
 
 // ## Sequences
 
-// Answers the notices by `answer`, which is given an order's events so far, until none is left or
-// `order_limit` orders have ended. Returns each order's events, by its id.
-fn play_by(
-  shop: TestClient,
-  attempt: Str,
-  answer: fn([Text]) -> Text,
-  order_limit: Int? = none,
-) -> Map<Text, List<Text>> {
-  var orders = Map<Text, List<Text>>()
-  loop {
-    fetched = shop.get("{attempt}/notice")
-    if fetched.json_at("notice") == "null" { return orders }
-    order = fetched.text_at("notice.order")
-    if orders.size == order_limit and not orders.has(order) { return orders }
-    edit events = orders.get_or_insert(order, [])
-    events.push(fetched.text_at("notice.event"))
-    expect send_answer(shop, attempt, fetched.text_at("notice.id"), answer(events)).status() == 200
-  }
-}
-
-// Each sequence as a line, such as "scenario wrong at 2: settle refund".
-fn sequence_lines(client: TestClient, attempt: Str) -> List<Text> {
-  page = client.get("{attempt}/sequences")
-  List.filled_by(page.int_at("items.size"), index => {
-    item = json.decode<reports.SequenceReport>(page.json_at("items.{index}"))
-    place = if item.at is some(at) { " at {at}" } else { "" }
-    "{item.kind.name} {item.result.name}{place}: {item.events.join(" ")}"
-  })
-}
-
 test "scenarios are untested until they're sent, and then correct" {
   with_server(() => {
     (description, ann) = (ten_states(), sign_up("ann"))
@@ -575,7 +462,7 @@ test "scenarios are untested until they're sent, and then correct" {
     expect ann.get("{attempt}/sequences").json_at("items.2")
       == `{"kind":"scenario","name":"pending again","events":["pending","settled","pending"],"result":"untested"}`
 
-    _ = play_by(ann, attempt, sent => described_state(description, sent))
+    _ = play(ann, attempt, sent => described_state(description, sent))
     expect ann.get(attempt).text_at("verdict") == "passed"
     tally = `{"correct":3,"wrong":0,"excused":0,"untested":0}`
     expect ann.get(attempt).json_at("sequences") == tally
@@ -587,7 +474,7 @@ test "a scenario's wrong answer ends its order, and the other scenarios are stil
   with_server(() => {
     (description, ann) = (ten_states(), sign_up("ann"))
     attempt = begin(ann, publish_with(description, three_scenarios()))
-    orders = play_by(ann, attempt, drops_second_refund)
+    orders = order_lines(play(ann, attempt, drops_second_refund))
     expect ann.get(attempt).text_at("verdict") == "failed"
     expect ann.get(attempt).json_at("sequences")
       == `{"correct":2,"wrong":1,"excused":0,"untested":0}`
@@ -599,7 +486,8 @@ test "a scenario's wrong answer ends its order, and the other scenarios are stil
 
     page = ann.get("{attempt}/sequences")
     expect page.text_at("items.0.reported") == "paid"
-    expect orders.get(page.text_at("items.0.order"))?.size == 4
+    expect orders.get(page.text_at("items.0.order"))
+      == "settled refund_started refund_failed refund_started"
   })
 }
 
@@ -609,7 +497,7 @@ test "a wrong answer on an optional transition excuses a scenario" {
     attempt = begin(ann, publish_with(optional_disputes(), [
       scenario("denied", "settle dispute deny refund"),
     ]))
-    _ = play_by(ann, attempt, ignores_disputes)
+    _ = play(ann, attempt, ignores_disputes)
     expect ann.get(attempt).text_at("verdict") == "passed"
     expect ann.get(attempt).json_at("sequences")
       == `{"correct":0,"wrong":0,"excused":1,"untested":0}`
@@ -639,11 +527,11 @@ test "a retest and a scenario with the same events are sent apart, and leave not
   with_server(() => {
     (flow, ann) = (publish_with(ten_states(), [scenario("again", second_recall)]), sign_up("ann"))
     first = begin(ann, flow)
-    _ = play_by(ann, first, drops_second_recall)
+    _ = play(ann, first, drops_second_recall)
     expect ann.get(first).text_at("verdict") == "failed"
 
     second = begin(ann, flow)
-    _ = play_by(ann, second, drops_second_recall)
+    _ = play(ann, second, drops_second_recall)
     expect sequence_lines(ann, second)
       == ["retest wrong at 4: {second_recall}", "scenario wrong at 4: {second_recall}"]
     page = ann.get("{second}/sequences")
@@ -681,13 +569,13 @@ test "retests gather until a pass, even once they're answered correctly" {
     description = optional_disputes()
     (flow, ann) = (publish_with(description, []), sign_up("ann"))
     first = begin(ann, flow)
-    _ = play_by(ann, first, sent => errs_on(description, ["created dispute", "paid settle"], sent))
+    _ = play(ann, first, sent => errs_on(description, ["created dispute", "paid settle"], sent))
     second = begin(ann, flow)
-    _ = play_by(ann, second, sent => errs_on(description, ["created refund"], sent))
+    _ = play(ann, second, sent => errs_on(description, ["created refund"], sent))
 
     third = begin(ann, flow)
-    orders = play_by(ann, third, sent => described_state(description, sent))
-    expect orders.values()[..3].map(it => it.join(" ")) == ["refund", "dispute", "settle settle"]
+    orders = order_lines(play(ann, third, sent => described_state(description, sent)))
+    expect orders.values()[..3] == ["refund", "dispute", "settle settle"]
     expect ann.get(third).text_at("verdict") == "passed"
     expect ann.get("{third}/failures").int_at("items.size") == 0
     expect sequence_lines(ann, begin(ann, flow)).is_empty()
@@ -710,16 +598,16 @@ test "a failure on an optional transition isn't retested, and can excuse a retes
       sign_up("ann"),
       sign_up("bo"),
     )
-    _ = play_by(ann, begin(ann, flow), ignores_disputes, 1)
+    _ = play(ann, begin(ann, flow), ignores_disputes, limit: 2)
     expect sequence_lines(ann, begin(ann, flow)) == ["scenario untested: {events}"]
 
     first = begin(bo, flow)
-    _ = play_by(bo, first, drops_refund_after_deny)
+    _ = play(bo, first, drops_refund_after_deny)
     expect bo.get(first).text_at("verdict") == "failed"
     expect sequence_lines(bo, first) == ["scenario wrong at 4: {events}"]
 
     second = begin(bo, flow)
-    _ = play_by(bo, second, ignores_disputes)
+    _ = play(bo, second, ignores_disputes)
     expect bo.get(second).text_at("verdict") == "passed"
     expect sequence_lines(bo, second)
       == ["retest excused at 2: {events}", "scenario excused at 2: {events}"]
@@ -729,14 +617,14 @@ test "a failure on an optional transition isn't retested, and can excuse a retes
 test "a retest that stops early doesn't hide harm that shows after it" {
   with_server(() => {
     (flow, ann) = (publish_with(two_step_refund(), []), sign_up("ann"))
-    _ = play_by(
+    _ = play(
       ann,
       begin(ann, flow),
       sent => drops_after(two_step_refund(), "paid settle", "start_refund", sent),
     )
 
     second = begin(ann, flow)
-    _ = play_by(ann, second, drops_finish_after_repeat)
+    _ = play(ann, second, drops_finish_after_repeat)
     expect sequence_lines(ann, second) == ["retest correct: settle settle start_refund"]
     expect ann.get(second).text_at("verdict") == "failed"
 
@@ -758,7 +646,7 @@ test "a slip in a replay or an earlier scenario erases no retest, unless it repo
 
     first = begin(ann, flow)
     var has_slipped = false
-    _ = play_by(ann, first, sent => {
+    _ = play(ann, first, sent => {
       if has_slipped or sent.join(" ") != short { return drops_refund_after_deny(sent) }
       has_slipped = true
       slip
@@ -771,7 +659,7 @@ test "a slip in a replay or an earlier scenario erases no retest, unless it repo
     start([])
 
     second = begin(ann, flow)
-    _ = play_by(ann, second, drops_refund_after_deny)
+    _ = play(ann, second, drops_refund_after_deny)
     var lines: List<Text> = ["retest correct: {short}"]
     if slip != "paid" { lines.push("retest wrong at 4: {long}") }
     page = ann.get("{second}/sequences")
@@ -785,10 +673,6 @@ test "a slip in a replay or an earlier scenario erases no retest, unless it repo
 }
 
 // ## Adding a scenario
-
-fn add_scenario(client: TestClient, flow: Str, name: Name, events: Str) -> Reply {
-  client.post("{flow}/scenarios", json.encode(scenario(name, events)))
-}
 
 fn scenario_names(flow: Str) -> List<Text> {
   json.decode<Description>(log_in("root").get(flow).body).scenarios.map(it => "{it.name}")
@@ -805,13 +689,13 @@ test "an added scenario outlasts a restart, and is sent, judged and reported lik
     expect ann.get(flow).json_at("scenarios") == "[{written}]"
 
     faulty = begin(ann, flow)
-    expect play_by(ann, faulty, drops_second_recall).values()[0].join(" ") == second_recall
+    expect order_lines(play(ann, faulty, drops_second_recall)).values()[0] == second_recall
     expect ann.get(faulty).text_at("verdict") == "failed"
     expect sequence_lines(ann, faulty) == ["scenario wrong at 4: {second_recall}"]
     expect ann.get("{faulty}/sequences").text_at("items.0.reported") == "paid"
 
     sound = begin(bo, flow)
-    _ = play_by(bo, sound, sent => described_state(ten_states(), sent))
+    _ = play(bo, sound, sent => described_state(ten_states(), sent))
     expect bo.get(sound).text_at("verdict") == "passed"
     expect bo.get(sound).json_at("sequences") == `{"correct":1,"wrong":0,"excused":0,"untested":0}`
   })
@@ -831,9 +715,8 @@ test "added scenarios follow the others, at that flow alone" {
     (flow, ann) = (publish_and_add_two(appoint("sam", "staff")), sign_up("ann"))
     expect scenario_names(flow) == ["m", "z", "a"] and scenario_names(other) == ["m"]
 
-    orders = play_by(ann, begin(ann, flow), sent => described_state(two_step_refund(), sent), 3)
-    expect orders.values().map(it => it.join(" "))
-      == ["settle", "finish_refund settle", "start_refund"]
+    seen = play(ann, begin(ann, flow), sent => described_state(two_step_refund(), sent))
+    expect order_lines(seen).values()[..3] == ["settle", "finish_refund settle", "start_refund"]
   })
 }
 
@@ -900,7 +783,7 @@ test "a shop keeps its retests when a scenario is added" {
   with_server(() => {
     (flow, ann) = (publish_with(ten_states(), []), sign_up("ann"))
     first = begin(ann, flow)
-    _ = play_by(ann, first, sent => {
+    _ = play(ann, first, sent => {
       state = described_state(ten_states(), sent)
       if state == "paid" and sent.last() == "pending" { "pending" } else { state }
     })
@@ -908,7 +791,7 @@ test "a shop keeps its retests when a scenario is added" {
     expect add_scenario(log_in("root"), flow, "pending again", "pending settled pending").status()
       == 201
     second = begin(ann, flow)
-    _ = play_by(ann, second, sent => described_state(ten_states(), sent))
+    _ = play(ann, second, sent => described_state(ten_states(), sent))
     expect sequence_lines(ann, second)
       == ["retest correct: settled pending", "scenario correct: pending settled pending"]
     expect ann.get(second).text_at("verdict") == "passed"
@@ -927,7 +810,7 @@ test "an added scenario leaves a running attempt and a pass as they were" {
       expect add_scenario(root, flow, name, "start_refund").status() == 201
       (was, now) = ("\"newer_scenarios\":{added}", "\"newer_scenarios\":{added + 1}")
       expect paths.map(path => ann.get(path).body) == shown.map(it => it.replace(was, now))
-      _ = play_by(ann, attempt, sent => described_state(two_step_refund(), sent))
+      _ = play(ann, attempt, sent => described_state(two_step_refund(), sent))
       expect ann.get(attempt).text_at("verdict") == "passed"
     }
 
@@ -952,7 +835,7 @@ test "a reviewer sees how many scenarios a flow has gained since an attempt star
     flow = publish_with(description, [scenario("first", "settle")])
     (ann, bo, rae) = (sign_up("ann"), sign_up("bo"), appoint("rae", "reviewer"))
     passed = begin(ann, flow)
-    _ = play_by(ann, passed, sent => described_state(description, sent))
+    _ = play(ann, passed, sent => described_state(description, sent))
     running = begin(bo, flow)
     expect [passed, running].map(it => newer_scenarios(rae, flow, it)) == [0, 0]
 
@@ -962,7 +845,7 @@ test "a reviewer sees how many scenarios a flow has gained since an attempt star
     expect [passed, running].map(it => newer_scenarios(rae, flow, it)) == [2, 2]
     expect rae.get(passed).text_at("verdict") == "passed"
 
-    _ = play_by(bo, running, sent => described_state(description, sent))
+    _ = play(bo, running, sent => described_state(description, sent))
     expect rae.get(running).text_at("verdict") == "passed"
     expect sequence_lines(rae, running) == ["scenario correct: settle"]
     expect [begin(bo, flow), running].map(it => newer_scenarios(bo, flow, it)) == [0, 2]
@@ -984,7 +867,7 @@ test "of scenarios that race with each other and a start, none is lost or shares
 
     expect statuses.sorted() == [201, 201, 400] and scenario_names(flow).sorted() == ["a", "b"]
     count = ann.get(attempt).int_at("sequences.untested")
-    _ = play_by(ann, attempt, sent => described_state(two_step_refund(), sent))
+    _ = play(ann, attempt, sent => described_state(two_step_refund(), sent))
     expect sequence_lines(ann, attempt) == List.filled(count, "scenario correct: settle")
   })
 }
