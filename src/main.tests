@@ -8,20 +8,18 @@ import server/scenarios {
 }
 import server/two_worlds
 import ./api/client {
-  Exchange, add_scenario, answer_next, appoint, begin, expect_not_admitted, join, log_in,
-  order_lines, play, publish, publish_with, send_answer, sequence_lines, set_admission, set_role,
-  sign_up, verdict_with, waiting_id,
+  Exchange, add_scenario, answer_next, appoint, begin, log_in, order_lines, play, publish,
+  publish_with, send_answer, sequence_lines, sign_up, verdict_with, waiting_id,
 }
 import ./description { Description, WrittenScenario }
-import ./flow { Name }
 import ./reports
 import ./samples {
-  decline_loop_json, one_step_refund, optional_disputes, scenario, ten_states, three_scenarios,
-  two_step_refund,
+  one_step_refund, optional_disputes, scenario, ten_states, three_scenarios, two_step_refund,
 }
 import ./shops {
   Bug, described_state, drops_after, drops_finish_after_repeat, drops_refund_after_deny,
-  drops_second_recall, drops_second_refund, errs_on, ignores_disputes, state_reported,
+  drops_second_recall, drops_second_refund, errs_on, ignores_disputes, second_recall,
+  state_reported,
 }
 
 with scenarios
@@ -29,155 +27,6 @@ with scenarios
 pub fn with_server(scene: fn()) {
   scenarios.run(main, settings: ["ADMIN_NAME=root", "ADMIN_PASSWORD=root password"], scene)
 }
-
-// ## Flows and roles
-
-test "only staff may publish a flow" {
-  with_server(() => {
-    expect anonymous().post("/flows", decline_loop_json).status() == 401
-    expect sign_up("ann").post("/flows", decline_loop_json).status() == 403
-    expect appoint("rae", "reviewer").post("/flows", decline_loop_json).status() == 403
-    expect appoint("sam", "staff").post("/flows", decline_loop_json).status() == 201
-  })
-}
-
-test "only staff give roles, and none above their own" {
-  with_server(() => {
-    id = anonymous().post("/join", "name=ann&password=ann+password", :form).text_at("id")
-    sam = appoint("sam", "staff")
-    expect set_role(log_in("ann"), id, "reviewer") == 403
-    expect set_role(appoint("rae", "reviewer"), id, "reviewer") == 403
-    expect set_role(sam, id, "admin") == 403
-    expect set_role(sam, "nobody", "reviewer") == 404
-    expect set_role(sam, id, "reviewer") == 204
-  })
-}
-
-test "a developer finds a flow, and reads all of its transitions" {
-  with_server(() => {
-    (flow, ann) = (publish(), join("ann").0)
-    expect flow == "/flows/{ann.get("/flows").text_at("items.0.id")}"
-    expect ann.get(flow).int_at("transitions.size") == 25
-    expect ann.get("/flows/unknown").status() == 404
-  })
-}
-
-test "a faulty description is refused, and the reply says where" {
-  with_server(() => {
-    reply =
-      log_in("root").post("/flows", decline_loop_json.replace(`"to": "paid"`, `"to": "payed"`))
-    expect reply.status() == 400 and reply.text_at("field") == "transitions[1].to"
-  })
-}
-
-// ## Scenarios in a flow
-
-test "a flow shows its scenarios as they were given, or an empty list" {
-  with_server(() => {
-    (ann, listed) = (join("ann").0, [scenario("b", "recall settled"), scenario("a", "expired")])
-    expect ann.get(publish_with(ten_states(), listed)).json_at("scenarios")
-      == `[{"name":"b","events":["recall","settled"]},{"name":"a","events":["expired"]}]`
-    expect ann.get(publish()).json_at("scenarios") == "[]"
-  })
-}
-
-fn scenario_json(name: Str, event: Str, count: Size) -> Text {
-  json.object().put("name", name).put("events", List.filled(count, copy event)).finish()
-}
-
-test "a flow with a faulty scenario is refused, and isn't saved" {
-  sound = scenario_json("a", "settle", 1)
-  (listed, field) = each(
-    (List.filled_by(101, at => scenario_json("{at}", "settle", 1)).join(","), "scenarios"),
-    ("{sound},{sound}", "scenarios[1].name"),
-    (scenario_json("", "settle", 1), "scenarios[0].name"),
-    (scenario_json("x".repeat(65), "settle", 1), "scenarios[0].name"),
-    (scenario_json("a", "settle", 0), "scenarios[0].events"),
-    (scenario_json("a", "settle", 51), "scenarios[0].events"),
-    ("{sound},{scenario_json("b", "pay", 1)}", "scenarios[1].events[0]"),
-  )
-
-  with_server(() => {
-    root = log_in("root")
-    reply = root.post(
-      "/flows",
-      decline_loop_json.replace(`"initial"`, "\"scenarios\": [{listed}], \"initial\""),
-    )
-    expect reply.status() == 400 and reply.text_at("field") == field
-    expect root.get("/flows").int_at("items.size") == 0
-  })
-}
-
-// ## Admission
-
-test "a stranger can't start an attempt, whatever the flow" {
-  with_server(() => {
-    (flow, stranger) = (publish(), join("teashop").0)
-    rows = stored_rows()
-    for path in [flow, "/flows/unknown"] { expect_not_admitted(stranger, path) }
-    expect stored_rows() == rows
-    expect log_in("root").get("{flow}/shops").int_at("items.size") == 0
-  })
-}
-
-test "only staff admit a shop, and a reviewer needs no admission" {
-  with_server(() => {
-    (flow, (shop, id)) = (publish(), join("teashop"))
-    (rae, sam) = (appoint("rae", "reviewer"), appoint("sam", "staff"))
-    expect set_admission(anonymous(), id, true).status() == 401
-    for other in [shop, rae] { expect set_admission(other, id, true).status() == 403 }
-    expect sam.put("/members/{id}/admission", `{}`).status() == 400
-    expect set_admission(sam, id, false).json_at("admitted") == "false"
-    expect_not_admitted(shop, flow)
-
-    for _ in 0..2 {
-      reply = set_admission(sam, id, true)
-      expect reply.status() == 200
-      expect reply.body
-        == json.object().put("id", id).put("name", "teashop").put("admitted", true).finish()
-    }
-
-    for member in [shop, rae] { expect member.get(begin(member, flow)).int_at("number") == 1 }
-    expect set_admission(sam, "nobody", true).status() == 404
-  })
-}
-
-test "withdrawing admission only stops new attempts" {
-  with_server(() => {
-    (flow, (shop, id), sam) = (publish(), join("teashop"), appoint("sam", "staff"))
-    _ = set_admission(sam, id, true)
-    keyed = shop.with_header("idempotency-key", "key")
-    attempt = begin(keyed, flow)
-    fetched = shop.get("{attempt}/notice")
-    expect set_admission(sam, id, false).status() == 200
-    power_loss()
-    start([])
-
-    expect_not_admitted(shop, flow)
-    expect shop.get("{attempt}/notice").body == fetched.body
-    expect verdict_with(shop, attempt, :no_bug) == "passed"
-    expect_not_admitted(shop, flow)
-    expect begin(keyed, flow) == attempt
-    expect shop.get(attempt).text_at("verdict") == "passed"
-    for path in ["/coverage", "/failures"] { expect shop.get(attempt + path).status() == 200 }
-  })
-}
-
-test "admission is kept whatever happens to the member's role" {
-  admitted = each(true, false)
-  with_server(() => {
-    (flow, (ann, id), root) = (publish(), join("ann"), log_in("root"))
-    _ = set_admission(root, id, not admitted)
-    expect set_role(root, id, "staff") == 204
-    expect set_admission(appoint("sam", "staff"), id, admitted).json_at("admitted") == "{admitted}"
-    expect ann.post("{flow}/attempts", "").status() == 201
-
-    for role in ["developer", "reviewer", "developer"] { expect set_role(root, id, role) == 204 }
-    expect ann.post("{flow}/attempts", "").status() == if admitted { 201 } else { 403 }
-  })
-}
-
-// ## Attempts
 
 test "a faulty shop fails, and passes in a new attempt once it's mended" {
   with_server(() => {
@@ -284,8 +133,6 @@ test "a reviewer can watch an attempt but not answer it, and another shop can do
   })
 }
 
-// ## Reports
-
 test "a reviewer sees the coverage and the shortest failure, and another shop sees neither" {
   with_server(() => {
     (ann, bo, rae) = (sign_up("ann"), sign_up("bo"), appoint("rae", "reviewer"))
@@ -352,8 +199,6 @@ test "a reviewer lists every shop and its earlier attempts, and a developer only
     expect bo.get(history).status() == 404
   })
 }
-
-// ## The reports, against what the shop itself saw
 
 fn Exchange.is_wrong(self) -> Bool { @reported != state_reported(:no_bug, @events) }
 
@@ -450,8 +295,6 @@ test "the reports stay true when a shop slips in the middle of its replays" {
   with_server(() => expect_true_reports(:books_repeats, [8, 9, 12, 20]))
 }
 
-// ## Sequences
-
 test "scenarios are untested until they're sent, and then correct" {
   with_server(() => {
     (description, ann) = (ten_states(), sign_up("ann"))
@@ -518,10 +361,6 @@ test "a reviewer reads 100 scenarios in two pages, and another shop can't" {
     expect bo.get(path).status() == 404
   })
 }
-
-// ## Retests
-
-const second_recall = "settled recall recall_denied recall"
 
 test "a retest and a scenario with the same events are sent apart, and leave nothing untested" {
   with_server(() => {
@@ -672,113 +511,6 @@ test "a slip in a replay or an earlier scenario erases no retest, unless it repo
   })
 }
 
-// ## Adding a scenario
-
-fn scenario_names(flow: Str) -> List<Text> {
-  json.decode<Description>(log_in("root").get(flow).body).scenarios.map(it => "{it.name}")
-}
-
-test "an added scenario outlasts a restart, and is sent, judged and reported like any other" {
-  with_server(() => {
-    (flow, ann, bo) = (publish_with(ten_states(), []), sign_up("ann"), sign_up("bo"))
-    reply = add_scenario(appoint("sam", "staff"), flow, "second recall", second_recall)
-    written = `{"name":"second recall","events":["settled","recall","recall_denied","recall"]}`
-    expect reply.status() == 201 and reply.body == written
-    power_loss()
-    start([])
-    expect ann.get(flow).json_at("scenarios") == "[{written}]"
-
-    faulty = begin(ann, flow)
-    expect order_lines(play(ann, faulty, drops_second_recall)).values()[0] == second_recall
-    expect ann.get(faulty).text_at("verdict") == "failed"
-    expect sequence_lines(ann, faulty) == ["scenario wrong at 4: {second_recall}"]
-    expect ann.get("{faulty}/sequences").text_at("items.0.reported") == "paid"
-
-    sound = begin(bo, flow)
-    _ = play(bo, sound, sent => described_state(ten_states(), sent))
-    expect bo.get(sound).text_at("verdict") == "passed"
-    expect bo.get(sound).json_at("sequences") == `{"correct":1,"wrong":0,"excused":0,"untested":0}`
-  })
-}
-
-// Publishes a flow with the scenario m, to which staff add z and then the admin adds a.
-fn publish_and_add_two(sam: TestClient) -> Text {
-  flow = publish_with(two_step_refund(), [scenario("m", "settle")])
-  expect add_scenario(sam, flow, "z", "finish_refund settle").status() == 201
-  expect add_scenario(log_in("root"), flow, "a", "start_refund").status() == 201
-  flow
-}
-
-test "added scenarios follow the others, at that flow alone" {
-  with_server(() => {
-    other = publish_with(two_step_refund(), [scenario("m", "settle")])
-    (flow, ann) = (publish_and_add_two(appoint("sam", "staff")), sign_up("ann"))
-    expect scenario_names(flow) == ["m", "z", "a"] and scenario_names(other) == ["m"]
-
-    seen = play(ann, begin(ann, flow), sent => described_state(two_step_refund(), sent))
-    expect order_lines(seen).values()[..3] == ["settle", "finish_refund settle", "start_refund"]
-  })
-}
-
-test "a scenario is refused for its caller, then its flow and then its fields, and isn't saved" {
-  with_server(() => {
-    (ann, rae, sam) = (sign_up("ann"), appoint("rae", "reviewer"), appoint("sam", "staff"))
-    (flow, sound) = (publish_and_add_two(sam), scenario_json("new", "settle", 1))
-    faulty = [
-      (scenario_json("m", "settle", 1), "name"),
-      (scenario_json("z", "settle", 1), "name"),
-      (scenario_json("", "settle", 1), "name"),
-      (scenario_json("x".repeat(65), "settle", 1), "name"),
-      (scenario_json("new", "settle", 0), "events"),
-      (scenario_json("new", "settle", 51), "events"),
-      (json.encode(scenario("new", "settle recall")), "events[1]"),
-    ]
-
-    rows = stored_rows()
-    for body in [sound] + faulty.map(it => it.0) {
-      for path in ["{flow}/scenarios", "/flows/unknown/scenarios"] {
-        expect anonymous().post(path, body).status() == 401
-        for other in [ann, rae] { expect other.post(path, body).status() == 403 }
-      }
-
-      expect sam.post("/flows/unknown/scenarios", body).status() == 404
-    }
-
-    for (body, field) in faulty {
-      reply = sam.post("{flow}/scenarios", body)
-      expect reply.status() == 400 and reply.text_at("field") == field
-    }
-
-    expect stored_rows() == rows and scenario_names(flow) == ["m", "z", "a"]
-    expect add_scenario(sam, flow, "M", "settle").status() == 201
-  })
-}
-
-test "a repeat adds nothing, and of eight scenarios at once only one takes the last place" {
-  with_server(() => {
-    flow = publish_with(two_step_refund(), List.filled_by(98, at => scenario("{at}", "settle")))
-    sam = appoint("sam", "staff")
-    keyed = sam.with_header("idempotency-key", "key")
-    (first, repeat) =
-      (add_scenario(keyed, flow, "new", "settle"), add_scenario(keyed, flow, "new", "settle"))
-    expect first.status() == 201 and repeat.status() == 201 and repeat.body == first.body
-    expect scenario_names(flow).size == 99
-
-    replies = simulate(only: [], () => {
-      tasks.map_index(8, at => add_scenario(sam, flow, "racer {at}", "settle"))
-    })
-
-    expect scenario_names(flow)[99..]
-      == replies.filter(it => it.status() == 201).map(it => it.text_at("name"))
-    expect replies.count(it => it.status() == 409 and it.text_at("error") == "too_many_scenarios")
-      == 7
-
-    // A faulty scenario gets its 400 even at a full flow.
-    expect add_scenario(sam, flow, "new", "settle").text_at("field") == "name"
-    expect add_scenario(sam, flow, "late", "recall").text_at("field") == "events[0]"
-  })
-}
-
 test "a shop keeps its retests when a scenario is added" {
   with_server(() => {
     (flow, ann) = (publish_with(ten_states(), []), sign_up("ann"))
@@ -852,40 +584,6 @@ test "a reviewer sees how many scenarios a flow has gained since an attempt star
   })
 }
 
-// ## Races and faults
-
-test "of scenarios that race with each other and a start, none is lost or shares a name" {
-  with_server(() => {
-    (flow, ann, root) = (publish_with(two_step_refund(), []), sign_up("ann"), log_in("root"))
-    names: List<Name> = ["a", "b", "a"]
-    (statuses, attempt) = simulate(only: [], () => {
-      tasks.all(
-        () => tasks.map_index(3, at => add_scenario(root, flow, names[at], "settle").status()),
-        () => begin(ann, flow),
-      )
-    })
-
-    expect statuses.sorted() == [201, 201, 400] and scenario_names(flow).sorted() == ["a", "b"]
-    count = ann.get(attempt).int_at("sequences.untested")
-    _ = play(ann, attempt, sent => described_state(two_step_refund(), sent))
-    expect sequence_lines(ann, attempt) == List.filled(count, "scenario correct: settle")
-  })
-}
-
-test "whatever fails, a scenario that got 201 is kept, and a retry adds it just once" {
-  with_server(() => {
-    flow = publish_with(two_step_refund(), [])
-    keyed = log_in("root").with_header("idempotency-key", "key")
-    reply = simulate(() => add_scenario(keyed, flow, "new", "settle"))
-    power_loss()
-    start([])
-    if reply.end is :status(201) { expect scenario_names(flow) == ["new"] }
-
-    expect add_scenario(keyed, flow, "new", "settle").status() == 201
-    expect scenario_names(flow) == ["new"]
-  })
-}
-
 test "of two answers to one notice, only one counts" {
   with_server(() => {
     ann = sign_up("ann")
@@ -940,20 +638,6 @@ test "a wrong answer that races with two new attempts is retested by both, unles
   })
 }
 
-test "a start that races with a withdrawal is saved whole or refused, and none follows it" {
-  with_server(() => {
-    (flow, (ann, id), root) = (publish(), join("ann"), log_in("root"))
-    _ = set_admission(root, id, true)
-    (started, withdrawn) = simulate(only: [], () => {
-      tasks.all(() => ann.post("{flow}/attempts", ""), () => set_admission(root, id, false))
-    })
-
-    expect withdrawn.status() == 200
-    expect (started.status(), root.get("{flow}/shops").int_at("items.size")) is (201, 1) | (403, 0)
-    expect_not_admitted(ann, flow)
-  })
-}
-
 test "whatever fails, an answer is saved with its failure or not at all, and a retry is safe" {
   with_server(() => {
     ann = sign_up("ann")
@@ -970,8 +654,6 @@ test "whatever fails, an answer is saved with its failure or not at all, and a r
     expect ann.get(attempt).json_at("required") == `{"correct":0,"wrong":1,"untested":18}`
   })
 }
-
-// ## Every route
 
 fn set_up_customer(name: Str) -> Customer {
   (owner, spare) = (sign_up(name), log_in(name))

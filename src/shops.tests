@@ -98,6 +98,9 @@ pub fn drops_second_refund(sent: [Text]) -> Text {
   drops_after(ten_states(), "refunding refund_failed", "refund_started", sent)
 }
 
+// The shortest order that `drops_second_recall` gets wrong.
+pub const second_recall = "settled recall recall_denied recall"
+
 pub fn drops_second_recall(sent: [Text]) -> Text {
   drops_after(ten_states(), "disputed recall_denied", "recall", sent)
 }
