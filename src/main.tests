@@ -1,11 +1,8 @@
 // These tests find every route by themselves. Those in api/ check what each one does. All of them
 // run the real server, on a simulated network, disk and clock.
-import tasks
 import server/access_test { Customer }
 import server/request_search
-import server/scenarios {
-  Reply, TestClient, anonymous, as_user, day, power_loss, start, stored_rows, wait,
-}
+import server/scenarios { anonymous }
 import server/two_worlds
 import ./api/client {
   add_scenario, begin, log_in, publish, publish_with, send_answer, sign_up, waiting_id,

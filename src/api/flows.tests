@@ -6,11 +6,11 @@ import ../description { Description }
 import ../flow { Name }
 import ../main { with_server }
 import ../samples { decline_loop_json, scenario, ten_states, two_step_refund }
+import ../shops { described_state, drops_second_recall, second_recall }
 import ./client {
   add_scenario, appoint, begin, join, log_in, order_lines, play, publish, publish_with,
   sequence_lines, sign_up,
 }
-import ../shops { described_state, drops_second_recall, second_recall }
 
 with scenarios
 
