@@ -2,8 +2,8 @@ import ./description { Line, describe }
 import ./line_models { has_way_to, is_followed_up, lines_taken, moves_from }
 import ./plays { expect_always_fails_on, expect_always_passes, names, play_orders }
 import ./samples {
-  Arrow, Few, Scripts, chain_with_options, description_of, flow_with, one_step_refund, scenarios_of,
-  two_step_refund,
+  Arrow, Few, Scripts, chain_with_options, description_of, description_with, flow_with,
+  one_step_refund, scenarios_of, two_step_refund,
 }
 import ./shops { described_state, drops_after, is_bugged, times_sent }
 
@@ -126,4 +126,18 @@ test "an optional chargeback doesn't hide the harm of a deny" {
     "paid",
     sent => drops_after(description, "disputed deny", "refund", sent),
   )
+}
+
+test "one required move follows an optional notice up if none leads to an end" {
+  description = description_with([
+    "created hold held",
+    "held release created",
+    "created remind created optional",
+  ])
+  flow = description.to_flow()
+  expect_always_fails_on(flow, "remind hold", "created", sent => {
+    drops_after(description, "created remind", "hold", sent, stuck: "created")
+  })
+
+  expect_always_passes(flow, sent => described_state(description, sent))
 }

@@ -152,3 +152,21 @@ pub fn sequence_lines(client: TestClient, attempt: Str) -> List<Text> {
     "{item.kind.name} {item.result.name}{place}: {item.events.join(" ")}"
   })
 }
+
+// Each failure as a line, such as "settle refund: error".
+pub fn reported_failures(page: Reply) -> List<Text> {
+  List.filled_by(page.int_at("items.size"), index => {
+    item = json.decode<reports.FailureReport>(page.json_at("items.{index}"))
+    "{item.events.join(" ")}: {item.reported}"
+  })
+}
+
+// Reads a whole list with `limit=1`, up to the page whose `next` is null.
+pub fn pages_of_one(client: TestClient, path: Str) -> List<Reply> {
+  var pages: List<Reply> = [client.get("{path}?limit=1")]
+  while pages.last() is some(page) and page.json_at("next") != "null" {
+    pages.push(client.get("{path}?limit=1&from={page.text_at("next")}"))
+  }
+
+  pages
+}

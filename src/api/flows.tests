@@ -5,7 +5,7 @@ import server/scenarios { TestClient, anonymous, power_loss, start, stored_rows 
 import ../description { Description }
 import ../flow { Name }
 import ../main { with_server }
-import ../samples { decline_loop_json, scenario, ten_states, two_step_refund }
+import ../samples { decline_loop_json, one_step_refund, scenario, ten_states, two_step_refund }
 import ../shops { described_state, drops_second_recall, second_recall }
 import ./client {
   add_scenario, appoint, begin, join, log_in, order_lines, play, publish, publish_with,
@@ -47,6 +47,29 @@ test "a faulty description is refused, and the reply says where" {
     reply =
       log_in("root").post("/flows", decline_loop_json.replace(`"to": "paid"`, `"to": "payed"`))
     expect reply.status() == 400 and reply.text_at("field") == "transitions[1].to"
+  })
+}
+
+test "a flow with an unknown field or too long a name isn't listed, and the newest comes first" {
+  with_server(() => {
+    (earlier, root, sound) = (publish(), log_in("root"), json.encode(one_step_refund()))
+    faulty = [
+      (
+        sound.replace(`"paid","required":true`, `"paid","requierd":false`),
+        "transitions[0].requierd",
+      ),
+      (sound.replace("any", "é".repeat(33)), "name"),
+    ]
+
+    for (body, field) in faulty {
+      reply = root.post("/flows", body)
+      expect reply.status() == 400 and reply.text_at("field") == field
+    }
+
+    expect root.post("/flows", sound.replace("any", "é".repeat(32))).status() == 201
+    flows = root.get("/flows")
+    expect flows.int_at("items.size") == 2 and flows.text_at("items.0.name") == "é".repeat(32)
+    expect "/flows/{flows.text_at("items.1.id")}" == earlier
   })
 }
 

@@ -3,9 +3,11 @@ import json
 import server/scenarios { Reply }
 import ../main { with_server }
 import ../reports
-import ../shops { Bug, state_reported }
+import ../samples { one_step_refund }
+import ../shops { Bug, errs_on, state_reported }
 import ./client {
-  Exchange, answer_next, appoint, begin, publish, send_answer, sign_up, verdict_with, waiting_id,
+  Exchange, answer_next, appoint, begin, pages_of_one, play, publish, publish_with,
+  reported_failures, send_answer, sign_up, verdict_with, waiting_id,
 }
 
 with scenarios
@@ -54,6 +56,24 @@ test "a failure that no replay brings back is reported just as it happened" {
     failures = ann.get("{attempt}/failures")
     expect failures.text_at("items.0.order") == order
     expect failures.json_at("items.0.events") == json.encode(events)
+  })
+}
+
+test "failures come in pages of 1 to 200, shortest first" {
+  with_server(() => {
+    ann = sign_up("ann")
+    attempt = begin(ann, publish_with(one_step_refund(), []))
+    bugs = ["created refund", "paid settle", "refunded settle"]
+    _ = play(ann, attempt, sent => errs_on(one_step_refund(), bugs, sent))
+
+    path = "{attempt}/failures"
+    expect pages_of_one(ann, path).map(reported_failures)
+      == [["refund: error"], ["settle settle: error"], ["settle refund settle: error"]]
+    expect ann.get("{path}?limit=200").int_at("items.size") == 3
+    for limit in [0, 201] {
+      reply = ann.get("{path}?limit={limit}")
+      expect reply.status() == 400 and reply.text_at("field") == "limit"
+    }
   })
 }
 

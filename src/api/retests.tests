@@ -3,14 +3,14 @@ import tasks
 import server/scenarios { TestClient, power_loss, start }
 import ../description { WrittenScenario }
 import ../main { with_server }
-import ../samples { optional_disputes, scenario, ten_states, two_step_refund }
+import ../samples { description_with, optional_disputes, scenario, ten_states, two_step_refund }
 import ../shops {
   described_state, drops_after, drops_finish_after_repeat, drops_refund_after_deny,
   drops_second_recall, errs_on, ignores_disputes, second_recall,
 }
 import ./client {
-  add_scenario, begin, log_in, order_lines, play, publish, publish_with, send_answer,
-  sequence_lines, sign_up, waiting_id,
+  add_scenario, begin, log_in, order_lines, play, publish, publish_with, reported_failures,
+  send_answer, sequence_lines, sign_up, waiting_id,
 }
 
 with scenarios
@@ -127,6 +127,37 @@ test "a slip in a replay or an earlier scenario erases no retest, unless it repo
   })
 }
 
+test "of failures that tie, the first is reported, and each wrong state is retested" {
+  (second_events, second_state, retested) = each(
+    ("refund settle", "error", "dispute settle"),
+    ("refund settle", "timeout", "refund settle,dispute settle"),
+    ("dispute settle", "timeout", "dispute settle"),
+  )
+
+  with_server(() => {
+    listed = [scenario("one", "dispute settle"), scenario("two", second_events)]
+    (flow, ann) = (publish_with(optional_disputes(), listed), sign_up("ann"))
+    first = begin(ann, flow)
+    var slip_count = 0
+    _ = play(ann, first, sent => {
+      if slip_count == 2 or sent.join(" ") != listed[slip_count].events.join(" ") {
+        return described_state(optional_disputes(), sent)
+      }
+
+      slip_count += 1
+      if slip_count == 1 { "error" } else { second_state }
+    })
+
+    expect ann.get(first).int_at("sequences.wrong") == 2
+    failures = ann.get("{first}/failures")
+    expect reported_failures(failures) == ["dispute settle: error"]
+    expect failures.text_at("items.0.order")
+      == ann.get("{first}/sequences").text_at("items.0.order")
+    expect sequence_lines(ann, begin(ann, flow)).filter(it => it.starts_with("retest"))
+      == retested.split(',').map(it => "retest untested: {it}")
+  })
+}
+
 test "a shop keeps its retests when a scenario is added" {
   with_server(() => {
     (flow, ann) = (publish_with(ten_states(), []), sign_up("ann"))
@@ -203,5 +234,19 @@ test "a retest that stops early doesn't hide harm that shows after it" {
     expect failures.json_at("items.0.events")
       == `["settle","settle","start_refund","finish_refund"]`
     expect failures.json_at("items.0.fully_shortened") == "true"
+  })
+}
+
+test "a wrong answer in a scenario or a retest doesn't count toward giving a transition up" {
+  (scenario_count, counts) = each((0, [2, 3]), (1, [3, 4]))
+  listed = List.filled(scenario_count, scenario("one", "settle"))
+  with_server(() => {
+    (flow, ann) = (publish_with(description_with(["created settle paid"]), listed), sign_up("ann"))
+    for count in counts {
+      attempt = begin(ann, flow)
+      expect play(ann, attempt, _ => "error").size == count
+      expect ann.get(attempt).text_at("verdict") == "failed"
+      expect ann.get(attempt).json_at("required") == `{"correct":0,"wrong":1,"untested":1}`
+    }
   })
 }

@@ -3,11 +3,16 @@
 import server/scenarios { TestClient, power_loss, start }
 import ../main { with_server }
 import ../samples {
-  one_step_refund, optional_disputes, scenario, ten_states, three_scenarios, two_step_refund,
+  description_with, one_step_refund, optional_disputes, scenario, ten_states, three_scenarios,
+  two_step_refund,
 }
-import ../shops { described_state, drops_second_refund, ignores_disputes }
+import ../shops {
+  described_state, drops_refund_after_deny, drops_second_deny, drops_second_refund,
+  ignores_disputes,
+}
 import ./client {
-  add_scenario, appoint, begin, log_in, order_lines, play, publish_with, sequence_lines, sign_up,
+  add_scenario, appoint, begin, log_in, order_lines, pages_of_one, play, publish_with,
+  reported_failures, sequence_lines, sign_up,
 }
 
 with scenarios
@@ -64,6 +69,39 @@ test "a wrong answer on an optional transition excuses a scenario" {
     expect ann.get(attempt).json_at("sequences")
       == `{"correct":0,"wrong":0,"excused":1,"untested":0}`
     expect sequence_lines(ann, attempt) == ["scenario excused at 2: settle dispute deny refund"]
+  })
+}
+
+test "an excused scenario is no retest, and its transition still has to fail twice" {
+  (scenario_count, count) = each((0, 5), (1, 7))
+  listed = List.filled(scenario_count, scenario("twice", "settle settle"))
+  with_server(() => {
+    description = description_with(["created settle paid", "paid settle closed optional"])
+    (flow, ann) = (publish_with(description, listed), sign_up("ann"))
+    attempt = begin(ann, flow)
+    expect play(ann, attempt, sent => if sent.size == 2 { "error" } else { "paid" }).size == count
+
+    summary = ann.get(attempt)
+    expect summary.text_at("verdict") == "passed"
+    expect summary.json_at("optional") == `{"correct":0,"wrong":1,"untested":1}`
+    expect summary.int_at("sequences.excused") == listed.size
+    expect sequence_lines(ann, begin(ann, flow))
+      == List<Text>.filled(scenario_count, "scenario untested: settle settle")
+  })
+}
+
+test "an added scenario that's excused hides no failure on a required transition" {
+  with_server(() => {
+    (flow, ann) = (publish_with(optional_disputes(), []), sign_up("ann"))
+    events = "settle dispute deny dispute deny"
+    expect add_scenario(log_in("root"), flow, "twice", events).status() == 201
+    attempt = begin(ann, flow)
+    _ = play(ann, attempt, sent => drops_second_deny(true, sent))
+
+    expect sequence_lines(ann, attempt) == ["scenario excused at 5: {events}"]
+    expect ann.get(attempt).text_at("verdict") == "failed"
+    expect reported_failures(ann.get("{attempt}/failures"))
+      == ["settle dispute deny refund: paid", "{events}: disputed"]
   })
 }
 
@@ -133,5 +171,26 @@ test "a reviewer sees how many scenarios a flow has gained since an attempt star
     expect rae.get(running).text_at("verdict") == "passed"
     expect sequence_lines(rae, running) == ["scenario correct: settle"]
     expect [begin(bo, flow), running].map(it => newer_scenarios(bo, flow, it)) == [0, 2]
+  })
+}
+
+test "each attempt lists the retests and scenarios that it started with, on both sides of a pass" {
+  with_server(() => {
+    (flow, ann, root) = (publish_with(optional_disputes(), []), sign_up("ann"), log_in("root"))
+    _ = play(ann, begin(ann, flow), drops_refund_after_deny)
+    _ = add_scenario(root, flow, "settled", "settle")
+    second = begin(ann, flow)
+    _ = play(ann, second, ignores_disputes)
+    expect ann.get(second).text_at("verdict") == "passed"
+
+    _ = add_scenario(root, flow, "refunded", "refund")
+    expect sequence_lines(ann, begin(ann, flow))
+      == ["scenario untested: settle", "scenario untested: refund"]
+    expect sequence_lines(ann, second)
+      == ["retest excused at 2: settle dispute deny refund", "scenario correct: settle"]
+
+    pages = pages_of_one(ann, "{flow}/shops/{ann.get(second).text_at("shop.id")}/attempts")
+    expect pages.map(it => (it.int_at("items.0.number"), it.int_at("items.0.newer_scenarios")))
+      == [(3, 0), (2, 1), (1, 2)]
   })
 }
