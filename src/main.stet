@@ -13,6 +13,7 @@ import server/saved_state
 import ./access { Role }
 import ./accounts
 import ./attempt
+import ./attempt_proofs
 import ./attempt_routes
 import ./flow_routes
 import ./interference
