@@ -11,22 +11,11 @@ import ./fairness {
   is_paired_fairly, is_replayed_fairly, is_settled_fairly, is_shortened_fairly, spares_no_ground,
 }
 import ./flow { EventId, Flow, Name, Transition }
+import ./orders { Order }
 import ./pairs { Pair }
 import ./sequences { Mistake, Outcome, Sequence }
 import ./shortening { Shortener }
 import ./steering
-
-// The last notice that has been sent is the one that waits for an answer.
-pub data Order {
-  number: Int,
-  events: List<EventId>,
-  is_replay: Bool,
-  sent_count: Int = 1,
-  is_sequence: Bool = false,
-} where 1 <= sent_count <= events.size
-
-pub fn Order.sent(self) -> [EventId] { @events[..@sent_count] }
-pub fn Order.covers_new_ground(self) -> Bool { not @is_sequence and not @is_replay }
 
 // An order whose events were all answered correctly except the last.
 pub data Failure { order_number: Int, events: List<EventId>, reported: Name } where events.size > 0
@@ -98,10 +87,10 @@ pub fn Attempt.answer(edit self, flow: Flow, listed: [Sequence], reported: Name)
 
     @coverage.owe_follow_up(flow, order.sent())
     if order.sent_count < order.events.size {
-      @order = Order { ..order, sent_count: order.sent_count + 1 }
+      @order = order.with_next_sent()
     } else {
-      if order.is_sequence { @outcomes.push(:correct) }
-      if order.covers_new_ground() { @coverage.note_follow_ups(flow, order.events) }
+      if order.kind() is :sequence { @outcomes.push(:correct) }
+      if order.kind() is :new_ground { @coverage.note_follow_ups(flow, order.events) }
       @open_next_order(flow, listed)
     }
 
@@ -109,17 +98,17 @@ pub fn Attempt.answer(edit self, flow: Flow, listed: [Sequence], reported: Name)
   }
 
   is_required = flow.required.has(transition)
-  if order.covers_new_ground() {
+  if order.kind() is :new_ground {
     @coverage.note_blocked(transition)
   } else if not is_required {
     @coverage.note_excused(transition)
-  } else if order.is_sequence {
+  } else if order.kind() is :sequence {
     @coverage.note_wrong_in_sequence(transition)
   } else {
     @coverage.note_wrong(transition)
   }
 
-  if order.is_sequence {
+  if order.kind() is :sequence {
     mistake = Mistake { order_number: order.number, at: order.sent_count, reported }
     @outcomes.push(if is_required { :wrong(mistake) } else { :excused(mistake) })
   }
@@ -139,7 +128,7 @@ fn Attempt.asked_order(self) -> Order {
 // A sequence can stop, or take an optional transition, before the harm of its notices shows. So can
 // its replays, which aren't told from any others. What those orders cover is sent again.
 fn Attempt.may_hide_harm(self, order: Order) -> Bool {
-  order.is_sequence or (order.is_replay and @sequence_count > 0)
+  order.kind() is :sequence or (order.kind() is :replay and @sequence_count > 0)
 }
 
 // While a sequence has no outcome, a new order is a replay, or has just the first such one's
@@ -147,8 +136,8 @@ fn Attempt.may_hide_harm(self, order: Order) -> Bool {
 pub spec fn Attempt.opens_in_turn(self, listed: [Sequence]) -> Bool {
   order = @order else return true
   if order.sent_count > 1 { return true }
-  sequence = listed.get(@outcomes.size) else return not order.is_sequence
-  if order.is_sequence { order.events == sequence.events } else { order.is_replay }
+  sequence = listed.get(@outcomes.size) else return order.kind() is not :sequence
+  if order.kind() is :sequence { order.events == sequence.events } else { order.kind() is :replay }
 }
 
 // An attempt ends only once there's nothing left that it could send, test or shorten.
@@ -164,13 +153,13 @@ fn Attempt.open_next_order(edit self, flow: Flow, listed: [Sequence]) {
   @order = none
   number = @order_count + 1
   @order = if @shortener.next_replay(flow) is some(events) {
-    Order { number, events, is_replay: true }
+    Order(number, :replay, events)
   } else if listed.get(@outcomes.size) is some(sequence) {
-    Order { number, events: sequence.events, is_replay: false, is_sequence: true }
+    Order(number, :sequence, sequence.events)
   } else {
     var rng = random.stream(@seed, @order_count)
     events = steering.plan_order(flow, @coverage, edit rng) else return
-    Order { number, events, is_replay: false }
+    Order(number, :new_ground, events)
   }
 
   @order_count = number

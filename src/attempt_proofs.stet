@@ -57,7 +57,8 @@ pub fn never_passes_by_sequences(
     invariant had_pair or not attempt.coverage.has_pair(pair)
 
     asked = copy attempt.order else break
-    spec counts = not asked.is_sequence and flow.states.get(u8(flow.walk(asked.sent()))) == reported
+    spec counts =
+      asked.kind() is not :sequence and flow.states.get(u8(flow.walk(asked.sent()))) == reported
     spec had_transition =
       had_transition or (counts and flow.last_transition(asked.sent()) == transition)
     spec had_pair = had_pair or (counts and pair.ends(flow, asked.sent()))
@@ -112,8 +113,7 @@ pub fn never_passes_without_a_follow_up(
     spec was_followed_up = was_followed_up
       or (is_right
         and asked.sent_count == asked.events.size
-        and not asked.is_sequence
-        and not asked.is_replay
+        and asked.kind() is :new_ground
         and follow_ups.is_among(flow, option, taken))
     _ = attempt.answer(flow, listed, reported)
   }
@@ -142,7 +142,7 @@ pub fn passes_only_through_each_sequence(
   var attempt = Attempt.start(flow, listed, seed)
   spec var was_cleared = false
   for reported in answers {
-    invariant if attempt.order is some(order) and order.is_sequence {
+    invariant if attempt.order is some(order) and order.kind() is :sequence {
       listed.get(attempt.outcomes.size)?.events == order.events
     }
 
@@ -191,7 +191,7 @@ pub fn never_passes_unmended(
   spec var has_changed = false
   for reported in answers {
     invariant attempt.sequence_count == listed.size and attempt.is_open_or_done(flow)
-    invariant if attempt.order is some(order) and order.is_sequence {
+    invariant if attempt.order is some(order) and order.kind() is :sequence {
       listed.get(attempt.outcomes.size)?.events == order.events
     }
 

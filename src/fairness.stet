@@ -1,9 +1,10 @@
 // What's proved of each answer. These are the claims of `Attempt.answer`, in its order, and none of
 // them runs. `asked` is the order whose notice was answered.
-import ./attempt { Failure, Order }
+import ./attempt { Failure }
 import ./coverage { Coverage }
 import ./flow { EventId, Flow, Name, Transition }
 import ./follow_ups
+import ./orders { Order }
 import ./pairs { Pair }
 import ./sequences { Mistake, Outcome }
 import ./shortening { Shortener }
@@ -66,7 +67,7 @@ pub spec fn is_followed_up_fairly(
     and not flow.required.has(transition)
     and follow_ups.has_required_move(flow, flow.target(transition))
     and every it in flow.required { not before.has_failed(it) }
-  may_pay = is_correct and asked.covers_new_ground() and asked.sent_count == asked.events.size
+  may_pay = is_correct and asked.kind() is :new_ground and asked.sent_count == asked.events.size
 
   (not is_owed or after.has_taken_up(transition)) and every it: Transition {
     (after.has_taken_up(it) or not before.has_taken_up(it))
@@ -85,12 +86,12 @@ pub spec fn spares_no_ground(
   asked: Order,
   is_correct: Bool,
 ) -> Bool {
-  if asked.is_sequence and is_correct {
+  if asked.kind() is :sequence and is_correct {
     return (every it: Transition { after.needs_test(it) == before.needs_test(it) })
       and every it: Pair { after.has_pair(it) == before.has_pair(it) }
   }
 
-  is_excused = (asked.is_sequence or asked.is_replay)
+  is_excused = asked.kind() is :sequence | :replay
     and not is_correct
     and not flow.required.has(flow.last_transition(asked.sent()))
   not is_excused or every it: Transition {
@@ -100,7 +101,7 @@ pub spec fn spares_no_ground(
 
 // Only an order that's to cover new ground can block the way to it.
 pub spec fn is_blocked_fairly(before: Coverage, after: Coverage, asked: Order) -> Bool {
-  not (asked.is_sequence or asked.is_replay) or every it: Transition {
+  asked.kind() is :new_ground or every it: Transition {
     if after.mark(it) is :impassable { before.mark(it) is :impassable }
   }
 }
@@ -114,7 +115,7 @@ pub spec fn is_settled_fairly(
   reported: Name,
   is_correct: Bool,
 ) -> Bool {
-  if not asked.is_sequence or (is_correct and asked.sent_count < asked.events.size) {
+  if asked.kind() is not :sequence or (is_correct and asked.sent_count < asked.events.size) {
     return after == before
   }
 
@@ -175,7 +176,11 @@ pub spec fn is_replayed_fairly(
 // So `Order.sent` never has an event that the shop wasn't asked about.
 pub spec fn goes_on_from(asked: Order, following: Order?, is_correct: Bool) -> Bool {
   if is_correct and asked.sent_count < asked.events.size {
-    return following == Order { ..asked, sent_count: asked.sent_count + 1 }
+    return following is some(same)
+      and same.number == asked.number
+      and same.kind() == asked.kind()
+      and same.events == asked.events
+      and same.sent_count == asked.sent_count + 1
   }
 
   next = following else return true

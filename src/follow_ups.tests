@@ -21,12 +21,12 @@ test "a pass follows up each optional line that was right, unless it or every wa
     taken = lines_taken(whole, names(flow, order.sent()))
     line = taken[taken.size - 1]
     if not line.required and not pattern.is_empty() and pattern[count % pattern.size] == 0 {
-      if order.covers_new_ground() { wrong.push(line) }
+      if order.kind() is :new_ground { wrong.push(line) }
       return "lost"
     }
 
     right.push_unique(line)
-    if order.covers_new_ground() { ground.push(taken) }
+    if order.kind() is :new_ground { ground.push(taken) }
     line.to
   })
 
@@ -65,7 +65,7 @@ test "no shop passes if an optional notice that it got right always spoils a lat
         if line == spoiled and last_option == harmful { return "lost" }
         if not line.required and is_bugged(pattern, sent) { return "lost" }
         if line == harmful { was_right = true }
-        if line == harmful and not order.is_replay { was_right_outside_replays = true }
+        if line == harmful and order.kind() is not :replay { was_right_outside_replays = true }
         line.to
       })
 

@@ -1,8 +1,9 @@
 // Plays a pretend shop through a whole attempt, with no store and no server.
-import ./attempt { Attempt, Failure, Order }
+import ./attempt { Attempt, Failure }
 import ./description { describe }
 import ./flow { EventId, Flow, Transition }
 import ./line_models { ends_with_pair, lines_taken, pairs_to_cover }
+import ./orders { Order }
 import ./samples { decline_loop_flow }
 import ./sequences
 import ./shops { Bug, state_reported }

@@ -5,11 +5,12 @@ import server/private_rows { Private }
 import server/saved_state { Tx }
 import ./access { Viewer }
 import ./admission
-import ./attempt { Attempt, Failure, Order, Verdict }
+import ./attempt { Attempt, Failure, Verdict }
 import ./fairness {
   goes_on_from, is_marked_fairly, is_paired_fairly, is_settled_fairly, is_shortened_fairly,
 }
 import ./flow { Flow, Name, Transition }
+import ./orders { Order }
 import ./pairs { Pair }
 import ./retests
 import ./sequences { Retest, Sequence, are_listed }

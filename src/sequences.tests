@@ -177,7 +177,7 @@ test "whatever was excused before, new ground has every transition, and orders g
   outcome = play_orders(flow, seed, order => {
     count += 1
     transition = flow.last_transition(order.sent())
-    if not order.is_sequence and not order.is_replay {
+    if order.kind() is :new_ground {
       tested.add(transition)
       ends.add(flow.state_after(order.events))
     } else if not flow.required.has(transition)

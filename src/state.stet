@@ -4,9 +4,10 @@ import server/private_rows { Private }
 import server/saved_state { Tx }
 import server/store
 import ./access { Role }
-import ./attempt { Attempt, Failure, Order }
+import ./attempt { Attempt, Failure }
 import ./description { WrittenScenario }
 import ./flow { EventId, Flow, StateId, Transition, max_scenarios }
+import ./orders { Order }
 import ./pairs { Pair }
 import ./sequences { Retest }
 
@@ -375,7 +376,7 @@ fn Step.is_one_answer(self) -> Bool {
 // A sequence gets its result as its order ends, and keeps it.
 fn Step.judges_only_its_sequence(self) -> Bool {
   (was, now) = (@before.outcomes, @after.outcomes)
-  has_ended = @asked.is_sequence and @after.order?.number != @asked.number
+  has_ended = @asked.kind() is :sequence and @after.order?.number != @asked.number
   @after.sequence_count == @before.sequence_count
     and now.size == was.size + (if has_ended { 1 } else { 0 })
     and now[..was.size] == was

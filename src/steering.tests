@@ -99,7 +99,7 @@ test "every order covers new ground or replays a failure with events removed, un
   loop {
     opened = copy attempt.order else break
     covered = copy attempt.coverage
-    if opened.is_replay {
+    if opened.kind() is :replay {
       expect failures.any(it => lacks_one_run(opened.events, it.events))
     }
 
@@ -112,7 +112,7 @@ test "every order covers new ground or replays a failure with events removed, un
     }
 
     // An order that's stopped short of its new ground marks what stopped it.
-    expect opened.is_replay or flow.transitions().any(it => {
+    expect opened.kind() is :replay or flow.transitions().any(it => {
       attempt.coverage.mark(it) != covered.mark(it)
         or (covered.needs_test(it) and not attempt.coverage.needs_test(it))
         or (covered.owed.has(it) and not attempt.coverage.owed.has(it))
