@@ -15,6 +15,7 @@ import ./orders { Order }
 import ./pairs { Pair }
 import ./sequences { Mistake, Outcome, Sequence }
 import ./shortening { Shortener }
+import ./standings
 import ./steering
 
 // An order whose events were all answered correctly except the last.
@@ -39,7 +40,7 @@ pub Attempt is store.Row
 
 pub fn Attempt.start(flow: Flow, listed: [Sequence], seed: u64) -> Attempt {
   // No answer carries over from an earlier attempt.
-  claim every transition: Transition { result.coverage.mark(transition) is :untested }
+  claim every transition: Transition { result.coverage.result(transition) is :untested }
   claim result.coverage.needs_pairs and every pair: Pair { not result.coverage.has_pair(pair) }
   claim result.coverage.followed_up.is_empty()
   claim if result.order is some(order) { order.sent_count == 1 }
@@ -78,13 +79,9 @@ pub fn Attempt.answer(edit self, flow: Flow, listed: [Sequence], reported: Name)
   order = @asked_order()
   transition = flow.last_transition(order.sent())
   if reported == flow.expected_after(order.sent()) {
-    if @may_hide_harm(order) {
-      @coverage.note_provisional(transition)
-    } else {
-      @coverage.note_correct(transition)
-      @coverage.note_pairs(pairs.completed_by(flow, order.sent()))
-    }
-
+    is_provisional = standings.is_provisional(order.kind(), @sequence_count > 0)
+    @coverage.note_right(transition, is_provisional)
+    if not is_provisional { @coverage.note_pairs(pairs.completed_by(flow, order.sent())) }
     @coverage.owe_follow_up(flow, order.sent())
     if order.sent_count < order.events.size {
       @order = order.with_next_sent()
@@ -97,20 +94,10 @@ pub fn Attempt.answer(edit self, flow: Flow, listed: [Sequence], reported: Name)
     return none
   }
 
-  is_required = flow.required.has(transition)
-  if order.kind() is :new_ground {
-    @coverage.note_blocked(transition)
-  } else if not is_required {
-    @coverage.note_excused(transition)
-  } else if order.kind() is :sequence {
-    @coverage.note_wrong_in_sequence(transition)
-  } else {
-    @coverage.note_wrong(transition)
-  }
-
+  @coverage.note_wrong(flow, transition, order.kind())
   if order.kind() is :sequence {
     mistake = Mistake { order_number: order.number, at: order.sent_count, reported }
-    @outcomes.push(if is_required { :wrong(mistake) } else { :excused(mistake) })
+    @outcomes.push(if flow.required.has(transition) { :wrong(mistake) } else { :excused(mistake) })
   }
 
   @shortener.add_failure(flow, order.sent())
@@ -123,12 +110,6 @@ fn Attempt.asked_order(self) -> Order {
   claim @order == result
 
   @order else panic("an order is open")
-}
-
-// A sequence can stop, or take an optional transition, before the harm of its notices shows. So can
-// its replays, which aren't told from any others. What those orders cover is sent again.
-fn Attempt.may_hide_harm(self, order: Order) -> Bool {
-  order.kind() is :sequence or (order.kind() is :replay and @sequence_count > 0)
 }
 
 // While a sequence has no outcome, a new order is a replay, or has just the first such one's
@@ -172,7 +153,7 @@ pub fn Attempt.verdict(self, flow: Flow, is_current: Bool) -> Verdict {
   claim (result is :passed)
     == (is_current
       and @order is none
-      and every transition in flow.required { @coverage.mark(transition) is :correct }
+      and every transition in flow.required { @coverage.result(transition) is :correct }
       and every pair: Pair { not @coverage.lacks(flow, pair) })
   claim (result is :superseded) == not is_current
   claim (result is :running) == (is_current and @order is not none)

@@ -5,7 +5,7 @@ import ./shops { described_state }
 
 test "a correct shop covers every transition and passes, while its attempt is current" (seed: u64) {
   (flow, outcome) = (decline_loop_flow(), play_decline_loop(:no_bug, seed))
-  expect flow.transitions().all(it => outcome.attempt.coverage.mark(it) is :correct)
+  expect flow.transitions().all(it => outcome.attempt.coverage.result(it) is :correct)
   expect outcome.exchanges.size <= 40
   expect outcome.attempt.verdict(flow, true) == :passed
   expect outcome.attempt.verdict(flow, false) == :superseded

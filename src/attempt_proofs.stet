@@ -10,16 +10,14 @@ import ./sequences { Sequence }
 pub proof fn fails_only_by_a_wrong_answer(flow: Flow, attempt: Attempt) {
   require flow.is_passable() and attempt.is_open_or_done(flow)
   claim if attempt.verdict(flow, true) is :failed {
-    any it in flow.required {
-      attempt.coverage.mark(it) is :wrong | :impassable | :wrong_in_sequence
-    }
+    any it in flow.required { attempt.coverage.result(it) is :wrong }
   }
 
-  if every it in flow.required { attempt.coverage.mark(it) is not :impassable } {
+  if every it in flow.required { attempt.coverage.may_go_through(it) } {
     flow.allow_more(
       step => flow.required.has(step),
       flow,
-      step => attempt.coverage.mark(step) is not :impassable,
+      step => attempt.coverage.may_go_through(step),
     )
     flow.allow_more(
       step => flow.required.has(step),
@@ -70,7 +68,7 @@ pub fn never_passes_by_sequences(
   proof flow.allow_more(
     step => flow.required.has(step),
     flow,
-    step => attempt.coverage.mark(step) is not :impassable,
+    step => attempt.coverage.may_go_through(step),
   )
 
   proof_only(

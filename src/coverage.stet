@@ -2,20 +2,13 @@
 import server/store
 import ./flow { EventId, Flow, StateId, Transition }
 import ./follow_ups
+import ./orders { OrderKind }
 import ./pairs { Pair }
-
-pub type Mark =
-  | untested
-  | correct  // answered at least once, and never wrongly
-  | wrong
-  | impassable  // wrong, and it has since stopped an order that was on its way to somewhere else
-
-  // First wrong in a sequence, or in a replay if it's optional. That doesn't count toward being
-  // impassable.
-  | wrong_in_sequence
+import ./standings { Result, Standing }
 
 pub type Coverage {
-  marks: Map<Transition, Mark> = Map(),
+  // This and `to_send_again` are how the standings are saved. Read them by `standing`.
+  marks: Map<Transition, SavedMark> = Map(),
 
   // The pairs that have been answered correctly, by their move.
   partners: Map<Transition, List<EventId>> = Map(),
@@ -23,8 +16,8 @@ pub type Coverage {
   // This is false only in an attempt that was saved before a pass had to cover pairs.
   pub readonly needs_pairs: Bool = false,
 
-  // The transitions that are marked correct or were excused, but only by sequences and replays.
-  provisional: Set<Transition> = Set(),
+  // The transitions that have been answered, and still need a test.
+  to_send_again: Set<Transition> = Set(),
 
   // The optional transitions that still have to be followed up. Each has the events, ending with
   // its own, that the shop first got it right in.
@@ -32,10 +25,10 @@ pub type Coverage {
   pub readonly followed_up: Set<Transition> = Set(),
 }
 
-pub Coverage is store.Row
+pub Coverage is store.Row { to_send_again as "provisional" }
 
 pub fn Coverage.new() -> Coverage {
-  claim every transition: Transition { result.mark(transition) is :untested }
+  claim every transition: Transition { result.standing(transition) is :untested }
   claim result.needs_pairs and every pair: Pair { not result.has_pair(pair) }
   claim result.followed_up.is_empty()
 
@@ -47,18 +40,98 @@ pub fn Coverage.is_empty(self) -> Bool {
   @marks.is_empty() and @partners.is_empty() and @followed_up.is_empty() and @needs_pairs
 }
 
-pub fn Coverage.mark(self, transition: Transition) -> Mark { @marks.get(transition) else :untested }
+// ## Transitions
 
-pub fn Coverage.has_failed(self, transition: Transition) -> Bool {
-  @mark(transition) is :wrong | :impassable | :wrong_in_sequence
+pub fn Coverage.standing(self, transition: Transition) -> Standing {
+  match @saved_mark(transition) {
+    :untested => :untested
+    :correct if @to_send_again.has(transition) => :provisional
+    :correct => :correct
+    :wrong_without_strike if @to_send_again.has(transition) => :excused
+    :wrong_without_strike => :wrong_without_strike
+    :wrong_with_strike => :wrong_with_strike
+    :impassable => :impassable
+  }
 }
+
+// Both the code and its claims ask this and `may_go_through`, so each has a claim of its own.
+pub fn Coverage.result(self, transition: Transition) -> Result {
+  claim (result is :untested) == (@standing(transition) is :untested)
+  claim (result is :correct) == (@standing(transition) is :provisional | :correct)
+
+  @standing(transition).result
+}
+
+pub fn Coverage.may_go_through(self, transition: Transition) -> Bool {
+  claim result == (@standing(transition) is not :impassable)
+
+  @standing(transition).strikes < 2
+}
+
+pub fn Coverage.needs_test(self, transition: Transition) -> Bool {
+  @standing(transition).needs_test
+}
+
+pub fn Coverage.has_failed(self, transition: Transition) -> Bool { @result(transition) is :wrong }
 
 pub fn Coverage.has_failed_required(self, flow: Flow) -> Bool {
   flow.required.any(it => @has_failed(it))
 }
 
+// Orders that cover new ground go round a failed transition, unless it's optional and has no
+// strike.
+pub fn Coverage.is_avoided(self, flow: Flow, transition: Transition) -> Bool {
+  standing = @standing(transition)
+  standing.result is :wrong and (standing.strikes > 0 or flow.required.has(transition))
+}
+
+pub fn Coverage.note_right(edit self, transition: Transition, is_provisional: Bool) {
+  @set_standing(transition, standings.after_right_answer(@standing(transition), is_provisional))
+}
+
+pub fn Coverage.note_wrong(edit self, flow: Flow, transition: Transition, kind: OrderKind) {
+  is_required = flow.required.has(transition)
+  @set_standing(transition, standings.after_wrong_answer(@standing(transition), kind, is_required))
+}
+
+// ## How the standings are saved
+
+// A standing's result and strikes.
+type SavedMark = untested | correct | wrong_with_strike | impassable | wrong_without_strike
+
+SavedMark is store.Row {
+  wrong_with_strike as "wrong"
+  wrong_without_strike as "wrong_in_sequence"
+}
+
+fn Coverage.saved_mark(self, transition: Transition) -> SavedMark {
+  @marks.get(transition) else :untested
+}
+
+fn Coverage.set_standing(edit self, transition: Transition, standing: Standing) {
+  claim every it: Transition {
+    @standing(it) == if it == transition { standing } else { (old self).standing(it) }
+  }
+
+  @marks[transition] = match standing {
+    :untested => :untested
+    :provisional | :correct => :correct
+    :excused | :wrong_without_strike => :wrong_without_strike
+    :wrong_with_strike => :wrong_with_strike
+    :impassable => :impassable
+  }
+
+  if standing.needs_test {
+    @to_send_again.add(transition)
+  } else {
+    _ = @to_send_again.swap_remove(transition)
+  }
+}
+
+// Whether every other transition has the same result and strikes in both.
 pub fn Coverage.differs_only_at(self, other: Coverage, transition: Transition) -> Bool {
-  claim result == every it: Transition { it == transition or @mark(it) == other.mark(it) }
+  claim result
+    == every it: Transition { it == transition or @saved_mark(it) == other.saved_mark(it) }
 
   @has_marks_of(other, transition) and other.has_marks_of(self, transition)
 }
@@ -72,60 +145,13 @@ fn Coverage.has_marks_of(self, other: Coverage, ignored: Transition) -> Bool {
       continue
     }
 
-    if transition != ignored and @mark(transition) != mark { return false }
+    if transition != ignored and @saved_mark(transition) != mark { return false }
   }
 
   true
 }
 
-pub fn Coverage.note_correct(edit self, transition: Transition) {
-  if @mark(transition) is :untested { @marks[transition] = :correct }
-  _ = @provisional.swap_remove(transition)
-}
-
-pub fn Coverage.note_provisional(edit self, transition: Transition) {
-  if @mark(transition) is not :untested { return }
-  @marks[transition] = :correct
-  @provisional.add(transition)
-}
-
-// An order that covers new ground still has to send this transition.
-pub fn Coverage.needs_test(self, transition: Transition) -> Bool {
-  match @mark(transition) {
-    :untested => true
-    :correct | :wrong_in_sequence => @provisional.has(transition)
-    :wrong | :impassable => false
-  }
-}
-
-// Orders that cover new ground go round a failed transition, unless it has only been excused.
-pub fn Coverage.is_avoided(self, flow: Flow, transition: Transition) -> Bool {
-  match @mark(transition) {
-    :untested | :correct => false
-    :wrong_in_sequence => flow.required.has(transition)
-    :wrong | :impassable => true
-  }
-}
-
-pub fn Coverage.note_wrong(edit self, transition: Transition) {
-  if not @has_failed(transition) { @marks[transition] = :wrong }
-}
-
-pub fn Coverage.note_wrong_in_sequence(edit self, transition: Transition) {
-  if not @has_failed(transition) { @marks[transition] = :wrong_in_sequence }
-  _ = @provisional.swap_remove(transition)
-}
-
-// For a wrong answer on an optional transition, in a sequence or a replay.
-pub fn Coverage.note_excused(edit self, transition: Transition) {
-  if @needs_test(transition) { @provisional.add(transition) }
-  if not @has_failed(transition) { @marks[transition] = :wrong_in_sequence }
-}
-
-// For a wrong answer in an order that was to cover new ground.
-pub fn Coverage.note_blocked(edit self, transition: Transition) {
-  @marks[transition] = if @mark(transition) is :wrong | :impassable { :impassable } else { :wrong }
-}
+// ## Pairs
 
 pub fn Coverage.has_pair(self, pair: Pair) -> Bool {
   @partners.get(pair.move) is some(events) and events.has(pair.partner)
@@ -200,6 +226,8 @@ pub fn Coverage.missing_pairs_from(self, flow: Flow, state: StateId) -> List<Pai
   missing
 }
 
+// ## Follow-ups
+
 pub fn Coverage.has_taken_up(self, transition: Transition) -> Bool {
   @owed.has(transition) or @followed_up.has(transition)
 }
@@ -235,17 +263,19 @@ pub fn Coverage.note_follow_ups(edit self, flow: Flow, events: [EventId]) {
   }
 }
 
+// ## What a pass needs, and what's left to test
+
 pub fn Coverage.meets_requirements(self, flow: Flow) -> Bool {
   claim result
-    == ((every it in flow.required { @mark(it) is :correct })
+    == ((every it in flow.required { @result(it) is :correct })
       and every pair: Pair { not @lacks(flow, pair) })
 
-  flow.required.all(it => @mark(it) is :correct and @missing_pairs(flow, it).is_empty())
+  flow.required.all(it => @result(it) is :correct and @missing_pairs(flow, it).is_empty())
 }
 
 // An order may go through this transition and still cover pairs.
 pub fn Coverage.leads_to_pairs(self, flow: Flow, transition: Transition) -> Bool {
-  flow.required.has(transition) and @mark(transition) is not :impassable
+  flow.required.has(transition) and @may_go_through(transition)
 }
 
 pub spec fn Coverage.is_exhausted(self, flow: Flow) -> Bool {
@@ -256,8 +286,8 @@ pub spec fn Coverage.is_exhausted(self, flow: Flow) -> Bool {
 
 // This transition is impassable, or one is on every way to it.
 pub spec fn Coverage.is_cut_off(self, flow: Flow, transition: Transition) -> Bool {
-  @mark(transition) is :impassable
-    or not flow.can_reach(transition.from, step => @mark(step) is not :impassable)
+  not @may_go_through(transition)
+    or not flow.can_reach(transition.from, step => @may_go_through(step))
 }
 
 pub spec fn Coverage.has_no_follow_up_left(self, flow: Flow) -> Bool {
@@ -281,8 +311,7 @@ pub spec fn Coverage.has_no_pair_left(self, flow: Flow, may_take: fn(Transition)
 // Every transition has been tested, apart from any that lie behind an impassable one.
 spec fn Coverage.has_no_transition_left(self, flow: Flow) -> Bool {
   every it: Transition {
-    if flow.has_event(it.event)
-        and flow.can_reach(it.from, step => @mark(step) is not :impassable) {
+    if flow.has_event(it.event) and flow.can_reach(it.from, step => @may_go_through(step)) {
       not @needs_test(it)
     }
   }
@@ -292,11 +321,7 @@ pub proof fn Coverage.stays_exhausted(self, earlier: Flow, flow: Flow) {
   require flow.differs_only_in_scenarios(earlier)
   claim if @is_exhausted(earlier) { @is_exhausted(flow) }
 
-  flow.allow_more(
-    step => @mark(step) is not :impassable,
-    earlier,
-    step => @mark(step) is not :impassable,
-  )
+  flow.allow_more(step => @may_go_through(step), earlier, step => @may_go_through(step))
   flow.allow_more(
     step => @leads_to_pairs(flow, step),
     earlier,

@@ -26,16 +26,17 @@ pub spec fn is_marked_fairly(
   asked_about: Transition,
   is_correct: Bool,
 ) -> Bool {
-  (was, now) = (before.mark(asked_about), after.mark(asked_about))
+  (was, now) = (before.standing(asked_about), after.standing(asked_about))
   is_fair = match (was, is_correct) {
-    (:untested, true) => now is :correct
+    (:untested | :provisional, true) => now is :provisional | :correct
+    (:excused, true) => now is :excused | :wrong_without_strike
     (_, true) => now == was
-    (:untested | :correct | :wrong_in_sequence, false) => now is :wrong | :wrong_in_sequence
-    (:wrong | :impassable, false) => now is :wrong | :impassable
+    (:wrong_with_strike | :impassable, false) => now is :wrong_with_strike | :impassable
+    (_, false) => now is :excused | :wrong_without_strike | :wrong_with_strike
   }
 
   is_fair and every other: Transition {
-    other == asked_about or after.mark(other) == before.mark(other)
+    other == asked_about or after.standing(other) == before.standing(other)
   }
 }
 
@@ -102,7 +103,7 @@ pub spec fn spares_no_ground(
 // Only an order that's to cover new ground can block the way to it.
 pub spec fn is_blocked_fairly(before: Coverage, after: Coverage, asked: Order) -> Bool {
   asked.kind() is :new_ground or every it: Transition {
-    if after.mark(it) is :impassable { before.mark(it) is :impassable }
+    if after.standing(it) is :impassable { before.standing(it) is :impassable }
   }
 }
 

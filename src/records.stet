@@ -38,7 +38,7 @@ spec fn has_passed(state: State, id: Str) -> Bool {
   flow = state.flows.row(saved.flow_id) else return false
   state.current.row((saved.flow_id, shop_id)) == id
     and saved.attempt.order is none
-    and every it in flow.required { saved.attempt.coverage.mark(it) is :correct }
+    and every it in flow.required { saved.attempt.coverage.result(it) is :correct }
     and every pair: Pair { not saved.attempt.coverage.lacks(flow, pair) }
 }
 

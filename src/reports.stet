@@ -1,26 +1,11 @@
 // What a reviewer, or the shop itself, is shown about an attempt.
 import json { Json }
 import ./attempt { Attempt, Failure, Verdict }
-import ./coverage { Mark }
 import ./description { Line, line_for }
 import ./flow { Name, Transition }
 import ./records { Record }
 import ./sequences { Sequence }
-
-pub type Result = untested | correct | wrong
-
-table result_of(mark: Mark) -> Result {
-  :untested                                   => :untested
-  :correct                                    => :correct
-  :wrong or :impassable or :wrong_in_sequence => :wrong
-}
-
-fn result_for(record: Record, transition: Transition) -> Result {
-  spec mark = record.saved.attempt.coverage.mark(transition)
-  claim (result is :correct) == (mark is :correct) and (result is :untested) == (mark is :untested)
-
-  result_of(record.saved.attempt.coverage.mark(transition))
-}
+import ./standings { Result }
 
 pub data Tally { correct: Int, wrong: Int, untested: Int }
 pub data SequenceTally { correct: Int, wrong: Int, excused: Int, untested: Int }
@@ -60,7 +45,7 @@ pub fn summary(record: Record, shop_name: Str, newer_scenarios: Int) -> Summary 
 }
 
 fn tally(record: Record, transitions: [Transition]) -> Tally {
-  results = transitions.map(transition => result_for(record, transition))
+  results = transitions.map(transition => record.saved.attempt.coverage.result(transition))
   Tally {
     correct: results.count(it => it is :correct),
     wrong: results.count(it => it is :wrong),
@@ -85,13 +70,13 @@ pub fn coverage_report(record: Record) -> CoverageReport {
   claim result.items.size == transitions.size
   claim every at, it in transitions {
     result.items[at].transition.shows(record.flow, it)
-      and result.items[at].result == result_for(record, it)
+      and result.items[at].result == record.saved.attempt.coverage.result(it)
   }
 
   items = record.flow.transitions().map(transition => {
     Covered {
       transition: line_for(record.flow, transition),
-      result: result_for(record, transition),
+      result: record.saved.attempt.coverage.result(transition),
     }
   })
 

@@ -82,7 +82,7 @@ test "a scenario's right answers show in the coverage at once" {
   listed = list([], flow.scenarios)
   var attempt = Attempt.start(flow, listed, 0)
   expect attempt.answer(flow, listed, "paid") is none
-  expect attempt.coverage.mark(transition_named(flow, "created", "settle")) == :correct
+  expect attempt.coverage.result(transition_named(flow, "created", "settle")) == :correct
 }
 
 // ## Their ground is sent again
@@ -109,7 +109,7 @@ test "wrong answers in scenarios leave nothing untested, even with one more slip
   })
 
   expect slips_left == 0 and outcome.attempt.outcomes.count(it => it is :wrong(_)) == 2
-  expect flow.transitions().all(it => outcome.attempt.coverage.mark(it) is not :untested)
+  expect flow.transitions().all(it => outcome.attempt.coverage.result(it) is not :untested)
 }
 
 test "a scenario's optional way into a state doesn't stand in for the required one" (seed: u64) {

@@ -367,7 +367,7 @@ fn Step.is_one_answer(self) -> Bool {
   (was, now) = (@before.coverage, @after.coverage)
   now.differs_only_at(was, @transition)
     and now.gains_only(was, @pairs)
-    and now.mark(@transition) is not :untested
+    and now.result(@transition) is not :untested
     and (now.has_failed(@transition) or not was.has_failed(@transition))
     and @moves_to_next_notice()
     and @judges_only_its_sequence()
@@ -390,8 +390,9 @@ fn Step.moves_to_next_notice(self) -> Bool {
 
 // A rule can't see the answer, so it looks for what only a wrong one does.
 fn Step.shows_wrong_answer(self) -> Bool {
-  is_newly_marked = @after.coverage.has_failed(@transition)
-    and @after.coverage.mark(@transition) != @before.coverage.mark(@transition)
+  (was, now) = (@before.coverage.standing(@transition), @after.coverage.standing(@transition))
+  is_newly_marked =
+    now.result is :wrong and (was.result is not :wrong or now.strikes != was.strikes)
   is_cut_short = @asked.sent_count < @asked.events.size and @after.order?.number != @asked.number
   is_taken_up =
     @after.shortener.shortest_size(@transition) != @before.shortener.shortest_size(@transition)

@@ -67,7 +67,7 @@ fn follow_up(flow: Flow, coverage: Coverage) -> List<EventId>? {
   claim if result is none { coverage.has_no_follow_up_left(flow) }
 
   if coverage.owed.is_empty() or coverage.has_failed_required(flow) { return none }
-  routes = flow.routes_from(flow.initial, it => coverage.mark(it) is not :impassable)
+  routes = flow.routes_from(flow.initial, it => coverage.may_go_through(it))
   var ways = List<List<EventId>>()
   for transition, known in coverage.owed {
     invariant every it: Transition {
@@ -76,9 +76,9 @@ fn follow_up(flow: Flow, coverage: Coverage) -> List<EventId>? {
       }
     }
 
-    if coverage.mark(transition) is :impassable { continue }
+    if not coverage.may_go_through(transition) { continue }
     route = routes.get(transition.from) else continue
-    is_open = flow.transitions_taken(known).all(it => coverage.mark(it) is not :impassable)
+    is_open = flow.transitions_taken(known).all(it => coverage.may_go_through(it))
     ways.push(if is_open { known } else { route + [transition.event] })
   }
 
@@ -117,14 +117,8 @@ fn way_to_end(flow: Flow, coverage: Coverage, scope: Scope, planned: [EventId]) 
 // A shop may have failed a transition only because of the notices before it. So once nothing else
 // is left, an order goes straight through it, to what lies beyond.
 fn first_leg(flow: Flow, coverage: Coverage, edit rng: Rng) -> Leg? {
-  safe_leg(flow, coverage, :all, [], edit rng) else leg_to_untested(
-    flow,
-    coverage,
-    :all,
-    [],
-    edit rng,
-    it => coverage.mark(it) is not :impassable,
-  )
+  safe_leg(flow, coverage, :all, [], edit rng)
+    else leg_to_untested(flow, coverage, :all, [], edit rng, it => coverage.may_go_through(it))
 }
 
 // Pairs come first, since they test most of the required transitions along the way.

@@ -13,7 +13,7 @@ import ./shops { described_state }
 fn all_correct_except(flow: Flow, untested: [Transition]) -> Coverage {
   var coverage = Coverage()
   for transition in flow.transitions() {
-    if not untested.has(transition) { coverage.note_correct(transition) }
+    if not untested.has(transition) { coverage.note_right(transition, is_provisional: false) }
     coverage.note_pairs(pairs.required_with(flow, transition))
   }
 
@@ -51,13 +51,13 @@ test "an order goes round a failed transition, and through one only as a last re
     (transition_named(flow, "paid", "refund"), transition_named(flow, "paid", "dispute"))
   var coverage = all_correct_except(flow, [transition_named(flow, "refunded", "settle")])
 
-  coverage.note_wrong(refund)
+  coverage.note_wrong(flow, refund, :replay)
   expect plan(flow, coverage) == events_named(flow, "authorize settle dispute refund settle")
 
-  for _ in 0..2 { coverage.note_blocked(dispute) }
+  for _ in 0..2 { coverage.note_wrong(flow, dispute, :new_ground) }
   expect plan(flow, coverage) == events_named(flow, "authorize settle refund settle")
 
-  coverage.note_blocked(refund)
+  coverage.note_wrong(flow, refund, :new_ground)
   expect plan(flow, coverage) is none
 }
 
@@ -65,7 +65,7 @@ test "an excused transition is tested and gone through as if it had never been s
   flow = decline_loop_flow()
   optional = flow.transitions().filter(it => not flow.required.has(it))
   var excused = all_correct_except(flow, optional)
-  for transition in optional { excused.note_excused(transition) }
+  for transition in optional { excused.note_wrong(flow, transition, :sequence) }
   expect plan(flow, excused, seed) == plan(flow, all_correct_except(flow, optional), seed)
 }
 
@@ -76,7 +76,7 @@ test "a transition that only fails after other notices doesn't hide what lies be
 ) {
   (flow, outcome) = (decline_loop_flow(), play_decline_loop(:declines_stick, seed))
   expect outcome.attempt.coverage.has_failed(transition_named(flow, "created", "authorize"))
-  expect flow.transitions().all(it => outcome.attempt.coverage.mark(it) is not :untested)
+  expect flow.transitions().all(it => outcome.attempt.coverage.result(it) is not :untested)
   expect outcome.attempt.verdict(flow, true) == :failed
 }
 
@@ -113,7 +113,8 @@ test "every order covers new ground or replays a failure with events removed, un
 
     // An order that's stopped short of its new ground marks what stopped it.
     expect opened.kind() is :replay or flow.transitions().any(it => {
-      attempt.coverage.mark(it) != covered.mark(it)
+      attempt.coverage.result(it) != covered.result(it)
+        or attempt.coverage.standing(it).strikes != covered.standing(it).strikes
         or (covered.needs_test(it) and not attempt.coverage.needs_test(it))
         or (covered.owed.has(it) and not attempt.coverage.owed.has(it))
         or attempt.coverage.missing_pairs(flow, it).size < covered.missing_pairs(flow, it).size
