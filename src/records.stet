@@ -6,6 +6,7 @@ import server/saved_state { Tx }
 import ./access { Viewer }
 import ./admission
 import ./attempt { Attempt, Failure, Verdict }
+import ./failures
 import ./fairness {
   goes_on_from, is_marked_fairly, is_paired_fairly, is_settled_fairly, is_shortened_fairly,
 }
@@ -231,10 +232,7 @@ pub fn take_answer(edit state: State, tx: Tx, id: Str, answer: Answer) -> Judgme
   listed = record.listed(state, access.writer_for(tx))
   failure = record.saved.attempt.answer(record.flow, listed, answer.state)
   state.attempts.put(id, Private(tx.user_id, record.saved))
-  if failure is some(found) {
-    keep_if_shortest(edit state, tx, record, found)
-    keep_for_retest(edit state, tx, record, found)
-  }
+  if failure is some(found) { failures.keep(edit state, tx, record.flow, id, found) }
 
   prove state.attempt(id) is some(now) and identical(now, record.saved)
   proof passes_by_the_stored_rows(state, record)
@@ -246,7 +244,9 @@ pub fn take_answer(edit state: State, tx: Tx, id: Str, answer: Answer) -> Judgme
   }
 }
 
-// Only the shop's current attempt changes, along with its failure on the transition that was asked.
+// No flow or retest changes, and no attempt but the shop's current one. Nor does any reported
+// failure but its own on the transition that was asked. `keeps_wrong_state` covers the wrong
+// states.
 spec fn moves_one_attempt(before: State, after: State, shop_id: Str, id: Str) -> Bool {
   was = before.attempt(id) else return false
   now = after.attempt(id) else return false
@@ -339,52 +339,4 @@ fn Record.order_waiting_on(self, notice_id: Str) -> Order {
 
   if @open_order() is some(order) and @notice_id(order) == notice_id { return order }
   fail error.conflict("That notice isn't waiting for an answer.", code: "not_waiting")
-}
-
-fn keep_if_shortest(edit state: State, tx: Tx, record: Record, failure: Failure) {
-  spec transition = record.flow.last_transition(failure.events)
-  claim state.failures.differs_only_at((old state).failures, failure_key(record.id, transition))
-  claim state.failures.row(failure_key(record.id, transition))?.owner == tx.user_id
-  claim if failure.is_shorter_than((old state).failure(record.id, transition)) {
-    state.failure(record.id, transition) == failure
-  } else {
-    identical(state.failures, (old state).failures)
-  }
-
-  key = failure_key(record.id, record.flow.last_transition(failure.events))
-  if replaces(tx, failure, state.failures.get(key)) {
-    state.failures.put(key, Private(tx.user_id, failure))
-  }
-}
-
-// A shorter failure that reports another state may be a chance slip, so each state keeps its own.
-fn keep_for_retest(edit state: State, tx: Tx, record: Record, failure: Failure) {
-  spec asked = record.flow.last_transition(failure.events)
-  claim state.wrong_states.differs_only_at(
-    (old state).wrong_states,
-    wrong_state_key(record.id, asked, failure.reported),
-  )
-  claim if record.flow.required.has(asked)
-      and failure.is_shorter_than((old state).wrong_state(record.id, asked, failure.reported)) {
-    state.wrong_state(record.id, asked, failure.reported) == failure
-      and state.wrong_states.row(wrong_state_key(record.id, asked, failure.reported))?.owner
-        == tx.user_id
-  } else {
-    identical(state.wrong_states, (old state).wrong_states)
-  }
-
-  transition = record.flow.last_transition(failure.events)
-  if not record.flow.required.has(transition) { return }
-  key = wrong_state_key(record.id, transition, failure.reported)
-  if replaces(tx, failure, state.wrong_states.get(key)) {
-    state.wrong_states.put(key, Private(tx.user_id, failure))
-  }
-}
-
-fn replaces(tx: Tx, failure: Failure, row: Private<Failure>?) -> Bool {
-  known = row.map(stored => {
-    access.writer_for(tx).open(stored) else panic("a failure has the same owner as its attempt")
-  })
-
-  failure.is_shorter_than(known)
 }

@@ -1,9 +1,9 @@
 // A shop's failures on required transitions are sent to it again in each attempt, until one passes.
-import server/private_rows { Private }
 import server/saved_state { Tx }
 import ./access { Viewer }
-import ./attempt { Attempt, Failure }
-import ./flow { EventId, Flow, StateId, Transition }
+import ./attempt { Attempt }
+import ./failures
+import ./flow { Flow, Transition }
 import ./sequences { Retest, has_retest }
 import ./state { SavedAttempt, State }
 
@@ -32,9 +32,7 @@ pub fn gather(state: State, tx: Tx, flow_id: Str, flow: Flow) -> Backlog {
     gather_from_old_attempts(state, shop, shop_id, flow_id, flow)
   }
 
-  found = earlier.retests
-    + failures_of(state, shop, flow, id, last.number)
-    + other_states_of(state, shop, id, last.number)
+  found = earlier.retests + retests_from(state, shop, flow, id, last.number)
   Backlog { last_pass: earlier.last_pass, retests: in_sending_order(found) }
 }
 
@@ -45,10 +43,10 @@ pub spec fn takes_up(retests: [Retest], state: State, flow: Flow, id: Str) -> Bo
     and every it in flow.required {
       if state.failure(id, it) is some(failure) { has_retest(retests, failure.events) }
     }
-    and has_other_states(retests, state, id)
+    and has_wrong_states(retests, state, id)
 }
 
-spec fn has_other_states(retests: [Retest], state: State, id: Str) -> Bool {
+spec fn has_wrong_states(retests: [Retest], state: State, id: Str) -> Bool {
   every it: Transition {
     every reported: Text {
       if state.wrong_state(id, it, reported) is some(failure) {
@@ -73,7 +71,7 @@ fn gather_from_old_attempts(
       .keys() {
     saved = opened(state, shop, id)
     if is_pass(saved.attempt, flow) { return Backlog { last_pass: saved.number, retests } }
-    retests.append(failures_of(state, shop, flow, id, saved.number))
+    retests.append(retests_from(state, shop, flow, id, saved.number))
   }
 
   Backlog { last_pass: 0, retests }
@@ -87,58 +85,9 @@ fn opened(state: State, shop: Viewer, id: Str) -> SavedAttempt {
   shop.open(row) else panic("it's the shop's own attempt")
 }
 
-fn failures_of(state: State, shop: Viewer, flow: Flow, id: Str, number: Int) -> List<Retest> {
-  claim every it in flow.required {
-    if state.failure(id, it) is some(failure) { has_retest(result, failure.events) }
-  }
-
-  var retests = List<Retest>()
-  rows = state.failures.all().under(id).to_list()
-  for done, ((_, from, event), row) in rows {
-    invariant every it in rows[..done] {
-      if flow.required.has(Transition { from: StateId(it.0.1), event: EventId(it.0.2) })
-          and access.inside(some(it.1)) is some(failure) {
-        has_retest(retests, failure.events)
-      }
-    }
-
-    if not flow.required.has(Transition { from: StateId(from), event: EventId(event) }) { continue }
-    failure = opened_failure(shop, row)
-    retests.push(Retest { events: failure.events, attempt_id: id, attempt_number: number })
-  }
-
-  retests
-}
-
-// The failures with another state than the one that's reported on their transition. That one is the
-// shortest with its own state, even in an attempt that began before wrong states were kept.
-fn other_states_of(state: State, shop: Viewer, id: Str, number: Int) -> List<Retest> {
-  claim has_other_states(result, state, id)
-
-  var retests = List<Retest>()
-  rows = state.wrong_states.all().under(id).to_list()
-  for done, ((_, from, event, reported), row) in rows {
-    invariant every it in rows[..done] {
-      if access.inside(some(it.1)) is some(failure) {
-        has_retest(retests, failure.events)
-          or access.inside(state.failures.row((id, it.0.1, it.0.2)))?.reported == it.0.3
-      }
-    }
-
-    shortest = state.failures.get((id, from, event)) else panic("no wrong answer is lost")
-    if opened_failure(shop, shortest).reported == reported { continue }
-    retests.push(Retest {
-      events: opened_failure(shop, row).events,
-      attempt_id: id,
-      attempt_number: number,
-    })
-  }
-
-  retests
-}
-
-fn opened_failure(shop: Viewer, row: Private<Failure>) -> Failure {
-  shop.open(row) else panic("a failure has the same owner as its attempt")
+fn retests_from(state: State, shop: Viewer, flow: Flow, id: Str, number: Int) -> List<Retest> {
+  failures.to_retest(state, shop, flow, id)
+    .map(it => Retest { events: it.events, attempt_id: id, attempt_number: number })
 }
 
 // Shortest first, and then by the flow's order of events. Of those that are alike, the earliest

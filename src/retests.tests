@@ -1,3 +1,4 @@
+import server/private_rows { Private }
 import server/saved_state { Tx }
 import ./description { Description }
 import ./records { Answer, Record }
@@ -145,11 +146,13 @@ test "an attempt retests each required failure since the last pass, whichever pr
   old_count: u8,
 ) {
   description = optional_disputes()
-  var world = World(description), owed = List<(Text, Text)>(), taken_up = List<List<(Text, Text)>>()
+  var world = World(description)
+  var to_retest = List<(Text, Text)>()
+  var taken_up = List<List<(Text, Text)>>()
   for number, one in tries {
     is_old = number < old_count % 8
     id = if is_old { world.begin_as_of_old() } else { world.begin() }
-    taken_up.push(if is_old { [] } else { owed.sorted_by(it => sending_key(it.0)) })
+    taken_up.push(if is_old { [] } else { to_retest.sorted_by(it => sending_key(it.0)) })
 
     var count = 0
     _ = world.play(id, one.limit else 5000, sent => {
@@ -157,11 +160,11 @@ test "an attempt retests each required failure since the last pass, whichever pr
       if one.slips.any(it => it == count - 1) { "lost" } else { described_state(description, sent) }
     })
 
-    if world.record(id).verdict() is :passed { owed.clear() }
+    if world.record(id).verdict() is :passed { to_retest.clear() }
     for failure in world.failures(id) {
       events = failure.events.join(" ")
-      if failure.transition.required and not owed.any(it => it.0 == events) {
-        owed.push((events, id))
+      if failure.transition.required and not to_retest.any(it => it.0 == events) {
+        to_retest.push((events, id))
       }
     }
 
@@ -176,10 +179,10 @@ test "each wrong state on a required transition is retested, by the first of its
 ) {
   description = optional_disputes()
   flow = description.to_flow()
-  var world = World(description), owed = List<(Text, Text)>(), slip_count = 0
+  var world = World(description), to_retest = List<(Text, Text)>(), slip_count = 0
   for one in tries {
     id = world.begin()
-    expect world.retests(id) == owed.sorted_by(it => sending_key(it.0))
+    expect world.retests(id) == to_retest.sorted_by(it => sending_key(it.0))
 
     var count = 0, shortest = Map<(Transition, Text), List<Text>>()
     _ = world.play(id, one.limit else 5000, sent => {
@@ -193,16 +196,16 @@ test "each wrong state on a required transition is retested, by the first of its
       reported
     })
 
-    if world.record(id).verdict() is :passed { owed.clear() }
+    if world.record(id).verdict() is :passed { to_retest.clear() }
     for (transition, _), sent in shortest {
       events = sent.join(" ")
-      if flow.required.has(transition) and not owed.any(it => it.0 == events) {
-        owed.push((events, id))
+      if flow.required.has(transition) and not to_retest.any(it => it.0 == events) {
+        to_retest.push((events, id))
       }
     }
   }
 
-  expect world.retests(world.begin()) == owed.sorted_by(it => sending_key(it.0))
+  expect world.retests(world.begin()) == to_retest.sorted_by(it => sending_key(it.0))
 }
 
 test "an attempt that began before wrong states were kept retests one failure for each" {

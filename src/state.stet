@@ -30,12 +30,19 @@ pub AttemptIndexes is store.Indexes<Text, Private<SavedAttempt>> {
   }
 }
 
+// An attempt's id, and a transition's state and event.
 pub type FailureKey = (Text, u8, u8)
 
 pub fn failure_key(attempt_id: Str, transition: Transition) -> FailureKey {
   (attempt_id, u8(transition.from), u8(transition.event))
 }
 
+pub fn transition_in(key: FailureKey) -> Transition {
+  (_, from, event) = key
+  Transition { from: StateId(from), event: EventId(event) }
+}
+
+// The same, and then the state that the shop reported.
 pub type WrongStateKey = (Text, u8, u8, Text)
 
 pub fn wrong_state_key(attempt_id: Str, transition: Transition, reported: Str) -> WrongStateKey {
@@ -46,7 +53,8 @@ pub data FailureIndexes { attempt_and_size: store.Index<(Text, Int)> }
 
 pub FailureIndexes is store.Indexes<FailureKey, Private<Failure>> {
   fn add_keys(edit self, key: FailureKey, stored: Private<Failure>) {
-    @attempt_and_size.add((key.0, stored.read_for_index(@attempt_and_size).events.size))
+    (attempt_id, _, _) = key
+    @attempt_and_size.add((attempt_id, stored.read_for_index(@attempt_and_size).events.size))
   }
 }
 
@@ -318,13 +326,14 @@ fn gives_way_fairly(
 // Whether the failure has just the events that its attempt's open order has been sent, and a state
 // that they don't lead to.
 fn State.would_be_wrong(self, shop: access.Viewer, key: FailureKey, failure: Failure) -> Bool {
-  saved = shop.open(@attempts.get(key.0) else return false) else return false
+  (attempt_id, _, _) = key
+  saved = shop.open(@attempts.get(attempt_id) else return false) else return false
   flow = @flows.get(saved.flow_id) else return false
   order = saved.attempt.order else return false
   failure.order_number == order.number
     and failure.events == order.sent()
     and failure.reported != flow.expected_after(order.sent())
-    and key == failure_key(key.0, flow.last_transition(order.sent()))
+    and key == failure_key(attempt_id, flow.last_transition(order.sent()))
 }
 
 // An attempt before and after a change, with the order, the transition and the pairs that were
