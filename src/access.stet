@@ -41,7 +41,7 @@ pub fn Viewer.only_shop(self) -> Str? {
 }
 
 // Returns none if the viewer may not see this row.
-pub fn Viewer.open<T: Copy + Owned>(self, stored: Private<T>) -> T? {
+pub fn Viewer.open<T: Copy + Owned>(self, stored: Private<T>) -> read T? {
   claim (result is not none) == (@sees_every_shop or stored.owner == @id)
   claim result is none or identical(result, inside(some(stored)))
 

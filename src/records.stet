@@ -20,9 +20,20 @@ import ./state { SavedAttempt, State, failure_key, wrong_state_key }
 const max_attempts_per_flow = 10_000
 
 // A saved attempt, with all that it takes to judge it.
-pub data Record { id: Text, shop_id: Text, saved: SavedAttempt, flow: Flow, is_current: Bool }
+pub data Record {
+  id: Text,
+  shop_id: Text,
+  saved: SavedAttempt,
+  flow: Flow,
+  is_current: Bool,
 
-// Whether this is the stored attempt, with its own flow, and is current only if the store says so.
+  // How many scenarios the flow had as the attempt started. They're its first, since a flow gains
+  // scenarios only at the end.
+  scenario_count: Int,
+}
+
+// Whether this is the stored attempt, with its own flow and sequences, and is current only if the
+// store says so.
 spec fn Record.is_from(self, state: State) -> Bool {
   state.attempts.row(@id)?.owner == @shop_id
     and state.attempt(@id) is some(saved)
@@ -30,6 +41,9 @@ spec fn Record.is_from(self, state: State) -> Bool {
     and state.flows.row(saved.flow_id) is some(flow)
     and identical(flow, @flow)
     and @is_current == (state.current.row((saved.flow_id, @shop_id)) == @id)
+    and @scenario_count
+        + state.retests_of(@id).count(it => @is_current or it.attempt_number < saved.number)
+      == saved.attempt.sequence_count
 }
 
 // The spec's rule for a pass, in terms of the stored rows alone.
@@ -52,7 +66,11 @@ pub fn find(state: State, viewer: Viewer, id: Str) -> Record {
   saved = error.found(viewer.open(stored))
   flow = state.flows.get(saved.flow_id) else panic("flows are never removed")
   is_current = state.current.get((saved.flow_id, stored.owner)) == id
-  Record { id, shop_id: stored.owner, saved, flow, is_current }
+
+  // An attempt's sequences are its retests and its scenarios, and it saves only their total.
+  retest_count = retests.own_count(state, viewer, stored.owner, saved, is_current)
+  scenario_count = saved.attempt.sequence_count - retest_count
+  Record { id, shop_id: stored.owner, saved, flow, is_current, scenario_count }
 }
 
 pub fn Record.verdict(self) -> Verdict { @saved.attempt.verdict(@flow, @is_current) }
@@ -62,26 +80,17 @@ pub proof fn passes_by_the_stored_rows(state: State, record: Record) {
   claim if record.verdict() returns verdict { (verdict is :passed) == has_passed(state, record.id) }
 }
 
-// The attempt's sequences, in the order of sending. A flow gains scenarios only at the end, so
-// those that it had as the attempt started are the first.
+// The attempt's sequences, in the order of sending.
 pub fn Record.listed(self, state: State, viewer: Viewer) -> List<Sequence> {
-  claim result.size == @saved.attempt.sequence_count
+  claim if @is_from(state) { result.size == @saved.attempt.sequence_count }
   claim if @is_from(state) and @is_current { lists_first(state.retests_of(@id), @flow, result) }
 
-  own = @own_retests(state, viewer)
-  sequences.list(own, @flow.scenarios[..@saved.attempt.sequence_count - own.size])
+  own = retests.own(state, viewer, @shop_id, @saved, @is_current)
+  sequences.list(own, @flow.scenarios[..@scenario_count])
 }
 
 // How many scenarios the flow has gained since the attempt started.
-pub fn Record.newer_scenarios(self, state: State, viewer: Viewer) -> Int {
-  @flow.scenarios.size - (@saved.attempt.sequence_count - @own_retests(state, viewer).size)
-}
-
-fn Record.own_retests(self, state: State, viewer: Viewer) -> List<Retest> {
-  var own = retests.stored(state, viewer, @shop_id, @saved)
-  if not @is_current { own.retain(it => it.attempt_number < @saved.number) }
-  own
-}
+pub fn Record.newer_scenarios(self) -> Int { @flow.scenarios.size - @scenario_count }
 
 // All of the retests are listed, and then the flow's first scenarios.
 spec fn lists_first(own: [Retest], flow: Flow, listed: [Sequence]) -> Bool {

@@ -2,11 +2,11 @@
 import error
 import server/http { Request, SignedIn }
 import server/verbs { Verbs }
-import ./access { Viewer }
+import ./access
 import ./paging { Page, Wanted }
 import ./records { Record }
 import ./reports { CoverageReport, FailureReport, SequenceReport, Summary }
-import ./state { State, database }
+import ./state { database }
 
 pub fn add_routes(edit router: http.Router<Text>) {
   router.read("GET /flows/:id/shops", list_shops)
@@ -27,7 +27,7 @@ fn list_shops(caller: SignedIn<Text>, request: Request, id: Str, wanted: Wanted)
       rows = rows.from((id, shop_id)).through((id, shop_id))
     }
 
-    rows.page(wanted.from, wanted.limit, (_, attempt_id) => look_up(state, viewer, attempt_id))
+    rows.page(wanted.from, wanted.limit, (_, attempt_id) => records.find(state, viewer, attempt_id))
   })
 
   Page { items: page.items.map(summarize), next: page.next }
@@ -45,7 +45,7 @@ fn list_attempts(
     viewer = access.viewer_for(caller)
     if not state.flows.has(id) or not viewer.sees_shop(shop_id) { fail error.not_found() }
     rows = state.attempts.all_with_key(it => it.flow_and_shop, (id, shop_id)).reversed()
-    rows.page(wanted.from, wanted.limit, (attempt_id, _) => look_up(state, viewer, attempt_id))
+    rows.page(wanted.from, wanted.limit, (attempt_id, _) => records.find(state, viewer, attempt_id))
   })
 
   Page { items: page.items.map(summarize), next: page.next }
@@ -58,20 +58,12 @@ fn show(caller: SignedIn<Text>, request: Request, id: Str) -> Summary {
     }
   }
 
-  summarize(database.read(request, state => look_up(state, access.viewer_for(caller), id)))
+  summarize(database.read(request, state => records.find(state, access.viewer_for(caller), id)))
 }
 
-// What a summary needs from the State.
-type Found { record: Record, newer_scenarios: Int }
-
-fn look_up(state: State, viewer: Viewer, id: Str) -> Found {
-  record = records.find(state, viewer, id)
-  Found { newer_scenarios: record.newer_scenarios(state, viewer), record }
-}
-
-fn summarize(found: Found) -> Summary {
-  shop = database.members().get(found.record.shop_id) else panic("accounts are never removed")
-  reports.summary(found.record, shop.name, found.newer_scenarios)
+fn summarize(record: Record) -> Summary {
+  shop = database.members().get(record.shop_id) else panic("accounts are never removed")
+  reports.summary(record, shop.name)
 }
 
 fn show_coverage(caller: SignedIn<Text>, request: Request, id: Str) -> CoverageReport {

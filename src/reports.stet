@@ -24,7 +24,7 @@ pub data Summary is Json {
   newer_scenarios: Int,
 }
 
-pub fn summary(record: Record, shop_name: Str, newer_scenarios: Int) -> Summary {
+pub fn summary(record: Record, shop_name: Str) -> Summary {
   claim result.id == record.id
     and result.shop.id == record.shop_id
     and result.verdict == record.verdict()
@@ -40,7 +40,7 @@ pub fn summary(record: Record, shop_name: Str, newer_scenarios: Int) -> Summary 
     required: tally(record, flow.required.keys()),
     optional: tally(record, flow.transitions().filter(it => not flow.required.has(it))),
     sequences: sequence_tally(record.saved.attempt),
-    newer_scenarios,
+    newer_scenarios: record.newer_scenarios(),
   }
 }
 

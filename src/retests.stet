@@ -27,7 +27,7 @@ pub fn gather(state: State, tx: Tx, flow_id: Str, flow: Flow) -> Backlog {
   if is_pass(last.attempt, flow) { return Backlog { last_pass: last.number, retests: [] } }
 
   earlier = if last.last_pass is some(last_pass) {
-    Backlog { last_pass, retests: stored(state, shop, shop_id, last) }
+    Backlog { last_pass, retests: own(state, shop, shop_id, last, is_current: true) }
   } else {
     gather_from_old_attempts(state, shop, shop_id, flow_id, flow)
   }
@@ -100,10 +100,46 @@ fn in_sending_order(take retests: List<Retest>) -> List<Retest> {
   retests
 }
 
-// The retests of this attempt, along with any that later attempts have added since the same pass.
-pub fn stored(state: State, viewer: Viewer, shop_id: Str, saved: SavedAttempt) -> List<Retest> {
-  last_pass = saved.last_pass else return []
-  row = state.retests.get((saved.flow_id, shop_id, last_pass))
-    else panic("they're saved as an attempt starts")
-  viewer.open(row) else panic("retests have the same owner as their attempts")
+// The retests that this attempt started with, in the order of sending.
+pub fn own(
+  state: State,
+  viewer: Viewer,
+  shop_id: Str,
+  saved: SavedAttempt,
+  is_current: Bool,
+) -> List<Retest> {
+  read_row(state, viewer, shop_id, saved, row => row.filter(it => is_own(it, saved, is_current)))
+}
+
+// Each lookup of an attempt asks this, so it copies nothing.
+pub fn own_count(
+  state: State,
+  viewer: Viewer,
+  shop_id: Str,
+  saved: SavedAttempt,
+  is_current: Bool,
+) -> Int {
+  read_row(state, viewer, shop_id, saved, row => row.count(it => is_own(it, saved, is_current)))
+}
+
+// The attempts between two passes share one row. Each start adds earlier attempts' failures to it
+// and drops none, and of those that are alike the earliest stays. So the current attempt started
+// with the whole row, and any other with the retests from before its own number.
+fn is_own(retest: Retest, saved: SavedAttempt, is_current: Bool) -> Bool {
+  is_current or retest.attempt_number < saved.number
+}
+
+fn read_row<R: Owned>(
+  state: State,
+  viewer: Viewer,
+  shop_id: Str,
+  saved: SavedAttempt,
+  f: fn([Retest]) -> R,
+) -> R {
+  last_pass = saved.last_pass else return f([])
+  found = state.retests.read((saved.flow_id, shop_id, last_pass), row => {
+    f(viewer.open(row) else panic("retests have the same owner as their attempts"))
+  })
+
+  found else panic("they're saved as an attempt starts")
 }

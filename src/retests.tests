@@ -255,8 +255,7 @@ test "an attempt keeps the scenarios that it started with, whenever staff add on
     expect attempt.order is not none
       or attempt.outcomes.size == world.retests(id).size + taken_up[number].size
     expect world.attempt_ids.map(it => world.scenario_names(it)) == taken_up
-    viewer = access.writer_for(world.tx)
-    expect world.attempt_ids.map(it => world.record(it).newer_scenarios(world.state, viewer))
+    expect world.attempt_ids.map(it => world.record(it).newer_scenarios())
       == taken_up.map(it => added.size - it.size)
   }
 }
