@@ -3,7 +3,9 @@
 import exec
 import json { Json }
 import web
-import ./built_server { Answer, Created, Fetched, Judgment, Sequence, Sequences, log_in, start }
+import ./built_server {
+  Report, Sequence, begin, fetch, log_in, play, publish, sequences_of, start, stop,
+}
 
 const size = 50
 
@@ -53,16 +55,14 @@ fn chain() -> Description {
 }
 
 // Answers as a shop that's right except when the first event is repeated in the last state.
-fn play(api: web.Client, attempt: Str) {
+fn play_with_one_bug(api: web.Client, attempt: Str) {
   var orders = Map<Text, Int>()
-  while api.get_json<Fetched>("/attempts/{attempt}/notice").notice is some(notice) {
+  _ = play(api, attempt, notice => {
     state = next_state(orders.get(notice.order) else 0, notice.event)
     orders[notice.order] = state
     slips = state == size - 1 and notice.event == name(0)
-    answer = Answer { notice: notice.id, state: name(if slips { 1 } else { state }) }
-    judgment = api.post_json<Judgment>("/attempts/{attempt}/answers", json.encode(answer))
-    if judgment.correct == slips { panic("an answer was misjudged") }
-  }
+    Report { state: name(if slips { 1 } else { state }), is_correct: not slips }
+  })
 }
 
 fn check_reports(api: web.Client, flow: Str, attempt: Str) {
@@ -78,8 +78,7 @@ fn check_reports(api: web.Client, flow: Str, attempt: Str) {
     panic("the failure wasn't shortened")
   }
 
-  next = api.post_json<Created>("/flows/{flow}/attempts", `{}`).id
-  listed = api.get_json<Sequences>("/attempts/{next}/sequences?limit=200").items
+  listed = sequences_of(api, begin(api, flow))
   retest = Sequence { kind: "retest", events: shortest.events, attempt }
   if listed.size != 101 or listed[0] != retest { panic("the failure isn't retested") }
 }
@@ -87,20 +86,20 @@ fn check_reports(api: web.Client, flow: Str, attempt: Str) {
 fn main() {
   var server = start()
   api = log_in("root")
-  flow = api.post_json<Created>("/flows", json.encode(chain())).id
+  flow = publish(api, json.encode(chain()))
   last = Scenario { name: name(99), events: List.filled_by(size, number => name(number)) }
   if api.post_json<Scenario>("/flows/{flow}/scenarios", json.encode(last)) != last {
     panic("the last scenario wasn't added")
   }
 
-  attempt = api.post_json<Created>("/flows/{flow}/attempts", `{}`).id
+  attempt = begin(api, flow)
 
-  waiting = api.get_json<Fetched>("/attempts/{attempt}/notice")
+  waiting = fetch(api, attempt)
   _ = exec.stop(server, :kill, 0s)
   server = start()
-  if api.get_json<Fetched>("/attempts/{attempt}/notice") != waiting { panic("the notice changed") }
+  if fetch(api, attempt) != waiting { panic("the notice changed") }
 
-  play(api, attempt)
+  play_with_one_bug(api, attempt)
   check_reports(api, flow, attempt)
-  if exec.stop(server, :term, 10s) is not :exited(0) { panic("the server didn't stop cleanly") }
+  stop(server)
 }

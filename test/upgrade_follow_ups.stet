@@ -1,14 +1,11 @@
-// Starts the built server on before_follow_ups/, which the program of saved/0004 wrote. The flow
-// has an optional repeat of its settlement, and an optional dispute. Ann had passed with a double
-// booking, Bo had failed on "settle refund", and Cy had a notice waiting. Staff then added a
-// scenario.
-import exec
-import gzip
-import io
+// Starts the built server on before_follow_ups/, which the program of saved/0004 wrote. That
+// release had no follow-ups, and kept no wrong states. The flow has an optional repeat of its
+// settlement, and an optional dispute. Ann had passed with a double booking, Bo had failed on
+// "settle refund", and Cy had a notice waiting. Staff then added a scenario.
 import json { Json }
 import web
 import ./built_server {
-  Answer, Created, Fetched, Judgment, Notice, Sequence, Sequences, log_in, start,
+  Report, Sequence, begin, check_waiting, log_in, play, sequences_of, start_on, stop,
 }
 
 const old_files = embed "before_follow_ups/"
@@ -27,49 +24,43 @@ table next_state(state: Str, event: Str, books_twice: Bool) -> Str {
   _                      | _         | _    => state
 }
 
-// Answers every notice, and returns the verdict. `orders` has the states of those that have begun.
-fn play(shop: web.Client, attempt: Str, books_twice: Bool, take orders: Map<Text, Text>) -> Text {
-  loop {
-    fetched = shop.get_json<Fetched>("/attempts/{attempt}/notice")
-    notice = fetched.notice else return fetched.verdict
-    state: Text = next_state(orders.get(notice.order) else "created", notice.event, books_twice)
-    answer = Answer { notice: notice.id, state: state.trim_suffix(" twice") }
-    _ = shop.post_json<Judgment>("/attempts/{attempt}/answers", json.encode(answer))
+// `paid_order` is one that had begun before the upgrade.
+fn verdict_of(shop: web.Client, attempt: Str, books_twice: Bool, paid_order: Str? = none) -> Text {
+  var orders = Map<Text, Text>()
+  if paid_order is some(order) { orders[order] = "paid" }
+  play(shop, attempt, notice => {
+    from: Text = orders.get(notice.order) else "created"
+    state: Text = next_state(from, notice.event, books_twice)
     orders[notice.order] = state
-  }
+    Report {
+      state: state.trim_suffix(" twice"),
+      is_correct: from != "paid twice" or notice.event != "refund",
+    }
+  })
 }
 
-fn begin(shop: web.Client) -> Text { shop.post_json<Created>("/flows/{flow}/attempts", `{}`).id }
-
 fn main() {
-  io.make_folders("data")
-  for (name, packed) in old_files {
-    io.save("data/{name.trim_suffix(".gz")}", gzip.decompress(packed))
-  }
-
-  server = start()
+  server = start_on(old_files)
   (ann, bo, cy) = (log_in("ann"), log_in("bo"), log_in("cy"))
   if ann.get_json<Summary>("/attempts/{anns_attempt}")
       != (Summary { verdict: "passed", newer_scenarios: 1 }) {
     panic("the pass was lost, or doesn't show what it lacks")
   }
 
-  if play(ann, begin(ann), true, Map()) != "failed" { panic("the double booking passed again") }
+  if verdict_of(ann, begin(ann, flow), true) != "failed" {
+    panic("the double booking passed again")
+  }
 
   retest = Sequence { kind: "retest", events: ["settle", "refund"], attempt: bos_attempt }
   added = Sequence { kind: "scenario", events: ["settle"], attempt: none }
-  if bo.get_json<Sequences>("/attempts/{begin(bo)}/sequences").items != [retest, added] {
+  if sequences_of(bo, begin(bo, flow)) != [retest, added] {
     panic("the old failure isn't the one retest")
   }
 
-  waiting = Notice { id: "{cys_attempt}-1-4", order: "{cys_attempt}-1", event: "refund" }
-  if cy.get_json<Fetched>("/attempts/{cys_attempt}/notice").notice != waiting {
-    panic("the notice changed")
-  }
-
-  if play(cy, cys_attempt, false, Map.of_pairs([(waiting.order, "paid")])) != "passed" {
+  order = check_waiting(cy, cys_attempt, 4, "refund")
+  if verdict_of(cy, cys_attempt, false, order) != "passed" {
     panic("the running attempt didn't pass")
   }
 
-  if exec.stop(server, :term, 10s) is not :exited(0) { panic("the server didn't stop cleanly") }
+  stop(server)
 }
