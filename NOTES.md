@@ -12,8 +12,9 @@ They're worded from a shop's side. README.md explains their terms, and says what
 2. My shop passes only if, in its current attempt, every scenario and retest was sent to it as listed,
    and is `correct` or `excused`.
 3. My shop never passes if a required notice that it should ignore always spoils a required move out of
-   that state, whether or not other ignored notices come between the two. Nor does it pass if it always
-   gets a required immediate repeat of a required move wrong.
+   that state, even with other ignored notices between the two. Nor does it pass if it always gets a
+   required immediate repeat of a required move wrong.
+   - Harm that shows only when the move comes straight after the ignored notice may pass.
    - An attempt that was started before a pass had to cover pairs is judged by its transitions alone.
 4. Neither an optional transition nor a sequence lets my shop pass by hiding harm that the required
    transitions would show. Right or excused answers in a scenario or retest never take the place of
@@ -62,7 +63,14 @@ Answers
   right one shows in the coverage, but its ground is sent again, as theirs is.
 
 The choice of orders
-- A sequence's failure is shortened before the next sequence is sent.
+- Retests go shortest first, with ties in the order of the flow's `events`, and then scenarios as listed.
+- A wrong state's retest is the attempt's shortest order that got that answer, or the earliest of those
+  that tie, even if it was never the reported failure.
+- Replays remove the longest runs first, and end on the transition that failed.
+- Required transitions are tested first, in orders that take no optional one.
+- Only an optional transition that ends in a state with a required move is followed up. The order goes to
+  the nearest state that has none, or makes just one move if there's no such state. Ignored notices may come
+  between. If a wrong optional answer ends that order, another tries again.
 - Orders that cover new ground avoid a failed transition until there's no other way on. If it then
   fails again, what lies beyond it stays untested. If it first failed in a scenario or retest, such
   orders have to fail on it twice. A pair isn't tested once its second transition has failed.
